@@ -1,0 +1,71 @@
+// Who is calling, and which rows they may reach. A statement can only take a table from one of
+// these functions, so a handler can't forget a rule.
+import error
+import json { Json }
+import keys
+import sql { Row }
+import server/auth
+import server/db { Tx }
+import server/http { SignedIn }
+import server/row_ids
+import server/tables
+import server/verbs
+
+// ## Callers
+
+// In order of rank, since the library knows a role by its number.
+pub type Role = employee | manager
+pub Role is Json
+pub Role is Row
+
+// The first migration adds this employee, who is always a manager.
+pub const admin_id = 1
+
+data Account is Row { id: Int, role: Role, has_left: Bool }
+
+// The admin's token is a setting. Every other is stored, as its hash.
+pub fn sign_in(request: http.SignInRequest, admin_token: keys.Key) -> auth.SignIn<Text> {
+  proof = auth.verify_key("ADMIN_TOKEN", request.bearer(), admin_token) catch e {
+    return auth.key_unavailable(e)
+  }
+
+  if proof is not none {
+    return auth.by_proof_lookup(proof, _ => :found("{admin_id}", Int(Role.manager)))
+  }
+
+  auth.by_hash(request.bearer(), hash => {
+    account = Employees.whole().find_by_token<Account>("token_hash", hash) else return :unknown
+    if account.has_left { :unknown } else { :found("{account.id}", Int(account.role)) }
+  })
+}
+
+// A current employee, as the request's own transaction sees them.
+pub check Viewer { pub id: Int, pub role: Role }
+
+fn current_viewer(edit tx: Tx, caller: SignedIn<Text>) -> Viewer {
+  id = caller.id.to_int() else panic("sign_in gives an employee's id")
+  account = tx.find<Account>(Employees.rows(), id) else panic("employees are never deleted")
+  if account.has_left { fail error.new(401, code: "has_left") }
+  Viewer { id, role: account.role }
+}
+
+pub Viewer is verbs.Caller<Text> {
+  checks = ["employee"]
+  may_write = false
+  fn admit(take by: SignedIn<Text>, _given: (), edit tx: Tx) -> Viewer {
+    current_viewer(edit tx, by)
+  }
+}
+
+// ## Employees
+
+pub type Employees {}
+Employees is tables.Shared { name = "employee" }
+
+pub Employees is row_ids.Table {
+  Key = Int
+  fn column() -> row_ids.Column { Employees.whole().ids_in("id") }
+}
+
+// Everyone may see who works here, since they have to choose their stand-ins.
+pub fn employees() -> sql.Rows<Employees> { Employees.rows().read_only() }

@@ -1,0 +1,29 @@
+// The tables, and the rules that the database keeps whichever route or job writes to them.
+import server/db
+import server/idempotency_sql
+
+pub type Migrations {}
+
+// At startup the server runs any of these that it hasn't run before. To change a table, add a step
+// at the end, and never edit one that has run.
+pub Migrations is db.Schema {
+  steps = [
+    db.app_id("5c499f08bffb5f2e"),
+    idempotency_sql.create_table,
+    db.step(
+      "create_employee",
+      """
+        create table employee (
+          id bigserial primary key,
+          name text not null,
+          role text not null check (role in ('employee', 'manager')),
+          spending_limit numeric(14, 2) not null check (spending_limit >= 0),
+          approver_id bigint references employee check (approver_id <> id),
+          has_left boolean not null default false,
+          token_hash bytea unique,
+          constraint admin_stays check (id <> 1 or (role = 'manager' and not has_left)));
+        insert into employee (name, role, spending_limit) values ('admin', 'manager', 0)
+        """,
+    ),
+  ]
+}
