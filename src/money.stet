@@ -5,3 +5,6 @@ pub type Money = Decimal(2)
 
 // The most that someone may approve in one request.
 pub type Limit = Money where 0 <= it <= 999_999_999_999.99
+
+// What a request asks for.
+pub type Amount = Money where 0.01 <= it <= 999_999_999_999.99

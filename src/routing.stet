@@ -1,0 +1,150 @@
+// Where a request goes on a given day. Nothing here reads the database or the clock.
+import json { Json }
+import sql { Row }
+import time { Date }
+import ./money { Amount, Limit }
+
+// Both days are included.
+pub data Period { first_day: Date, last_day: Date }
+
+// With no `kind_id`, it's for every kind of request.
+pub data StandIn { stand_in_id: Int, period: Period, kind_id: Int?, limit: Limit }
+
+// The stand-ins are in order of preference.
+pub data Person { limit: Limit, absences: List<Period> = [], stand_ins: List<StandIn> = [] }
+
+// Each current employee, by id. Someone who has left isn't here, though they may still be named.
+pub type Plans = Map<Int, Person>
+
+pub data Purchase { author_id: Int, approver_id: Int?, kind_id: Int, amount: Amount }
+
+// A chain lists people from the approver to the holder. `limit` is the smallest along it.
+pub data Hold { holder_id: Int, limit: Limit, chain: List<Int> }
+
+pub type Reason = no_approver | no_stand_in | over_limit | reaches_author | loops
+pub Reason is Json
+pub Reason is Row
+
+// The chain goes as far as it can. If it loops or reaches the author, it ends with that person.
+pub data DeadEnd { reason: Reason, chain: List<Int> }
+
+pub type Route = held(Hold) | stuck(DeadEnd)
+
+pub fn route(plans: Plans, day: Date, purchase: Purchase) -> Route {
+  if shortest_chain(plans, day, purchase) is some(hold) { return :held(hold) }
+  :stuck(dead_end(plans, day, purchase))
+}
+
+fn Period.includes(self, day: Date) -> Bool { @first_day <= day <= @last_day }
+
+pub fn Person.is_away(self, day: Date) -> Bool { @absences.any(absence => absence.includes(day)) }
+
+fn StandIn.applies(self, day: Date, kind_id: Int) -> Bool {
+  @period.includes(day) and (@kind_id is none or @kind_id == some(kind_id))
+}
+
+// ## Finding someone present
+
+// Someone whom the search has reached. `from` is the position of the visit that led here, and the
+// first visit, which is the approver's, has 0.
+data Visit { person_id: Int, limit: Limit, from: Size }
+
+// A breadth-first search, so of two people who could take the request, the one nearer the approver
+// does. A limit that's too low rules out a step whichever way it's reached, so one visit to each
+// person is enough.
+fn shortest_chain(plans: Plans, day: Date, purchase: Purchase) -> Hold? {
+  approver_id = try purchase.approver_id
+  approver = try plans.get(approver_id)
+  if approver_id == purchase.author_id or approver.limit < purchase.amount { return none }
+
+  var visits: List<Visit> = [Visit { person_id: approver_id, limit: approver.limit, from: 0 }]
+  var seen = Set.of([approver_id])
+  var at: Size = 0
+  while at < visits.size {
+    Visit { person_id, limit, .. } = visits[at]
+    person = plans.get(person_id) else panic("only current employees are visited")
+    if not person.is_away(day) {
+      return Hold { holder_id: person_id, limit, chain: chain_to(visits, at) }
+    }
+
+    for stand_in in person.stand_ins {
+      next_id = stand_in.stand_in_id
+      allowed = step_limit(plans, day, purchase.kind_id, stand_in) else continue
+      if allowed < purchase.amount or next_id == purchase.author_id or seen.has(next_id) {
+        continue
+      }
+
+      seen.add(next_id)
+      visits.push(Visit { person_id: next_id, limit: min(limit, allowed), from: at })
+    }
+
+    at += 1
+  }
+
+  none
+}
+
+// The most that a step to this stand-in can carry, or none if there's no such step that day.
+fn step_limit(plans: Plans, day: Date, kind_id: Int, stand_in: StandIn) -> Limit? {
+  if not stand_in.applies(day, kind_id) { return none }
+  person = try plans.get(stand_in.stand_in_id)
+  min(stand_in.limit, person.limit)
+}
+
+fn chain_to(visits: [Visit], end: Size) -> List<Int> {
+  var chain: List<Int> = [visits[end].person_id]
+  var at = end
+  while at > 0 {
+    at = visits[at].from
+    chain.insert(0, visits[at].person_id)
+  }
+
+  chain
+}
+
+// ## Saying why there's nobody
+
+// When no chain works, this follows each person's first usable choice to show where that ends.
+fn dead_end(plans: Plans, day: Date, purchase: Purchase) -> DeadEnd {
+  approver_id = purchase.approver_id else return DeadEnd { reason: :no_approver, chain: [] }
+  approver = plans.get(approver_id) else return DeadEnd { reason: :no_approver, chain: [] }
+  var chain: List<Int> = [approver_id]
+  if approver_id == purchase.author_id { return DeadEnd { reason: :reaches_author, chain } }
+  if approver.limit < purchase.amount { return DeadEnd { reason: :over_limit, chain } }
+
+  var seen = Set.of([approver_id]), person_id = approver_id
+  loop {
+    person = plans.get(person_id) else panic("only current employees are followed")
+    match first_choice(plans, day, purchase, person) {
+      :usable(next_id) => person_id = next_id
+      :only_author => return DeadEnd {
+        reason: :reaches_author,
+        chain: chain + [purchase.author_id],
+      }
+      :too_low => return DeadEnd { reason: :over_limit, chain }
+      :nobody => return DeadEnd { reason: :no_stand_in, chain }
+    }
+
+    chain.push(person_id)
+    if seen.has(person_id) { return DeadEnd { reason: :loops, chain } }
+    seen.add(person_id)
+  }
+}
+
+type Choice = usable(Int) | only_author | too_low | nobody
+
+fn first_choice(plans: Plans, day: Date, purchase: Purchase, person: Person) -> Choice {
+  var choice = Choice.nobody
+  for stand_in in person.stand_ins {
+    allowed = step_limit(plans, day, purchase.kind_id, stand_in) else continue
+    if allowed < purchase.amount {
+      if choice is :nobody { choice = :too_low }
+    } else if stand_in.stand_in_id == purchase.author_id {
+      choice = :only_author
+    } else {
+      return :usable(stand_in.stand_in_id)
+    }
+  }
+
+  choice
+}
