@@ -1,4 +1,6 @@
 // Where a request goes on a given day. Nothing here reads the database or the clock.
+part routing_proof
+
 import json { Json }
 import sql { Row }
 import time { Date }
@@ -31,6 +33,33 @@ pub data DeadEnd { reason: Reason, chain: List<Int> }
 pub type Route = held(Hold) | stuck(DeadEnd)
 
 pub fn route(plans: Plans, day: Date, purchase: Purchase) -> Route {
+  // The holder was reached by a real chain, and no limit along it is below the holder's.
+  claim if result is :held(hold) {
+    purchase.amount <= hold.limit
+      and is_chain(plans, day, purchase, hold.limit, hold.chain)
+      and hold.chain.last() == some(hold.holder_id)
+  }
+
+  // A request is only stuck if no chain at all could take it.
+  claim if result is :stuck(_) {
+    every chain: List<Int> { not is_chain(plans, day, purchase, purchase.amount, chain) }
+  }
+
+  // Nobody gets to approve their own spending, or to choose who does.
+  claim if result is :held(hold) {
+    hold.holder_id != purchase.author_id and not hold.chain.has(purchase.author_id)
+  }
+
+  // However the stand-ins are arranged, nothing waits on an empty desk, and nobody gains authority.
+  claim if result is :held(hold) {
+    plans.get(hold.holder_id) is some(holder)
+      and not is_absent(holder, day)
+      and purchase.amount <= holder.limit
+      and purchase.approver_id is some(approver_id)
+      and plans.get(approver_id) is some(approver)
+      and purchase.amount <= approver.limit
+  }
+
   if shortest_chain(plans, day, purchase) is some(hold) { return :held(hold) }
   :stuck(dead_end(plans, day, purchase))
 }
@@ -53,6 +82,16 @@ data Visit { person_id: Int, limit: Limit, from: Size }
 // does. A limit that's too low rules out a step whichever way it's reached, so one visit to each
 // person is enough.
 fn shortest_chain(plans: Plans, day: Date, purchase: Purchase) -> Hold? {
+  claim if result is some(hold) {
+    purchase.amount <= hold.limit
+      and is_chain(plans, day, purchase, hold.limit, hold.chain)
+      and hold.chain.last() == some(hold.holder_id)
+  }
+
+  claim if result is none {
+    every chain: List<Int> { not is_chain(plans, day, purchase, purchase.amount, chain) }
+  }
+
   approver_id = try purchase.approver_id
   approver = try plans.get(approver_id)
   if approver_id == purchase.author_id or approver.limit < purchase.amount { return none }
@@ -61,13 +100,43 @@ fn shortest_chain(plans: Plans, day: Date, purchase: Purchase) -> Hold? {
   var seen = Set.of([approver_id])
   var at: Size = 0
   while at < visits.size {
+    invariant at <= visits.size and is_tree(plans, day, purchase, visits)
+    invariant seen.has(approver_id)
+    invariant every id in seen {
+      any visit in visits { visit.person_id == id }
+    }
+
+    invariant every visit in visits[..at] {
+      is_exhausted(plans, day, purchase, seen, visit.person_id)
+    }
+
     Visit { person_id, limit, .. } = visits[at]
     person = plans.get(person_id) else panic("only current employees are visited")
     if not person.is_away(day) {
+      proof path_carries(plans, day, purchase, visits, at, limit)
       return Hold { holder_id: person_id, limit, chain: chain_to(visits, at) }
     }
 
-    for stand_in in person.stand_ins {
+    for tried, stand_in in person.stand_ins {
+      invariant at < visits.size and is_tree(plans, day, purchase, visits)
+      invariant visits[at].person_id == person_id and visits[at].limit == limit
+      invariant seen.has(approver_id)
+      invariant every id in seen {
+        any visit in visits { visit.person_id == id }
+      }
+
+      invariant every visit in visits[..at] {
+        is_exhausted(plans, day, purchase, seen, visit.person_id)
+      }
+
+      invariant every named in person.stand_ins[..tried] {
+        if named.applies(day, purchase.kind_id)
+            and purchase.amount <= named.limit
+            and may_handle(plans, purchase, purchase.amount, named.stand_in_id) {
+          seen.has(named.stand_in_id)
+        }
+      }
+
       next_id = stand_in.stand_in_id
       allowed = step_limit(plans, day, purchase.kind_id, stand_in) else continue
       if allowed < purchase.amount or next_id == purchase.author_id or seen.has(next_id) {
@@ -81,6 +150,10 @@ fn shortest_chain(plans: Plans, day: Date, purchase: Purchase) -> Hold? {
     at += 1
   }
 
+  prove every chain: List<Int> { not is_chain(plans, day, purchase, purchase.amount, chain) } by {
+    no_way_out(plans, day, purchase, seen, chain)
+  }
+
   none
 }
 
@@ -92,13 +165,18 @@ fn step_limit(plans: Plans, day: Date, kind_id: Int, stand_in: StandIn) -> Limit
 }
 
 fn chain_to(visits: [Visit], end: Size) -> List<Int> {
-  var chain: List<Int> = [visits[end].person_id]
-  var at = end
+  claim result == path_to(visits, end)
+  proved require end < visits.size, every i in 1..visits.size { visits[i].from < i }
+
+  var chain = List<Int>(), at = end
   while at > 0 {
-    at = visits[at].from
+    invariant at <= end and path_to(visits, at) + chain == path_to(visits, end)
+
     chain.insert(0, visits[at].person_id)
+    at = visits[at].from
   }
 
+  chain.insert(0, visits[0].person_id)
   chain
 }
 

@@ -1,0 +1,144 @@
+// The terms of routing's claims, and the lemmas that prove them. None of this runs.
+part of routing
+
+// ## What a chain is
+// The claims use these definitions, which share no code with the search.
+
+spec fn is_absent(person: Person, day: Date) -> Bool {
+  any absence in person.absences { absence.first_day <= day and day <= absence.last_day }
+}
+
+// This person may be on the chain of such a purchase, if it's for `amount`.
+spec fn may_handle(plans: Plans, purchase: Purchase, amount: Limit, id: Int) -> Bool {
+  id != purchase.author_id and plans.get(id) is some(person) and amount <= person.limit
+}
+
+// `from` is away, and has named `to` for this day, kind and amount.
+spec fn hands_over(
+  plans: Plans,
+  day: Date,
+  kind_id: Int,
+  amount: Limit,
+  from: Int,
+  to: Int,
+) -> Bool {
+  plans.get(from) is some(person) and is_absent(person, day) and any named in person.stand_ins {
+    named.stand_in_id == to
+      and named.period.first_day <= day
+      and day <= named.period.last_day
+      and (named.kind_id else kind_id) == kind_id
+      and amount <= named.limit
+  }
+}
+
+// These people can pass `amount` along from the approver.
+spec fn is_path(plans: Plans, day: Date, purchase: Purchase, amount: Limit, path: [Int]) -> Bool {
+  path.size > 0
+    and purchase.approver_id == some(path[0])
+    and (every id in path { may_handle(plans, purchase, amount, id) })
+    and every i in 1..path.size {
+      hands_over(plans, day, purchase.kind_id, amount, path[i - 1], path[i])
+    }
+}
+
+// A chain is a path that ends with someone who is present.
+pub spec fn is_chain(
+  plans: Plans,
+  day: Date,
+  purchase: Purchase,
+  amount: Limit,
+  chain: [Int],
+) -> Bool {
+  is_path(plans, day, purchase, amount, chain)
+    and plans.get(chain[chain.size - 1]) is some(holder)
+    and not is_absent(holder, day)
+}
+
+// ## Why a chain that's found is real
+
+// The first visit is the approver's, and each other is one step on from an earlier one.
+spec fn is_tree(plans: Plans, day: Date, purchase: Purchase, visits: [Visit]) -> Bool {
+  visits.size > 0
+    and purchase.approver_id == some(visits[0].person_id)
+    and (every visit in visits {
+      purchase.amount <= visit.limit and may_handle(plans, purchase, visit.limit, visit.person_id)
+    })
+    and every i in 1..visits.size {
+      visits[i].from < i
+        and visits[i].limit <= visits[visits[i].from].limit
+        and hands_over(
+          plans,
+          day,
+          purchase.kind_id,
+          visits[i].limit,
+          visits[visits[i].from].person_id,
+          visits[i].person_id,
+        )
+    }
+}
+
+spec fn path_to(visits: [Visit], at: Int) -> [Int] {
+  decreases max(at, 0)
+
+  visit = visits.get(at) else return []
+  if visit.from < at { path_to(visits, visit.from) + [visit.person_id] } else { [visit.person_id] }
+}
+
+proof fn path_carries(
+  plans: Plans,
+  day: Date,
+  purchase: Purchase,
+  visits: [Visit],
+  at: Int,
+  amount: Limit,
+) {
+  require 0 <= at < visits.size, is_tree(plans, day, purchase, visits), amount <= visits[at].limit
+  claim is_path(plans, day, purchase, amount, path_to(visits, at))
+  claim path_to(visits, at).last() == some(visits[at].person_id)
+  decreases at
+
+  if at > 0 {
+    path_carries(plans, day, purchase, visits, visits[at].from, amount)
+  }
+}
+
+// ## Why no chain is missed
+
+// This person is away, and everyone whom they could hand the purchase to has been seen.
+spec fn is_exhausted(plans: Plans, day: Date, purchase: Purchase, seen: Set<Int>, id: Int) -> Bool {
+  plans.get(id) is some(person) and is_absent(person, day) and every named in person.stand_ins {
+    if named.applies(day, purchase.kind_id)
+        and purchase.amount <= named.limit
+        and may_handle(plans, purchase, purchase.amount, named.stand_in_id) {
+      seen.has(named.stand_in_id)
+    }
+  }
+}
+
+// A chain that starts among exhausted people never leaves them, so it ends with someone who is
+// away.
+proof fn no_way_out(plans: Plans, day: Date, purchase: Purchase, seen: Set<Int>, chain: [Int]) {
+  require purchase.approver_id is some(approver_id) and seen.has(approver_id)
+  require every id in seen { is_exhausted(plans, day, purchase, seen, id) }
+  claim not is_chain(plans, day, purchase, purchase.amount, chain)
+
+  if is_chain(plans, day, purchase, purchase.amount, chain) {
+    stays_seen(plans, day, purchase, seen, chain, chain.size - 1)
+  }
+}
+
+proof fn stays_seen(
+  plans: Plans,
+  day: Date,
+  purchase: Purchase,
+  seen: Set<Int>,
+  chain: [Int],
+  at: Int,
+) {
+  require 0 <= at < chain.size, seen.has(chain[0])
+  require is_chain(plans, day, purchase, purchase.amount, chain)
+  require every id in seen { is_exhausted(plans, day, purchase, seen, id) }
+  claim seen.has(chain[at])
+
+  if at > 0 { stays_seen(plans, day, purchase, seen, chain, at - 1) }
+}
