@@ -57,6 +57,44 @@ pub Viewer is verbs.Caller<Text> {
   }
 }
 
+type Office {}
+Office is tables.Shared { name = "office" }
+
+// Shows that this transaction has locked the office's one row. Every table that can be written to
+// needs one, so writes take turns, and what one has read stays true until it commits. At
+// serializable, a change of plans reads every open request, so a stream of new ones could starve
+// it.
+pub check Turn {}
+
+pub fn take_turn(edit tx: Tx) -> Turn {
+  _ = tx.one<Int>("select id from {Office.rows()} for update") else panic("there's one office")
+  Turn {}
+}
+
+// An employee who is changing something. Their role is read once it's their turn.
+pub check Writer { pub viewer: Viewer, pub turn: Turn }
+
+fn current_writer(edit tx: Tx, caller: SignedIn<Text>) -> Writer {
+  turn = take_turn(edit tx)
+  Writer { viewer: current_viewer(edit tx, caller), turn }
+}
+
+// An office manager who is changing something.
+pub check Manager { pub writer: Writer }
+
+pub Manager is verbs.Caller<Text> {
+  checks = ["employee", "manager"]
+  role = Int(Role.manager)
+
+  fn admit(take by: SignedIn<Text>, _given: (), edit tx: Tx) -> Manager {
+    writer = current_writer(edit tx, by)
+    if writer.viewer.role is not :manager { fail error.forbidden() }
+    Manager { writer }
+  }
+
+  fn rank(self) -> Int { Int(Role.manager) }
+}
+
 // ## Employees
 
 pub type Employees {}
@@ -69,3 +107,5 @@ pub Employees is row_ids.Table {
 
 // Everyone may see who works here, since they have to choose their stand-ins.
 pub fn employees() -> sql.Rows<Employees> { Employees.rows().read_only() }
+
+pub fn editable_employees(_: Manager) -> sql.Writable<Employees, sql.Everyone> { Employees.rows() }

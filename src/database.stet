@@ -25,5 +25,12 @@ pub Migrations is db.Schema {
         insert into employee (name, role, spending_limit) values ('admin', 'manager', 0)
         """,
     ),
+    db.step(
+      "create_office",
+      """
+        create table office (id bigint primary key check (id = 1));
+        insert into office values (1)
+        """,
+    ),
   ]
 }

@@ -2,14 +2,27 @@
 import error
 import json { Json }
 import sql { Row }
-import server/db { Tx }
-import server/http
+import server/auth
+import server/db { Page, Tx }
+import server/http { Created }
+import server/owned
+import server/row
 import server/row_ids { Id }
 import server/verbs { Verbs }
-import ./access { Employees, Role, Viewer }
+import ./access { Employees, Manager, Role, Viewer }
 import ./money { Limit }
 
-pub fn add_routes(edit router: http.Router<Text>) { router.query("GET /me", show_caller) }
+pub fn add_routes(edit router: http.Router<Text>) {
+  router.query("GET /me", show_caller)
+  router.query("GET /employees", list_employees)
+  router.change("POST /employees", add_employee)
+  router.change("PATCH /employees/:id", change_employee)
+
+  // A token is never stored, so a retry can't be sent the same one. It gets a new one.
+  router.change("POST /employees/:id/token", replace_token, key: :ignored)
+}
+
+type Name = Text where 1 <= it.char_count() <= 100
 
 data Employee is Row {
   id: Id<Employees>,
@@ -22,6 +35,63 @@ data Employee is Row {
 
 Employee is Json { writes_null = true }
 
+// What a manager sets.
+data Details is Json, Row {
+  name: Name,
+  role: Role,
+  spending_limit: Limit,
+  approver_id: Int? = none,
+  has_left: Bool = false,
+}
+
+data Editable is Row { id: Int, details: Details }
+
 fn show_caller(viewer: Viewer, edit tx: Tx) -> Employee {
   error.found(tx.find<Employee>(access.employees(), viewer.id))
+}
+
+fn list_employees(_: Viewer, edit tx: Tx, paging: owned.Wanted<500>) -> Page<Employee> {
+  tx.page<Employee>(access.employees(), "id", paging.page())
+}
+
+fn add_employee(manager: Manager, edit tx: Tx, new: Details) -> Created<Employee> {
+  if new.approver_id is some(approver_id) { check_current(edit tx, "approver_id", approver_id) }
+  Created(row.required(tx.execute_one<Employee>("""
+    insert into {access.editable_employees(manager)} (name, role, spending_limit, approver_id, has_left)
+    values ({new.name}, {new.role}, {new.spending_limit}, {new.approver_id}, {new.has_left})
+    returning *
+    """)))
+}
+
+fn change_employee(manager: Manager, edit tx: Tx, id: Int, patch: http.Patch<Details>) -> Employee {
+  employees = access.editable_employees(manager)
+  before = error.found(tx.find<Editable>(employees, id))
+  details = patch.applied_to(before.details)
+  if id == access.admin_id and (details.role is not :manager or details.has_left) {
+    fail error.conflict("The admin is always a manager.", code: "admin_stays")
+  }
+
+  if details.approver_id != before.details.approver_id
+      and details.approver_id is some(approver_id) {
+    error.check(approver_id != id, "Nobody can be their own approver.", code: "own_approver")
+    check_current(edit tx, "approver_id", approver_id)
+  }
+
+  tx.save(employees, before, Editable { id, details })
+  row.required(tx.find<Employee>(employees, id))
+}
+
+// The employee's last token stops working.
+fn replace_token(manager: Manager, edit tx: Tx, id: Int) -> http.Response {
+  token = auth.new_token()
+  tx.must_change(
+    "update {access.editable_employees(manager)} set token_hash = {token.hash} where id = {id}"
+  )
+  http.json_with_token(201, "token", token)
+}
+
+// Fails with 400 unless `id`, which came in this field of the body, is someone who works here now.
+pub fn check_current(edit tx: Tx, field: Str, id: Int) {
+  found = tx.one<Int>("select id from {access.employees()} where id = {id} and not has_left")
+  _ = error.check_field(field, found, "isn't a current employee")
 }
