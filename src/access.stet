@@ -109,3 +109,17 @@ pub Employees is row_ids.Table {
 pub fn employees() -> sql.Rows<Employees> { Employees.rows().read_only() }
 
 pub fn editable_employees(_: Manager) -> sql.Writable<Employees, sql.Everyone> { Employees.rows() }
+
+// ## Kinds of request
+
+pub type Kinds {}
+Kinds is tables.Shared { name = "kind" }
+
+pub Kinds is row_ids.Table {
+  Key = Int
+  fn column() -> row_ids.Column { Kinds.whole().ids_in("id") }
+}
+
+pub fn kinds() -> sql.Rows<Kinds> { Kinds.rows().read_only() }
+
+pub fn editable_kinds(_: Manager) -> sql.Writable<Kinds, sql.Everyone> { Kinds.rows() }

@@ -32,5 +32,9 @@ pub Migrations is db.Schema {
         insert into office values (1)
         """,
     ),
+    db.step(
+      "create_kind",
+      "create table kind (id bigserial primary key, name text not null unique)",
+    ),
   ]
 }

@@ -11,9 +11,11 @@ import server/http
 import ./access { Role }
 import ./database
 import ./employees
+import ./kinds
 
 fn add_routes(edit router: http.Router<Text>) {
   employees.add_routes(edit router)
+  kinds.add_routes(edit router)
   router.health("/healthz", () => true)
 }
 

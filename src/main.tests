@@ -101,3 +101,18 @@ test "an approver is another current employee, and a limit is whole cents" {
     }
   })
 }
+
+// ## Kinds of request
+
+fn add_kind(name: Str) -> Int {
+  admin().post("/kinds", json.object().put("name", name).finish()).int_at("id")
+}
+
+test "managers add each kind once, and everyone can list them" {
+  with_server(() => {
+    (ann, travel) = (hire("ann"), add_kind("travel"))
+    expect ann.client.get("/kinds").int_at("items.0.id") == travel
+    expect ann.client.post("/kinds", `{"name":"toys"}`).status() == 403
+    expect admin().post("/kinds", `{"name":"travel"}`).status() == 409
+  })
+}

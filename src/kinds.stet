@@ -1,0 +1,33 @@
+// Kinds of request, such as travel or software. Managers list them, so that a misspelling can't
+// send a request past its stand-in, and so that the calendar knows every kind to check.
+import error
+import json { Json }
+import sql { Row }
+import server/db { Page, Tx }
+import server/http { Created }
+import server/owned
+import server/row_ids { Id }
+import server/verbs { Verbs }
+import ./access { Kinds, Manager, Viewer }
+
+pub fn add_routes(edit router: http.Router<Text>) {
+  router.query("GET /kinds", list_kinds)
+  router.change("POST /kinds", add_kind)
+}
+
+type Name = Text where 1 <= it.char_count() <= 100
+
+data Kind is Json, Row { id: Id<Kinds>, name: Text }
+data NewKind is Json { name: Name }
+
+fn list_kinds(_: Viewer, edit tx: Tx, paging: owned.Wanted<500>) -> Page<Kind> {
+  tx.page<Kind>(access.kinds(), "id", paging.page())
+}
+
+fn add_kind(manager: Manager, edit tx: Tx, new: NewKind) -> Created<Kind> {
+  added = tx.execute_one<Kind>("""
+    insert into {access.editable_kinds(manager)} (name) values ({new.name})
+    on conflict (name) do nothing returning *
+    """)
+  Created(added else fail error.conflict("There's a kind with that name.", code: "name_taken"))
+}
