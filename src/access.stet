@@ -79,6 +79,16 @@ fn current_writer(edit tx: Tx, caller: SignedIn<Text>) -> Writer {
   Writer { viewer: current_viewer(edit tx, caller), turn }
 }
 
+pub Writer is verbs.Caller<Text> {
+  checks = ["employee"]
+
+  fn admit(take by: SignedIn<Text>, _given: (), edit tx: Tx) -> Writer {
+    current_writer(edit tx, by)
+  }
+
+  fn rank(self) -> Int { Int(@viewer.role) }
+}
+
 // An office manager who is changing something.
 pub check Manager { pub writer: Writer }
 
@@ -123,3 +133,33 @@ pub Kinds is row_ids.Table {
 pub fn kinds() -> sql.Rows<Kinds> { Kinds.rows().read_only() }
 
 pub fn editable_kinds(_: Manager) -> sql.Writable<Kinds, sql.Everyone> { Kinds.rows() }
+
+// ## Plans
+// Each employee keeps their own, and a manager may keep anyone's, as when someone calls in sick.
+
+// Returns whose plans a new entry is for. They're the caller's, unless it names someone else.
+pub fn plans_owner(writer: Writer, employee_id: Int?) -> Int {
+  id = employee_id else writer.viewer.id
+  if id != writer.viewer.id and writer.viewer.role is not :manager { fail error.forbidden() }
+  id
+}
+
+pub type Absences {}
+
+Absences is tables.Shared {
+  name = "absence"
+  fixed = ["employee_id"]
+}
+
+fn absences_kept_by(viewer: Viewer) -> sql.Writable<Absences, sql.Everyone> {
+  if viewer.role is :manager { return Absences.rows() }
+  Absences.rows().restrict_to("employee_id = {viewer.id}")
+}
+
+pub fn visible_absences(viewer: Viewer) -> sql.Rows<Absences> {
+  absences_kept_by(viewer).read_only()
+}
+
+pub fn editable_absences(writer: Writer) -> sql.Writable<Absences, sql.Everyone> {
+  absences_kept_by(writer.viewer)
+}

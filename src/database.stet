@@ -36,5 +36,17 @@ pub Migrations is db.Schema {
       "create_kind",
       "create table kind (id bigserial primary key, name text not null unique)",
     ),
+    db.step(
+      "create_absence",
+      """
+        create table absence (
+          id bigserial primary key,
+          employee_id bigint not null references employee,
+          first_day date not null,
+          last_day date not null check (first_day <= last_day));
+        create index on absence (employee_id, last_day);
+        create index on absence (last_day)
+        """,
+    ),
   ]
 }

@@ -5,9 +5,11 @@ import cores
 import keys
 import settings
 import system
+import zone
 import server/config
 import server/db { Db }
 import server/http
+import ./absences
 import ./access { Role }
 import ./database
 import ./employees
@@ -16,10 +18,12 @@ import ./kinds
 fn add_routes(edit router: http.Router<Text>) {
   employees.add_routes(edit router)
   kinds.add_routes(edit router)
+  absences.add_routes(edit router)
   router.health("/healthz", () => true)
 }
 
-// HOSTS lists the names that the server answers to, and DATABASE_URL names the database.
+// HOSTS lists the names that the server answers to, DATABASE_URL names the database, and TZ is the
+// office's time zone.
 fn main() {
   system.private_file_modes()  // so that this machine's other users can't read what it saves
   host = settings.host("HOST") else "127.0.0.1"
@@ -29,6 +33,7 @@ fn main() {
     fail config.invalid("ADMIN_TOKEN", "it's under 16 bytes, so it could be guessed")
   }
 
+  office_zone = zone.local(system.time_zone())
   http_config = http.Config { max_body: 65_536, staff_role: Int(Role.manager) }
 
   // Check the settings first, since a migration can't be undone.
@@ -40,7 +45,7 @@ fn main() {
 
   // Up to four cores serve requests, and share the database's connections.
   cores.each(config.core_count(port), _ => {
-    with Db = opened {
+    with Db = opened, settings.Given = settings.give(office_zone) {
       http.serve(
         host,
         port,

@@ -116,3 +116,55 @@ test "managers add each kind once, and everyone can list them" {
     expect admin().post("/kinds", `{"name":"travel"}`).status() == 409
   })
 }
+
+// ## Absences
+
+fn march(day_of_month: Int) -> Text { "2027-03-{day_of_month.zero_pad(2)}" }
+
+fn period(first: Int, last: Int) -> json.Writer {
+  json.object().put("first_day", march(first)).put("last_day", march(last))
+}
+
+// Returns the absence's id.
+fn Colleague.goes_away(self, first: Int = 1, last: Int = 5) -> Int {
+  @client.post("/absences", period(first, last).finish()).int_at("id")
+}
+
+test "an absence is kept by its employee or a manager, and hidden from colleagues" {
+  with_server(() => {
+    (ann, bo) = (hire("ann"), hire("bo"))
+    id = ann.goes_away()
+    for_ann = period(8, 9).put("employee_id", ann.id).finish()
+    expect bo.client.post("/absences", for_ann).status() == 403
+    expect bo.client.put("/absences/{id}", period(2, 3).finish()).status() == 404
+    expect bo.client.delete("/absences/{id}").status() == 404
+    expect bo.client.get("/absences?employee_id={ann.id}").int_at("items.size") == 0
+
+    expect admin().post("/absences", for_ann).status() == 201
+    expect admin().get("/absences?employee_id={ann.id}").int_at("items.size") == 2
+    expect admin().get("/absences?employee_id={bo.id}").int_at("items.size") == 0
+    expect ann.client.put("/absences/{id}", period(10, 11).finish()).status() == 200
+    expect ann.client.get("/absences").text_at("items.1.last_day") == march(11)
+    expect ann.client.delete("/absences/{id}").status() == 204
+    expect ann.client.get("/absences").int_at("items.size") == 1
+  })
+}
+
+test "an absence runs forwards, on real days that aren't over" {
+  with_server(() => {
+    ann = hire("ann")
+    expect ann.client.post("/absences", period(3, 2).finish()).text_at("code") == "backwards"
+    for (first_day, last_day, status) in [
+      ("2027-02-01", "2027-02-28", 400),
+      ("2027-02-29", "2027-03-01", 400),
+      ("0000-01-01", "2027-03-01", 400),
+      ("2027-02-01", "2027-03-01", 201),
+      ("0001-01-01", "9999-12-31", 201),
+    ] {
+      body = json.object().put("first_day", first_day).put("last_day", last_day).finish()
+      expect ann.client.post("/absences", body).status() == status
+    }
+
+    expect ann.client.get("/absences").text_at("items.0.last_day") == "9999-12-31"
+  })
+}
