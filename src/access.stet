@@ -163,3 +163,21 @@ pub fn visible_absences(viewer: Viewer) -> sql.Rows<Absences> {
 pub fn editable_absences(writer: Writer) -> sql.Writable<Absences, sql.Everyone> {
   absences_kept_by(writer.viewer)
 }
+
+pub type StandIns {}
+
+StandIns is tables.Shared {
+  name = "stand_in"
+  fixed = ["employee_id"]
+}
+
+// People also see where they've been named.
+pub fn visible_stand_ins(viewer: Viewer) -> sql.Rows<StandIns> {
+  if viewer.role is :manager { return StandIns.rows().read_only() }
+  StandIns.rows().where_any(["employee_id = {viewer.id}", "stand_in_id = {viewer.id}"]).read_only()
+}
+
+pub fn editable_stand_ins(writer: Writer) -> sql.Writable<StandIns, sql.Everyone> {
+  if writer.viewer.role is :manager { return StandIns.rows() }
+  StandIns.rows().restrict_to("employee_id = {writer.viewer.id}")
+}

@@ -48,5 +48,21 @@ pub Migrations is db.Schema {
         create index on absence (last_day)
         """,
     ),
+    db.step(
+      "create_stand_in",
+      """
+        create table stand_in (
+          id bigserial primary key,
+          employee_id bigint not null references employee,
+          stand_in_id bigint not null references employee check (stand_in_id <> employee_id),
+          first_day date not null,
+          last_day date not null check (first_day <= last_day),
+          kind_id bigint references kind,
+          spending_limit numeric(14, 2) not null check (spending_limit >= 0));
+        create index on stand_in (employee_id, last_day);
+        create index on stand_in (stand_in_id, last_day);
+        create index on stand_in (last_day)
+        """,
+    ),
   ]
 }

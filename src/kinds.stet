@@ -31,3 +31,12 @@ fn add_kind(manager: Manager, edit tx: Tx, new: NewKind) -> Created<Kind> {
     """)
   Created(added else fail error.conflict("There's a kind with that name.", code: "name_taken"))
 }
+
+// Fails with 400 unless the caller's `kind_id` is a kind's.
+pub fn check_exists(edit tx: Tx, kind_id: Int) {
+  _ = error.check_field(
+    "kind_id",
+    tx.find<Kind>(access.kinds(), kind_id),
+    "isn't a kind of request",
+  )
+}

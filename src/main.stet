@@ -14,11 +14,13 @@ import ./access { Role }
 import ./database
 import ./employees
 import ./kinds
+import ./stand_ins
 
 fn add_routes(edit router: http.Router<Text>) {
   employees.add_routes(edit router)
   kinds.add_routes(edit router)
   absences.add_routes(edit router)
+  stand_ins.add_routes(edit router)
   router.health("/healthz", () => true)
 }
 

@@ -168,3 +168,65 @@ test "an absence runs forwards, on real days that aren't over" {
     expect ann.client.get("/absences").text_at("items.0.last_day") == "9999-12-31"
   })
 }
+
+// ## Stand-ins
+
+fn naming(
+  stand_in_id: Int,
+  limit: Int = 1000,
+  kind_id: Int? = none,
+  first: Int = 1,
+  last: Int = 31,
+) -> json.Writer {
+  period(first, last)
+    .put("stand_in_id", stand_in_id)
+    .put("spending_limit", limit)
+    .put("kind_id", kind_id)
+}
+
+// Returns the entry's id.
+fn Colleague.names(
+  self,
+  stand_in: Colleague,
+  limit: Int = 1000,
+  kind_id: Int? = none,
+  first: Int = 1,
+  last: Int = 31,
+) -> Int {
+  @client.post("/stand-ins", naming(stand_in.id, limit, kind_id, first, last).finish()).int_at("id")
+}
+
+test "a stand-in sees that they've been named, but can't name themselves or remove it" {
+  with_server(() => {
+    (ann, bo, cy) = (hire("ann"), hire("bo"), hire("cy"))
+    id = ann.names(bo)
+    expect bo.client.get("/stand-ins").int_at("items.0.employee_id") == ann.id
+    expect cy.client.get("/stand-ins").int_at("items.size") == 0
+    expect bo.client.delete("/stand-ins/{id}").status() == 404
+
+    cy_for_ann = naming(cy.id).put("employee_id", ann.id).finish()
+    expect cy.client.post("/stand-ins", cy_for_ann).status() == 403
+    expect admin().post("/stand-ins", cy_for_ann).status() == 201
+    expect ann.client.delete("/stand-ins/{id}").status() == 204
+    expect admin().get("/stand-ins?employee_id={ann.id}").int_at("items.0.stand_in_id") == cy.id
+    expect admin().get("/stand-ins?employee_id={cy.id}").int_at("items.size") == 0
+  })
+}
+
+test "a stand-in is another current employee, with a limit, a real kind and real days" {
+  with_server(() => {
+    (ann, bo, cy) = (hire("ann"), hire("bo"), hire("cy"))
+    expect change(cy, `{"has_left":true}`).status() == 200
+    for body in [
+      naming(ann.id).finish(),
+      naming(cy.id).finish(),
+      naming(99).finish(),
+      naming(bo.id, limit: 0).finish(),
+      naming(bo.id, kind_id: 99).finish(),
+      naming(bo.id, first: 3, last: 2).finish(),
+      period(1, 2).put("stand_in_id", bo.id).finish(),
+    ] {
+      expect ann.client.post("/stand-ins", body).status() == 400
+    }
+  })
+}
