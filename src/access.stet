@@ -57,6 +57,21 @@ pub Viewer is verbs.Caller<Text> {
   }
 }
 
+// An office manager who is only reading.
+pub check Overseer { pub viewer: Viewer }
+
+pub Overseer is verbs.Caller<Text> {
+  checks = ["employee", "manager"]
+  role = Int(Role.manager)
+  may_write = false
+
+  fn admit(take by: SignedIn<Text>, _given: (), edit tx: Tx) -> Overseer {
+    viewer = current_viewer(edit tx, by)
+    if viewer.role is not :manager { fail error.forbidden() }
+    Overseer { viewer }
+  }
+}
+
 type Office {}
 Office is tables.Shared { name = "office" }
 
@@ -180,4 +195,34 @@ pub fn visible_stand_ins(viewer: Viewer) -> sql.Rows<StandIns> {
 pub fn editable_stand_ins(writer: Writer) -> sql.Writable<StandIns, sql.Everyone> {
   if writer.viewer.role is :manager { return StandIns.rows() }
   StandIns.rows().restrict_to("employee_id = {writer.viewer.id}")
+}
+
+// Everyone's, for routing. package.stet lets only plans.stet call these.
+pub fn all_absences() -> sql.Rows<Absences> { Absences.rows().read_only() }
+pub fn all_stand_ins() -> sql.Rows<StandIns> { StandIns.rows().read_only() }
+
+// ## Requests
+
+pub type Requests {}
+
+Requests is tables.Shared {
+  name = "request"
+  fixed = ["author_id", "kind_id", "amount", "description"]
+}
+
+pub Requests is row_ids.Table {
+  Key = Int
+  fn column() -> row_ids.Column { Requests.whole().ids_in("id") }
+}
+
+// A request is seen by its author, by the people on its chain and by managers.
+pub fn visible_requests(viewer: Viewer) -> sql.Rows<Requests> {
+  if viewer.role is :manager { return Requests.rows().read_only() }
+  Requests.rows()
+    .where_any(["author_id = {viewer.id}", "chain @> array[{viewer.id}::bigint]"])
+    .read_only()
+}
+
+pub fn own_requests(writer: Writer) -> sql.Writable<Requests, sql.Everyone> {
+  Requests.rows().restrict_to("author_id = {writer.viewer.id}")
 }

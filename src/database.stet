@@ -64,5 +64,33 @@ pub Migrations is db.Schema {
         create index on stand_in (last_day)
         """,
     ),
+    db.step(
+      "create_request",
+      """
+        create table request (
+          id bigserial primary key,
+          author_id bigint not null references employee,
+          kind_id bigint not null references kind,
+          amount numeric(14, 2) not null check (amount > 0),
+          description text not null,
+          created_at timestamptz not null default now(),
+          status text not null
+            check (status in ('waiting', 'exception', 'approved', 'rejected', 'withdrawn')),
+          holder_id bigint references employee,
+          chain bigint[] not null,
+          chain_limit numeric(14, 2),
+          reason text,
+          constraint in_one_place check (
+            (status = 'waiting') = (holder_id is not null)
+            and (status = 'exception') = (reason is not null)),
+          constraint not_with_author check (holder_id <> author_id),
+          constraint within_limit check (
+            status not in ('waiting', 'approved') or (chain_limit is not null and amount <= chain_limit)));
+        create index on request (author_id, id);
+        create index on request (holder_id, id) where holder_id is not null;
+        create index on request (status, id);
+        create index on request using gin (chain)
+        """,
+    ),
   ]
 }

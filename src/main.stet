@@ -14,6 +14,7 @@ import ./access { Role }
 import ./database
 import ./employees
 import ./kinds
+import ./requests
 import ./stand_ins
 
 fn add_routes(edit router: http.Router<Text>) {
@@ -21,6 +22,7 @@ fn add_routes(edit router: http.Router<Text>) {
   kinds.add_routes(edit router)
   absences.add_routes(edit router)
   stand_ins.add_routes(edit router)
+  requests.add_routes(edit router)
   router.health("/healthz", () => true)
 }
 

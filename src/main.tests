@@ -230,3 +230,114 @@ test "a stand-in is another current employee, with a limit, a real kind and real
     }
   })
 }
+
+// ## Requests
+
+// Ann approves Eve's requests. Everyone's own limit is 1,000, and nobody has any plans yet.
+data Team { ann: Colleague, bo: Colleague, cy: Colleague, eve: Colleague, travel: Int }
+
+fn with_team(scene: fn(Team)) {
+  with_server(() => {
+    (ann, bo, cy) = (hire("ann"), hire("bo"), hire("cy"))
+    scene(Team { ann, bo, cy, eve: hire("eve", approver_id: ann.id), travel: add_kind("travel") })
+  })
+}
+
+fn purchase(kind_id: Int, amount: Int) -> Text {
+  json.object()
+    .put("kind_id", kind_id)
+    .put("amount", amount)
+    .put("description", "a train ticket")
+    .finish()
+}
+
+// Returns the request's id.
+fn Colleague.asks(self, kind_id: Int, amount: Int = 100) -> Int {
+  @client.post("/requests", purchase(kind_id, amount)).int_at("id")
+}
+
+// The name of the request's holder, or why it's an exception, or how it was closed.
+fn place_of(request_id: Int) -> Text {
+  request = admin().get("/requests/{request_id}")
+  match request.text_at("place.status") {
+    "waiting" =>
+      admin().get("/employees").text_at("items.{request.int_at("place.holder_id") - 1}.name")
+    "exception" => request.text_at("place.reason")
+    else => request.text_at("place.status")
+  }
+}
+
+test "a request follows the chain to someone present, with the tightest limit" {
+  with_team(team => {
+    Team { ann, bo, cy, eve, travel } = team
+    _ = (ann.goes_away(), bo.goes_away(), ann.names(bo, 300), bo.names(cy, 800))
+
+    id = eve.asks(travel, 300)
+    expect eve.client.get("/requests/{id}").json_at("place")
+      == `{"status":"waiting","holder_id":4,"chain":[2,3,4],"chain_limit":300.00,"reason":null}`
+    expect cy.client.get("/inbox").int_at("items.0.id") == id
+    expect ann.client.get("/inbox").int_at("items.size") == 0
+    expect admin().get("/exceptions").int_at("items.size") == 0
+
+    too_much = eve.asks(travel, 301)
+    expect place_of(too_much) == "over_limit"
+    expect admin().get("/exceptions").int_at("items.0.id") == too_much
+    expect cy.client.get("/inbox").int_at("items.size") == 1
+  })
+}
+
+test "a stand-in for one kind is preferred, then the lower limit, then the newer" {
+  with_team(team => {
+    Team { ann, bo, cy, eve, travel } = team
+    (di, software) = (hire("di"), add_kind("software"))
+    _ = (ann.goes_away(), ann.names(bo, 900, travel), ann.names(cy, 50), ann.names(di, 500))
+    expect place_of(eve.asks(travel, 10)) == "bo"
+    expect place_of(eve.asks(software, 10)) == "cy"
+    expect place_of(eve.asks(software, 51)) == "di"
+    _ = ann.names(bo, 500)
+    expect place_of(eve.asks(software, 51)) == "bo"
+  })
+}
+
+test "a request is an exception if its author is the stand-in, or has no approver" {
+  with_team(team => {
+    Team { ann, bo, eve, travel, .. } = team
+    _ = (ann.goes_away(), ann.names(eve))
+    expect place_of(eve.asks(travel)) == "reaches_author"
+    expect eve.client.get("/inbox").int_at("items.size") == 0
+    expect place_of(bo.asks(travel)) == "no_approver"
+  })
+}
+
+test "a request is seen by its author, its chain and managers" {
+  with_team(team => {
+    Team { ann, bo, cy, eve, travel } = team
+    _ = (ann.goes_away(), ann.names(bo))
+    id = eve.asks(travel)
+    for client in [eve.client, ann.client, bo.client, admin()] {
+      expect client.get("/requests?status=waiting&author_id={eve.id}").int_at("items.0.id") == id
+    }
+
+    expect admin().get("/requests?status=exception").int_at("items.size") == 0
+    expect admin().get("/requests?author_id={ann.id}").int_at("items.size") == 0
+    expect cy.client.get("/requests/{id}").status() == 404
+    expect cy.client.get("/requests").int_at("items.size") == 0
+    expect cy.client.get("/exceptions").status() == 403
+  })
+}
+
+test "a request needs a real kind and an amount above zero" {
+  with_team(team => {
+    expect team.eve.client.post("/requests", purchase(99, 1)).status() == 400
+    expect team.eve.client.post("/requests", purchase(team.travel, 0)).status() == 400
+  })
+}
+
+test "a retry doesn't make a second request, even if a reply is lost" {
+  with_team(team => {
+    eve = team.eve.client.with_header("idempotency-key", "k")
+    _ = simulate(only: [:lost_reply], () => eve.post("/requests", purchase(team.travel, 5)))
+    expect eve.post("/requests", purchase(team.travel, 5)).status() == 201
+    expect team.ann.client.get("/inbox").int_at("items.size") == 1
+  })
+}

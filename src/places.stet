@@ -1,0 +1,51 @@
+// Where a request sits, as it's stored and shown.
+import json { Json }
+import sql { Row }
+import ./money { Limit }
+import ./routing { Reason, Route }
+
+// A request is open while it's waiting with its holder, or is an exception.
+pub type Status = waiting | exception | approved | rejected | withdrawn
+pub Status is Json
+pub Status is Row
+
+pub data Place {
+  status: Status,
+  holder_id: Int?,
+  chain: List<Int>,
+  chain_limit: Limit?,
+  reason: Reason?,  // Why it's an exception
+}
+
+pub Place is Json { writes_null = true }
+pub Place is Row
+
+pub fn Place.of(take route: Route) -> Place {
+  // It's with exactly one person or in the exception queue, and never both.
+  claim match old route {
+    :held(hold) => result.status is :waiting
+      and result.holder_id == some(hold.holder_id)
+      and result.chain_limit == some(hold.limit)
+      and result.chain == hold.chain
+      and result.reason is none
+    :stuck(end) =>
+      result.status is :exception and result.holder_id is none and result.reason == some(end.reason)
+  }
+
+  match take route {
+    :held(hold) => Place {
+      status: :waiting,
+      holder_id: hold.holder_id,
+      chain: hold.chain,
+      chain_limit: hold.limit,
+      reason: none,
+    }
+    :stuck(end) => Place {
+      status: :exception,
+      holder_id: none,
+      chain: end.chain,
+      chain_limit: none,
+      reason: end.reason,
+    }
+  }
+}
