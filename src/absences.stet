@@ -10,6 +10,7 @@ import server/row
 import server/verbs { Verbs }
 import ./access { Viewer, Writer }
 import ./days
+import ./dispatch
 import ./employees
 
 pub fn add_routes(edit router: http.Router<Text>) {
@@ -47,6 +48,7 @@ fn add_absence(writer: Writer, edit tx: Tx, new: NewAbsence) -> Created<Absence>
     values ({employee_id}, {new.first_day}, {new.last_day}) returning *
     """))
   check_quota(edit tx, writer, employee_id)
+  dispatch.reroute(edit tx, writer.turn)
   Created(absence)
 }
 
@@ -59,11 +61,13 @@ fn move_absence(writer: Writer, edit tx: Tx, id: Int, new: NewDays) -> Absence {
     set first_day = {new.first_day}, last_day = {new.last_day} where id = {id} returning *
     """))
   check_quota(edit tx, writer, absence.employee_id)
+  dispatch.reroute(edit tx, writer.turn)
   absence
 }
 
 fn remove_absence(writer: Writer, edit tx: Tx, id: Int) {
   tx.must_change("delete from {access.editable_absences(writer)} where id = {id}")
+  dispatch.reroute(edit tx, writer.turn)
 }
 
 // This follows the write, which a failure rolls back.

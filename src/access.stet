@@ -226,3 +226,8 @@ pub fn visible_requests(viewer: Viewer) -> sql.Rows<Requests> {
 pub fn own_requests(writer: Writer) -> sql.Writable<Requests, sql.Everyone> {
   Requests.rows().restrict_to("author_id = {writer.viewer.id}")
 }
+
+// Everyone's, to move them. package.stet lets only dispatch.stet call this.
+pub fn open_requests(_: Turn) -> sql.Writable<Requests, sql.Everyone> {
+  Requests.rows().where("status in ('waiting', 'exception')")
+}

@@ -1,6 +1,7 @@
 // The tables, and the rules that the database keeps whichever route or job writes to them.
 import server/db
 import server/idempotency_sql
+import server/jobs_sql
 
 pub type Migrations {}
 
@@ -92,5 +93,6 @@ pub Migrations is db.Schema {
         create index on request using gin (chain)
         """,
     ),
+    jobs_sql.create_calls_table,
   ]
 }

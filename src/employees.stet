@@ -10,6 +10,7 @@ import server/row
 import server/row_ids { Id }
 import server/verbs { Verbs }
 import ./access { Employees, Manager, Role, Viewer }
+import ./dispatch
 import ./money { Limit }
 
 pub fn add_routes(edit router: http.Router<Text>) {
@@ -78,6 +79,7 @@ fn change_employee(manager: Manager, edit tx: Tx, id: Int, patch: http.Patch<Det
   }
 
   tx.save(employees, before, Editable { id, details })
+  dispatch.reroute(edit tx, manager.writer.turn)
   row.required(tx.find<Employee>(employees, id))
 }
 

@@ -12,6 +12,7 @@ import server/http
 import ./absences
 import ./access { Role }
 import ./database
+import ./dispatch
 import ./employees
 import ./kinds
 import ./requests
@@ -23,6 +24,7 @@ fn add_routes(edit router: http.Router<Text>) {
   absences.add_routes(edit router)
   stand_ins.add_routes(edit router)
   requests.add_routes(edit router)
+  router.background(dispatch.start_each_day)
   router.health("/healthz", () => true)
 }
 
@@ -46,6 +48,11 @@ fn main() {
   // Writes take turns across all copies of the server, by the lock that access.Turn stands for.
   var opened = db.open_from_settings(db.all_read_committed())
   opened.migrate<database.Migrations>()
+
+  // Days may have passed since the last run, or the time zone may be another.
+  with Db = opened, settings.Given = settings.give(office_zone) {
+    db.transaction(dispatch.start_day)
+  }
 
   // Up to four cores serve requests, and share the database's connections.
   cores.each(config.core_count(port), _ => {

@@ -2,8 +2,12 @@
 // clock starts on Monday 2027-03-01, just after 09:00 UTC.
 import json
 import keys { FakeKeys }
+import tasks
 import server/db { Schema }
-import server/scenarios { Reply, TestClient, anonymous, as_user }
+import server/scenarios {
+  Reply, TestClient, anonymous, as_user, becomes_true, consistently, day, kill, move_clock, start,
+  wait,
+}
 import server/test_db
 
 with scenarios
@@ -339,5 +343,93 @@ test "a retry doesn't make a second request, even if a reply is lost" {
     _ = simulate(only: [:lost_reply], () => eve.post("/requests", purchase(team.travel, 5)))
     expect eve.post("/requests", purchase(team.travel, 5)).status() == 201
     expect team.ann.client.get("/inbox").int_at("items.size") == 1
+  })
+}
+
+// ## Rerouting
+
+test "a waiting request moves with each change of plans" {
+  with_team(team => {
+    Team { ann, bo, cy, eve, travel } = team
+    id = eve.asks(travel)
+    expect place_of(id) == "ann"
+    ann_is_away = ann.goes_away()
+    expect place_of(id) == "no_stand_in"
+    _ = ann.names(bo)
+    expect place_of(id) == "bo"
+    _ = bo.names(ann)
+    bo_is_away = bo.goes_away()
+    expect place_of(id) == "loops"
+    way_out = bo.names(cy)
+    expect place_of(id) == "cy"
+    expect bo.client.delete("/stand-ins/{way_out}").status() == 204
+    expect place_of(id) == "loops"
+    expect bo.client.put("/absences/{bo_is_away}", period(2, 5).finish()).status() == 200
+    expect place_of(id) == "bo"
+    expect ann.client.delete("/absences/{ann_is_away}").status() == 204
+    expect place_of(id) == "ann"
+  })
+}
+
+test "a waiting request moves when a limit or an approver changes, or its holder leaves" {
+  with_team(team => {
+    Team { ann, bo, eve, travel, .. } = team
+    id = eve.asks(travel, 100)
+    expect change(ann, `{"spending_limit":99.99}`).status() == 200 and place_of(id) == "over_limit"
+    expect change(eve, `{"approver_id":3}`).status() == 200 and place_of(id) == "bo"
+    expect change(bo, `{"has_left":true}`).status() == 200 and place_of(id) == "no_approver"
+  })
+}
+
+test "a waiting request moves at midnight, as an absence begins and ends" {
+  with_team(team => {
+    Team { ann, bo, eve, travel, .. } = team
+    _ = (ann.goes_away(2, 2), ann.names(bo))
+    id = eve.asks(travel)
+    move_clock(14h + 58m)
+    expect consistently(20s, () => place_of(id) == "ann")
+    move_clock(2m)
+    expect becomes_true(15s, () => place_of(id) == "bo")
+    move_clock(day)
+    expect becomes_true(15s, () => place_of(id) == "ann")
+  })
+}
+
+test "a server that was off at midnight catches up before it answers" {
+  with_team(team => {
+    Team { ann, bo, eve, travel, .. } = team
+    _ = (ann.goes_away(3, 4), ann.names(bo))
+    id = eve.asks(travel)
+    kill()
+    wait(day * 2)
+    start([])
+    expect place_of(id) == "bo"
+  })
+}
+
+test "a day begins by the office's clocks" {
+  with_team(team => {
+    Team { ann, bo, eve, travel, .. } = team
+    _ = (ann.goes_away(2, 2), ann.names(bo))
+    id = eve.asks(travel)
+    kill()
+    start(["TZ=JST-9"])
+    expect place_of(id) == "ann"
+    move_clock(6h)
+    expect becomes_true(15s, () => place_of(id) == "bo")
+  })
+}
+
+test "requests made while two people go away all end with the one who is left" {
+  with_team(team => {
+    Team { ann, bo, cy, eve, travel } = team
+    _ = (ann.names(bo), bo.names(cy))
+    _ = simulate(only: [], () => tasks.map_index(5, i => match i {
+      1 => ann.goes_away()
+      3 => bo.goes_away()
+      else => eve.asks(travel)
+    }))
+
+    expect cy.client.get("/inbox").int_at("items.size") == 3
   })
 }

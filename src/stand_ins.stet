@@ -10,6 +10,7 @@ import server/row
 import server/verbs { Verbs }
 import ./access { Viewer, Writer }
 import ./days
+import ./dispatch
 import ./employees
 import ./kinds
 import ./money { Amount }
@@ -86,9 +87,11 @@ fn add_stand_in(writer: Writer, edit tx: Tx, new: NewStandIn) -> Created<StandIn
       {new.spending_limit})
     returning *
     """))
+  dispatch.reroute(edit tx, writer.turn)
   Created(stand_in)
 }
 
 fn remove_stand_in(writer: Writer, edit tx: Tx, id: Int) {
   tx.must_change("delete from {access.editable_stand_ins(writer)} where id = {id}")
+  dispatch.reroute(edit tx, writer.turn)
 }

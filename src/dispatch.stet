@@ -1,0 +1,54 @@
+// Keeps each open request where today's plans put it.
+import settings
+import sql { Row }
+import zone { Zone }
+import server/db { Tx }
+import server/jobs_sql
+import ./access { Turn }
+import ./days
+import ./money { Amount }
+import ./places { Place }
+import ./plans
+import ./routing { Purchase }
+
+data Open is Row {
+  id: Int,
+  author_id: Int,
+  approver_id: Int?,
+  kind_id: Int,
+  amount: Amount,
+  place: Place,
+}
+
+data Placed is Row { id: Int, place: Place }
+
+// Whatever changes an employee, an absence or a stand-in calls this in the same transaction, so the
+// change and the moves are saved together.
+pub fn reroute(edit tx: Tx, turn: Turn) {
+  (requests, today) = (access.open_requests(turn), days.today())
+  current_plans = plans.load(edit tx, today, today)
+  open = tx.all<Open>("""
+    select request.id, author_id, employee.approver_id, kind_id, amount,
+      status, holder_id, chain, chain_limit, reason
+    from {requests} join {access.employees()} on employee.id = author_id
+    order by request.id
+    """)
+
+  for Open { id, author_id, approver_id, kind_id, amount, place } in open {
+    purchase = Purchase { author_id, approver_id, kind_id, amount }
+    next = Place.of(routing.route(current_plans, today, purchase))
+    if next != place {
+      tx.save(requests, Placed { id, place }, Placed { id, place: next })
+    }
+  }
+}
+
+// Absences begin and end with no change of plans, so this runs at startup and each midnight.
+pub fn start_day(edit tx: Tx) {
+  turn = access.take_turn(edit tx)
+  reroute(edit tx, turn)
+}
+
+pub fn start_each_day() {
+  jobs_sql.daily("start the day", settings.Given<Zone>.get(), start_day)
+}
