@@ -9,5 +9,5 @@ limits src/main.stet
   // One file says which rows a statement can reach.
   only src/access may use server/tables
   only src/plans may use src/access.all_absences, src/access.all_stand_ins
-  only src/dispatch may use src/access.open_requests
+  only src/dispatch, src/decisions may use src/access.open_requests
   nobody may use db.unchecked

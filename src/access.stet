@@ -227,7 +227,8 @@ pub fn own_requests(writer: Writer) -> sql.Writable<Requests, sql.Everyone> {
   Requests.rows().restrict_to("author_id = {writer.viewer.id}")
 }
 
-// Everyone's, to move them. package.stet lets only dispatch.stet call this.
+// Everyone's, to move or close them. package.stet lets only dispatch.stet and decisions.stet call
+// this.
 pub fn open_requests(_: Turn) -> sql.Writable<Requests, sql.Everyone> {
   Requests.rows().where("status in ('waiting', 'exception')")
 }

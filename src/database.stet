@@ -1,5 +1,6 @@
 // The tables, and the rules that the database keeps whichever route or job writes to them.
 import server/db
+import server/db_rules
 import server/idempotency_sql
 import server/jobs_sql
 
@@ -94,5 +95,22 @@ pub Migrations is db.Schema {
         """,
     ),
     jobs_sql.create_calls_table,
+    db.step(
+      "close_requests",
+      """
+        alter table request
+          add column closed_by bigint references employee,
+          add column note text,
+          add constraint closed_by_someone check (
+            (status in ('waiting', 'exception')) = (closed_by is null)),
+          add constraint not_approved_by_author check (status <> 'approved' or closed_by <> author_id)
+        """,
+    ),
+    db_rules.on_update("closed_is_final", "request", "old.status in ('waiting', 'exception')"),
+    db_rules.on_update(
+      "approved_by_holder",
+      "request",
+      "new.status <> 'approved' or (old.status = 'waiting' and new.closed_by = old.holder_id)",
+    ),
   ]
 }

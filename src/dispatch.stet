@@ -4,7 +4,7 @@ import sql { Row }
 import zone { Zone }
 import server/db { Tx }
 import server/jobs_sql
-import ./access { Turn }
+import ./access { Requests, Turn }
 import ./days
 import ./money { Amount }
 import ./places { Place }
@@ -24,8 +24,15 @@ data Placed is Row { id: Int, place: Place }
 
 // Whatever changes an employee, an absence or a stand-in calls this in the same transaction, so the
 // change and the moves are saved together.
-pub fn reroute(edit tx: Tx, turn: Turn) {
-  (requests, today) = (access.open_requests(turn), days.today())
+pub fn reroute(edit tx: Tx, turn: Turn) { reroute_rows(edit tx, access.open_requests(turn)) }
+
+// This does nothing unless `id` is an open request's.
+pub fn reroute_one(edit tx: Tx, turn: Turn, id: Int) {
+  reroute_rows(edit tx, access.open_requests(turn).where("id = {id}"))
+}
+
+fn reroute_rows(edit tx: Tx, requests: sql.Writable<Requests, sql.Everyone>) {
+  today = days.today()
   current_plans = plans.load(edit tx, today, today)
   open = tx.all<Open>("""
     select request.id, author_id, employee.approver_id, kind_id, amount,

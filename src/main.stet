@@ -12,6 +12,7 @@ import server/http
 import ./absences
 import ./access { Role }
 import ./database
+import ./decisions
 import ./dispatch
 import ./employees
 import ./kinds
@@ -24,6 +25,7 @@ fn add_routes(edit router: http.Router<Text>) {
   absences.add_routes(edit router)
   stand_ins.add_routes(edit router)
   requests.add_routes(edit router)
+  decisions.add_routes(edit router)
   router.background(dispatch.start_each_day)
   router.health("/healthz", () => true)
 }

@@ -2,6 +2,7 @@
 // clock starts on Monday 2027-03-01, just after 09:00 UTC.
 import json
 import keys { FakeKeys }
+import sql
 import tasks
 import server/db { Schema }
 import server/scenarios {
@@ -431,5 +432,119 @@ test "requests made while two people go away all end with the one who is left" {
     }))
 
     expect cy.client.get("/inbox").int_at("items.size") == 3
+  })
+}
+
+// ## Decisions
+
+fn decide(client: TestClient, request_id: Int, decision: Str) -> Reply {
+  client.post("/requests/{request_id}/decision", json.object().put("decision", decision).finish())
+}
+
+test "only the holder decides, and the decision is final" {
+  with_team(team => {
+    Team { ann, bo, cy, eve, travel } = team
+    ann_is_away = ann.goes_away()
+    _ = ann.names(bo, 300)
+    (id, other_id) = (eve.asks(travel), eve.asks(travel))
+    for decision in ["approve", "reject"] {
+      for client in [eve.client, ann.client, admin()] {
+        expect decide(client, id, decision).status() == 403
+      }
+
+      expect decide(cy.client, id, decision).status() == 404
+    }
+
+    approved = bo.client.post("/requests/{id}/decision", `{"decision":"approve","note":"Have fun"}`)
+    expect approved.int_at("closed_by") == bo.id and approved.text_at("note") == "Have fun"
+    expect decide(bo.client, other_id, "reject").status() == 200
+    expect decide(bo.client, id, "reject").status() == 409
+    expect decide(eve.client, id, "withdraw").status() == 409
+
+    expect ann.client.delete("/absences/{ann_is_away}").status() == 204
+    expect ann.client.get("/requests/{id}").json_at("place")
+      == `{"status":"approved","holder_id":null,"chain":[2,3],"chain_limit":300.00,"reason":null}`
+    expect place_of(other_id) == "rejected"
+  })
+}
+
+test "only the author withdraws, and a manager can reject an exception but not approve it" {
+  with_team(team => {
+    Team { ann, eve, travel, .. } = team
+    (id, exception_id) = (eve.asks(travel), eve.asks(travel, 5000))
+    expect decide(ann.client, id, "withdraw").status() == 403
+    expect decide(admin(), id, "withdraw").status() == 403
+    expect decide(eve.client, id, "withdraw").text_at("place.status") == "withdrawn"
+
+    expect decide(ann.client, exception_id, "approve").status() == 403
+    expect decide(ann.client, exception_id, "reject").status() == 403
+    expect decide(admin(), exception_id, "approve").status() == 403
+    expect decide(admin(), exception_id, "reject").text_at("place.status") == "rejected"
+  })
+}
+
+test "yesterday's stand-in can't approve, even before the midnight job has run" {
+  with_team(team => {
+    Team { ann, bo, eve, travel, .. } = team
+    _ = (ann.goes_away(1, 1), ann.names(bo))
+    id = eve.asks(travel)
+    move_clock(day)
+    expect place_of(id) == "bo"
+    expect decide(bo.client, id, "approve").status() == 404
+    expect decide(ann.client, id, "approve").status() == 200
+  })
+}
+
+test "when a holder, an author and a returning approver act at once, one decision stands" {
+  with_team(team => {
+    Team { ann, bo, eve, travel, .. } = team
+    ann_is_away = ann.goes_away()
+    _ = ann.names(bo)
+    id = eve.asks(travel)
+    statuses = simulate(only: [], () => tasks.map_index(3, i => match i {
+      0 => decide(bo.client, id, "approve").status()
+      1 => decide(eve.client, id, "withdraw").status()
+      else => ann.client.delete("/absences/{ann_is_away}").status()
+    }))
+
+    expect statuses[2] == 204
+    if statuses[0] == 200 {
+      expect statuses[1] == 409 and place_of(id) == "approved"
+    } else {
+      expect statuses[0] is 404 | 409 and statuses[1] == 200 and place_of(id) == "withdrawn"
+    }
+  })
+}
+
+// Fails the scene unless the database refuses the statement by this rule.
+fn expect_refused(rule: Str, statement: sql.Statement) {
+  with db.Pool = db.new_pool(), db.Db = test_db.of_scene() {
+    _ = db.execute(statement) catch e {
+      expect e.operator_message().contains(rule)
+      return
+    }
+  }
+
+  expect false
+}
+
+test "the database refuses a write that breaks a rule" {
+  with_team(team => {
+    Team { ann, eve, travel, .. } = team
+    id = eve.asks(travel)
+    expect_refused("in_one_place", "update request set holder_id = null")
+    expect_refused("in_one_place", "update request set status = 'exception', reason = 'loops'")
+    expect_refused("not_with_author", "update request set holder_id = author_id")
+    expect_refused("within_limit", "update request set chain_limit = amount - 0.01")
+    expect_refused(
+      "not_approved_by_author",
+      "update request set status = 'approved', holder_id = null, closed_by = author_id",
+    )
+    expect_refused(
+      "approved_by_holder",
+      "update request set status = 'approved', holder_id = null, closed_by = 1",
+    )
+    expect decide(ann.client, id, "approve").status() == 200
+    expect_refused("closed_is_final", "update request set status = 'rejected'")
   })
 }

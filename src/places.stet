@@ -49,3 +49,43 @@ pub fn Place.of(take route: Route) -> Place {
     }
   }
 }
+
+// ## Closing a request
+
+pub type Decision = approve | reject | withdraw
+pub Decision is Json
+
+pub type Refusal = already_closed | not_yours
+
+// Who is deciding.
+pub data Decider { id: Int, is_author: Bool, is_manager: Bool }
+
+// Returns the request's last place. It keeps its chain and limit, as the record of who could
+// decide.
+pub fn Place.closed(self, decision: Decision, decider: Decider) -> Place {
+  claim if succeeds {
+    @status is :waiting | :exception
+      and result.holder_id is none
+      and result.status == match decision {
+        :approve => Status.approved
+        :reject => Status.rejected
+        :withdraw => Status.withdrawn
+      }
+  }
+
+  // Nobody but the holder approves, not even a manager, and the holder always can.
+  claim if decision is :approve {
+    succeeds == (@status is :waiting and @holder_id == some(decider.id))
+  }
+
+  if @status is not (:waiting | :exception) { fail Refusal.already_closed }
+  is_holder = @status is :waiting and @holder_id == some(decider.id)
+  (is_allowed, status) = match decision {
+    :approve => (is_holder, Status.approved)
+    :reject => (is_holder or (@status is :exception and decider.is_manager), Status.rejected)
+    :withdraw => (decider.is_author, Status.withdrawn)
+  }
+
+  if not is_allowed { fail Refusal.not_yours }
+  Place { ..self, status, holder_id: none, reason: none }
+}

@@ -38,6 +38,8 @@ pub data Request {
   description: Text,
   created_at: Moment,
   place: Place,
+  closed_by: Int?,
+  note: Text?,  // From whoever closed it
 }
 
 pub Request is Json { writes_null = true }
