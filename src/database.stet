@@ -112,5 +112,13 @@ pub Migrations is db.Schema {
       "request",
       "new.status <> 'approved' or (old.status = 'waiting' and new.closed_by = old.holder_id)",
     ),
+    db.step(
+      "assign_requests",
+      """
+        alter table request
+          add column assigned_approver_id bigint references employee
+            check (assigned_approver_id <> author_id)
+        """,
+    ),
   ]
 }

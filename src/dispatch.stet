@@ -35,7 +35,8 @@ fn reroute_rows(edit tx: Tx, requests: sql.Writable<Requests, sql.Everyone>) {
   today = days.today()
   current_plans = plans.load(edit tx, today, today)
   open = tx.all<Open>("""
-    select request.id, author_id, employee.approver_id, kind_id, amount,
+    select request.id, author_id, kind_id, amount,
+      coalesce(assigned_approver_id, employee.approver_id) as approver_id,
       status, holder_id, chain, chain_limit, reason
     from {requests} join {access.employees()} on employee.id = author_id
     order by request.id

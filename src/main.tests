@@ -548,3 +548,47 @@ test "the database refuses a write that breaks a rule" {
     expect_refused("closed_is_final", "update request set status = 'rejected'")
   })
 }
+
+// ## The exception queue
+
+fn assign(client: TestClient, request_id: Int, approver_id: Int) -> Reply {
+  client.post(
+    "/requests/{request_id}/assign",
+    json.object().put("approver_id", approver_id).finish(),
+  )
+}
+
+test "an exception stays with the approver whom a manager gives it, and follows their stand-ins" {
+  with_team(team => {
+    Team { ann, bo, cy, eve, travel } = team
+    ann_is_away = ann.goes_away()
+    id = eve.asks(travel)
+    expect assign(ann.client, id, bo.id).status() == 403
+    expect assign(admin(), id, bo.id).int_at("place.holder_id") == bo.id
+    expect assign(admin(), id, cy.id).text_at("code") == "not_an_exception"
+    expect admin().get("/exceptions").int_at("items.size") == 0
+
+    expect ann.client.delete("/absences/{ann_is_away}").status() == 204 and place_of(id) == "bo"
+    _ = (bo.goes_away(), bo.names(cy))
+    expect decide(cy.client, id, "approve").json_at("place.chain") == "[3,4]"
+  })
+}
+
+test "assigning gets round no rule" {
+  with_team(team => {
+    Team { ann, bo, cy, eve, travel } = team
+    (meg, junior) = (hire("meg", role: "manager"), hire("junior", limit: 99))
+    _ = (ann.goes_away(), bo.goes_away(), bo.names(eve))
+    id = eve.asks(travel, 100)
+    expect assign(admin(), id, eve.id).text_at("code") == "own_approver"
+    expect assign(admin(), id, 99).status() == 400
+    expect assign(admin(), id, junior.id).text_at("code") == "still_stuck"
+    expect assign(admin(), id, bo.id).text_at("code") == "still_stuck"
+    expect admin().get("/requests/{id}").json_at("assigned_approver_id") == "null"
+    expect assign(meg.client, id, meg.id).status() == 200 and place_of(id) == "meg"
+
+    megs_own = meg.asks(travel)
+    expect assign(meg.client, megs_own, cy.id).text_at("code") == "own_request"
+    expect assign(admin(), megs_own, cy.id).status() == 200
+  })
+}

@@ -37,6 +37,7 @@ pub data Request {
   amount: Amount,
   description: Text,
   created_at: Moment,
+  assigned_approver_id: Int?,  // Chosen by a manager, in place of the author's approver
   place: Place,
   closed_by: Int?,
   note: Text?,  // From whoever closed it
