@@ -1,0 +1,74 @@
+import random
+import ./money { Limit, Money }
+import ./routing { Period, Person, StandIn }
+
+const day = Date { year: 2027, month: 3, day: 15 }
+const all_day = Period { first_day: day, last_day: day }
+
+fn names(stand_in_id: Int, limit: Limit = 1000, kind_id: Int? = none) -> StandIn {
+  StandIn { stand_in_id, period: all_day, kind_id, limit }
+}
+
+// Person 1 is away, and approves for 2, 3 and 4. The kinds are 1 and 2.
+fn gaps_with(stand_ins: List<StandIn>, most: Amount = 5000) -> List<Gap> {
+  var plans = Plans()
+  plans[1] = Person { limit: 1000, absences: [all_day], stand_ins }
+  for id in 2..=5 { plans[id] = Person { limit: 1000 } }
+  gaps_of(plans, day, Team { approver_id: 1, author_ids: [2, 3, 4] }, [1, 2], most)
+}
+
+const no_cover = Gap {
+  approver_id: 1,
+  author_ids: [2, 3, 4],
+  kind_ids: [1, 2],
+  from_amount: 0.01,
+  reason: :no_stand_in,
+  chain: [1],
+}
+
+expect gaps_with([]) == [no_cover]
+expect gaps_with([names(5)]) == []
+expect gaps_with([names(5, kind_id: 1)]) == [Gap { ..no_cover, kind_ids: [2] }]
+expect gaps_with([names(5, 300)]) == [Gap { ..no_cover, from_amount: 300.01, reason: :over_limit }]
+expect gaps_with([names(5, 300)], most: 300) == []
+expect gaps_with([names(2), names(3)]) == []
+
+expect gaps_with([names(2)])
+  == [Gap { ..no_cover, author_ids: [2], reason: :reaches_author, chain: [1, 2] }]
+
+// The offices are small and their limits are a few cents, so that every request can be tried.
+test "a request is in a gap exactly if routing leaves it stuck" (seed: u64) {
+  var rng = random.new(seed), plans = Plans()
+  for id in 1..=6 {
+    stand_ins = List.filled_by(rng.below(4), _ => {
+      names(
+        1 + rng.below(7),
+        Money.units(1 + rng.below(5)),
+        if rng.below(3) == 0 { 1 + rng.below(2) } else { none },
+      )
+    })
+
+    absences: List<Period> = if id == 1 or rng.below(2) == 0 { [all_day] } else { [] }
+    plans[id] = Person {
+      limit: Money.units(if id == 1 { 4 } else { rng.below(7) }),
+      absences,
+      stand_ins,
+    }
+  }
+
+  gaps = gaps_of(plans, day, Team { approver_id: 1, author_ids: [2, 3, 4, 5, 6] }, [1, 2], 1000)
+  for author_id in 2..=6 {
+    for kind_id in 1..=2 {
+      matching = gaps.filter(gap => gap.author_ids.has(author_id) and gap.kind_ids.has(kind_id))
+      expect matching.size <= 1
+      for cents in 1..=4 {
+        amount: Amount = Money.units(cents)
+        route = routing.route(plans, day, Purchase { author_id, approver_id: 1, kind_id, amount })
+        expect (route is :stuck(_)) == matching.any(gap => gap.from_amount <= amount)
+        if matching.first() is some(gap) and gap.from_amount == amount {
+          expect route == :stuck(DeadEnd { reason: gap.reason, chain: gap.chain })
+        }
+      }
+    }
+  }
+}
