@@ -11,13 +11,28 @@ import ./places { Place }
 import ./plans
 import ./routing { Purchase }
 
-data Open is Row {
+// An open request, with the approver that its chain starts from.
+pub data Open is Row {
   id: Int,
   author_id: Int,
   approver_id: Int?,
   kind_id: Int,
   amount: Amount,
   place: Place,
+}
+
+pub fn Open.purchase(self) -> Purchase {
+  Purchase { author_id: @author_id, approver_id: @approver_id, kind_id: @kind_id, amount: @amount }
+}
+
+pub fn read_open(edit tx: Tx, requests: sql.Rows<Requests>) -> List<Open> {
+  tx.all<Open>("""
+    select request.id, author_id, kind_id, amount,
+      coalesce(assigned_approver_id, employee.approver_id) as approver_id,
+      status, holder_id, chain, chain_limit, reason
+    from {requests} join {access.employees()} on employee.id = author_id
+    where status in ('waiting', 'exception') order by request.id
+    """)
 }
 
 data Placed is Row { id: Int, place: Place }
@@ -34,19 +49,10 @@ pub fn reroute_one(edit tx: Tx, turn: Turn, id: Int) {
 fn reroute_rows(edit tx: Tx, requests: sql.Writable<Requests, sql.Everyone>) {
   today = days.today()
   current_plans = plans.load(edit tx, today, today)
-  open = tx.all<Open>("""
-    select request.id, author_id, kind_id, amount,
-      coalesce(assigned_approver_id, employee.approver_id) as approver_id,
-      status, holder_id, chain, chain_limit, reason
-    from {requests} join {access.employees()} on employee.id = author_id
-    order by request.id
-    """)
-
-  for Open { id, author_id, approver_id, kind_id, amount, place } in open {
-    purchase = Purchase { author_id, approver_id, kind_id, amount }
-    next = Place.of(routing.route(current_plans, today, purchase))
-    if next != place {
-      tx.save(requests, Placed { id, place }, Placed { id, place: next })
+  for open in read_open(edit tx, requests.read_only()) {
+    place = Place.of(routing.route(current_plans, today, open.purchase()))
+    if place != open.place {
+      tx.save(requests, Placed { id: open.id, place: open.place }, Placed { id: open.id, place })
     }
   }
 }

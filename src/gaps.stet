@@ -47,6 +47,14 @@ pub fn gaps_of(plans: Plans, day: Date, team: Team, kind_ids: [Int], most: Amoun
   })
 }
 
+// Returns whether the approver could take this purchase, but is away, and nobody else can.
+pub fn is_uncovered(plans: Plans, day: Date, purchase: Purchase) -> Bool {
+  approver = plans.get(purchase.approver_id else return false) else return false
+  approver.is_away(day)
+    and purchase.amount <= approver.limit
+    and routing.route(plans, day, purchase) is :stuck(_)
+}
+
 // Authors fare the same as an outsider, unless they're on one of the outsider's chains.
 fn authors_by_shortfall(
   plans: Plans,

@@ -11,6 +11,7 @@ import server/db { Db }
 import server/http
 import ./absences
 import ./access { Role }
+import ./calendar
 import ./database
 import ./decisions
 import ./dispatch
@@ -26,6 +27,7 @@ fn add_routes(edit router: http.Router<Text>) {
   stand_ins.add_routes(edit router)
   requests.add_routes(edit router)
   decisions.add_routes(edit router)
+  calendar.add_routes(edit router)
   router.background(dispatch.start_each_day)
   router.health("/healthz", () => true)
 }

@@ -592,3 +592,65 @@ test "assigning gets round no rule" {
     expect assign(admin(), megs_own, cy.id).status() == 200
   })
 }
+
+// ## The calendar
+
+fn bad_days(query: Str = "") -> List<Text> {
+  calendar = admin().get("/calendar?{query}")
+  List.filled_by(calendar.int_at("days.size"), at => calendar.text_at("days.{at}.day"))
+}
+
+test "the calendar shows the days when a chain loops or runs out, and the requests at stake" {
+  with_team(team => {
+    Team { ann, bo, eve, travel, .. } = team
+    id = eve.asks(travel)
+    expect bad_days() == []
+    _ = (ann.goes_away(10, 14), ann.names(bo, last: 13), bo.goes_away(11, 11), bo.names(ann))
+    expect bad_days() == [march(11), march(14)]
+
+    calendar = admin().get("/calendar")
+    expect calendar.json_at("days.0.gaps")
+      == `[{"approver_id":2,"author_ids":[5],"kind_ids":[1],"from_amount":0.01,"reason":"loops","chain":[2,3,2]}]`
+    expect calendar.text_at("days.1.gaps.0.reason") == "no_stand_in"
+    expect calendar.json_at("days.1.request_ids") == "[{id}]"
+    expect calendar.json_at("without_approver") == "[1,2,3,4]"
+    expect place_of(id) == "ann"
+
+    expect bad_days("from={march(11)}&days=3") == [march(11)]
+    expect bad_days("from={march(12)}&days=3") == [march(14)]
+  })
+}
+
+test "the calendar says from what amount, and can leave out larger requests" {
+  with_team(team => {
+    Team { ann, bo, eve, travel, .. } = team
+    _ = (ann.goes_away(2, 2), ann.names(bo, 300), eve.asks(travel, 300), eve.asks(travel, 1001))
+    id = eve.asks(travel, 301)
+    calendar = admin().get("/calendar")
+    expect calendar.json_at("days.0.gaps.0.from_amount") == "300.01"
+    expect calendar.json_at("days.0.request_ids") == "[{id}]"
+    expect bad_days("amount=300") == [] and bad_days("amount=300.01") == [march(2)]
+  })
+}
+
+test "the calendar follows a request to the approver whom a manager gave it" {
+  with_team(team => {
+    Team { bo, cy, travel, .. } = team
+    id = bo.asks(travel)
+    _ = (assign(admin(), id, cy.id), cy.goes_away(7, 7))
+    expect admin().get("/calendar").json_at("days")
+      == `[{"day":"2027-03-07","gaps":[],"request_ids":[1]}]`
+  })
+}
+
+test "the calendar is for managers, and for up to a year of days to come" {
+  with_team(team => {
+    expect team.ann.client.get("/calendar").status() == 403
+    for query in ["from=2027-02-28", "days=0", "days=367", "from=9999-12-31&days=2"] {
+      expect admin().get("/calendar?{query}").status() == 400
+    }
+
+    expect admin().get("/calendar?days=366").text_at("last_day") == "2028-02-29"
+    expect bad_days("from=9999-12-31&days=1") == []
+  })
+}

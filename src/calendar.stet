@@ -1,0 +1,98 @@
+// The managers' calendar of the days when a chain loops or runs out.
+import error
+import json { Json }
+import sql { Row }
+import time { Date }
+import server/db { Tx }
+import server/http
+import server/verbs { Verbs }
+import ./access { Overseer }
+import ./days
+import ./dispatch { Open }
+import ./gaps { Gap, Team }
+import ./money { Amount }
+import ./plans
+import ./routing { Plans }
+
+pub fn add_routes(edit router: http.Router<Text>) {
+  router.with(http.Options { slow: :finish }, group => group.read("GET /calendar", show_calendar))
+}
+
+type DayCount = Int where 1 <= it <= 366
+
+// `amount` leaves out the gaps that only larger requests would fall into.
+data Wanted is http.Query {
+  from: Date? = none,
+  days: DayCount = 90,
+  amount: Amount = money.max_amount,
+}
+
+data Calendar is Json {
+  first_day: Date,
+  last_day: Date,
+  days: List<BadDay>,
+  without_approver: List<Int>,  // Employees whose new requests are stuck whatever the day
+}
+
+// `request_ids` are the requests that would be stuck for lack of cover, if they're still open then.
+data BadDay is Json { day: Date, gaps: List<Gap>, request_ids: List<Int> }
+
+data Member is Row { id: Int, approver_id: Int? }
+
+// All that the calendar is worked out from, as it was at one moment.
+data Office { plans: Plans, members: List<Member>, kind_ids: List<Int>, open: List<Open> }
+
+fn show_calendar(overseer: Overseer, request: http.Request, wanted: Wanted) -> Calendar {
+  today = days.today()
+  first_day = wanted.from else today
+  error.check(first_day >= today, "The calendar begins today or later.", code: "in_the_past")
+  last_day =
+    error.check_field("days", first_day.plus_days(wanted.days - 1), "goes past the year 9999")
+
+  office = db.snapshot(tx => Office {
+    plans: plans.load(edit tx, first_day, last_day),
+    members: tx.all<Member>(
+      "select id, approver_id from {access.employees()} where not has_left order by id"
+    ),
+    kind_ids: tx.all<Int>("select id from {access.kinds()} order by id"),
+    open: dispatch.read_open(edit tx, access.visible_requests(overseer.viewer)),
+  })
+
+  request.compute(() => calendar_of(office, first_day, last_day, wanted.amount))
+}
+
+fn calendar_of(office: Office, first_day: Date, last_day: Date, most: Amount) -> Calendar {
+  var teams = Map<Int, Team>(), without_approver = List<Int>()
+  for member in office.members {
+    if member.approver_id is some(approver_id)
+        and office.plans.get(approver_id) is some(approver)
+        and approver.limit > 0 {
+      teams.get_or_insert(approver_id, Team { approver_id, author_ids: [] }).author_ids
+        .push(member.id)
+    } else {
+      without_approver.push(member.id)
+    }
+  }
+
+  var bad_days = List<BadDay>()
+  for day in first_day.through(last_day) {
+    var found = List<Gap>()
+    for _, team in teams {
+      found.append(gaps.gaps_of(office.plans, day, team, office.kind_ids, most))
+    }
+
+    request_ids = office.open.filter_map(open => {
+      if open.amount <= most and gaps.is_uncovered(office.plans, day, open.purchase()) {
+        open.id
+      } else {
+        none
+      }
+    })
+
+    if not found.is_empty() or not request_ids.is_empty() {
+      bad_days.push(BadDay { day, gaps: found, request_ids })
+    }
+  }
+
+  Calendar { first_day, last_day, days: bad_days, without_approver }
+}
