@@ -4,6 +4,7 @@ import json
 import keys { FakeKeys }
 import sql
 import tasks
+import server/access_test { Customer }
 import server/db { Schema }
 import server/scenarios {
   Reply, TestClient, anonymous, as_user, becomes_true, consistently, day, kill, move_clock, start,
@@ -653,4 +654,74 @@ test "the calendar is for managers, and for up to a year of days to come" {
     expect admin().get("/calendar?days=366").text_at("last_day") == "2028-02-29"
     expect bad_days("from=9999-12-31&days=1") == []
   })
+}
+
+// ## Every route, as every kind of caller
+
+fn set_up_office(name: Str) -> Customer {
+  approver = hire("{name} approver")
+  (author, bystander) = (hire("{name} author", approver_id: approver.id), hire("{name} bystander"))
+  (stand_in, kind_id) = (hire("{name} stand-in"), add_kind("{name} travel"))
+  _ = (
+    approver.goes_away(10, 12),
+    approver.names(stand_in),
+    author.goes_away(),
+    author.names(stand_in),
+  )
+  secret =
+    json.object().put("kind_id", kind_id).put("amount", 5).put("description", "{name} secret")
+  _ = author.client.post("/requests", secret.finish())
+  _ = (author.asks(kind_id), decide(author.client, author.asks(kind_id), "withdraw"))
+  _ = assign(admin(), stand_in.asks(kind_id), approver.id)
+  _ = (stand_in.asks(kind_id), decide(approver.client, author.asks(kind_id), "approve"))
+
+  // Each list gets a second page, so that its cursor is tried too.
+  _ = (approver.goes_away(20, 21), approver.names(author), add_kind("{name} software"))
+  for path in ["/absences", "/employees", "/inbox", "/kinds", "/requests", "/stand-ins"] {
+    first = approver.client.get("{path}?limit=1")
+    second = approver.client.get("{path}?limit=1&after={first.text_at("next")}")
+    expect second.int_at("items.0.id") != first.int_at("items.0.id")
+  }
+
+  Customer {
+    people: [approver.client, author.client, bystander.client],
+    staff: [admin()],
+    staff_only: [
+      "POST /employees", "/employees/:id", "/employees/:id/token", "POST /kinds", "/exceptions",
+      "/calendar", "/requests/:id/assign",
+    ],
+    never_changes: [
+      ([bystander.client], "select * from absence where employee_id <> {bystander.id}"),
+      ([bystander.client], "select * from stand_in where employee_id <> {bystander.id}"),
+      ([bystander.client], "select * from request where author_id <> {bystander.id}"),
+      ([approver.client, author.client], "select employee::text from employee"),
+      (
+        [author.client],
+        "select id from request where status = 'approved' and author_id = {author.id}",
+      ),
+    ],
+    never_sees: [
+      (
+        [bystander.client],
+        "select description from request where author_id = {author.id} and description like '%secret'",
+      ),
+    ],
+  }
+}
+
+// This finds each route by itself. The two "customers" are teams in one office.
+test "each route keeps one team's plans and requests from another" {
+  set_time_limit(5m)
+  access_test.run(
+    with_server,
+    set_up_office,
+    [
+      :shared("GET /employees"),
+      :shared("GET /kinds"),
+      :shared_input("POST /requests", "kind_id"),
+      :shared_input("POST /stand-ins", "kind_id"),
+      :shared_input("POST /stand-ins", "stand_in_id"),
+    ],
+    read_rows: test_db.rows,
+  )
 }
