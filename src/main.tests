@@ -2,6 +2,7 @@
 // clock starts on Monday 2027-03-01, just after 09:00 UTC.
 import json
 import keys { FakeKeys }
+import random
 import sql
 import tasks
 import server/access_test { Customer }
@@ -11,6 +12,7 @@ import server/scenarios {
   wait,
 }
 import server/test_db
+import ./money
 
 with scenarios
 
@@ -724,4 +726,182 @@ test "each route keeps one team's plans and requests from another" {
     ],
     read_rows: test_db.rows,
   )
+}
+
+// ## The server against a plain model
+// The model is written from the spec and NOTES.md, and calls none of the server's code. It tries
+// every chain. People are numbered from 0, and days are days of March.
+
+const staff_count = 4
+
+data ModelAbsence { id: Int, who: Int, first: Int, last: Int }
+data ModelStandIn { id: Int, who: Int, to: Int, first: Int, last: Int, kind: Int?, limit: Int }
+data ModelRequest { id: Int, author: Int, kind: Int, amount: Int }
+
+data Model {
+  limits: List<Int>,
+  approvers: List<Int>,
+  absences: List<ModelAbsence> = [],
+  stand_ins: List<ModelStandIn> = [],
+  open: List<ModelRequest> = [],
+  today: Int = 1,
+}
+
+fn Model.is_away(self, who: Int, on: Int) -> Bool {
+  @absences.any(absence => absence.who == who and absence.first <= on <= absence.last)
+}
+
+// Every chain that could take the request on that day, with the smallest limit along it.
+fn Model.chains(self, request: ModelRequest, on: Int) -> List<(List<Int>, Int)> {
+  approver = @approvers[request.author]
+  var pending: List<(List<Int>, Int)> = [([approver], @limits[approver])]
+  var found = List<(List<Int>, Int)>()
+  while pending.pop() is some((chain, limit)) {
+    if limit < request.amount or chain.has(request.author) { continue }
+    end = chain[chain.size - 1]
+    if not @is_away(end, on) {
+      found.push((chain, limit))
+      continue
+    }
+
+    for named in @stand_ins {
+      if named.who != end or chain.has(named.to) or not (named.first <= on <= named.last) {
+        continue
+      }
+
+      if named.kind is some(kind) and kind != request.kind { continue }
+      pending.push((chain + [named.to], min(limit, min(named.limit, @limits[named.to]))))
+    }
+  }
+
+  found
+}
+
+// The admin is employee 1, so the model's people follow.
+fn employee_id(who: Int) -> Int { who + 2 }
+
+fn Model.expect_places(self) {
+  listed = admin().get("/requests")
+  for at in 0..listed.int_at("items.size") {
+    (id, place) = (listed.int_at("items.{at}.id"), "items.{at}.place")
+    request = @open.first_where(open => open.id == id) else {
+      expect listed.text_at("{place}.status") == "approved"
+      continue
+    }
+
+    chains = @chains(request, @today)
+    shortest = chains.map(((chain, _)) => chain.size).min() else {
+      expect listed.text_at("{place}.status") == "exception"
+      continue
+    }
+
+    expect chains.any(((chain, limit)) => {
+      chain.size == shortest
+        and listed.json_at("{place}.chain") == json.encode(chain.map(employee_id))
+        and listed.json_at("{place}.chain_limit") == "{limit}.00"
+        and listed.int_at("{place}.holder_id") == employee_id(chain[chain.size - 1])
+    })
+  }
+}
+
+data ShownGap is json.Json { author_ids: List<Int>, kind_ids: List<Int>, from_amount: money.Money }
+data ShownDay is json.Json { day: Text, gaps: List<ShownGap>, request_ids: List<Int> }
+
+fn Model.is_uncovered(self, request: ModelRequest, on: Int) -> Bool {
+  request.amount <= @limits[@approvers[request.author]] and @chains(request, on).is_empty()
+}
+
+fn Model.expect_calendar(self) {
+  shown = json.decode<List<ShownDay>>(admin().get("/calendar?days=4").json_at("days"))
+  for on in @today..@today + 4 {
+    entry = copy shown.first_where(each => each.day == march(on))
+      else ShownDay { day: march(on), gaps: [], request_ids: [] }
+    expect entry.request_ids == @open.filter(open => @is_uncovered(open, on)).map(open => open.id)
+    for author in 0..staff_count {
+      for kind in 1..=2 {
+        for amount in 1..=@limits[@approvers[author]] {
+          is_shown = entry.gaps.any(gap => {
+            gap.author_ids.has(employee_id(author))
+              and gap.kind_ids.has(kind)
+              and gap.from_amount.units <= amount * 100
+          })
+
+          expect is_shown == @is_uncovered(ModelRequest { id: 0, author, kind, amount }, on)
+        }
+      }
+    }
+  }
+}
+
+// Takes one random step, in both the server and the model.
+fn Model.step(edit self, edit rng: random.Rng, people: [Colleague]) {
+  who = rng.below(staff_count)
+  other = (who + 1 + rng.below(staff_count - 1)) % staff_count
+  first = @today + rng.below(3) / 2
+  last = first + rng.below(3)
+  (kind, size) = (1 + rng.below(2), 1 + rng.below(4))
+  match rng.below(16) {
+    0..=2 =>
+      @absences.push(ModelAbsence { id: people[who].goes_away(first, last), who, first, last })
+    3..=7 => {
+      only_kind: Int? = if rng.below(3) == 0 { kind } else { none }
+      id = people[who].names(people[other], size + 1, only_kind, first, last)
+      @stand_ins.push(ModelStandIn {
+        id,
+        who,
+        to: other,
+        first,
+        last,
+        kind: only_kind,
+        limit: size + 1,
+      })
+    }
+    8 | 9 =>
+      @open.push(ModelRequest { id: people[who].asks(kind, size), author: who, kind, amount: size })
+    10 => if @absences.pop() is some(gone) {
+      expect people[gone.who].client.delete("/absences/{gone.id}").status() == 204
+    }
+    11 => if @stand_ins.pop() is some(gone) {
+      expect people[gone.who].client.delete("/stand-ins/{gone.id}").status() == 204
+    }
+    12 => {
+      body = json.object().put("spending_limit", size + 1).put("approver_id", employee_id(other))
+      expect change(people[who], body.finish()).status() == 200
+      @limits[who] = size + 1
+      @approvers[who] = other
+    }
+    13 => {
+      move_clock(day)
+      wait(15s)
+      @today += 1
+    }
+    else => if not @open.is_empty() {
+      at = rng.below(@open.size)
+      id = @open[at].id
+      is_holder = admin().get("/requests/{id}").json_at("place.holder_id") == "{employee_id(who)}"
+      expect (decide(people[who].client, id, "approve").status() == 200) == is_holder
+      if is_holder { @open.remove(at) }
+    }
+  }
+}
+
+test "the places and the calendar agree with a plain model after every step" {
+  set_time_limit(5m)
+  var rng = random.new(each(1..=8))
+  with_server(() => {
+    people = List.filled_by(staff_count, who => hire("person {who}", limit: 5))
+    _ = (add_kind("travel"), add_kind("software"))
+    var model = Model { limits: List.filled(staff_count, 5), approvers: [1, 0, 0, 1] }
+    for who, person in people {
+      body = json.object().put("approver_id", employee_id(model.approvers[who])).finish()
+      expect change(person, body).status() == 200
+      model.open.push(ModelRequest { id: person.asks(1, 2), author: who, kind: 1, amount: 2 })
+    }
+
+    for _ in 0..50 {
+      model.step(edit rng, people)
+      model.expect_places()
+      model.expect_calendar()
+    }
+  })
 }
