@@ -1,0 +1,183 @@
+#!/usr/bin/env python3
+"""Runs two copies of the built server on one database, for a large office whose people all act at
+once. Then it checks every request's place, the largest inputs and the quotas.
+
+EMPLOYEES and REQUESTS set the size.
+"""
+import datetime
+import http.client
+import json
+import os
+import random
+import socket
+import subprocess
+import threading
+import time
+from concurrent.futures import ThreadPoolExecutor
+
+ADMIN = "an admin token for this script"
+EMPLOYEES = int(os.environ.get("EMPLOYEES", 300))
+REQUESTS = int(os.environ.get("REQUESTS", 1000))
+PORTS = [int(os.environ["PORT"]), int(os.environ["PORT"]) + 1]
+MOST = 999_999_999_999.99
+
+# The office's zone is one where it's about noon, so no day ends during the run.
+NOW = datetime.datetime.now(datetime.timezone.utc)
+ZONE, TODAY = f"OFF{NOW.hour - 12}", NOW.date()
+
+local = threading.local()
+
+
+def day(offset):
+    return str(TODAY + datetime.timedelta(days=offset))
+
+
+def call(token, method, path, body=None, status=None):
+    if not hasattr(local, "connections"):
+        local.connections = [http.client.HTTPConnection("127.0.0.1", p, timeout=60) for p in PORTS]
+    connection = random.choice(local.connections)
+    headers = {"authorization": f"Bearer {token}", "content-type": "application/json"}
+    connection.request(method, path, None if body is None else json.dumps(body), headers)
+    reply = connection.getresponse()
+    text = reply.read()
+    assert reply.status == status if status else reply.status < 300, (path, reply.status, text)
+    return json.loads(text) if text else None
+
+
+def list_all(token, path):
+    page = call(token, "GET", path)
+    items = page["items"]
+    while page.get("next"):
+        page = call(token, "GET", f"{path}?after={page['next']}")
+        items += page["items"]
+    return items
+
+
+def timed(what, work):
+    began = time.monotonic()
+    result = work()
+    print(f"{what}: {time.monotonic() - began:.2f} s", flush=True)
+    return result
+
+
+def at_once(jobs):
+    with ThreadPoolExecutor(12) as pool:
+        return list(pool.map(lambda job: job(), jobs))
+
+
+def hire(name, limit, approver_id):
+    body = {"name": name, "role": "employee", "spending_limit": limit, "approver_id": approver_id}
+    person = call(ADMIN, "POST", "/employees", body)
+    return person | call(ADMIN, "POST", f"/employees/{person['id']}/token")
+
+
+def post(person, path, **body):
+    return lambda: call(person["token"], "POST", path, body)
+
+
+def check_places(people, away, named):
+    """Works out who each request can reach, and compares that with where the server has it."""
+    requests = list_all(ADMIN, "/requests")
+    assert len(requests) == REQUESTS
+    for request in requests:
+        author, amount, place = request["author_id"], request["amount"], request["place"]
+        reached, pending = set(), [people[author]["approver_id"]]
+        while pending:
+            who = pending.pop()
+            if who in (None, author) or who in reached or people[who]["spending_limit"] < amount:
+                continue
+            reached.add(who)
+            if who in away:
+                pending += [to for to, limit, kind in named[who]
+                            if limit >= amount and kind in (None, request["kind_id"])]
+        if reached - away:
+            assert place["holder_id"] in reached - away and place["chain_limit"] >= amount, request
+        else:
+            assert place["status"] == "exception", request
+
+
+def run_large_office():
+    rng = random.Random(1)
+    kinds = [call(ADMIN, "POST", "/kinds", {"name": f"kind {n}"})["id"] for n in range(20)]
+    staff = []
+    for n in range(EMPLOYEES):
+        approver_id = staff[(n - 1) // 10]["id"] if staff else None
+        staff.append(hire(f"person {n}", rng.choice([1000, 5000, 10000]), approver_id))
+    people = {person["id"]: person for person in staff}
+
+    # Everyone has three stand-ins, two holidays to come, and a week when the whole office is shut.
+    named, jobs = {id: [] for id in people}, []
+    for person in staff:
+        others = [id for id in rng.sample(list(people), 4) if id != person["id"]]
+        for to, kind in zip(others, [None, None, rng.choice(kinds)]):
+            limit = rng.choice([500, 2000, 10000])
+            named[person["id"]].append((to, limit, kind))
+            jobs.append(post(person, "/stand-ins", stand_in_id=to, first_day=day(0),
+                             last_day=day(400), kind_id=kind, spending_limit=limit))
+        for first, length in [(rng.randint(1, 350), 14), (rng.randint(1, 350), 14), (200, 7)]:
+            jobs.append(post(person, "/absences", first_day=day(first), last_day=day(first + length - 1)))
+    timed(f"{len(jobs)} plans", lambda: at_once(jobs))
+
+    # Requests race with the absences that move them.
+    away = {person["id"] for person in rng.sample(staff[:EMPLOYEES // 10], EMPLOYEES // 20)}
+    away |= {person["id"] for person in rng.sample(staff, EMPLOYEES // 10)}
+    jobs = [post(people[id], "/absences", first_day=day(0), last_day=day(0)) for id in away]
+    jobs += [post(rng.choice(staff), "/requests", kind_id=rng.choice(kinds),
+                  amount=rng.randint(1, 3000), description="supplies") for _ in range(REQUESTS)]
+    rng.shuffle(jobs)
+    timed(f"{REQUESTS} requests and {len(away)} absences", lambda: at_once(jobs))
+    check_places(people, away, named)
+
+    timed("one change of plans", post(staff[0], "/absences", first_day=day(9), last_day=day(9)))
+    calendar = timed("a year's calendar", lambda: call(ADMIN, "GET", "/calendar?days=366"))
+    assert {day(200 + n) for n in range(7)} <= {entry["day"] for entry in calendar["days"]}
+    return kinds[0]
+
+
+def try_largest_inputs(kind_id):
+    boss = hire("🧾" * 100, MOST, None)
+    author = hire("author", 0, boss["id"])
+    request = post(author, "/requests", kind_id=kind_id, amount=MOST, description="🧾" * 2000)()
+    closed = post(boss, f"/requests/{request['id']}/decision", decision="approve", note="🧾" * 2000)()
+    assert closed["place"]["status"] == "approved" and closed["place"]["chain_limit"] == MOST
+
+    period = {"first_day": day(500), "last_day": "9999-12-31"}
+    for path, quota, body in [
+        ("/absences", 400, period),
+        ("/stand-ins", 400, period | {"stand_in_id": boss["id"], "spending_limit": 1}),
+        ("/requests", 1000, {"kind_id": kind_id, "amount": 1, "description": "a pen"}),
+    ]:
+        timed(f"a quota of {path}", lambda: at_once([post(author, path, **body)] * quota))
+        assert call(author["token"], "POST", path, body, status=409)["code"] == "over_quota"
+
+    # A client that never finishes its body mustn't hold the turn that every write needs.
+    with socket.create_connection(("127.0.0.1", PORTS[0])) as slow:
+        slow.sendall((f"POST /absences HTTP/1.1\r\nhost: localhost\r\nauthorization: Bearer {ADMIN}\r\n"
+                      "content-type: application/json\r\ncontent-length: 99\r\n\r\n{").encode())
+        time.sleep(0.3)
+        began = time.monotonic()
+        call(ADMIN, "POST", "/kinds", {"name": "one more"})
+        assert time.monotonic() - began < 20
+
+
+def wait_for(port):
+    for _ in range(600):
+        try:
+            return socket.create_connection(("127.0.0.1", port)).close()
+        except ConnectionRefusedError:
+            time.sleep(0.1)
+    raise TimeoutError("the server didn't start")
+
+
+with open("server.log", "w") as log:
+    settings = os.environ | {"ADMIN_TOKEN": ADMIN, "TZ": ZONE}
+    servers = [subprocess.Popen([os.environ["PROGRAM"]], env=settings | {"PORT": str(port)}, stderr=log)
+               for port in PORTS]
+    try:
+        for port in PORTS:
+            wait_for(port)
+        try_largest_inputs(run_large_office())
+    finally:
+        for server in servers:
+            server.terminate()
+            server.wait()
