@@ -21,10 +21,15 @@ import ./requests
 import ./stand_ins
 
 fn add_routes(edit router: http.Router<Text>) {
-  employees.add_routes(edit router)
+  // A change of plans reroutes every open request, and a transaction can't pause. With 10,000
+  // requests and 2,000 people who are all away, that takes about a second.
+  router.with(http.Options { cpu: 10s }, group => {
+    employees.add_routes(edit group)
+    absences.add_routes(edit group)
+    stand_ins.add_routes(edit group)
+  })
+
   kinds.add_routes(edit router)
-  absences.add_routes(edit router)
-  stand_ins.add_routes(edit router)
   requests.add_routes(edit router)
   decisions.add_routes(edit router)
   calendar.add_routes(edit router)

@@ -77,7 +77,7 @@ def post(person, path, **body):
 
 def check_places(people, away, named):
     """Works out who each request can reach, and compares that with where the server has it."""
-    requests = list_all(ADMIN, "/requests")
+    requests = [request for request in list_all(ADMIN, "/requests") if request["author_id"] in people]
     assert len(requests) == REQUESTS
     for request in requests:
         author, amount, place = request["author_id"], request["amount"], request["place"]
@@ -131,7 +131,13 @@ def run_large_office():
     timed("one change of plans", post(staff[0], "/absences", first_day=day(9), last_day=day(9)))
     calendar = timed("a year's calendar", lambda: call(ADMIN, "GET", "/calendar?days=366"))
     assert {day(200 + n) for n in range(7)} <= {entry["day"] for entry in calendar["days"]}
-    return kinds[0]
+    try_largest_inputs(kinds[0])
+
+    # With everyone away, each request's search covers the whole office. Approvers go last.
+    jobs = [post(person, "/absences", first_day=day(0), last_day=day(0)) for person in reversed(staff)]
+    timed("everyone goes away", lambda: [job() for job in jobs])
+    timed("one more change of plans", post(staff[0], "/absences", first_day=day(9), last_day=day(9)))
+    check_places(people, set(people), named)
 
 
 def try_largest_inputs(kind_id):
@@ -176,7 +182,7 @@ with open("server.log", "w") as log:
     try:
         for port in PORTS:
             wait_for(port)
-        try_largest_inputs(run_large_office())
+        run_large_office()
     finally:
         for server in servers:
             server.terminate()
