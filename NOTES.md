@@ -16,3 +16,18 @@ SPEC.md is silent on these. Each has the answer that the program gives today.
 5. Only the person who holds a request approves it, and a decision is final.
 6. The calendar shows every day on which a chain loops or runs out, and no other.
 7. Nobody but me or an office manager changes my plans, and colleagues don't see requests that they have no part in.
+
+## Other rules
+- One server is one office, with one currency. Amounts are whole cents, up to 999,999,999,999.99, and a limit applies to each request by itself.
+- Absences and stand-ins cover whole days, including the first and the last. They may overlap, and can't be entered once they're over. Weekends and holidays are days like any other.
+- A stand-in acts only on days when the person who named them is away, and isn't asked to accept.
+- If several chains work, the shortest wins. Between chains of one length, each person's entry for that kind comes before one for every kind, then the lower limit, and then the newer entry.
+- If no chain works, the reason and chain shown are where each person's first usable choice leads.
+- A request goes back to its approver when they return, and follows its author to a new approver. An exception leaves the queue by itself once a chain can take it.
+- Lists may show yesterday's holder for some ten seconds after midnight. A decision always goes by today's.
+- An assigned request keeps its new approver, even after the usual one returns. Assigning is refused if nobody on the new chain could take it that day, or if it's the manager's own request.
+- Someone who has left can't sign in, holds nothing and passes nothing on. Their own open requests carry on.
+- Managers are trusted: they can change anyone's limit, approver or token, including their own.
+- Everyone can see each employee's name, role, limit and approver.
+- An amount over the approver's own limit isn't a gap on the calendar, since it's stuck whoever is away.
+- An employee may have 400 absences and 400 stand-in entries that aren't over, and 1,000 open requests.
