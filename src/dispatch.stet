@@ -49,12 +49,22 @@ pub fn reroute_one(edit tx: Tx, turn: Turn, id: Int) {
 fn reroute_rows(edit tx: Tx, requests: sql.Writable<Requests, sql.Everyone>) {
   today = days.today()
   current_plans = plans.load(edit tx, today, today)
+  var last_sent = Clock.monotonic()
   for open in read_open(edit tx, requests.read_only()) {
+    keep_alive(edit tx, edit last_sent)
     place = Place.of(routing.route(current_plans, today, open.purchase()))
     if place != open.place {
       tx.save(requests, Placed { id: open.id, place: open.place }, Placed { id: open.id, place })
     }
   }
+}
+
+// The database rolls back a transaction that's silent for 3 s, and with a whole office away, the
+// searches can take longer than that. The wait also lets this core answer other callers.
+fn keep_alive(edit tx: Tx, edit last_sent: MonotonicTime) {
+  if Clock.monotonic() - last_sent < 100ms { return }
+  _ = tx.one<Int>("select 1")
+  last_sent = Clock.monotonic()
 }
 
 // Absences begin and end with no change of plans, so this runs at startup and each midnight.

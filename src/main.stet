@@ -21,8 +21,8 @@ import ./requests
 import ./stand_ins
 
 fn add_routes(edit router: http.Router<Text>) {
-  // A change of plans reroutes every open request, and a transaction can't pause. With 10,000
-  // requests and 2,000 people who are all away, that takes about a second.
+  // A change of plans reroutes every open request. With 10,000 requests and 2,000 people who are
+  // all away, that takes up to five seconds.
   router.with(http.Options { cpu: 10s }, group => {
     employees.add_routes(edit group)
     absences.add_routes(edit group)

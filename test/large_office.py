@@ -4,75 +4,16 @@ once. Then it checks every request's place, the largest inputs and the quotas.
 
 EMPLOYEES and REQUESTS set the size.
 """
-import datetime
-import http.client
-import json
 import os
 import random
 import socket
-import subprocess
-import threading
 import time
-from concurrent.futures import ThreadPoolExecutor
 
-ADMIN = "an admin token for this script"
+from servers import ADMIN, PORTS, at_once, call, day, hire, list_all, post, running, timed
+
 EMPLOYEES = int(os.environ.get("EMPLOYEES", 300))
 REQUESTS = int(os.environ.get("REQUESTS", 1000))
-PORTS = [int(os.environ["PORT"]), int(os.environ["PORT"]) + 1]
 MOST = 999_999_999_999.99
-
-# The office's zone is one where it's about noon, so no day ends during the run.
-NOW = datetime.datetime.now(datetime.timezone.utc)
-ZONE, TODAY = f"OFF{NOW.hour - 12}", NOW.date()
-
-local = threading.local()
-
-
-def day(offset):
-    return str(TODAY + datetime.timedelta(days=offset))
-
-
-def call(token, method, path, body=None, status=None):
-    if not hasattr(local, "connections"):
-        local.connections = [http.client.HTTPConnection("127.0.0.1", p, timeout=60) for p in PORTS]
-    connection = random.choice(local.connections)
-    headers = {"authorization": f"Bearer {token}", "content-type": "application/json"}
-    connection.request(method, path, None if body is None else json.dumps(body), headers)
-    reply = connection.getresponse()
-    text = reply.read()
-    assert reply.status == status if status else reply.status < 300, (path, reply.status, text)
-    return json.loads(text) if text else None
-
-
-def list_all(token, path):
-    page = call(token, "GET", path)
-    items = page["items"]
-    while page.get("next"):
-        page = call(token, "GET", f"{path}?after={page['next']}")
-        items += page["items"]
-    return items
-
-
-def timed(what, work):
-    began = time.monotonic()
-    result = work()
-    print(f"{what}: {time.monotonic() - began:.2f} s", flush=True)
-    return result
-
-
-def at_once(jobs):
-    with ThreadPoolExecutor(12) as pool:
-        return list(pool.map(lambda job: job(), jobs))
-
-
-def hire(name, limit, approver_id):
-    body = {"name": name, "role": "employee", "spending_limit": limit, "approver_id": approver_id}
-    person = call(ADMIN, "POST", "/employees", body)
-    return person | call(ADMIN, "POST", f"/employees/{person['id']}/token")
-
-
-def post(person, path, **body):
-    return lambda: call(person["token"], "POST", path, body)
 
 
 def check_places(people, away, named):
@@ -166,24 +107,5 @@ def try_largest_inputs(kind_id):
         assert time.monotonic() - began < 20
 
 
-def wait_for(port):
-    for _ in range(600):
-        try:
-            return socket.create_connection(("127.0.0.1", port)).close()
-        except ConnectionRefusedError:
-            time.sleep(0.1)
-    raise TimeoutError("the server didn't start")
-
-
-with open("server.log", "w") as log:
-    settings = os.environ | {"ADMIN_TOKEN": ADMIN, "TZ": ZONE}
-    servers = [subprocess.Popen([os.environ["PROGRAM"]], env=settings | {"PORT": str(port)}, stderr=log)
-               for port in PORTS]
-    try:
-        for port in PORTS:
-            wait_for(port)
-        run_large_office()
-    finally:
-        for server in servers:
-            server.terminate()
-            server.wait()
+with running():
+    run_large_office()

@@ -1,0 +1,95 @@
+#!/usr/bin/env python3
+"""Has all 2,000 people in an office go away at midnight, with 10,000 requests open, and then tries
+each kind of write. Every limit is high, so each request's search covers the whole office.
+
+The rows are loaded by SQL, since making them through the routes takes minutes.
+"""
+import datetime
+
+from servers import ADMIN, TODAY, call, day, hire, post, running, sql, timed, wait_until
+
+EMPLOYEES, REQUESTS = 2000, 10_000
+FIRST, LAST = 2, EMPLOYEES + 1  # Employee 1 is the admin.
+MANAGER = {"token": ADMIN}
+
+
+def load_office():
+    # Each person names the next, so that chains reach everyone, and two others. The requests are
+    # stored as exceptions, and the server has to place them when it starts.
+    sql(f"""
+        select setseed(0.5);
+        insert into kind (name) select 'kind ' || n from generate_series(1, 20) n;
+        insert into employee (name, role, spending_limit, approver_id)
+          select 'person ' || id, 'employee', 10000,
+            case id when {FIRST} then {LAST} else {FIRST} + (id - {FIRST} - 1) / 10 end
+          from generate_series({FIRST}, {LAST}) id;
+        insert into stand_in (employee_id, stand_in_id, first_day, last_day, spending_limit)
+          select id, {FIRST} + (id - {FIRST} + case n when 1 then 1 else
+              1 + floor(random() * {EMPLOYEES - 1})::int end) % {EMPLOYEES},
+            '{day(0)}', '{day(9)}', 10000
+          from generate_series(1, 3) n, generate_series({FIRST}, {LAST}) id order by n, id;
+        insert into absence (employee_id, first_day, last_day)
+          select id, '{day(1)}', '{day(7)}' from generate_series({FIRST}, {LAST}) id order by id;
+        insert into request (author_id, kind_id, amount, description, status, chain, reason)
+          select {FIRST} + n % {EMPLOYEES}, 1 + floor(random() * 20), 1 + n % 2999, 'supplies',
+            'exception', '{{}}', 'no_approver'
+          from generate_series(0, {REQUESTS - 1}) n;
+        analyze employee, stand_in, absence, request
+        """)
+
+
+def zone_with_midnight_in(seconds):
+    """Returns a time zone in which TODAY ends that much later."""
+    midnight = datetime.datetime.combine(TODAY, datetime.time(), datetime.timezone.utc)
+    ahead = midnight + datetime.timedelta(days=1, seconds=-seconds) - datetime.datetime.now(midnight.tzinfo)
+    size = abs(int(ahead.total_seconds()))
+    sign = "-" if ahead.total_seconds() > 0 else "+"
+    return f"OFF{sign}{size // 3600}:{size // 60 % 60:02}:{size % 60:02}"
+
+
+def count(condition):
+    return int(sql(f"select count(*) from request where {condition}"))
+
+
+def signed_in(id):
+    return call(ADMIN, "POST", f"/employees/{id}/token")
+
+
+def decide(person, request_id, decision):
+    return post(person, f"/requests/{request_id}/decision", decision=decision)()["place"]["status"]
+
+
+def try_each_write():
+    author, temp = signed_in(FIRST), hire("temp", 10000, None)
+    request = timed("a new request", post(author, "/requests", kind_id=1, amount=5, description="tea"))
+    assert request["place"]["reason"] == "loops"
+    assert timed("a withdrawal", lambda: decide(author, request["id"], "withdraw")) == "withdrawn"
+    assert timed("a rejection", lambda: decide(MANAGER, 1, "reject")) == "rejected"
+    timed("an assignment", post(MANAGER, "/requests/2/assign", approver_id=temp["id"]))
+    assert timed("an approval", lambda: decide(temp, 2, "approve")) == "approved"
+
+    timed("a change of plans", post(author, "/absences", first_day=day(9), last_day=day(9)))
+    assert count("status = 'exception'") == REQUESTS - 2
+
+
+def bring_one_back():
+    """Every request but their own then has a chain, and each ends with the same person."""
+    back = LAST - 500
+    person, own = signed_in(back), count(f"author_id = {back}")
+    absence_id = call(ADMIN, "GET", f"/absences?employee_id={back}")["items"][0]["id"]
+    timed("one person returns", lambda: call(ADMIN, "DELETE", f"/absences/{absence_id}"))
+    assert count(f"holder_id = {back}") == REQUESTS - 2 - own
+    assert decide(person, 3, "approve") == "approved"
+
+
+with running():
+    load_office()
+with running():
+    assert count("status = 'waiting'") == REQUESTS
+
+zone = zone_with_midnight_in(5)
+with running(zone):
+    timed("the next day begins", lambda: wait_until("it's tomorrow", lambda: count("status = 'waiting'") == 0))
+with running(zone):  # Starting reroutes too.
+    try_each_write()
+    bring_one_back()

@@ -1,0 +1,104 @@
+"""What the scripts share: two copies of the built server on one database, and calls to them."""
+import contextlib
+import datetime
+import http.client
+import json
+import os
+import random
+import socket
+import subprocess
+import threading
+import time
+from concurrent.futures import ThreadPoolExecutor
+
+ADMIN = "an admin token for this script"
+PORTS = [int(os.environ["PORT"]), int(os.environ["PORT"]) + 1]
+PSQL = ["psql", os.environ["DATABASE_URL"], "-qAtX", "-v", "ON_ERROR_STOP=1"]
+
+# The office's zone is one where it's about noon, so no day ends during the run.
+NOW = datetime.datetime.now(datetime.timezone.utc)
+ZONE, TODAY = f"OFF{NOW.hour - 12}", NOW.date()
+
+local = threading.local()
+
+
+def day(offset):
+    return str(TODAY + datetime.timedelta(days=offset))
+
+
+def call(token, method, path, body=None, status=None):
+    if not hasattr(local, "connections"):
+        local.connections = [http.client.HTTPConnection("127.0.0.1", p, timeout=60) for p in PORTS]
+    connection = random.choice(local.connections)
+    headers = {"authorization": f"Bearer {token}", "content-type": "application/json"}
+    connection.request(method, path, None if body is None else json.dumps(body), headers)
+    reply = connection.getresponse()
+    text = reply.read()
+    assert reply.status == status if status else reply.status < 300, (path, reply.status, text)
+    return json.loads(text) if text else None
+
+
+def list_all(token, path):
+    page = call(token, "GET", path)
+    items = page["items"]
+    while page.get("next"):
+        page = call(token, "GET", f"{path}?after={page['next']}")
+        items += page["items"]
+    return items
+
+
+def timed(what, work):
+    began = time.monotonic()
+    result = work()
+    print(f"{what}: {time.monotonic() - began:.2f} s", flush=True)
+    return result
+
+
+def at_once(jobs):
+    with ThreadPoolExecutor(12) as pool:
+        return list(pool.map(lambda job: job(), jobs))
+
+
+def hire(name, limit, approver_id):
+    body = {"name": name, "role": "employee", "spending_limit": limit, "approver_id": approver_id}
+    person = call(ADMIN, "POST", "/employees", body)
+    return person | call(ADMIN, "POST", f"/employees/{person['id']}/token")
+
+
+def post(person, path, **body):
+    return lambda: call(person["token"], "POST", path, body)
+
+
+def sql(statements):
+    """Runs these on the servers' database, and returns what they print."""
+    return subprocess.check_output(PSQL + ["-c", statements], text=True).strip()
+
+
+def wait_until(what, is_done):
+    deadline = time.monotonic() + 90
+    while not is_done():
+        assert time.monotonic() < deadline, f"gave up waiting until {what}"
+        time.sleep(0.02)
+
+
+def is_listening(server, port):
+    assert server.poll() is None, "the server stopped"
+    with socket.socket() as probe:
+        return probe.connect_ex(("127.0.0.1", port)) == 0
+
+
+@contextlib.contextmanager
+def running(zone=ZONE):
+    settings = os.environ | {"ADMIN_TOKEN": ADMIN, "TZ": zone}
+    with open("server.log", "a") as log:
+        servers = [subprocess.Popen([os.environ["PROGRAM"]], env=settings | {"PORT": str(port)}, stderr=log)
+                   for port in PORTS]
+    try:
+        for server, port in zip(servers, PORTS):
+            wait_until("the server starts", lambda: is_listening(server, port))
+        yield
+    finally:
+        vars(local).clear()
+        for server in servers:
+            server.terminate()
+            server.wait()
