@@ -15,7 +15,8 @@ import ./plans
 import ./routing { Plans }
 
 pub fn add_routes(edit router: http.Router<Text>) {
-  router.with(http.Options { slow: :finish }, group => group.read("GET /calendar", show_calendar))
+  // With 2,000 people and 10,000 requests, each day on which everyone is away can take 6 s.
+  router.with(http.Options { time_limit: 10m }, group => group.read("GET /calendar", show_calendar))
 }
 
 type DayCount = Int where 1 <= it <= 366

@@ -2,14 +2,17 @@
 """Has all 2,000 people in an office go away at midnight, with 10,000 requests open, and then tries
 each kind of write. Every limit is high, so each request's search covers the whole office.
 
-The rows are loaded by SQL, since making them through the routes takes minutes.
+The rows are loaded by SQL, since making them through the routes takes minutes. CALENDAR_DAYS
+sets how much of their week away the calendar is asked for.
 """
 import datetime
+import os
 
 from servers import ADMIN, TODAY, call, day, hire, post, running, sql, timed, wait_until
 
 EMPLOYEES, REQUESTS = 2000, 10_000
 FIRST, LAST = 2, EMPLOYEES + 1  # Employee 1 is the admin.
+CALENDAR_DAYS = int(os.environ.get("CALENDAR_DAYS", 1))
 MANAGER = {"token": ADMIN}
 
 
@@ -59,6 +62,14 @@ def decide(person, request_id, decision):
     return post(person, f"/requests/{request_id}/decision", decision=decision)()["place"]["status"]
 
 
+def check_calendar():
+    calendar = timed("the calendar", lambda: call(ADMIN, "GET", f"/calendar?days={CALENDAR_DAYS}"))
+    assert [entry["day"] for entry in calendar["days"]] == [day(1 + n) for n in range(CALENDAR_DAYS)]
+    for entry in calendar["days"]:
+        assert len(entry["request_ids"]) == REQUESTS
+        assert len({id for gap in entry["gaps"] for id in gap["author_ids"]}) == EMPLOYEES
+
+
 def try_each_write():
     author, temp = signed_in(FIRST), hire("temp", 10000, None)
     request = timed("a new request", post(author, "/requests", kind_id=1, amount=5, description="tea"))
@@ -91,5 +102,6 @@ zone = zone_with_midnight_in(5)
 with running(zone):
     timed("the next day begins", lambda: wait_until("it's tomorrow", lambda: count("status = 'waiting'") == 0))
 with running(zone):  # Starting reroutes too.
+    check_calendar()
     try_each_write()
     bring_one_back()

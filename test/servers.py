@@ -28,7 +28,7 @@ def day(offset):
 
 def call(token, method, path, body=None, status=None):
     if not hasattr(local, "connections"):
-        local.connections = [http.client.HTTPConnection("127.0.0.1", p, timeout=60) for p in PORTS]
+        local.connections = [http.client.HTTPConnection("127.0.0.1", p, timeout=300) for p in PORTS]
     connection = random.choice(local.connections)
     headers = {"authorization": f"Bearer {token}", "content-type": "application/json"}
     connection.request(method, path, None if body is None else json.dumps(body), headers)
