@@ -1,13 +1,14 @@
 // Approving, rejecting and withdrawing requests, and handing out exceptions.
 import error
 import json { Json }
+import sql
 import server/db { Tx }
 import server/http
 import server/verbs { Verbs }
-import ./access { Manager, Writer }
+import ./access { Manager, Requests, Viewer, Writer }
 import ./dispatch
 import ./employees
-import ./places { Decider, Decision }
+import ./places { Decider, Decision, Place, Status }
 import ./requests { Request }
 
 pub fn add_routes(edit router: http.Router<Text>) {
@@ -19,7 +20,35 @@ type Note = Text where 1 <= it.char_count() <= 2000
 
 data NewDecision is Json { decision: Decision, note: Note? = none }
 
+spec fn may_close(viewer: Viewer, request: Request, status: Status) -> Bool {
+  is_holder = request.place.status is :waiting and request.place.holder_id == some(viewer.id)
+  is_queued = request.place.status is :exception
+  match status {
+    :approved => is_holder
+    :rejected => is_holder or (is_queued and viewer.role is :manager)
+    :withdrawn => viewer.id == request.author_id and (is_queued or request.place.status is :waiting)
+    :waiting | :exception => false
+  }
+}
+
 fn decide(writer: Writer, edit tx: Tx, id: Int, new: NewDecision) -> Request {
+  // What's saved is this request, closed in the caller's name by a decision that's theirs to make.
+  claim before Tx.save<Requests, sql.Everyone, Request>(_, _, open, closed) {
+    (last current_request(_, _, id) returned current and identical(current, open))
+      and may_close(writer.viewer, open, closed.place.status)
+      and closed.closed_by == some(writer.viewer.id)
+  }
+
+  // Nothing else about it changes, so it keeps its chain and limit.
+  claim before Tx.save<Requests, sql.Everyone, Request>(_, _, open, closed) {
+    identical(closed, Request {
+      ..open,
+      place: Place { ..open.place, status: closed.place.status, holder_id: none, reason: none },
+      closed_by: closed.closed_by,
+      note: new.note,
+    })
+  }
+
   request = current_request(edit tx, writer, id)
   viewer = writer.viewer
   decider = Decider {

@@ -60,8 +60,7 @@ pub type Refusal = already_closed | not_yours
 // Who is deciding.
 pub data Decider { id: Int, is_author: Bool, is_manager: Bool }
 
-// Returns the request's last place. It keeps its chain and limit, as the record of who could
-// decide.
+// Returns the request's last place.
 pub fn Place.closed(self, decision: Decision, decider: Decider) -> Place {
   claim if succeeds {
     @status is :waiting | :exception
@@ -76,6 +75,25 @@ pub fn Place.closed(self, decision: Decision, decider: Decider) -> Place {
   // Nobody but the holder approves, not even a manager, and the holder always can.
   claim if decision is :approve {
     succeeds == (@status is :waiting and @holder_id == some(decider.id))
+  }
+
+  // The holder may reject a request, and a manager may reject one that's in the queue.
+  claim if decision is :reject {
+    succeeds == match @status {
+      :waiting => @holder_id == some(decider.id)
+      :exception => decider.is_manager
+      :approved | :rejected | :withdrawn => false
+    }
+  }
+
+  // Its author may withdraw it for as long as it's open, and nobody else may.
+  claim if decision is :withdraw {
+    succeeds == (decider.is_author and @status is :waiting | :exception)
+  }
+
+  // Closing never rewrites the record of who could decide, and up to what amount.
+  claim if succeeds {
+    result.chain == @chain and result.chain_limit == @chain_limit
   }
 
   if @status is not (:waiting | :exception) { fail Refusal.already_closed }
