@@ -43,31 +43,34 @@ fn add_absence(writer: Writer, edit tx: Tx, new: NewAbsence) -> Created<Absence>
   employee_id = access.plans_owner(writer, new.employee_id)
   employees.check_current(edit tx, "employee_id", employee_id)
   days.check_period(new.first_day, new.last_day)
-  absence = row.required(tx.execute_one<Absence>("""
-    insert into {access.editable_absences(writer)} (employee_id, first_day, last_day)
-    values ({employee_id}, {new.first_day}, {new.last_day}) returning *
-    """))
-  check_quota(edit tx, writer, employee_id)
-  dispatch.reroute(edit tx, writer.turn)
-  Created(absence)
+  dispatch.change_plans(edit tx, writer.turn, same => {
+    absence = row.required(same.execute_one<Absence>("""
+      insert into {access.editable_absences(writer)} (employee_id, first_day, last_day)
+      values ({employee_id}, {new.first_day}, {new.last_day}) returning *
+      """))
+    check_quota(edit same, writer, employee_id)
+    Created(absence)
+  })
 }
 
 data NewDays is Json { first_day: Date, last_day: Date }
 
 fn move_absence(writer: Writer, edit tx: Tx, id: Int, new: NewDays) -> Absence {
   days.check_period(new.first_day, new.last_day)
-  absence = error.found(tx.execute_one<Absence>("""
-    update {access.editable_absences(writer)}
-    set first_day = {new.first_day}, last_day = {new.last_day} where id = {id} returning *
-    """))
-  check_quota(edit tx, writer, absence.employee_id)
-  dispatch.reroute(edit tx, writer.turn)
-  absence
+  dispatch.change_plans(edit tx, writer.turn, same => {
+    absence = error.found(same.execute_one<Absence>("""
+      update {access.editable_absences(writer)}
+      set first_day = {new.first_day}, last_day = {new.last_day} where id = {id} returning *
+      """))
+    check_quota(edit same, writer, absence.employee_id)
+    absence
+  })
 }
 
 fn remove_absence(writer: Writer, edit tx: Tx, id: Int) {
-  tx.must_change("delete from {access.editable_absences(writer)} where id = {id}")
-  dispatch.reroute(edit tx, writer.turn)
+  dispatch.change_plans(edit tx, writer.turn, same => {
+    same.must_change("delete from {access.editable_absences(writer)} where id = {id}")
+  })
 }
 
 // This follows the write, which a failure rolls back.

@@ -1,4 +1,5 @@
 // Keeps each open request where today's plans put it.
+import error
 import settings
 import sql { Row }
 import zone { Zone }
@@ -37,9 +38,21 @@ pub fn read_open(edit tx: Tx, requests: sql.Rows<Requests>) -> List<Open> {
 
 data Placed is Row { id: Int, place: Place }
 
-// Whatever changes an employee, an absence or a stand-in calls this in the same transaction, so the
-// change and the moves are saved together.
-pub fn reroute(edit tx: Tx, turn: Turn) { reroute_rows(edit tx, access.open_requests(turn)) }
+// Changes employees, absences or stand-ins, and moves the requests in the same transaction. A claim
+// in main.stet rules out any other way to change them.
+pub fn change_plans<T: Owned>(
+  edit tx: Tx,
+  turn: Turn,
+  change: fn(edit Tx) -> T fails error.Error,
+) -> T {
+  claim if succeeds { reroute returned _ }
+
+  changed = change(edit tx)
+  reroute(edit tx, turn)
+  changed
+}
+
+fn reroute(edit tx: Tx, turn: Turn) { reroute_rows(edit tx, access.open_requests(turn)) }
 
 // This does nothing unless `id` is an open request's.
 pub fn reroute_one(edit tx: Tx, turn: Turn, id: Int) {
@@ -69,6 +82,8 @@ fn keep_alive(edit tx: Tx, edit last_sent: MonotonicTime) {
 
 // Absences begin and end with no change of plans, so this runs at startup and each midnight.
 pub fn start_day(edit tx: Tx) {
+  claim if succeeds { reroute returned _ }
+
   turn = access.take_turn(edit tx)
   reroute(edit tx, turn)
 }

@@ -65,8 +65,7 @@ fn add_employee(manager: Manager, edit tx: Tx, new: Details) -> Created<Employee
 }
 
 fn change_employee(manager: Manager, edit tx: Tx, id: Int, patch: http.Patch<Details>) -> Employee {
-  employees = access.editable_employees(manager)
-  before = error.found(tx.find<Editable>(employees, id))
+  before = error.found(tx.find<Editable>(access.employees(), id))
   details = patch.applied_to(before.details)
   if id == access.admin_id and (details.role is not :manager or details.has_left) {
     fail error.conflict("The admin is always a manager.", code: "admin_stays")
@@ -78,9 +77,11 @@ fn change_employee(manager: Manager, edit tx: Tx, id: Int, patch: http.Patch<Det
     check_current(edit tx, "approver_id", approver_id)
   }
 
-  tx.save(employees, before, Editable { id, details })
-  dispatch.reroute(edit tx, manager.writer.turn)
-  row.required(tx.find<Employee>(employees, id))
+  dispatch.change_plans(edit tx, manager.writer.turn, same => {
+    same.save(access.editable_employees(manager), before, Editable { id, details })
+  })
+
+  row.required(tx.find<Employee>(access.employees(), id))
 }
 
 // The employee's last token stops working.

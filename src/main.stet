@@ -20,6 +20,28 @@ import ./kinds
 import ./requests
 import ./stand_ins
 
+// No route or job, now or later, can change the plans and leave the requests where they were. Each
+// write is inside `change_plans`, which then reroutes, or in one of these other functions.
+claim before Db.write inside dispatch.change_plans,
+  dispatch.start_day,
+  requests.submit,
+  decisions.decide,
+  decisions.assign,
+  kinds.add_kind,
+  employees.add_employee,
+  employees.replace_token { true }
+
+// Those others leave the plans alone. A new employee has no requests and is on no chain, and
+// routing doesn't read tokens.
+claim before access.editable_absences inside dispatch.change_plans { not dispatch.reroute called }
+claim before access.editable_stand_ins inside dispatch.change_plans { not dispatch.reroute called }
+
+claim before access.editable_employees inside dispatch.change_plans,
+    employees.add_employee,
+    employees.replace_token {
+  not dispatch.reroute called
+}
+
 fn add_routes(edit router: http.Router<Text>) {
   // A change of plans reroutes every open request. With 10,000 requests and 2,000 people who are
   // all away, that takes up to five seconds.

@@ -80,18 +80,19 @@ fn add_stand_in(writer: Writer, edit tx: Tx, new: NewStandIn) -> Created<StandIn
     fail error.conflict("That's too many stand-ins.", code: "over_quota")
   }
 
-  stand_in = row.required(tx.execute_one<StandIn>("""
-    insert into {access.editable_stand_ins(writer)}
-      (employee_id, stand_in_id, first_day, last_day, kind_id, spending_limit)
-    values ({employee_id}, {new.stand_in_id}, {new.first_day}, {new.last_day}, {new.kind_id},
-      {new.spending_limit})
-    returning *
-    """))
-  dispatch.reroute(edit tx, writer.turn)
-  Created(stand_in)
+  dispatch.change_plans(edit tx, writer.turn, same => {
+    Created(row.required(same.execute_one<StandIn>("""
+      insert into {access.editable_stand_ins(writer)}
+        (employee_id, stand_in_id, first_day, last_day, kind_id, spending_limit)
+      values ({employee_id}, {new.stand_in_id}, {new.first_day}, {new.last_day}, {new.kind_id},
+        {new.spending_limit})
+      returning *
+      """)))
+  })
 }
 
 fn remove_stand_in(writer: Writer, edit tx: Tx, id: Int) {
-  tx.must_change("delete from {access.editable_stand_ins(writer)} where id = {id}")
-  dispatch.reroute(edit tx, writer.turn)
+  dispatch.change_plans(edit tx, writer.turn, same => {
+    same.must_change("delete from {access.editable_stand_ins(writer)} where id = {id}")
+  })
 }
