@@ -107,6 +107,8 @@ fn assign(manager: Manager, edit tx: Tx, id: Int, new: Assignment) -> Request {
 
 // For a few seconds after midnight the stored place may be yesterday's, so this routes it again.
 fn current_request(edit tx: Tx, writer: Writer, id: Int) -> Request {
+  claim before access.visible_requests { dispatch.reroute_one(_, _, id) returned _ }
+
   dispatch.reroute_one(edit tx, writer.turn, id)
   error.found(tx.find<Request>(access.visible_requests(writer.viewer), id))
 }

@@ -52,24 +52,61 @@ pub fn change_plans<T: Owned>(
   changed
 }
 
-fn reroute(edit tx: Tx, turn: Turn) { reroute_rows(edit tx, access.open_requests(turn)) }
+fn reroute(edit tx: Tx, turn: Turn) {
+  claim if succeeds { is_none_missed() }
+
+  reroute_rows(edit tx, access.open_requests(turn))
+}
 
 // This does nothing unless `id` is an open request's.
 pub fn reroute_one(edit tx: Tx, turn: Turn, id: Int) {
+  claim if succeeds { is_none_missed() }
+
   reroute_rows(edit tx, access.open_requests(turn).where("id = {id}"))
 }
 
 fn reroute_rows(edit tx: Tx, requests: sql.Writable<Requests, sql.Everyone>) {
+  claim if succeeds { is_none_missed() }
+
+  // A request is only moved to the right place.
+  claim before Tx.save<Requests, sql.Everyone, Placed>(_, _, _, moved) {
+    last read_open returned requests_read and any open in requests_read {
+      open.id == moved.id and is_right_today(open.purchase(), moved.place)
+    }
+  }
+
   today = days.today()
   current_plans = plans.load(edit tx, today, today)
   var last_sent = Clock.monotonic()
-  for open in read_open(edit tx, requests.read_only()) {
+  open_requests = read_open(edit tx, requests.read_only())
+  for at, open in open_requests {
+    invariant every done in open_requests[..at] { is_settled(done) }
+
     keep_alive(edit tx, edit last_sent)
-    place = Place.of(routing.route(current_plans, today, open.purchase()))
+    place = places.find(current_plans, today, open.purchase())
     if place != open.place {
       tx.save(requests, Placed { id: open.id, place: open.place }, Placed { id: open.id, place })
     }
   }
+}
+
+// The place is right by the plans that were last loaded, and those are today's.
+pub spec fn is_right_today(purchase: Purchase, place: Place) -> Bool {
+  last days.today returned today
+    and last plans.load(_, today, today) returned loaded
+    and places.is_right(loaded, today, purchase, place)
+}
+
+// Each request that was read was in the right place already, or has been moved.
+spec fn is_none_missed() -> Bool {
+  last read_open returned requests_read and every open in requests_read { is_settled(open) }
+}
+
+spec fn is_settled(open: Open) -> Bool {
+  is_right_today(open.purchase(), open.place)
+    or any Tx.save<Requests, sql.Everyone, Placed>(_, _, _, moved) returned _ {
+      moved.id == open.id
+    }
 }
 
 // The database rolls back a transaction that's silent for 3 s, and with a whole office away, the

@@ -1,8 +1,9 @@
 // Where a request sits, as it's stored and shown.
 import json { Json }
 import sql { Row }
+import time { Date }
 import ./money { Limit }
-import ./routing { Reason, Route }
+import ./routing { Plans, Purchase, Reason, Route }
 
 // A request is open while it's waiting with its holder, or is an exception.
 pub type Status = waiting | exception | approved | rejected | withdrawn
@@ -20,7 +21,28 @@ pub data Place {
 pub Place is Json { writes_null = true }
 pub Place is Row
 
-pub fn Place.of(take route: Route) -> Place {
+// An open request belongs with the person at the end of a chain that keeps every limit, or in the
+// exception queue if there's no such chain.
+pub spec fn is_right(plans: Plans, day: Date, purchase: Purchase, place: Place) -> Bool {
+  match place.status {
+    :waiting => place.chain_limit is some(limit)
+      and purchase.amount <= limit
+      and routing.is_chain(plans, day, purchase, limit, place.chain)
+      and place.holder_id == place.chain.last()
+    :exception => place.holder_id is none and every chain: List<Int> {
+      not routing.is_chain(plans, day, purchase, purchase.amount, chain)
+    }
+    :approved | :rejected | :withdrawn => false
+  }
+}
+
+pub fn find(plans: Plans, day: Date, purchase: Purchase) -> Place {
+  claim is_right(plans, day, purchase, result)
+
+  Place.of(routing.route(plans, day, purchase))
+}
+
+fn Place.of(take route: Route) -> Place {
   // It's with exactly one person or in the exception queue, and never both.
   claim match old route {
     :held(hold) => result.status is :waiting

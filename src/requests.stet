@@ -10,6 +10,7 @@ import server/row_ids { Id }
 import server/verbs { Verbs }
 import ./access { Overseer, Requests, Viewer, Writer }
 import ./days
+import ./dispatch
 import ./kinds
 import ./money { Amount }
 import ./places { Place, Status }
@@ -50,6 +51,15 @@ data NewRequest is Json { kind_id: Int, amount: Amount, description: Description
 data Author is Row { id: Int, approver_id: Int? }
 
 fn submit(writer: Writer, edit tx: Tx, new: NewRequest) -> Created<Request> {
+  // Its place was found for this author, kind and amount, by today's plans.
+  claim before Tx.execute_one<Request> {
+    last places.find(_, _, asked) returned found
+      and asked.author_id == writer.viewer.id
+      and asked.kind_id == new.kind_id
+      and asked.amount == new.amount
+      and dispatch.is_right_today(asked, found)
+  }
+
   (author_id, own) = (writer.viewer.id, access.own_requests(writer))
   kinds.check_exists(edit tx, new.kind_id)
   count =
@@ -61,7 +71,7 @@ fn submit(writer: Writer, edit tx: Tx, new: NewRequest) -> Created<Request> {
   Author { approver_id, .. } = row.required(tx.find<Author>(access.employees(), author_id))
   purchase = Purchase { author_id, approver_id, kind_id: new.kind_id, amount: new.amount }
   today = days.today()
-  place = Place.of(routing.route(plans.load(edit tx, today, today), today, purchase))
+  place = places.find(plans.load(edit tx, today, today), today, purchase)
 
   Created(row.required(tx.execute_one<Request>("""
     insert into {own}
