@@ -120,5 +120,79 @@ pub Migrations is db.Schema {
             check (assigned_approver_id <> author_id)
         """,
     ),
+
+    // A rule can't read the clock, so each request records the day that it was last routed for.
+    // It's null only in what an older build left, and such a build can't keep the rules below.
+    db.step("record_routing_day", "alter table request add column routed_on date").block_rollback(),
+    db.step(
+      "check_chain_ends",
+      """
+        alter table request
+          add constraint with_end_of_chain check (
+            holder_id is null or holder_id is not distinct from chain[cardinality(chain)]),
+          add constraint without_author_on_chain check (holder_id is null or author_id <> all(chain))
+        """,
+    ),
+
+    // These two also refuse a change of plans that leaves a request where it was.
+    db_rules.always(
+      "holder_has_authority",
+      "request",
+      """
+        holder_id is null or exists (
+          select 1 from employee
+          where employee.id = request.holder_id
+            and not has_left and spending_limit >= request.chain_limit)
+        """,
+    ),
+    db_rules.always(
+      "holder_is_present",
+      "request",
+      """
+        not exists (
+          select 1 from absence
+          where absence.employee_id = request.holder_id
+            and first_day <= request.routed_on and last_day >= request.routed_on)
+        """,
+    ),
+    db_rules.on_insert("begins_open", "request", "new.status in ('waiting', 'exception')"),
+    db_rules.on_delete("request_is_kept", "request", "false"),
+    db_rules.on_update(
+      "closing_keeps_chain",
+      "request",
+      """
+        new.status in ('waiting', 'exception') or (
+          new.amount = old.amount and new.chain = old.chain
+          and new.chain_limit is not distinct from old.chain_limit)
+        """,
+    ),
+
+    // Following a whole chain is too slow for every move, so it's done where the money is spent. It
+    // starts with the approver and keeps everyone's own limit, and each person before the last is
+    // away and has named the next.
+    db_rules.on_update(
+      "approved_along_real_chain",
+      "request",
+      """
+        new.status <> 'approved' or (
+          new.chain[1] = coalesce(
+            new.assigned_approver_id, (select approver_id from employee where id = new.author_id))
+          and not exists (
+            select 1 from generate_series(1, cardinality(new.chain)) as step (n)
+            where not exists (
+                select 1 from employee
+                where id = new.chain[step.n] and not has_left and spending_limit >= new.chain_limit)
+              or (step.n < cardinality(new.chain)) <> exists (
+                select 1 from absence
+                where employee_id = new.chain[step.n]
+                  and first_day <= new.routed_on and last_day >= new.routed_on)
+              or (step.n < cardinality(new.chain) and not exists (
+                select 1 from stand_in
+                where employee_id = new.chain[step.n] and stand_in_id = new.chain[step.n + 1]
+                  and first_day <= new.routed_on and last_day >= new.routed_on
+                  and (kind_id is null or kind_id = new.kind_id)
+                  and spending_limit >= new.chain_limit))))
+        """,
+    ),
   ]
 }

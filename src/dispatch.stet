@@ -88,6 +88,9 @@ fn reroute_rows(edit tx: Tx, requests: sql.Writable<Requests, sql.Everyone>) {
       tx.save(requests, Placed { id: open.id, place: open.place }, Placed { id: open.id, place })
     }
   }
+
+  // The database checks each holder against the plans for this day.
+  tx.execute("update {requests} set routed_on = {today} where routed_on is distinct from {today}")
 }
 
 // The place is right by the plans that were last loaded, and those are today's.

@@ -520,9 +520,12 @@ test "when a holder, an author and a returning approver act at once, one decisio
 }
 
 // Fails the scene unless the database refuses the statement by this rule.
-fn expect_refused(rule: Str, statement: sql.Statement) {
+fn expect_refused(rule: Str, statement: sql.Statement) { expect_all_refused(rule, [statement]) }
+
+// The same, for statements in one transaction.
+fn expect_all_refused(rule: Str, statements: [sql.Statement]) {
   with db.Pool = db.new_pool(), db.Db = test_db.of_scene() {
-    _ = db.execute(statement) catch e {
+    db.transaction(tx => for statement in statements { tx.execute(statement) }) catch e {
       expect e.operator_message().contains(rule)
       return
     }
@@ -549,6 +552,116 @@ test "the database refuses a write that breaks a rule" {
     )
     expect decide(ann.client, id, "approve").status() == 200
     expect_refused("closed_is_final", "update request set status = 'rejected'")
+  })
+}
+
+test "the database refuses a holder who is away, has left, lacks the limit or is off the chain" {
+  with_team(team => {
+    Team { ann, bo, cy, eve, travel } = team
+    _ = (eve.asks(travel), cy.goes_away())
+    expect_refused("with_end_of_chain", "update request set holder_id = {bo.id}")
+    expect_refused("with_end_of_chain", "update request set chain = array[]::bigint[]")
+    expect_refused("without_author_on_chain", "update request set chain = author_id || chain")
+    expect_refused("holder_has_authority", "update request set chain_limit = 1000.01")
+    expect_refused(
+      "holder_is_present",
+      "update request set holder_id = {cy.id}, chain = chain || {cy.id}::bigint",
+    )
+
+    // These are changes of plans that reroute nothing.
+    expect_refused("holder_has_authority", "update employee set spending_limit = 999.99")
+    expect_refused(
+      "holder_has_authority",
+      "update employee set has_left = true where id = {ann.id}",
+    )
+    for _ in 0..2 {
+      expect_refused(
+        "holder_is_present",
+        """
+          insert into absence (employee_id, first_day, last_day)
+          values ({ann.id}, (now() at time zone 'UTC')::date, (now() at time zone 'UTC')::date)
+          """,
+      )
+      move_clock(day)
+      wait(15s)
+    }
+  })
+}
+
+test "the database refuses an approval unless each step of its chain is real" {
+  with_team(team => {
+    Team { ann, bo, cy, eve, travel } = team
+    software = add_kind("software")
+    _ = (ann.goes_away(), bo.goes_away(), ann.names(bo), bo.names(cy), eve.asks(travel))
+    approval: sql.Statement =
+      "update request set status = 'approved', closed_by = holder_id, holder_id = null"
+    changes: List<sql.Statement> = [
+      "update employee set approver_id = {bo.id} where id = {eve.id}",
+      "update request set assigned_approver_id = {bo.id}",
+      "update employee set spending_limit = 999.99 where id = {ann.id}",
+      "update employee set has_left = true where id = {bo.id}",
+      "delete from absence where employee_id = {bo.id}",
+      "update absence set employee_id = {cy.id} where employee_id = {ann.id}",
+      "update stand_in set spending_limit = 999.99 where employee_id = {bo.id}",
+      "update stand_in set stand_in_id = {cy.id} where employee_id = {ann.id}",
+      "update stand_in set kind_id = {software}",
+      "update stand_in set first_day = '2027-03-02'",
+      "update stand_in set first_day = '2027-02-01', last_day = '2027-02-28'",
+    ]
+
+    for first in changes {
+      expect_all_refused("approved_along_real_chain", [first, approval])
+    }
+
+    expect decide(cy.client, 1, "approve").status() == 200
+  })
+}
+
+type Closing {}
+
+test "the database keeps a request's record from when it's made" {
+  with_team(team => {
+    _ = team.eve.asks(team.travel)
+    changes: List<sql.Fragment<Closing>> = [
+      "amount = 1",
+      "chain = array[]::bigint[]",
+      "chain_limit = null",
+    ]
+    for also in changes {
+      expect_refused(
+        "closing_keeps_chain",
+        "update request set status = 'rejected', closed_by = holder_id, holder_id = null, {also}",
+      )
+    }
+
+    expect_refused("request_is_kept", "delete from request")
+    expect_refused(
+      "begins_open",
+      """
+        insert into request
+          (author_id, kind_id, amount, description, status, chain, chain_limit, closed_by)
+        select author_id, kind_id, amount, description, 'approved', chain, chain_limit, holder_id
+        from request
+        """,
+    )
+  })
+}
+
+// The first 13 steps are those before `routed_on`. Ann is away, and Bo holds Eve's request.
+test "a database from before those rules is upgraded, and its requests can still be approved" {
+  old_rows: Sql = """
+    insert into employee (name, role, spending_limit, approver_id, token_hash) values
+      ('ann', 'employee', 1000, null, null), ('bo', 'employee', 1000, null, sha256('bo')),
+      ('eve', 'employee', 0, 2, null);
+    insert into kind (name) values ('travel');
+    insert into absence (employee_id, first_day, last_day) values (2, '2027-03-01', '2027-03-01');
+    insert into stand_in (employee_id, stand_in_id, first_day, last_day, spending_limit)
+      values (2, 3, '2027-03-01', '2027-03-01', 300);
+    insert into request (author_id, kind_id, amount, description, status, holder_id, chain, chain_limit)
+      values (4, 1, 100, 'a ticket', 'waiting', 3, array[2, 3], 300)
+    """
+  test_db.run(main, database.Migrations.steps[..13], inserts: [old_rows], () => {
+    expect decide(with_token("bo", "bo"), 1, "approve").json_at("place.chain") == "[2,3]"
   })
 }
 

@@ -75,9 +75,10 @@ fn submit(writer: Writer, edit tx: Tx, new: NewRequest) -> Created<Request> {
 
   Created(row.required(tx.execute_one<Request>("""
     insert into {own}
-      (author_id, kind_id, amount, description, status, holder_id, chain, chain_limit, reason)
+      (author_id, kind_id, amount, description, status, holder_id, chain, chain_limit, reason,
+        routed_on)
     values ({author_id}, {new.kind_id}, {new.amount}, {new.description}, {place.status},
-      {place.holder_id}, {place.chain}::bigint[], {place.chain_limit}, {place.reason})
+      {place.holder_id}, {place.chain}::bigint[], {place.chain_limit}, {place.reason}, {today})
     returning *
     """)))
 }
