@@ -1,5 +1,7 @@
 // Finds the requests that would have nowhere to go on a given day, whether or not anyone has made
 // them yet. It asks routing, so the calendar and the inboxes can't disagree about a rule.
+part gaps_proof
+
 import json { Json }
 import time { Date }
 import ./money { Amount }
@@ -25,19 +27,23 @@ const outsider_id = 0
 // Returns the gaps that the approver's absence leaves, for amounts of up to `most`. What's over the
 // approver's own limit is stuck on every day, so that's no gap in their cover.
 pub fn gaps_of(plans: Plans, day: Date, team: Team, kind_ids: [Int], most: Amount) -> List<Gap> {
+  require not plans.has(outsider_id)
+
+  // No gap is a false alarm.
+  claim every gap in result { is_real(plans, day, gap, most) and is_within(gap, team) }
+
+  // Whatever anyone in the team could ask for that would lack cover, a gap says so.
+  claim every purchase: Purchase {
+    if is_asked(purchase, team, kind_ids, most) and lacks_cover(plans, day, purchase) {
+      any gap in result { falls_into(purchase, gap) }
+    }
+  }
+
   approver = plans.get(team.approver_id) else return []
   if not approver.is_away(day) { return [] }
   amount = Amount.of(min(most, approver.limit)) else return []
 
-  var kinds_by_gap = Map<(Shortfall, List<Int>), List<Int>>()
-  for kind_id in kind_ids {
-    purchase = Purchase { author_id: outsider_id, approver_id: team.approver_id, kind_id, amount }
-    for shortfall, author_ids in authors_by_shortfall(plans, day, purchase, team.author_ids) {
-      kinds_by_gap.get_or_insert((shortfall, author_ids), []).push(kind_id)
-    }
-  }
-
-  kinds_by_gap.map(((shortfall, author_ids), kinds) => Gap {
+  kinds_by_gap(plans, day, team, kind_ids, amount).map(((shortfall, author_ids), kinds) => Gap {
     approver_id: team.approver_id,
     author_ids,
     kind_ids: kinds,
@@ -49,32 +55,112 @@ pub fn gaps_of(plans: Plans, day: Date, team: Team, kind_ids: [Int], most: Amoun
 
 // Returns whether the approver could take this purchase, but is away, and nobody else can.
 pub fn is_uncovered(plans: Plans, day: Date, purchase: Purchase) -> Bool {
+  claim result == lacks_cover(plans, day, purchase)
+
   approver = plans.get(purchase.approver_id else return false) else return false
   approver.is_away(day)
     and purchase.amount <= approver.limit
     and routing.route(plans, day, purchase) is :stuck(_)
 }
 
-// Authors fare the same as an outsider, unless they're on one of the outsider's chains.
+// The authors who have each shortfall.
+type Authors = Map<Shortfall, List<Int>>
+
+// The kinds for which those authors have that shortfall.
+type Groups = Map<(Shortfall, List<Int>), List<Int>>
+
+fn kinds_by_gap(plans: Plans, day: Date, team: Team, kind_ids: [Int], amount: Amount) -> Groups {
+  proved require not plans.has(outsider_id)
+  claim are_groups_stuck(plans, day, team, amount, result)
+  claim every kind_id in kind_ids { is_kind_grouped(plans, day, team, amount, result, kind_id) }
+
+  var groups = Groups()
+  for at, kind_id in kind_ids {
+    invariant are_groups_stuck(plans, day, team, amount, groups)
+    invariant every done in kind_ids[..at] {
+      is_kind_grouped(plans, day, team, amount, groups, done)
+    }
+
+    add_kind(edit groups, plans, day, team, kind_id, amount)
+  }
+
+  groups
+}
+
+fn add_kind(
+  edit groups: Groups,
+  plans: Plans,
+  day: Date,
+  team: Team,
+  kind_id: Int,
+  amount: Amount,
+) {
+  proved require not plans.has(outsider_id), are_groups_stuck(plans, day, team, amount, groups)
+  claim are_groups_stuck(plans, day, team, amount, groups)
+  claim keeps_all(old groups, groups) and is_kind_grouped(plans, day, team, amount, groups, kind_id)
+
+  outsiders = Purchase { author_id: outsider_id, approver_id: team.approver_id, kind_id, amount }
+  authors = authors_by_shortfall(plans, day, outsiders, team.author_ids)
+  for shortfall, author_ids in authors {
+    invariant are_groups_stuck(plans, day, team, amount, groups) and keeps_all(old groups, groups)
+    invariant every done, ids in authors {
+      _rest.has(done) or (groups.get((done, ids)) is some(kinds) and kinds.has(kind_id))
+    }
+
+    groups.get_or_insert((shortfall, author_ids), []).push(kind_id)
+  }
+}
+
 fn authors_by_shortfall(
   plans: Plans,
   day: Date,
   outsiders: Purchase,
   author_ids: [Int],
-) -> Map<Shortfall, List<Int>> {
+) -> Authors {
+  proved require not plans.has(outsiders.author_id)
+  claim every shortfall, ids in result {
+    are_stuck(plans, day, outsiders, author_ids, shortfall, ids)
+  }
+
+  claim every author_id in author_ids { is_listed(plans, day, outsiders, result, author_id) }
+
   usual = cover(plans, day, outsiders)
-  var authors = Map<Shortfall, List<Int>>()
-  for author_id in author_ids {
-    shortfall = if usual.involves(author_id) {
-      cover(plans, day, Purchase { ..outsiders, author_id }).shortfall
-    } else {
-      copy usual.shortfall
+  var authors = Authors()
+  for at, author_id in author_ids {
+    invariant every shortfall, ids in authors {
+      are_stuck(plans, day, outsiders, author_ids, shortfall, ids)
     }
 
+    invariant every done in author_ids[..at] { is_listed(plans, day, outsiders, authors, done) }
+
+    shortfall = shortfall_for(plans, day, outsiders, usual, author_id)
     if shortfall is some(found) { authors.get_or_insert(found, []).push(author_id) }
   }
 
   authors
+}
+
+// Authors fare the same as an outsider, unless they're on one of the outsider's chains.
+fn shortfall_for(
+  plans: Plans,
+  day: Date,
+  outsiders: Purchase,
+  usual: Cover,
+  author_id: Int,
+) -> Shortfall? {
+  proved require not plans.has(outsiders.author_id), is_exact(plans, day, outsiders, usual)
+  claim is_first_stuck(plans, day, Purchase { ..outsiders, author_id }, result)
+
+  purchase = Purchase { ..outsiders, author_id }
+  if usual.involves(author_id) {
+    own = cover(plans, day, purchase)
+    proof nothing_less_is_stuck(plans, day, purchase, own)
+    return own.shortfall
+  }
+
+  proof shares_answer(plans, day, outsiders, usual, author_id)
+  proof nothing_less_is_stuck(plans, day, purchase, usual)
+  copy usual.shortfall
 }
 
 data Shortfall { from_amount: Amount, end: DeadEnd }
@@ -88,19 +174,7 @@ fn Cover.involves(self, id: Int) -> Bool {
 
 // Looks for the least amount, up to the purchase's, that would be stuck.
 fn cover(plans: Plans, day: Date, purchase: Purchase) -> Cover {
-  claim if result.shortfall is none {
-    routing.is_chain(plans, day, purchase, purchase.amount, result.best_chain)
-  }
-
-  // No chain carries that amount, and one carries a cent less.
-  claim if result.shortfall is some(Shortfall { from_amount, .. }) {
-    from_amount <= purchase.amount
-      and (every chain: List<Int> {
-        not routing.is_chain(plans, day, purchase, from_amount, chain)
-      })
-      and (from_amount == 0.01
-        or routing.is_chain(plans, day, purchase, from_amount - 0.01, result.best_chain))
-  }
+  claim is_exact(plans, day, purchase, result)
 
   var amount: Amount = 0.01, best_chain = List<Int>()
   loop {

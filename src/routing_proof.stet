@@ -4,7 +4,7 @@ part of routing
 // ## What a chain is
 // The claims use these definitions, which share no code with the search.
 
-spec fn is_absent(person: Person, day: Date) -> Bool {
+pub spec fn is_absent(person: Person, day: Date) -> Bool {
   any absence in person.absences { absence.first_day <= day and day <= absence.last_day }
 }
 

@@ -1,0 +1,195 @@
+// The terms of the calendar's claims, and the lemmas that prove them. None of this runs.
+part of gaps
+
+// ## What a gap is
+
+spec fn is_stuck(plans: Plans, day: Date, purchase: Purchase) -> Bool {
+  every chain: List<Int> {
+    not routing.is_chain(plans, day, purchase, purchase.amount, chain)
+  }
+}
+
+// The approver could take this purchase, but is away, and no chain reaches anyone who can.
+pub spec fn lacks_cover(plans: Plans, day: Date, purchase: Purchase) -> Bool {
+  purchase.approver_id is some(approver_id)
+    and plans.get(approver_id) is some(approver)
+    and routing.is_absent(approver, day)
+    and purchase.amount <= approver.limit
+    and is_stuck(plans, day, purchase)
+}
+
+pub spec fn falls_into(purchase: Purchase, gap: Gap) -> Bool {
+  purchase.approver_id == some(gap.approver_id)
+    and gap.author_ids.has(purchase.author_id)
+    and gap.kind_ids.has(purchase.kind_id)
+    and gap.from_amount <= purchase.amount
+}
+
+// The gap names someone and something, and all that it names does lack cover.
+pub spec fn is_real(plans: Plans, day: Date, gap: Gap, most: Amount) -> Bool {
+  gap.from_amount <= most
+    and gap.author_ids.size > 0
+    and gap.kind_ids.size > 0
+    and every author_id in gap.author_ids {
+      every kind_id in gap.kind_ids {
+        lacks_cover(plans, day, Purchase {
+          author_id,
+          approver_id: gap.approver_id,
+          kind_id,
+          amount: gap.from_amount,
+        })
+      }
+    }
+}
+
+pub spec fn is_within(gap: Gap, team: Team) -> Bool {
+  gap.approver_id == team.approver_id and every id in gap.author_ids { team.author_ids.has(id) }
+}
+
+// Someone in the team could make this purchase.
+pub spec fn is_asked(purchase: Purchase, team: Team, kind_ids: [Int], most: Amount) -> Bool {
+  purchase.approver_id == some(team.approver_id)
+    and team.author_ids.has(purchase.author_id)
+    and kind_ids.has(purchase.kind_id)
+    and purchase.amount <= most
+}
+
+// ## Why authors can share an outsider's answer
+
+// No chain carries the shortfall's amount, and the best one carries a cent less. With no shortfall,
+// it carries the whole purchase.
+spec fn is_exact(plans: Plans, day: Date, purchase: Purchase, found: Cover) -> Bool {
+  match found.shortfall {
+    none => routing.is_chain(plans, day, purchase, purchase.amount, found.best_chain)
+    some(Shortfall { from_amount, .. }) => from_amount <= purchase.amount
+      and is_stuck(plans, day, Purchase { ..purchase, amount: from_amount })
+      and (from_amount == 0.01
+        or routing.is_chain(plans, day, purchase, from_amount - 0.01, found.best_chain))
+  }
+}
+
+// Any author's chain would do for an outsider, and an outsider's does for anyone who isn't on it.
+proof fn shares_answer(plans: Plans, day: Date, outsiders: Purchase, usual: Cover, author_id: Int) {
+  require not plans.has(outsiders.author_id), is_exact(plans, day, outsiders, usual)
+  require not usual.best_chain.has(author_id)
+  claim is_exact(plans, day, Purchase { ..outsiders, author_id }, usual)
+}
+
+// This is the least amount, up to the purchase's, that's stuck.
+spec fn is_first_stuck(plans: Plans, day: Date, purchase: Purchase, first: Shortfall?) -> Bool {
+  (if first is some(Shortfall { from_amount, .. }) {
+    from_amount <= purchase.amount
+      and is_stuck(plans, day, Purchase { ..purchase, amount: from_amount })
+  } else {
+    true
+  })
+    and every amount: Amount {
+      if amount <= purchase.amount and is_stuck(plans, day, Purchase { ..purchase, amount }) {
+        first is some(shortfall) and shortfall.from_amount <= amount
+      }
+    }
+}
+
+proof fn nothing_less_is_stuck(plans: Plans, day: Date, purchase: Purchase, found: Cover) {
+  require is_exact(plans, day, purchase, found)
+  claim is_first_stuck(plans, day, purchase, found.shortfall)
+
+  prove every amount: Amount {
+    if amount <= purchase.amount and is_stuck(plans, day, Purchase { ..purchase, amount }) {
+      found.shortfall is some(shortfall) and shortfall.from_amount <= amount
+    }
+  } by {
+    prove not routing.is_chain(
+      plans,
+      day,
+      Purchase { ..purchase, amount },
+      amount,
+      found.best_chain,
+    )
+  }
+}
+
+// ## Gathering the authors
+
+// All of these authors are in the team, and their purchases are stuck from the shortfall's amount.
+spec fn are_stuck(
+  plans: Plans,
+  day: Date,
+  purchase: Purchase,
+  team_ids: [Int],
+  shortfall: Shortfall,
+  author_ids: [Int],
+) -> Bool {
+  author_ids.size > 0
+    and shortfall.from_amount <= purchase.amount
+    and every author_id in author_ids {
+      team_ids.has(author_id)
+        and is_stuck(plans, day, Purchase { ..purchase, author_id, amount: shortfall.from_amount })
+    }
+}
+
+// Each amount at which this author's purchase is stuck falls under a shortfall that lists them.
+spec fn is_listed(
+  plans: Plans,
+  day: Date,
+  purchase: Purchase,
+  authors: Authors,
+  author_id: Int,
+) -> Bool {
+  every amount: Amount {
+    if amount <= purchase.amount
+        and is_stuck(plans, day, Purchase { ..purchase, author_id, amount }) {
+      any shortfall, ids in authors { ids.has(author_id) and shortfall.from_amount <= amount }
+    }
+  }
+}
+
+// ## Gathering the kinds
+
+spec fn are_groups_stuck(
+  plans: Plans,
+  day: Date,
+  team: Team,
+  amount: Amount,
+  groups: Groups,
+) -> Bool {
+  every key, kinds in groups {
+    kinds.size > 0 and every kind_id in kinds {
+      outsiders = Purchase {
+        author_id: outsider_id,
+        approver_id: team.approver_id,
+        kind_id,
+        amount,
+      }
+
+      are_stuck(plans, day, outsiders, team.author_ids, key.0, key.1)
+    }
+  }
+}
+
+// Each of the team's purchases of this kind that's stuck falls into a group.
+spec fn is_kind_grouped(
+  plans: Plans,
+  day: Date,
+  team: Team,
+  most: Amount,
+  groups: Groups,
+  kind_id: Int,
+) -> Bool {
+  every author_id in team.author_ids {
+    every amount: Amount {
+      purchase = Purchase { author_id, approver_id: team.approver_id, kind_id, amount }
+      if amount <= most and is_stuck(plans, day, purchase) {
+        any key, kinds in groups {
+          key.1.has(author_id) and kinds.has(kind_id) and key.0.from_amount <= amount
+        }
+      }
+    }
+  }
+}
+
+spec fn keeps_all(before: Groups, now: Groups) -> Bool {
+  every key, kinds in before {
+    now.get(key) is some(more) and every kind_id in kinds { more.has(kind_id) }
+  }
+}
