@@ -1,4 +1,6 @@
 // The managers' calendar of the days when a chain loops or runs out.
+part calendar_proof
+
 import error
 import json { Json }
 import sql { Row }
@@ -12,7 +14,7 @@ import ./dispatch { Open }
 import ./gaps { Gap, Team }
 import ./money { Amount }
 import ./plans
-import ./routing { Plans }
+import ./routing { Plans, Purchase }
 
 pub fn add_routes(edit router: http.Router<Text>) {
   // With 2,000 people and 10,000 requests, each day on which everyone is away can take 6 s.
@@ -63,8 +65,43 @@ fn show_calendar(overseer: Overseer, request: http.Request, wanted: Wanted) -> C
 }
 
 fn calendar_of(office: Office, first_day: Date, last_day: Date, most: Amount) -> Calendar {
+  // No day is a false alarm.
+  claim every shown in result.days {
+    first_day.through(last_day).has(shown.day)
+      and is_true(office, most, shown)
+      and (shown.gaps.size > 0 or shown.request_ids.size > 0)
+  }
+
+  // No trouble is left out, on any of the days.
+  claim every day in first_day.through(last_day) { is_reported(office, most, result.days, day) }
+
+  (teams, without_approver) = teams_of(office)
+  dates = first_day.through(last_day)
+  var bad_days = List<BadDay>()
+  for at, day in dates {
+    invariant every shown in bad_days {
+      dates.has(shown.day)
+        and is_true(office, most, shown)
+        and (shown.gaps.size > 0 or shown.request_ids.size > 0)
+    }
+
+    invariant every done in dates[..at] { is_reported(office, most, bad_days, done) }
+
+    found = trouble_on(office, teams, day, most)
+    if not found.gaps.is_empty() or not found.request_ids.is_empty() { bad_days.push(found) }
+  }
+
+  Calendar { first_day, last_day, days: bad_days, without_approver }
+}
+
+// Returns each approver's team, and the employees who have no approver who could take a request.
+fn teams_of(office: Office) -> (Map<Int, Team>, List<Int>) {
+  claim are_teams(office, office.members, result.0)
+
   var teams = Map<Int, Team>(), without_approver = List<Int>()
-  for member in office.members {
+  for at, member in office.members {
+    invariant are_teams(office, office.members[..at], teams)
+
     if member.approver_id is some(approver_id)
         and office.plans.get(approver_id) is some(approver)
         and approver.limit > 0 {
@@ -75,25 +112,42 @@ fn calendar_of(office: Office, first_day: Date, last_day: Date, most: Amount) ->
     }
   }
 
-  var bad_days = List<BadDay>()
-  for day in first_day.through(last_day) {
-    var found = List<Gap>()
-    for _, team in teams {
-      found.append(gaps.gaps_of(office.plans, day, team, office.kind_ids, most))
+  (teams, without_approver)
+}
+
+fn trouble_on(office: Office, teams: Map<Int, Team>, day: Date, most: Amount) -> BadDay {
+  proved require are_teams(office, office.members, teams)
+  claim result.day == day and is_true(office, most, result) and is_whole(office, most, result)
+
+  var found = List<Gap>()
+  for _, team in teams {
+    invariant every gap in found { is_true_gap(office, most, day, gap) }
+    invariant every approver_id, done in teams {
+      _rest.has(approver_id) or every purchase: Purchase {
+        if gaps.is_asked(purchase, done, office.kind_ids, most)
+            and gaps.lacks_cover(office.plans, day, purchase) {
+          any gap in found { gaps.falls_into(purchase, gap) }
+        }
+      }
     }
 
-    request_ids = office.open.filter_map(open => {
-      if open.amount <= most and gaps.is_uncovered(office.plans, day, open.purchase()) {
-        open.id
-      } else {
-        none
-      }
-    })
+    found.append(gaps.gaps_of(office.plans, day, team, office.kind_ids, most))
+  }
 
-    if not found.is_empty() or not request_ids.is_empty() {
-      bad_days.push(BadDay { day, gaps: found, request_ids })
+  var request_ids = List<Int>()
+  for at, open in office.open {
+    invariant every id in request_ids {
+      any each in office.open { each.id == id and is_at_stake(office, most, day, each) }
+    }
+
+    invariant every done in office.open[..at] {
+      if is_at_stake(office, most, day, done) { request_ids.has(done.id) }
+    }
+
+    if open.amount <= most and gaps.is_uncovered(office.plans, day, open.purchase()) {
+      request_ids.push(open.id)
     }
   }
 
-  Calendar { first_day, last_day, days: bad_days, without_approver }
+  BadDay { day, gaps: found, request_ids }
 }
