@@ -12,7 +12,8 @@ import server/scenarios {
   wait,
 }
 import server/test_db
-import ./money
+import ./model { Model }
+import ./money { Money }
 
 with scenarios
 
@@ -842,179 +843,252 @@ test "each route keeps one team's plans and requests from another" {
 }
 
 // ## The server against a plain model
-// The model is written from the spec and NOTES.md, and calls none of the server's code. It tries
-// every chain. People are numbered from 0, and days are days of March.
 
-const staff_count = 4
-
-data ModelAbsence { id: Int, who: Int, first: Int, last: Int }
-data ModelStandIn { id: Int, who: Int, to: Int, first: Int, last: Int, kind: Int?, limit: Int }
-data ModelRequest { id: Int, author: Int, kind: Int, amount: Int }
-
-data Model {
-  limits: List<Int>,
-  approvers: List<Int>,
-  absences: List<ModelAbsence> = [],
-  stand_ins: List<ModelStandIn> = [],
-  open: List<ModelRequest> = [],
-  today: Int = 1,
+data ShownPlace is json.Json {
+  status: Text,
+  holder_id: Int?,
+  chain: List<Int>,
+  chain_limit: Money?,
+  reason: Text?,
 }
 
-fn Model.is_away(self, who: Int, on: Int) -> Bool {
-  @absences.any(absence => absence.who == who and absence.first <= on <= absence.last)
+data ShownRequest is json.Json {
+  id: Int,
+  assigned_approver_id: Int?,
+  place: ShownPlace,
+  closed_by: Int?,
 }
 
-// Every chain that could take the request on that day, with the smallest limit along it.
-fn Model.chains(self, request: ModelRequest, on: Int) -> List<(List<Int>, Int)> {
-  approver = @approvers[request.author]
-  var pending: List<(List<Int>, Int)> = [([approver], @limits[approver])]
-  var found = List<(List<Int>, Int)>()
-  while pending.pop() is some((chain, limit)) {
-    if limit < request.amount or chain.has(request.author) { continue }
-    end = chain[chain.size - 1]
-    if not @is_away(end, on) {
-      found.push((chain, limit))
-      continue
-    }
-
-    for named in @stand_ins {
-      if named.who != end or chain.has(named.to) or not (named.first <= on <= named.last) {
-        continue
-      }
-
-      if named.kind is some(kind) and kind != request.kind { continue }
-      pending.push((chain + [named.to], min(limit, min(named.limit, @limits[named.to]))))
-    }
-  }
-
-  found
+fn listed(client: TestClient, path: Str) -> List<ShownRequest> {
+  json.decode<List<ShownRequest>>(client.get(path).json_at("items"))
 }
 
-// The admin is employee 1, so the model's people follow.
-fn employee_id(who: Int) -> Int { who + 2 }
-
-fn Model.expect_places(self) {
-  listed = admin().get("/requests")
-  for at in 0..listed.int_at("items.size") {
-    (id, place) = (listed.int_at("items.{at}.id"), "items.{at}.place")
-    request = @open.first_where(open => open.id == id) else {
-      expect listed.text_at("{place}.status") == "approved"
-      continue
-    }
-
-    chains = @chains(request, @today)
-    shortest = chains.map(((chain, _)) => chain.size).min() else {
-      expect listed.text_at("{place}.status") == "exception"
-      continue
-    }
-
-    expect chains.any(((chain, limit)) => {
-      chain.size == shortest
-        and listed.json_at("{place}.chain") == json.encode(chain.map(employee_id))
-        and listed.json_at("{place}.chain_limit") == "{limit}.00"
-        and listed.int_at("{place}.holder_id") == employee_id(chain[chain.size - 1])
-    })
+fn as_shown(office: Model, request: model.Request) -> ShownRequest {
+  model.Place { status, holder, chain, limit, reason } = office.place(request)
+  chain_limit = limit.map(whole => Money.units(whole * 100))
+  ShownRequest {
+    id: request.id,
+    assigned_approver_id: request.assigned,
+    place: ShownPlace { status, holder_id: holder, chain, chain_limit, reason },
+    closed_by: request.closed_by,
   }
 }
 
-data ShownGap is json.Json { author_ids: List<Int>, kind_ids: List<Int>, from_amount: money.Money }
+fn expect_places(office: Model, people: [Colleague]) {
+  all = office.requests.map(request => as_shown(office, request))
+  expect listed(admin(), "/requests") == all.reversed()
+  expect listed(admin(), "/exceptions") == all.filter(shown => shown.place.status == "exception")
+  for Colleague { id, client } in people {
+    held = all.filter(shown => shown.place.holder_id == some(id))
+    if office.staff[id].has_left {
+      expect client.get("/inbox").status() == 401
+    } else {
+      expect listed(client, "/inbox") == held
+    }
+  }
+}
+
+fn expect_visible(office: Model, person: Colleague) {
+  if office.staff[person.id].has_left { return }
+  visible = office.requests.filter(request => office.may_see(person.id, request))
+  expect listed(person.client, "/requests")
+    == visible.reversed().map(request => as_shown(office, request))
+}
+
+data ShownGap is json.Json {
+  author_ids: List<Int>,
+  kind_ids: List<Int>,
+  from_amount: Money,
+  reason: Text,
+  chain: List<Int>,
+}
+
 data ShownDay is json.Json { day: Text, gaps: List<ShownGap>, request_ids: List<Int> }
+data ShownCalendar is json.Json { days: List<ShownDay>, without_approver: List<Int> }
 
-fn Model.is_uncovered(self, request: ModelRequest, on: Int) -> Bool {
-  request.amount <= @limits[@approvers[request.author]] and @chains(request, on).is_empty()
-}
+// No limit in the model's office is above this.
+const top_limit = 5
 
-fn Model.expect_calendar(self) {
-  shown = json.decode<List<ShownDay>>(admin().get("/calendar?days=4").json_at("days"))
-  for on in @today..@today + 4 {
-    entry = copy shown.first_where(each => each.day == march(on))
+fn expect_calendar(office: Model) {
+  calendar = json.decode<ShownCalendar>(admin().get("/calendar?days=4").body)
+  authors = office.staff.keys().filter(id => not office.staff[id].has_left)
+  expect calendar.without_approver == authors.filter(author => {
+    approver = office.approver_of(model.Request { id: 0, author, kind: 1, amount: 1 })
+    approver.map(id => office.staff[id].limit == 0) else true
+  })
+
+  expect calendar.days.all(shown => not shown.gaps.is_empty() or not shown.request_ids.is_empty())
+  open = office.requests.filter(request => request.closed_by is none)
+  for on in office.today..office.today + 4 {
+    shown = copy calendar.days.first_where(each => each.day == march(on))
       else ShownDay { day: march(on), gaps: [], request_ids: [] }
-    expect entry.request_ids == @open.filter(open => @is_uncovered(open, on)).map(open => open.id)
-    for author in 0..staff_count {
-      for kind in 1..=2 {
-        for amount in 1..=@limits[@approvers[author]] {
-          is_shown = entry.gaps.any(gap => {
-            gap.author_ids.has(employee_id(author))
-              and gap.kind_ids.has(kind)
-              and gap.from_amount.units <= amount * 100
-          })
-
-          expect is_shown == @is_uncovered(ModelRequest { id: 0, author, kind, amount }, on)
-        }
-      }
+    expect shown.request_ids
+      == open.filter(each => office.is_uncovered(each, on)).map(each => each.id)
+    expect shown.gaps.all(gap => gap.author_ids.all(id => authors.has(id)))
+    for author in authors {
+      for kind in 1..=2 { expect_gap(office, shown.gaps, author, kind, on) }
     }
   }
 }
 
-// Takes one random step, in both the server and the model.
-fn Model.step(edit self, edit rng: random.Rng, people: [Colleague]) {
-  who = rng.below(staff_count)
-  other = (who + 1 + rng.below(staff_count - 1)) % staff_count
-  first = @today + rng.below(3) / 2
+// Limits are whole units, so cover ends a cent above one.
+fn expect_gap(office: Model, gaps: [ShownGap], author: Int, kind: Int, on: Int) {
+  matching = gaps.filter(gap => gap.author_ids.has(author) and gap.kind_ids.has(kind))
+  for amount in 1..=top_limit {
+    request = model.Request { id: 0, author, kind, amount }
+    if not office.is_uncovered(request, on) { continue }
+    place = office.place_on(request, on)
+    expect matching.map(gap => (gap.from_amount.units, some(copy gap.reason), copy gap.chain))
+      == [((amount - 1) * 100 + 1, place.reason, place.chain)]
+    return
+  }
+
+  expect matching.is_empty()
+}
+
+type Step =
+  | go_away
+  | move_absence
+  | remove_absence
+  | name_stand_in
+  | remove_stand_in
+  | change_limit
+  | change_approver
+  | leave_or_return
+  | ask
+  | decide
+  | assign
+  | next_day
+
+table weight_of(step: Step) -> Size {
+  :name_stand_in                 => 8
+  :go_away or :decide or :assign => 4
+  :ask                           => 3
+  else                           => 1
+}
+
+fn pick<T: Copy>(edit rng: random.Rng, choices: [T]) -> T { choices[rng.below(choices.size)] }
+
+// Takes one step, in both the server and the model. The first person never leaves.
+fn take_step(edit office: Model, edit rng: random.Rng, people: [Colleague], step: Step) {
+  person = pick(edit rng, people.filter(each => not office.staff[each.id].has_left))
+  other = pick(edit rng, people.filter(each => each.id != person.id))
+  (who, is_other_gone) = (person.id, office.staff[other.id].has_left)
+  first = office.today + rng.below(3) / 2
   last = first + rng.below(3)
-  (kind, size) = (1 + rng.below(2), 1 + rng.below(4))
-  match rng.below(16) {
-    0..=2 =>
-      @absences.push(ModelAbsence { id: people[who].goes_away(first, last), who, first, last })
-    3..=7 => {
+  (kind, amount, limit) = (1 + rng.below(2), 1 + rng.below(4), 2 + rng.below(top_limit - 1))
+
+  match step {
+    :go_away =>
+      office.absences.push(model.Absence { id: person.goes_away(first, last), who, first, last })
+    :move_absence => if not office.absences.is_empty() {
+      edit moved = office.absences[rng.below(office.absences.size)]
+      expect admin().put("/absences/{moved.id}", period(first, last).finish()).status() == 200
+      moved.first = first
+      moved.last = last
+    }
+    :remove_absence => if not office.absences.is_empty() {
+      gone = office.absences.remove(rng.below(office.absences.size))
+      expect admin().delete("/absences/{gone.id}").status() == 204
+    }
+    :name_stand_in => {
       only_kind: Int? = if rng.below(3) == 0 { kind } else { none }
-      id = people[who].names(people[other], size + 1, only_kind, first, last)
-      @stand_ins.push(ModelStandIn {
+      reply =
+        person.client.post("/stand-ins", naming(other.id, limit, only_kind, first, last).finish())
+      expect reply.status() == if is_other_gone { 400 } else { 201 }
+      if is_other_gone { return }
+      id = reply.int_at("id")
+      office.stand_ins.push(model.StandIn {
         id,
         who,
-        to: other,
+        to: other.id,
         first,
         last,
         kind: only_kind,
-        limit: size + 1,
+        limit,
       })
     }
-    8 | 9 =>
-      @open.push(ModelRequest { id: people[who].asks(kind, size), author: who, kind, amount: size })
-    10 => if @absences.pop() is some(gone) {
-      expect people[gone.who].client.delete("/absences/{gone.id}").status() == 204
+    :remove_stand_in => if not office.stand_ins.is_empty() {
+      gone = office.stand_ins.remove(rng.below(office.stand_ins.size))
+      expect admin().delete("/stand-ins/{gone.id}").status() == 204
     }
-    11 => if @stand_ins.pop() is some(gone) {
-      expect people[gone.who].client.delete("/stand-ins/{gone.id}").status() == 204
+    :change_limit => {
+      own_limit = rng.below(top_limit + 1)
+      expect change(person, json.object().put("spending_limit", own_limit).finish()).status() == 200
+      office.staff[who].limit = own_limit
     }
-    12 => {
-      body = json.object().put("spending_limit", size + 1).put("approver_id", employee_id(other))
-      expect change(people[who], body.finish()).status() == 200
-      @limits[who] = size + 1
-      @approvers[who] = other
+    :change_approver => {
+      approver: Int? = if is_other_gone { none } else { other.id }
+      expect change(person, "\{\"approver_id\":{json.encode(approver)}}").status() == 200
+      office.staff[who].approver = approver
     }
-    13 => {
+    :leave_or_return => {
+      mover = copy people.first_where(each => office.staff[each.id].has_left)
+        else pick(edit rng, people[1..])
+      has_left = not office.staff[mover.id].has_left
+      expect change(mover, json.object().put("has_left", has_left).finish()).status() == 200
+      office.staff[mover.id].has_left = has_left
+    }
+    :ask => office.requests.push(model.Request {
+      id: person.asks(kind, amount),
+      author: who,
+      kind,
+      amount,
+    })
+    :decide => {
+      // The holder and the author try more often than the others.
+      at = rng.below(office.requests.size)
+      request = copy office.requests[at]
+      decider_id =
+        pick(edit rng, [office.place(request).holder else people[0].id, request.author, other.id])
+      decider = people.first_where(each => each.id == decider_id) else panic("they work here")
+      decision = pick(edit rng, ["approve", "reject", "withdraw"])
+      expect decide(decider.client, request.id, decision).status()
+        == office.decide(decider_id, at, decision)
+    }
+    :assign => {
+      at = rng.below(office.requests.size)
+      assigner = pick(edit rng, [copy people[0], copy people[0], copy person])
+      expect assign(assigner.client, office.requests[at].id, other.id).status()
+        == office.assign(assigner.id, at, other.id)
+    }
+    :next_day => {
       move_clock(day)
       wait(15s)
-      @today += 1
-    }
-    else => if not @open.is_empty() {
-      at = rng.below(@open.size)
-      id = @open[at].id
-      is_holder = admin().get("/requests/{id}").json_at("place.holder_id") == "{employee_id(who)}"
-      expect (decide(people[who].client, id, "approve").status() == 200) == is_holder
-      if is_holder { @open.remove(at) }
+      office.today += 1
     }
   }
 }
 
-test "the places and the calendar agree with a plain model after every step" {
+test "the places, inboxes, queue and calendar agree with a plain model after every step" {
   set_time_limit(5m)
   var rng = random.new(each(1..=8))
   with_server(() => {
-    people = List.filled_by(staff_count, who => hire("person {who}", limit: 5))
+    people = List.filled_by(5, at => {
+      hire("person {at}", top_limit, role: if at == 0 { "manager" } else { "employee" })
+    })
+
     _ = (add_kind("travel"), add_kind("software"))
-    var model = Model { limits: List.filled(staff_count, 5), approvers: [1, 0, 0, 1] }
-    for who, person in people {
-      body = json.object().put("approver_id", employee_id(model.approvers[who])).finish()
-      expect change(person, body).status() == 200
-      model.open.push(ModelRequest { id: person.asks(1, 2), author: who, kind: 1, amount: 2 })
+    var office = Model {}
+    office.staff[access.admin_id] = model.Employee { limit: 0, approver: none, is_manager: true }
+    for at, person in people {
+      approver = people[if at == 1 { 2 } else { 1 }].id
+      expect change(person, json.object().put("approver_id", approver).finish()).status() == 200
+      office.staff[person.id] = model.Employee { limit: top_limit, approver, is_manager: at == 0 }
+      office.requests.push(model.Request {
+        id: person.asks(1, 2),
+        author: person.id,
+        kind: 1,
+        amount: 2,
+      })
     }
 
-    for _ in 0..50 {
-      model.step(edit rng, people)
-      model.expect_places()
-      model.expect_calendar()
+    steps = Step.all.flat_map(step => List.filled(weight_of(step), step))
+    for _ in 0..80 {
+      take_step(edit office, edit rng, people, pick(edit rng, steps))
+      expect_places(office, people)
+      expect_visible(office, pick(edit rng, people))
+      expect_calendar(office)
     }
   })
 }
