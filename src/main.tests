@@ -425,20 +425,6 @@ test "a day begins by the office's clocks" {
   })
 }
 
-test "requests made while two people go away all end with the one who is left" {
-  with_team(team => {
-    Team { ann, bo, cy, eve, travel } = team
-    _ = (ann.names(bo), bo.names(cy))
-    _ = simulate(only: [], () => tasks.map_index(5, i => match i {
-      1 => ann.goes_away()
-      3 => bo.goes_away()
-      else => eve.asks(travel)
-    }))
-
-    expect cy.client.get("/inbox").int_at("items.size") == 3
-  })
-}
-
 // ## Decisions
 
 fn decide(client: TestClient, request_id: Int, decision: Str) -> Reply {
@@ -499,26 +485,135 @@ test "yesterday's stand-in can't approve, even before the midnight job has run" 
   })
 }
 
-test "when a holder, an author and a returning approver act at once, one decision stands" {
-  with_team(team => {
-    Team { ann, bo, eve, travel, .. } = team
-    ann_is_away = ann.goes_away()
-    _ = ann.names(bo)
-    id = eve.asks(travel)
-    statuses = simulate(only: [], () => tasks.map_index(3, i => match i {
-      0 => decide(bo.client, id, "approve").status()
-      1 => decide(eve.client, id, "withdraw").status()
-      else => ann.client.delete("/absences/{ann_is_away}").status()
-    }))
+// ## Races
 
-    expect statuses[2] == 204
+// The rows are loaded by SQL, since a short run lets a simulation try many more orders. Ann is
+// away, and Bo holds Eve's request for 100 as her stand-in. Each one's token is their name.
+const covered_office: Sql = """
+  insert into employee (name, role, spending_limit, approver_id, token_hash) values
+    ('ann', 'employee', 1000, null, sha256('ann')), ('bo', 'employee', 1000, null, sha256('bo')),
+    ('eve', 'employee', 0, 2, sha256('eve'));
+  insert into kind (name) values ('travel');
+  insert into absence (employee_id, first_day, last_day) values (2, '2027-03-01', '2027-03-01');
+  insert into stand_in (employee_id, stand_in_id, first_day, last_day, spending_limit)
+    values (2, 3, '2027-03-01', '2027-03-01', 300);
+  insert into request (author_id, kind_id, amount, description, status, holder_id, chain, chain_limit)
+    values (4, 1, 100, 'a ticket', 'waiting', 3, array[2, 3], 300)
+  """
+
+fn with_rows(rows: Sql, scene: fn()) {
+  test_db.run(main, database.Migrations.steps, inserts: [rows], scene)
+}
+
+// A simulation tries only ten or twenty orders of these calls, so this runs one with the callers
+// starting together, and one with each held back. A call takes about 100 ms of simulated time.
+fn race<T: Owned>(count: Size, call: concurrent fn(Int) -> T) -> List<T> {
+  held_back = each(0..=count)
+  simulate(only: [], () => tasks.map_index(count, i => {
+    if i == held_back { _ = tasks.sleep(40ms) }
+    call(i)
+  }))
+}
+
+fn signed_in(name: Str) -> TestClient { with_token(name, name) }
+
+// Each of these takes the request from Bo. The columns are what its caller is told, what Bo is told
+// if he approves too late, and the request's status and chain then.
+table Upset     | status: Int | refusal: Int | leaves: Str {
+  ann_returns   | 204         | 404          | `waiting {2}`
+  bo_is_unnamed | 204         | 404          | `exception {2}`
+  bo_goes_away  | 201         | 403          | `exception {2,3}`
+  limit_is_cut  | 200         | 404          | `exception {2}`
+  bo_leaves     | 200         | 401          | `exception {2}`
+}
+
+fn Upset.send(self) -> Reply {
+  match self {
+    :ann_returns => signed_in("ann").delete("/absences/1")
+    :bo_is_unnamed => signed_in("ann").delete("/stand-ins/1")
+    :bo_goes_away => signed_in("bo").post("/absences", period(1, 1).finish())
+    :limit_is_cut => admin().patch("/employees/3", `{"spending_limit":99.99}`)
+    :bo_leaves => admin().patch("/employees/3", `{"has_left":true}`)
+  }
+}
+
+fn stored_places() -> List<Text> {
+  test_db.rows("select status || ' ' || chain::text from request order by id")
+    .map(row => copy row[0] else "")
+}
+
+test "an approval races with a change of plans or limits" {
+  set_time_limit(5m)
+  upset = each(Upset.all)
+  with_rows(covered_office, () => {
+    statuses = race(2, i => {
+      if i == 0 { decide(signed_in("bo"), 1, "approve").status() } else { upset.send().status() }
+    })
+
+    expect statuses[1] == upset.status
     if statuses[0] == 200 {
-      expect statuses[1] == 409 and place_of(id) == "approved"
+      expect stored_places() == [`approved {2,3}`]
     } else {
-      expect statuses[0] is 404 | 409 and statuses[1] == 200 and place_of(id) == "withdrawn"
+      expect statuses[0] == upset.refusal and stored_places() == [upset.leaves]
     }
   })
 }
+
+test "a new request races with a change of plans or limits" {
+  set_time_limit(5m)
+  upset = each(Upset.all)
+  with_rows(covered_office, () => {
+    statuses = race(2, i => {
+      if i == 0 {
+        signed_in("eve").post("/requests", purchase(1, 100)).status()
+      } else {
+        upset.send().status()
+      }
+    })
+
+    expect statuses == [201, upset.status] and stored_places() == [upset.leaves, upset.leaves]
+  })
+}
+
+test "when a holder, an author and a returning approver act at once, one decision stands" {
+  with_rows(covered_office, () => {
+    statuses = race(3, i => match i {
+      0 => decide(signed_in("bo"), 1, "approve").status()
+      1 => decide(signed_in("eve"), 1, "withdraw").status()
+      else => Upset.ann_returns.send().status()
+    })
+
+    expect statuses[2] == 204
+    if statuses[0] == 200 {
+      expect statuses[1] == 409 and place_of(1) == "approved"
+    } else {
+      expect statuses[0] is 404 | 409 and statuses[1] == 200 and place_of(1) == "withdrawn"
+    }
+  })
+}
+
+test "requests made while two people go away all end with the one who is left" {
+  rows: Sql = """
+    insert into employee (name, role, spending_limit, approver_id, token_hash) values
+      ('ann', 'employee', 1000, null, sha256('ann')), ('bo', 'employee', 1000, null, sha256('bo')),
+      ('cy', 'employee', 1000, null, sha256('cy')), ('eve', 'employee', 0, 2, sha256('eve'));
+    insert into kind (name) values ('travel');
+    insert into stand_in (employee_id, stand_in_id, first_day, last_day, spending_limit)
+      values (2, 3, '2027-03-01', '2027-03-01', 1000), (3, 4, '2027-03-01', '2027-03-01', 1000)
+    """
+  with_rows(rows, () => {
+    replies = race(5, i => match i {
+      1 => signed_in("ann").post("/absences", period(1, 5).finish())
+      3 => signed_in("bo").post("/absences", period(1, 5).finish())
+      else => signed_in("eve").post("/requests", purchase(1, 100))
+    })
+
+    expect replies.all(reply => reply.status() == 201)
+    expect signed_in("cy").get("/inbox").int_at("items.size") == 3
+  })
+}
+
+// ## The database's own rules
 
 // Fails the scene unless the database refuses the statement by this rule.
 fn expect_refused(rule: Str, statement: sql.Statement) { expect_all_refused(rule, [statement]) }
@@ -648,21 +743,10 @@ test "the database keeps a request's record from when it's made" {
   })
 }
 
-// The first 13 steps are those before `routed_on`. Ann is away, and Bo holds Eve's request.
+// The first 13 steps are those before `routed_on`.
 test "a database from before those rules is upgraded, and its requests can still be approved" {
-  old_rows: Sql = """
-    insert into employee (name, role, spending_limit, approver_id, token_hash) values
-      ('ann', 'employee', 1000, null, null), ('bo', 'employee', 1000, null, sha256('bo')),
-      ('eve', 'employee', 0, 2, null);
-    insert into kind (name) values ('travel');
-    insert into absence (employee_id, first_day, last_day) values (2, '2027-03-01', '2027-03-01');
-    insert into stand_in (employee_id, stand_in_id, first_day, last_day, spending_limit)
-      values (2, 3, '2027-03-01', '2027-03-01', 300);
-    insert into request (author_id, kind_id, amount, description, status, holder_id, chain, chain_limit)
-      values (4, 1, 100, 'a ticket', 'waiting', 3, array[2, 3], 300)
-    """
-  test_db.run(main, database.Migrations.steps[..13], inserts: [old_rows], () => {
-    expect decide(with_token("bo", "bo"), 1, "approve").json_at("place.chain") == "[2,3]"
+  test_db.run(main, database.Migrations.steps[..13], inserts: [covered_office], () => {
+    expect decide(signed_in("bo"), 1, "approve").json_at("place.chain") == "[2,3]"
   })
 }
 
