@@ -26,15 +26,20 @@ def day(offset):
     return str(TODAY + datetime.timedelta(days=offset))
 
 
-def call(token, method, path, body=None, status=None):
+def send(token, method, path, body=None, copy=None):
+    """Returns the reply's status and body. It calls either copy, unless one is chosen."""
     if not hasattr(local, "connections"):
         local.connections = [http.client.HTTPConnection("127.0.0.1", p, timeout=300) for p in PORTS]
-    connection = random.choice(local.connections)
+    connection = random.choice(local.connections) if copy is None else local.connections[copy]
     headers = {"authorization": f"Bearer {token}", "content-type": "application/json"}
     connection.request(method, path, None if body is None else json.dumps(body), headers)
     reply = connection.getresponse()
-    text = reply.read()
-    assert reply.status == status if status else reply.status < 300, (path, reply.status, text)
+    return reply.status, reply.read()
+
+
+def call(token, method, path, body=None, status=None):
+    answered, text = send(token, method, path, body)
+    assert answered == status if status else answered < 300, (path, answered, text)
     return json.loads(text) if text else None
 
 
