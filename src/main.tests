@@ -12,6 +12,7 @@ import server/scenarios {
   wait,
 }
 import server/test_db
+import server/two_worlds
 import ./model { Model }
 import ./money { Money }
 
@@ -924,6 +925,42 @@ test "each route keeps one team's plans and requests from another" {
     ],
     read_rows: test_db.rows,
   )
+}
+
+// ## What a colleague can't find out
+
+// Ids count up, so a colleague's own new request shows how many have been made, but no more.
+test "a colleague who has no part in a request can't tell who made it, for what, or how it ended" {
+  set_time_limit(5m)
+  two_worlds.run(with_server, worlds => {
+    (ann, bo, cy) = (hire("ann"), hire("bo"), hire("cy"))
+    (eve, travel) = (hire("eve", approver_id: ann.id), add_kind("travel"))
+    _ = (
+      change(cy, `{"approver_id":2}`),
+      cy.asks(travel),
+      ann.names(cy, first: 2),
+      cy.goes_away(3, 4),
+    )
+    _ = worlds.secretly_either(
+      owner: admin(),
+      outsiders: [cy.client, anonymous()],
+      () => decide(ann.client, eve.asks(travel, 123), "approve"),
+      () => bo.client.post("/requests", purchase(travel, 5000)),
+    )
+
+    for decision in ["approve", "reject", "withdraw"] {
+      expect decide(cy.client, 2, decision).status() == 404
+    }
+
+    worlds.also_get([
+      "/requests/2",
+      "/requests?limit=1",
+      "/requests?status=approved",
+      "/requests?status=exception",
+      "/requests?author_id={eve.id}",
+      "/requests?author_id={bo.id}",
+    ])
+  })
 }
 
 // ## The server against a plain model
