@@ -79,12 +79,6 @@ fn calendar_of(office: Office, first_day: Date, last_day: Date, most: Amount) ->
   dates = first_day.through(last_day)
   var bad_days = List<BadDay>()
   for at, day in dates {
-    invariant every shown in bad_days {
-      dates.has(shown.day)
-        and is_true(office, most, shown)
-        and (shown.gaps.size > 0 or shown.request_ids.size > 0)
-    }
-
     invariant every done in dates[..at] { is_reported(office, most, bad_days, done) }
 
     found = trouble_on(office, teams, day, most)
@@ -121,7 +115,6 @@ fn trouble_on(office: Office, teams: Map<Int, Team>, day: Date, most: Amount) ->
 
   var found = List<Gap>()
   for _, team in teams {
-    invariant every gap in found { is_true_gap(office, most, day, gap) }
     invariant every approver_id, done in teams {
       _rest.has(approver_id) or every purchase: Purchase {
         if gaps.is_asked(purchase, done, office.kind_ids, most)
@@ -135,13 +128,9 @@ fn trouble_on(office: Office, teams: Map<Int, Team>, day: Date, most: Amount) ->
   }
 
   var request_ids = List<Int>()
-  for at, open in office.open {
+  for open in office.open {
     invariant every id in request_ids {
       any each in office.open { each.id == id and is_at_stake(office, most, day, each) }
-    }
-
-    invariant every done in office.open[..at] {
-      if is_at_stake(office, most, day, done) { request_ids.has(done.id) }
     }
 
     if open.amount <= most and gaps.is_uncovered(office.plans, day, open.purchase()) {

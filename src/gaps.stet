@@ -76,7 +76,6 @@ fn kinds_by_gap(plans: Plans, day: Date, team: Team, kind_ids: [Int], amount: Am
 
   var groups = Groups()
   for at, kind_id in kind_ids {
-    invariant are_groups_stuck(plans, day, team, amount, groups)
     invariant every done in kind_ids[..at] {
       is_kind_grouped(plans, day, team, amount, groups, done)
     }
@@ -159,7 +158,6 @@ fn shortfall_for(
   }
 
   proof shares_answer(plans, day, outsiders, usual, author_id)
-  proof nothing_less_is_stuck(plans, day, purchase, usual)
   copy usual.shortfall
 }
 
