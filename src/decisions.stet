@@ -73,6 +73,12 @@ data Assignment is Json { approver_id: Int }
 
 // The request's chain starts afresh from the new approver, so every rule of routing still applies.
 fn assign(manager: Manager, edit tx: Tx, id: Int, new: Assignment) -> Request {
+  claim if succeeds {
+    after Tx.save<Requests, sql.Everyone, Request> returned _ {
+      dispatch.reroute_one(_, _, id) returned _
+    }
+  }
+
   writer = manager.writer
   request = current_request(edit tx, writer, id)
   if request.author_id == writer.viewer.id {
