@@ -22,12 +22,13 @@ SPEC.md is silent on these. Each has the answer that the program gives today.
 - Absences and stand-ins cover whole days, including the first and the last. They may overlap, and can't be entered once they're over. Weekends and holidays are days like any other.
 - A stand-in acts only on days when the person who named them is away, and isn't asked to accept.
 - If several chains work, the shortest wins. Between chains of one length, each person's entry for that kind comes before one for every kind, then the lower limit, and then the newer entry.
-- If no chain works, the reason and chain shown are where each person's first usable choice leads.
+- If no chain works, the reason and chain shown are where each person's first usable choice leads. If someone has none, it's reaches_author when only the author could have taken it, and otherwise over_limit when only a limit was in the way.
 - A request goes back to its approver when they return, and follows its author to a new approver. An exception leaves the queue by itself once a chain can take it.
 - Lists may show yesterday's holder for some ten seconds after midnight. A decision always goes by today's.
 - An assigned request keeps its new approver, even after the usual one returns. Assigning is refused if nobody on the new chain could take it that day, or if it's the manager's own request.
 - Someone who has left can't sign in, holds nothing and passes nothing on. Their own open requests carry on.
 - Managers are trusted: they can change anyone's limit, approver or token, including their own.
+- The calendar may take up to 10 minutes to answer, and any other call up to 30 seconds.
 - Everyone can see each employee's name, role, limit and approver.
 - An amount over the approver's own limit isn't a gap on the calendar, since it's stuck whoever is away.
 - An employee may have 400 absences and 400 stand-in entries that aren't over, and 1,000 open requests.

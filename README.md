@@ -3,7 +3,7 @@
 An HTTP service on Postgres that routes purchase requests past absent approvers. It follows stand-ins for absent stand-ins to someone present, carries the tightest spending limit along the way, and reroutes waiting requests when plans change. Office managers get an exception queue, and a calendar of the days when a chain loops or runs out. NOTES.md has the rules, and the choices made where SPEC.md is silent.
 
 ## Running it
-`stet build` writes the server to tmp/main. It needs Postgres 14 or later, and creates its own tables. Several copies can share one database.
+`stet build` writes the server to tmp/main. It needs Postgres 14 or later, and creates its own tables. Several copies can share one database. If its `request` table has no `routed_on` column yet, stop the older copies before you start this build, since they can't keep the rules that it adds.
 
 | Setting | |
 |-|-|
@@ -61,16 +61,40 @@ A request's `place` has its `status` (waiting, exception, approved, rejected or 
 The calendar lists only days with trouble. Each of a day's `gaps` says which authors and kinds would be stuck, from what amount, and why. `request_ids` are the open requests that would be stuck if they're still open then. `without_approver` lists those whose requests are stuck on every day, because their approver is missing, has left or has a limit of 0.
 
 ## What's proved, and what isn't
-**Proved,** for any plans, day and request that the functions are given:
-- Routing gives a request either one holder or the exception queue.
+### Proved
+**Routing,** for any plans, day and request:
+- A request gets either one holder or the exception queue, and the queue only if no chain at all could take it.
 - The holder is present, and each person before them is away and named the next for that day, kind and amount. The author is nowhere on that chain.
 - The amount is within the chain's limit, and no limit along the chain is smaller than that one.
-- Routing chooses the exception queue only if no chain at all could take the request.
-- Only a waiting request's holder can approve it, and a closed request can't be decided again.
-- The search behind the calendar finds the exact cent at which one author's requests of one kind get stuck.
 
-**Checked by the database on every write:** an open request is in exactly one place, its holder isn't its author, its amount is within its stored limit, only its holder approves it, and a closed request never changes.
+**Rerouting,** for every route and job, including any that's added later:
+- Absences, stand-ins and employees are only changed inside `dispatch.change_plans`, which reroutes before it returns. Adding an employee and replacing a token are let off, since neither can move a request.
+- Rerouting loads today's plans. Each request that it reads is then in a right place by those plans, or is moved to one.
+- A new request is routed by today's plans, and a request is routed again before a decision and after an assignment.
 
-**Only tested:** loading the plans and saving the places, rerouting after each change and at midnight, which of several chains is chosen, an exception's reason, gathering the calendar's days, authors and kinds, who may see and do what, and writes that race. The tests compare the server with a plain model, and run two real copies on one database.
+**Decisions:**
+- Only the holder approves. The holder may reject, and a manager may reject an exception. Only the author withdraws. The rule refuses none of those, and allows nothing on a closed request.
+- What's saved is that request, closed in the caller's name, with the chain, limit and amount that it had.
 
-At 2,000 employees and 10,000 open requests, a change of plans took 60 ms, or half a second with everyone away, and a year's calendar took about 10 s.
+**The calendar,** for any office and range of days. A request *lacks cover* if its approver could take it but is away, and no chain reaches anyone who can.
+- Every day, author, kind and amount that would lack cover falls in a gap that's shown, and every open request that would is listed.
+- Each gap's authors and kinds do lack cover at its `from_amount`, each listed request does too, and no day is shown with neither.
+
+These proofs stop at SQL and HTTP. They know which functions were called, but not which rows a statement reads or writes, who signed in, or what the reply's JSON says. They say nothing about a call that panics or runs out of time.
+
+### Checked by the database, at each commit
+- An open request is in exactly one place, and its amount is within its stored limit.
+- Its holder is the end of its chain, still works here, has at least the chain's limit, and isn't away on the day that it was last routed for. So a change of plans that left it with the wrong person for one of those reasons is refused too. Its author isn't on that chain.
+- Only its holder approves it, and the whole chain is then checked against the plans: where it starts, who is away, who named whom, and every limit.
+- A request begins open, keeps its amount, chain and limit as it's closed, never changes after that, and is never deleted.
+
+The database doesn't check that an exception has no chain, or that the day a request was routed for is today.
+
+### Only tested
+- **Against a plain model,** after each of 640 random steps: loading the plans and saving the places, which of several chains is chosen, that its limit is no lower than it need be, an exception's or a gap's reason, the inboxes, the queue, assigning, and `without_approver`.
+- **Time:** that rerouting runs at midnight and at startup, in the office's time zone.
+- **Who may see and do what.** Each route is tried as each kind of caller, and a colleague's replies are compared in two offices that differ in one request. Ids count up, so a colleague can tell how many requests there have been.
+- **Races.** Approvals and new requests race changes of plans and limits in about 770 simulated runs. On two real copies, an approval races ten kinds of change, in both orders and freely.
+- **Size.** test/everyone_away.py has 2,000 people go away with 10,000 requests open, and tries midnight, a restart, the calendar, a new request, each decision and changes of plans. The scripts in slow/ go further, and the gate doesn't run them. The scripts need `psql`.
+
+At 2,000 employees and 10,000 open requests, a change of plans took about 50 ms, and a year's calendar about 10 s. With everyone away and no limit low enough to cut a search short, a change of plans took up to 4 s, or 9 s if it moved every request, and other writes wait for it. The calendar took up to 5 s for each such day.

@@ -1,5 +1,5 @@
 #!/bin/sh
-# test/large_office.py at a size that takes several minutes, and at which rerouting runs past the
-# usual CPU limit. It needs the same PROGRAM, PORT and empty DATABASE_URL.
+# test/large_office.py at a size that takes several minutes. It needs the same PROGRAM, PORT and
+# empty DATABASE_URL.
 set -e
 EMPLOYEES=2000 REQUESTS=10000 exec "$(dirname "$0")/../test/large_office.py"

@@ -17,7 +17,7 @@ import ./plans
 import ./routing { Plans, Purchase }
 
 pub fn add_routes(edit router: http.Router<Text>) {
-  // With 2,000 people and 10,000 requests, each day on which everyone is away can take 6 s.
+  // With 2,000 people and 10,000 requests, each day on which everyone is away can take 5 s.
   router.with(http.Options { time_limit: 10m }, group => group.read("GET /calendar", show_calendar))
 }
 

@@ -44,7 +44,7 @@ claim before access.editable_employees inside dispatch.change_plans,
 
 fn add_routes(edit router: http.Router<Text>) {
   // A change of plans reroutes every open request. With 10,000 requests and 2,000 people who are
-  // all away, that takes up to five seconds.
+  // all away, that takes several seconds.
   router.with(http.Options { cpu: 10s }, group => {
     employees.add_routes(edit group)
     absences.add_routes(edit group)
