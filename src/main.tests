@@ -614,6 +614,22 @@ test "requests made while two people go away all end with the one who is left" {
   })
 }
 
+// In either order the manager's token is the last, since a call that comes after it is refused.
+test "a stolen token can't renew itself while a manager replaces it" {
+  rows: Sql = """
+    insert into employee (name, role, spending_limit, token_hash)
+      values ('meg', 'manager', 0, sha256('meg'))
+    """
+  with_rows(rows, () => {
+    replies = race(2, i => {
+      caller = if i == 0 { admin() } else { signed_in("meg") }
+      caller.post("/employees/2/token", "")
+    })
+
+    expect with_token("the real meg", replies[0].text_at("token")).get("/me").status() == 200
+  })
+}
+
 // ## The database's own rules
 
 // Fails the scene unless the database refuses the statement by this rule.
