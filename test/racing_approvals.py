@@ -5,10 +5,8 @@ Each race is run in both orders, by holding the office's lock until both calls a
 so a handler that read anything before its turn would give a wrong answer. Then many run freely.
 """
 import random
-import subprocess
-from concurrent.futures import ThreadPoolExecutor
 
-from servers import ADMIN, PSQL, at_once, call, day, hire, post, running, send, sql, wait_until
+from servers import ADMIN, at_once, call, day, hire, post, running, send, send_in_order
 
 TODAY_ONLY = {"first_day": day(0), "last_day": day(0)}
 
@@ -65,24 +63,6 @@ class Team:
 
         is_second_decision = path.endswith("/decision") and approval_status == 200
         assert upset_status == 409 if is_second_decision else upset_status < 300, (upset, upset_status)
-
-
-def count_waiting():
-    return int(sql("""select count(*) from pg_stat_activity
-                      where datname = current_database() and wait_event_type = 'Lock'"""))
-
-
-def send_in_order(calls):
-    """Sends the first call to one copy and the second to the other, and returns their statuses."""
-    with ThreadPoolExecutor(2) as pool:
-        with subprocess.Popen(PSQL, stdin=subprocess.PIPE, stdout=subprocess.PIPE, text=True) as blocker:
-            print("begin; select id from office for update;", file=blocker.stdin, flush=True)
-            assert blocker.stdout.readline() == "1\n"
-            replies = []
-            for copy, each in enumerate(calls):
-                replies.append(pool.submit(send, *each, copy=copy))
-                wait_until("the call is waiting for its turn", lambda: count_waiting() == len(replies))
-        return [reply.result()[0] for reply in replies]
 
 
 def race_in_each_order(upset_count):

@@ -86,6 +86,24 @@ def wait_until(what, is_done):
         time.sleep(0.02)
 
 
+def count_waiting():
+    return int(sql("""select count(*) from pg_stat_activity
+                      where datname = current_database() and wait_event_type = 'Lock'"""))
+
+
+def send_in_order(calls):
+    """Sends the first call to one copy and the second to the other, and returns their statuses."""
+    with ThreadPoolExecutor(2) as pool:
+        with subprocess.Popen(PSQL, stdin=subprocess.PIPE, stdout=subprocess.PIPE, text=True) as blocker:
+            print("begin; select id from office for update;", file=blocker.stdin, flush=True)
+            assert blocker.stdout.readline() == "1\n"
+            replies = []
+            for copy, each in enumerate(calls):
+                replies.append(pool.submit(send, *each, copy=copy))
+                wait_until("the call is waiting for its turn", lambda: count_waiting() == len(replies))
+        return [reply.result()[0] for reply in replies]
+
+
 def is_listening(server, port):
     assert server.poll() is None, "the server stopped"
     with socket.socket() as probe:
