@@ -13,7 +13,7 @@ import ./days
 import ./dispatch
 import ./employees
 
-pub fn add_routes(edit router: http.Router<Text>) {
+pub fn add_routes(edit router: http.Router<access.Credential>) {
   router.query("GET /absences", list_absences)
   router.change("POST /absences", add_absence)
   router.change("PUT /absences/:id", move_absence)

@@ -23,36 +23,48 @@ pub const admin_id = 1
 
 data Account is Row { id: Int, role: Role, has_left: Bool }
 
+// Who signed in, and with which token. There's no hash for ADMIN_TOKEN, which no route can replace.
+pub type Credential { employee_id: Int, token_hash: [u8; 32]? }
+
+fn account_id(credential: Credential) -> Text { "{credential.employee_id}" }
+
 // The admin's token is a setting. Every other is stored, as its hash.
-pub fn sign_in(request: http.SignInRequest, admin_token: keys.Key) -> auth.SignIn<Text> {
+pub fn sign_in(request: http.SignInRequest, admin_token: keys.Key) -> auth.SignIn<Credential> {
   proof = auth.verify_key("ADMIN_TOKEN", request.bearer(), admin_token) catch e {
     return auth.key_unavailable(e)
   }
 
   if proof is not none {
-    return auth.by_proof_lookup(proof, _ => :found("{admin_id}", Int(Role.manager)))
+    admin = Credential { employee_id: admin_id, token_hash: none }
+    return auth.by_proof_lookup_with_id(proof, _ => :found(admin, Int(Role.manager)), account_id)
   }
 
-  auth.by_hash(request.bearer(), hash => {
-    account = Employees.whole().find_by_token<Account>("token_hash", hash) else return :unknown
-    if account.has_left { :unknown } else { :found("{account.id}", Int(account.role)) }
-  })
+  auth.by_hash_with_id(request.bearer(), hash => find_owner(hash), account_id)
+}
+
+fn find_owner(token_hash: [u8; 32]) -> auth.LookupResult<Credential> {
+  account = Employees.whole().find_by_token<Account>("token_hash", token_hash) else return :unknown
+  if account.has_left { return :unknown }
+  :found(Credential { employee_id: account.id, token_hash }, Int(account.role))
 }
 
 // A current employee, as the request's own transaction sees them.
 pub check Viewer { pub id: Int, pub role: Role }
 
-fn current_viewer(edit tx: Tx, caller: SignedIn<Text>) -> Viewer {
-  id = caller.id.to_int() else panic("sign_in gives an employee's id")
-  account = tx.find<Account>(Employees.rows(), id) else panic("employees are never deleted")
+// A call can wait for its body or its turn after it has signed in, so all of that is checked again.
+fn current_viewer(edit tx: Tx, caller: SignedIn<Credential>) -> Viewer {
+  id = caller.id.employee_id
+  var accounts = employees()
+  if caller.id.token_hash is some(hash) { accounts = accounts.where("token_hash = {hash}") }
+  account = tx.find<Account>(accounts, id) else fail error.new(401, code: "token_replaced")
   if account.has_left { fail error.new(401, code: "has_left") }
   Viewer { id, role: account.role }
 }
 
-pub Viewer is verbs.Caller<Text> {
+pub Viewer is verbs.Caller<Credential> {
   checks = ["employee"]
   may_write = false
-  fn admit(take by: SignedIn<Text>, _given: (), edit tx: Tx) -> Viewer {
+  fn admit(take by: SignedIn<Credential>, _given: (), edit tx: Tx) -> Viewer {
     current_viewer(edit tx, by)
   }
 }
@@ -60,12 +72,12 @@ pub Viewer is verbs.Caller<Text> {
 // An office manager who is only reading.
 pub check Overseer { pub viewer: Viewer }
 
-pub Overseer is verbs.Caller<Text> {
+pub Overseer is verbs.Caller<Credential> {
   checks = ["employee", "manager"]
   role = Int(Role.manager)
   may_write = false
 
-  fn admit(take by: SignedIn<Text>, _given: (), edit tx: Tx) -> Overseer {
+  fn admit(take by: SignedIn<Credential>, _given: (), edit tx: Tx) -> Overseer {
     viewer = current_viewer(edit tx, by)
     if viewer.role is not :manager { fail error.forbidden() }
     Overseer { viewer }
@@ -89,15 +101,15 @@ pub fn take_turn(edit tx: Tx) -> Turn {
 // An employee who is changing something. Their role is read once it's their turn.
 pub check Writer { pub viewer: Viewer, pub turn: Turn }
 
-fn current_writer(edit tx: Tx, caller: SignedIn<Text>) -> Writer {
+fn current_writer(edit tx: Tx, caller: SignedIn<Credential>) -> Writer {
   turn = take_turn(edit tx)
   Writer { viewer: current_viewer(edit tx, caller), turn }
 }
 
-pub Writer is verbs.Caller<Text> {
+pub Writer is verbs.Caller<Credential> {
   checks = ["employee"]
 
-  fn admit(take by: SignedIn<Text>, _given: (), edit tx: Tx) -> Writer {
+  fn admit(take by: SignedIn<Credential>, _given: (), edit tx: Tx) -> Writer {
     current_writer(edit tx, by)
   }
 
@@ -107,11 +119,11 @@ pub Writer is verbs.Caller<Text> {
 // An office manager who is changing something.
 pub check Manager { pub writer: Writer }
 
-pub Manager is verbs.Caller<Text> {
+pub Manager is verbs.Caller<Credential> {
   checks = ["employee", "manager"]
   role = Int(Role.manager)
 
-  fn admit(take by: SignedIn<Text>, _given: (), edit tx: Tx) -> Manager {
+  fn admit(take by: SignedIn<Credential>, _given: (), edit tx: Tx) -> Manager {
     writer = current_writer(edit tx, by)
     if writer.viewer.role is not :manager { fail error.forbidden() }
     Manager { writer }

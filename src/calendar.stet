@@ -16,7 +16,7 @@ import ./money { Amount }
 import ./plans
 import ./routing { Plans, Purchase }
 
-pub fn add_routes(edit router: http.Router<Text>) {
+pub fn add_routes(edit router: http.Router<access.Credential>) {
   // With 2,000 people and 10,000 requests, each day on which everyone is away can take 5 s.
   router.with(http.Options { time_limit: 10m }, group => group.read("GET /calendar", show_calendar))
 }

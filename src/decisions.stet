@@ -11,7 +11,7 @@ import ./employees
 import ./places { Decider, Decision, Place, Status }
 import ./requests { Request }
 
-pub fn add_routes(edit router: http.Router<Text>) {
+pub fn add_routes(edit router: http.Router<access.Credential>) {
   router.change("POST /requests/:id/decision", decide)
   router.change("POST /requests/:id/assign", assign)
 }

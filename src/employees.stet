@@ -13,7 +13,7 @@ import ./access { Employees, Manager, Role, Viewer }
 import ./dispatch
 import ./money { Limit }
 
-pub fn add_routes(edit router: http.Router<Text>) {
+pub fn add_routes(edit router: http.Router<access.Credential>) {
   router.query("GET /me", show_caller)
   router.query("GET /employees", list_employees)
   router.change("POST /employees", add_employee)

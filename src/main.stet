@@ -42,7 +42,7 @@ claim before access.editable_employees inside dispatch.change_plans,
   not dispatch.reroute called
 }
 
-fn add_routes(edit router: http.Router<Text>) {
+fn add_routes(edit router: http.Router<access.Credential>) {
   // A change of plans reroutes every open request. With 10,000 requests and 2,000 people who are
   // all away, that takes several seconds.
   router.with(http.Options { cpu: 10s }, group => {

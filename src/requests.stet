@@ -17,7 +17,7 @@ import ./places { Place, Status }
 import ./plans
 import ./routing { Purchase }
 
-pub fn add_routes(edit router: http.Router<Text>) {
+pub fn add_routes(edit router: http.Router<access.Credential>) {
   router.change("POST /requests", submit)
   router.query("GET /requests", list_requests)
   router.query("GET /requests/:id", show_request)

@@ -15,7 +15,7 @@ import ./employees
 import ./kinds
 import ./money { Amount }
 
-pub fn add_routes(edit router: http.Router<Text>) {
+pub fn add_routes(edit router: http.Router<access.Credential>) {
   router.query("GET /stand-ins", list_stand_ins)
   router.change("POST /stand-ins", add_stand_in)
   router.change("DELETE /stand-ins/:id", remove_stand_in)
