@@ -413,6 +413,26 @@ test "a server that was off at midnight catches up before it answers" {
   })
 }
 
+// Lets the second of March begin, and then sets the clock back to before midnight. That's also what
+// a second copy sees, if its clock is behind the first's.
+fn fall_behind_midnight(lag: Duration) {
+  move_clock(15h)
+  wait(15s)
+  move_clock(0s - lag)
+}
+
+test "a change of plans on a slow clock doesn't leave a request with someone who is away" {
+  with_team(team => {
+    Team { ann, bo, cy, eve, travel } = team
+    _ = (ann.goes_away(2, 2), ann.names(bo))
+    id = eve.asks(travel)
+    fall_behind_midnight(1m)
+    _ = cy.goes_away(9, 9)
+    wait(1m)
+    expect becomes_true(15s, () => place_of(id) == "bo")
+  })
+}
+
 test "a day begins by the office's clocks" {
   with_team(team => {
     Team { ann, bo, eve, travel, .. } = team
