@@ -831,6 +831,37 @@ test "assigning gets round no rule" {
   })
 }
 
+// ## Clocks that disagree
+
+// Each way in which an open request's place is saved.
+type Placing = new_request | assignment | change_of_plans | restart
+
+test "whatever placed a request by yesterday's plans, it then moves by today's" {
+  (placing, lag) = (each(Placing.all), each(1m, 2h))
+
+  // Ann's absence either begins or ends at midnight.
+  (away_on, yesterdays, todays) = each((2, "ann", "bo"), (1, "bo", "ann"))
+  with_team(team => {
+    Team { ann, bo, cy, eve, travel } = team
+    _ = (ann.goes_away(away_on, away_on), ann.names(bo))
+    var id = if placing is :assignment { cy.asks(travel) } else { eve.asks(travel) }
+    fall_behind_midnight(lag)
+    match placing {
+      :new_request => id = eve.asks(travel)
+      :assignment => _ = assign(admin(), id, ann.id)
+      :change_of_plans => _ = cy.goes_away(9, 9)
+      :restart => {
+        kill()
+        start([])
+      }
+    }
+
+    expect place_of(id) == yesterdays
+    move_clock(lag)
+    expect becomes_true(25s, () => place_of(id) == todays)
+  })
+}
+
 // ## The calendar
 
 fn bad_days(query: Str = "") -> List<Text> {
