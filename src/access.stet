@@ -4,6 +4,7 @@ import error
 import json { Json }
 import keys
 import sql { Row }
+import time { Date }
 import server/auth
 import server/db { Tx }
 import server/http { SignedIn }
@@ -243,4 +244,13 @@ pub fn own_requests(writer: Writer) -> sql.Writable<Requests, sql.Everyone> {
 // this.
 pub fn open_requests(_: Turn) -> sql.Writable<Requests, sql.Everyone> {
   Requests.rows().where("status in ('waiting', 'exception')")
+}
+
+// This only looks, so it doesn't wait for a turn.
+pub fn is_any_routed_for_another_day(edit tx: Tx, today: Date) -> Bool {
+  found = tx.one<Int>("""
+    select id from {Requests.rows()}
+    where status in ('waiting', 'exception') and routed_on is distinct from {today} limit 1
+    """)
+  found is not none
 }

@@ -1,8 +1,6 @@
 // Keeps each open request where today's plans put it.
 import error
-import settings
 import sql { Row }
-import zone { Zone }
 import server/db { Tx }
 import server/jobs_sql
 import ./access { Requests, Turn }
@@ -128,6 +126,10 @@ pub fn start_day(edit tx: Tx) {
   reroute(edit tx, turn)
 }
 
-pub fn start_each_day() {
-  jobs_sql.daily("start the day", settings.Given<Zone>.get(), start_day)
+// Once at midnight isn't enough, since a copy whose clock is behind can still route by yesterday's
+// plans after that.
+pub fn start_each_day() { jobs_sql.every("catch up with the day", 10s, catch_up) }
+
+fn catch_up(edit tx: Tx) {
+  if access.is_any_routed_for_another_day(edit tx, days.today()) { start_day(edit tx) }
 }
