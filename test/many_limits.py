@@ -1,0 +1,40 @@
+#!/usr/bin/env python3
+"""Has one approver use a whole quota of stand-ins, so that 400 chains each have another limit.
+
+The calendar has to give the exact gap, and in the time that any other call gets.
+"""
+import time
+
+from servers import ADMIN, call, day, running, sql
+
+APPROVER, FIRST, LAST = 2, 3, 402  # The stand-ins are FIRST to LAST.
+AUTHOR = LAST + 1
+
+
+def load_office():
+    sql(f"""
+        insert into kind (name) select 'kind ' || n from generate_series(1, 20) n;
+        insert into employee (name, role, spending_limit)
+          select 'person ' || id, 'employee', 10000 from generate_series({APPROVER}, {AUTHOR}) id;
+        update employee set approver_id = {APPROVER} where id = {AUTHOR};
+        insert into absence (employee_id, first_day, last_day)
+          values ({APPROVER}, '{day(0)}', '{day(400)}');
+        insert into stand_in (employee_id, stand_in_id, first_day, last_day, spending_limit)
+          select {APPROVER}, id, '{day(0)}', '{day(400)}', id from generate_series({LAST}, {FIRST}, -1) id
+        """)
+
+
+def check_calendar(what, from_amount):
+    began = time.monotonic()
+    days = call(ADMIN, "GET", "/calendar?days=366")["days"]
+    took = time.monotonic() - began
+    print(f"{what}: {took:.2f} s", flush=True)
+    gaps = [(gap["author_ids"], len(gap["kind_ids"]), gap["from_amount"])
+            for entry in days for gap in entry["gaps"]]
+    assert gaps == [([AUTHOR], 20, from_amount)] * 366, (what, gaps[:1])
+    assert took < 30, (what, took)
+
+
+with running():
+    load_office()
+    check_calendar("limits on the entries", 402.01)
