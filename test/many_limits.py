@@ -38,3 +38,20 @@ def check_calendar(what, from_amount):
 with running():
     load_office()
     check_calendar("limits on the entries", 402.01)
+
+    # A chain's limit can come from anywhere along it. In each case the lowest is the first choice.
+    sql(f"""
+        update stand_in set spending_limit = 10000;
+        update employee set spending_limit = id / 100.0 where id between {FIRST} and {LAST}
+        """)
+    check_calendar("the stand-ins' own limits, a cent apart", 4.03)
+
+    sql(f"""
+        update employee set spending_limit = 999999999999.99;
+        update stand_in set employee_id = {FIRST}, spending_limit = 1.06 ^ stand_in_id
+          where stand_in_id <> {FIRST};
+        update stand_in set spending_limit = 10000000000 where stand_in_id = {FIRST};
+        insert into absence (employee_id, first_day, last_day)
+          values ({FIRST}, '{day(0)}', '{day(400)}')
+        """)
+    check_calendar("limits of every size, named by an absent stand-in", 10_000_000_000.01)
