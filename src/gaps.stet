@@ -5,7 +5,7 @@ part gaps_proof
 import json { Json }
 import time { Date }
 import ./money { Amount }
-import ./routing { DeadEnd, Plans, Purchase, Reason }
+import ./routing { DeadEnd, Hold, Plans, Purchase, Reason }
 
 // An approver, and the employees whose requests go to them.
 pub data Team { approver_id: Int, author_ids: List<Int> }
@@ -180,7 +180,8 @@ fn cover(plans: Plans, day: Date, purchase: Purchase) -> Cover {
 
     match routing.route(plans, day, Purchase { ..purchase, amount }) {
       :stuck(end) => return Cover { best_chain, shortfall: Shortfall { from_amount: amount, end } }
-      :held(hold) => {
+      :held(preferred) => {
+        hold = widened(plans, day, purchase, preferred)
         if hold.limit >= purchase.amount {
           return Cover { best_chain: hold.chain, shortfall: none }
         }
@@ -190,4 +191,20 @@ fn cover(plans: Plans, day: Date, purchase: Purchase) -> Cover {
       }
     }
   }
+}
+
+// Skips to the chain with the highest limit, unless this one will do. Routing prefers low limits,
+// so `cover` would otherwise search once for each. Its answer is the same either way.
+fn widened(plans: Plans, day: Date, purchase: Purchase, hold: Hold) -> Hold {
+  proved require routing.is_chain(plans, day, purchase, hold.limit, hold.chain)
+  claim routing.is_chain(plans, day, purchase, result.limit, result.chain)
+
+  if hold.limit < purchase.amount
+      and Amount.of(routing.highest_limit(plans, day, purchase)) is some(amount)
+      and amount > hold.limit
+      and routing.route(plans, day, Purchase { ..purchase, amount }) is :held(wider) {
+    return wider
+  }
+
+  hold
 }

@@ -63,8 +63,10 @@ test "a request is in a gap exactly if routing leaves it stuck" (seed: u64) {
       expect matching.size <= 1
       for cents in 1..=4 {
         amount: Amount = Money.units(cents)
-        route = routing.route(plans, day, Purchase { author_id, approver_id: 1, kind_id, amount })
+        purchase = Purchase { author_id, approver_id: 1, kind_id, amount }
+        route = routing.route(plans, day, purchase)
         expect (route is :stuck(_)) == matching.any(gap => gap.from_amount <= amount)
+        expect (route is :stuck(_)) == (amount > routing.highest_limit(plans, day, purchase))
         if matching.first() is some(gap) and gap.from_amount == amount {
           expect route == :stuck(DeadEnd { reason: gap.reason, chain: gap.chain })
         }

@@ -180,6 +180,35 @@ fn chain_to(visits: [Visit], end: Size) -> List<Int> {
   chain
 }
 
+// ## Finding how much could get through
+
+// The most that any chain could carry for this author and kind, whatever the purchase's amount, or
+// 0 if there's no chain. It always goes on from whoever was reached with the highest limit.
+pub fn highest_limit(plans: Plans, day: Date, purchase: Purchase) -> Limit {
+  approver_id = purchase.approver_id else return 0
+  approver = plans.get(approver_id) else return 0
+  var reached = Heap<Reached>(), seen = Set.of([purchase.author_id])
+  reached.push(Reached { person_id: approver_id, limit: approver.limit }, is_higher)
+  while reached.pop(is_higher) is some(Reached { person_id, limit }) {
+    if seen.has(person_id) { continue }
+    seen.add(person_id)
+    person = plans.get(person_id) else panic("only current employees are reached")
+    if not person.is_away(day) { return limit }
+
+    for stand_in in person.stand_ins {
+      allowed = step_limit(plans, day, purchase.kind_id, stand_in) else continue
+      next = Reached { person_id: stand_in.stand_in_id, limit: min(limit, allowed) }
+      reached.push(next, is_higher)
+    }
+  }
+
+  0
+}
+
+data Reached { person_id: Int, limit: Limit }
+
+fn is_higher(one: Reached, other: Reached) -> Bool { one.limit > other.limit }
+
 // ## Saying why there's nobody
 
 // When no chain works, this follows each person's first usable choice to show where that ends.
