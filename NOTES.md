@@ -7,6 +7,11 @@ SPEC.md is silent on these. Each has the answer that the program gives today.
 - **What if the amount is over that approver's own limit?** It goes to the exception queue, and doesn't climb to the approver's approver.
 - **May a chain pass through an absent author to the author's stand-in?** No, since authors could then pick who approves their own purchases.
 - **What may a manager do with an exception?** Give it another approver, or reject it. Nothing is approved straight from the queue, so limits hold there too.
+- **Does a stand-in's entry for one kind cap their entry for every kind?** No. If Ann names Bo for travel up to 100 and for everything up to 1,000, he may approve travel for 500. The alternative is that only the entry for that kind counts.
+- **Should managers be kept from approving their own requests by another route?** They aren't. A manager can make a token for their own approver, and approve in that name. The alternative is that only the admin hands out tokens.
+- **Does an old token work again when someone who left comes back?** Yes, until a manager replaces it. The alternative is that leaving ends it for good.
+- **How large can an office be?** Each change of plans searches again for every open request, while other writes wait. With 500 people all away, 100 stand-ins each and 10,000 requests open, that passed its 30 seconds and got 503, even for a dismissal. The alternative is to share searches between requests, or to lower the quotas.
+- **Are employees trusted not to flood the server?** Yes. Nothing limits their rate of calls or their closed requests, and writes that are waiting their turn can take all of a copy's database connections, so that reads wait too. The alternative is a rate limit for each caller.
 
 ## Rules that must always hold
 1. Every open request sits with exactly one person, or in the exception queue.
@@ -16,6 +21,7 @@ SPEC.md is silent on these. Each has the answer that the program gives today.
 5. Only the person who holds a request approves it, and a decision is final.
 6. The calendar shows every day on which a chain loops or runs out, and no other.
 7. Nobody but me or an office manager changes my plans, and colleagues don't see requests that they have no part in.
+8. Once my token is replaced, or I've left or been demoted, nothing more is saved on the old access, even by a call that was already waiting.
 
 ## Other rules
 - One server is one office, with one currency. Amounts are whole cents, up to 999,999,999,999.99, and a limit applies to each request by itself.
@@ -29,6 +35,8 @@ SPEC.md is silent on these. Each has the answer that the program gives today.
 - Someone who has left can't sign in, holds nothing and passes nothing on. Their own open requests carry on.
 - Managers are trusted: they can change anyone's limit, approver or token, including their own.
 - The calendar may take up to 10 minutes to answer, and any other call up to 30 seconds.
+- Kinds' names are compared exactly, so "travel" and "Travel" are two kinds.
+- `GET /healthz` says that the server is up, and doesn't ask the database.
 - Everyone can see each employee's name, role, limit and approver.
 - An amount over the approver's own limit isn't a gap on the calendar, since it's stuck whoever is away.
 - An employee may have 400 absences and 400 stand-in entries that aren't over, and 1,000 open requests.

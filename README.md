@@ -39,7 +39,7 @@ Each takes a bearer token. A `?` marks a field that may be left out.
 |-|-|-|
 | `GET /me`, `GET /employees`, `GET /kinds` | Everyone | |
 | `POST /employees`, `PATCH /employees/:id` | Managers | `name`, `role` (employee or manager), `spending_limit`, `approver_id?`, `has_left?`. A patch takes any of them |
-| `POST /employees/:id/token` | Managers | Returns a new token, and ends the last |
+| `POST /employees/:id/token` | Managers | Returns a new token, and ends the last. It never ends `ADMIN_TOKEN` |
 | `POST /kinds` | Managers | `name` |
 | `POST /absences` | Everyone | `first_day`, `last_day`. A manager may add `employee_id` |
 | `PUT /absences/:id` | Its employee, managers | `first_day`, `last_day` |
@@ -58,7 +58,7 @@ Lists come as `items` and `next`, which you pass back as `after`. A write that's
 
 A request's `place` has its `status` (waiting, exception, approved, rejected or withdrawn), its `holder_id`, the `chain` of people from its approver onward, and the `chain_limit`. An exception has a `reason`: no_approver, no_stand_in, over_limit, reaches_author or loops.
 
-The calendar lists only days with trouble. Each of a day's `gaps` says which authors and kinds would be stuck, from what amount, and why. `request_ids` are the open requests that would be stuck if they're still open then. `without_approver` lists those whose requests are stuck on every day, because their approver is missing, has left or has a limit of 0.
+The calendar lists only days with trouble. Each of a day's `gaps` says which authors and kinds would be stuck, from what amount, and why. `request_ids` are the open requests that would be stuck for lack of cover, if they're still open then. `without_approver` lists those whose requests are stuck on every day, because their approver is missing, has left or has a limit of 0.
 
 ## What's proved, and what isn't
 ### Proved
@@ -80,7 +80,7 @@ The calendar lists only days with trouble. Each of a day's `gaps` says which aut
 - Every day, author, kind and amount that would lack cover falls in a gap that's shown, and every open request that would is listed.
 - Each gap's authors and kinds do lack cover at its `from_amount`, each listed request does too, and no day is shown with neither.
 
-These proofs stop at SQL and HTTP. They know which functions were called, but not which rows a statement reads or writes, who signed in, or what the reply's JSON says. They say nothing about a call that panics or runs out of time.
+These proofs stop at SQL and HTTP. They know which functions were called, but not which rows a statement reads or writes, who signed in, or what the reply's JSON says. They also take on trust that routing is given the right approver, and a stored request's own author, kind and amount, which the model tests. They say nothing about a call that panics or runs out of time.
 
 ### Checked by the database, at each commit
 - An open request is in exactly one place, and its amount is within its stored limit.
@@ -92,9 +92,9 @@ The database doesn't check that an exception has no chain, or that the day a req
 
 ### Only tested
 - **Against a plain model,** after each of 640 random steps: loading the plans and saving the places, which of several chains is chosen, that its limit is no lower than it need be, an exception's or a gap's reason, the inboxes, the queue, assigning, and `without_approver`.
-- **Time:** that rerouting runs at midnight and at startup, in the office's time zone.
-- **Who may see and do what.** Each route is tried as each kind of caller, and a colleague's replies are compared in two offices that differ in one request. Ids count up, so a colleague can tell how many requests there have been.
+- **Time:** that rerouting runs at midnight and at startup, in the office's time zone, and again after a clock that's behind has placed a request.
+- **Who may see and do what.** Each route is tried as each kind of caller, and a colleague's replies are compared in two offices that differ in one request. Each write is also made to wait behind its caller's dismissal or new token, and a manager's behind their demotion. Ids count up, so a colleague can tell how many requests there have been.
 - **Races.** Approvals and new requests race changes of plans and limits in about 770 simulated runs. On two real copies, an approval races ten kinds of change, in both orders and freely.
-- **Size.** test/everyone_away.py has 2,000 people go away with 10,000 requests open, and tries midnight, a restart, the calendar, a new request, each decision and changes of plans. The scripts in slow/ go further, and the gate doesn't run them. The scripts need `psql`.
+- **Size.** test/everyone_away.py has 2,000 people go away with 10,000 requests open, and tries midnight, a restart, the calendar, a new request, each decision and changes of plans. test/many_limits.py times the calendar where 400 chains each have another limit. The scripts in slow/ go further, and the gate doesn't run them. The scripts need `psql`.
 
-At 2,000 employees and 10,000 open requests, a change of plans took about 50 ms, and a year's calendar about 10 s. With everyone away and no limit low enough to cut a search short, a change of plans took up to 4 s, or 9 s if it moved every request, and other writes wait for it. The calendar took up to 5 s for each such day.
+At 2,000 employees and 10,000 open requests, a change of plans took about 50 ms, and a year's calendar about 10 s. With everyone away and no limit low enough to cut a search short, a change of plans took up to 4 s, or 9 s if it moved every request, and other writes wait for it. The calendar took up to 5 s for each such day. A slower machine took up to three times as long, and NOTES.md gives a size that's too much.
