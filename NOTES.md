@@ -10,7 +10,7 @@ SPEC.md is silent on these. Each has the answer that the program gives today.
 - **Does a stand-in's entry for one kind cap their entry for every kind?** No. If Ann names Bo for travel up to 100 and for everything up to 1,000, he may approve travel for 500. The alternative is that only the entry for that kind counts.
 - **Should managers be kept from approving their own requests by another route?** They aren't. A manager can make a token for their own approver, and approve in that name. The alternative is that only the admin hands out tokens.
 - **Does an old token work again when someone who left comes back?** Yes, until a manager replaces it. The alternative is that leaving ends it for good.
-- **How large can an office be?** Each change of plans searches again for every open request, while other writes wait. With 500 people all away, 100 stand-ins each and 10,000 requests open, that passed its 30 seconds and got 503, even for a dismissal. The alternative is to share searches between requests, or to lower the quotas.
+- **How large can an office be?** Each change of plans searches again for every open request, while other writes wait. With 500 people all away, 100 stand-ins each and 10,000 requests open, that took 16 seconds. One that passes 30 gets 503, even if it's a dismissal. The alternative is to share searches between requests, or to lower the quotas.
 - **Are employees trusted not to flood the server?** Yes. Nothing limits their rate of calls or their closed requests, and writes that are waiting their turn can take all of a copy's database connections, so that reads wait too. The alternative is a rate limit for each caller.
 
 ## Rules that must always hold

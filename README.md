@@ -97,4 +97,4 @@ The database doesn't check that an exception has no chain, or that the day a req
 - **Races.** Approvals and new requests race changes of plans and limits in about 770 simulated runs. On two real copies, an approval races ten kinds of change, in both orders and freely.
 - **Size.** test/everyone_away.py has 2,000 people go away with 10,000 requests open, and tries midnight, a restart, the calendar, a new request, each decision and changes of plans. test/many_limits.py times the calendar where 400 chains each have another limit. The scripts in slow/ go further, and the gate doesn't run them. The scripts need `psql`.
 
-At 2,000 employees and 10,000 open requests, a change of plans took about 50 ms, and a year's calendar about 10 s. With everyone away and no limit low enough to cut a search short, a change of plans took up to 4 s, or 9 s if it moved every request, and other writes wait for it. The calendar took up to 5 s for each such day. A slower machine took up to three times as long, and NOTES.md gives a size that's too much.
+At 2,000 employees and 10,000 open requests, a change of plans took about 50 ms, and a year's calendar about 10 s. With everyone away and no limit low enough to cut a search short, a change of plans took up to 4 s, or 9 s if it moved every request, and other writes wait for it. The calendar took up to 5 s for each such day. That's with three stand-ins each, and NOTES.md says what more can cost.

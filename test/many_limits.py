@@ -1,7 +1,7 @@
 #!/usr/bin/env python3
 """Has one approver use a whole quota of stand-ins, so that 400 chains each have another limit.
 
-The calendar has to give the exact gap, and in the time that any other call gets.
+The calendar has to give the exact gap, without a search for each limit. A year takes about a second.
 """
 import time
 
@@ -32,7 +32,7 @@ def check_calendar(what, from_amount):
     gaps = [(gap["author_ids"], len(gap["kind_ids"]), gap["from_amount"])
             for entry in days for gap in entry["gaps"]]
     assert gaps == [([AUTHOR], 20, from_amount)] * 366, (what, gaps[:1])
-    assert took < 30, (what, took)
+    assert took < 10, (what, took)
 
 
 with running():
