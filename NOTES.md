@@ -1,17 +1,7 @@
 # Notes
 
 ## Open questions
-SPEC.md is silent on these. Each has the answer that the program gives today.
-- **Does a stand-in's own spending limit count as a limit "along the chain"?** Yes, as does the own limit of everyone the request passes through. So naming a stand-in never gives anyone more than an office manager gave them, and someone whose limit is 0 can't stand in.
-- **Who approves a request in the first place?** The approver whom an office manager has set for its author. Authors don't choose.
-- **What if the amount is over that approver's own limit?** It goes to the exception queue, and doesn't climb to the approver's approver.
-- **May a chain pass through an absent author to the author's stand-in?** No, since authors could then pick who approves their own purchases.
-- **What may a manager do with an exception?** Give it another approver, or reject it. Nothing is approved straight from the queue, so limits hold there too.
-- **Does a stand-in's entry for one kind cap their entry for every kind?** No. If Ann names Bo for travel up to 100 and for everything up to 1,000, he may approve travel for 500. The alternative is that only the entry for that kind counts.
-- **Should managers be kept from approving their own requests by another route?** They aren't. A manager can make a token for their own approver, and approve in that name. The alternative is that only the admin hands out tokens.
-- **Does an old token work again when someone who left comes back?** Yes, until a manager replaces it. The alternative is that leaving ends it for good.
-- **How large can an office be?** Each change of plans searches again for every open request, while other writes wait. With 500 people all away, 100 stand-ins each and 10,000 requests open, that took 16 seconds. One that passes 30 gets 503, even if it's a dismissal. The alternative is to share searches between requests, or to lower the quotas.
-- **Are employees trusted not to flood the server?** Yes. Nothing limits their rate of calls or their closed requests, and writes that are waiting their turn can take all of a copy's database connections, so that reads wait too. The alternative is a rate limit for each caller.
+None.
 
 ## Rules that must always hold
 1. Every open request sits with exactly one person, or in the exception queue.
@@ -22,19 +12,33 @@ SPEC.md is silent on these. Each has the answer that the program gives today.
 6. The calendar shows every day on which a chain loops or runs out, and no other.
 7. Nobody but me or an office manager changes my plans, and colleagues don't see requests that they have no part in.
 8. Once my token is replaced, or I've left or been demoted, nothing more is saved on the old access, even by a call that was already waiting.
+9. When I give a stand-in a limit for one kind, nothing of that kind passes from me to them on an entry for every kind.
+10. Nobody without `ADMIN_TOKEN` can get a token, for anyone.
+11. A token that has stopped working never works again.
 
 ## Other rules
 - One server is one office, with one currency. Amounts are whole cents, up to 999,999,999,999.99, and a limit applies to each request by itself.
+- A request goes first to the approver whom an office manager has set for its author. Authors don't choose.
+- An amount over that approver's own limit goes to the exception queue, and doesn't climb to the approver's approver.
+- The limits along a chain include the own limit of everyone on it. So naming a stand-in never gives anyone more than an office manager gave them, and someone whose limit is 0 can't stand in.
+- A chain never passes through an absent author to the author's stand-in, since authors could then pick who approves their own purchases.
 - Absences and stand-ins cover whole days, including the first and the last. They may overlap, and can't be entered once they're over. Weekends and holidays are days like any other.
 - A stand-in acts only on days when the person who named them is away, and isn't asked to accept.
+- On a day when someone has an entry for a stand-in and one kind, their every-kind entries for that stand-in don't count for that kind, whichever was entered first. Any of their entries for that stand-in and kind may carry the request. Their entries for other stand-ins still count, and so do other people's for this one, so the request may still reach that stand-in by another chain.
 - If several chains work, the shortest wins. Between chains of one length, each person's entry for that kind comes before one for every kind, then the lower limit, and then the newer entry.
 - If no chain works, the reason and chain shown are where each person's first usable choice leads. If someone has none, it's reaches_author when only the author could have taken it, and otherwise over_limit when only a limit was in the way.
 - A request goes back to its approver when they return, and follows its author to a new approver. An exception leaves the queue by itself once a chain can take it.
-- Lists may show yesterday's holder for some ten seconds after midnight. A decision always goes by today's.
+- After midnight, lists show yesterday's holder until rerouting has finished. That's some ten seconds before it begins, any wait behind other writes, and then the time that rerouting itself takes, which in a very large office can be the longest part. A decision always goes by today's holder.
+- A manager may give an exception another approver, or reject it. Nothing is approved straight from the queue, so limits hold there too.
 - An assigned request keeps its new approver, even after the usual one returns. Assigning is refused if nobody on the new chain could take it that day, or if it's the manager's own request.
 - Someone who has left can't sign in, holds nothing and passes nothing on. Their own open requests carry on.
-- Managers are trusted: they can change anyone's limit, approver or token, including their own.
+- Marking someone as having left ends their token for good, so they need a new one if they come back. Asking for a token for them while they're gone gets 409, `has_left`. No other change to an employee ends a token.
+- Only a caller who signed in with `ADMIN_TOKEN` itself is given tokens. Everyone else gets 403, even for their own, and even with a stored token of employee 1.
+- Upgrading ends the tokens of those who have left, and keeps those of current employees. That includes a token that a manager made, and the old token of someone who left and came back before the upgrade, since nothing recorded either.
+- Managers are trusted: they can change anyone's limit or approver, including their own.
 - The calendar may take up to 10 minutes to answer, and any other call up to 30 seconds.
+- Each change of plans searches again for every open request, while other writes wait. One that passes 30 seconds gets 503, even if it's a dismissal.
+- Employees are trusted not to flood the server. Nothing limits their rate of calls or their closed requests.
 - Kinds' names are compared exactly, so "travel" and "Travel" are two kinds.
 - `GET /healthz` says that the server is up, and doesn't ask the database.
 - Everyone can see each employee's name, role, limit and approver.
