@@ -924,6 +924,134 @@ test "the calendar is for managers, and for up to a year of days to come" {
   })
 }
 
+// ## A limit for one kind
+
+// Ann approves Eve's requests, and is away today and tomorrow. The ids of Ann, Bo and Cy are 2, 3
+// and 4. The scene is also given the id of a second kind, software.
+fn with_ann_away(scene: fn(Team, Int)) {
+  with_server(() => {
+    (ann, bo, cy) = (hire("ann", 5000), hire("bo", 2000), hire("cy", 3000))
+    _ = ann.goes_away(1, 2)
+    team = Team { ann, bo, cy, eve: hire("eve", approver_id: ann.id), travel: add_kind("travel") }
+    scene(team, add_kind("software"))
+  })
+}
+
+// Its holder or reason, its chain and its limit.
+fn route_of(request_id: Int) -> Text {
+  request = admin().get("/requests/{request_id}")
+  "{place_of(request_id)} {request.json_at("place.chain")} {request.json_at("place.chain_limit")}"
+}
+
+test "a limit for one kind binds at once, and until it's deleted" {
+  with_ann_away((team, software) => {
+    Team { ann, bo, eve, travel, .. } = team
+    _ = ann.names(bo, 1000)
+    id = eve.asks(travel, 500)
+    expect route_of(id) == "bo [2,3] 1000.00"
+
+    for_travel = ann.names(bo, 100, travel)
+    expect route_of(id) == "over_limit [2] null"
+    expect decide(bo.client, id, "approve").status() == 404
+    expect route_of(eve.asks(travel, 100)) == "bo [2,3] 100.00"
+    a_cent_more = eve.client.post("/requests", `{"kind_id":1,"amount":100.01,"description":"taxi"}`)
+    expect route_of(a_cent_more.int_at("id")) == "over_limit [2] null"
+    expect route_of(eve.asks(software, 500)) == "bo [2,3] 1000.00"
+
+    expect ann.client.delete("/stand-ins/{for_travel}").status() == 204
+    expect route_of(id) == "bo [2,3] 1000.00"
+  })
+}
+
+test "a limit for one kind leaves the entries for other stand-ins" {
+  with_ann_away((team, software) => {
+    Team { ann, bo, cy, eve, travel } = team
+    _ = (ann.names(bo, 1000), ann.names(bo, 10, travel), ann.names(cy, 1500))
+    expect route_of(eve.asks(travel, 50)) == "cy [2,4] 1500.00"
+    expect route_of(eve.asks(software, 50)) == "bo [2,3] 1000.00"
+  })
+}
+
+test "any of several entries for one stand-in and kind may carry a request" {
+  with_ann_away((team, _) => {
+    Team { ann, bo, eve, travel, .. } = team
+    _ = (ann.names(bo, 200), ann.names(bo, 100, travel), ann.names(bo, 800, travel))
+    id = eve.asks(travel, 500)
+    expect route_of(id) == "bo [2,3] 800.00"
+    expect decide(bo.client, id, "approve").status() == 200
+  })
+}
+
+test "a limit for one kind binds at each step, but only the person who gave it" {
+  with_ann_away((team, _) => {
+    Team { ann, bo, cy, eve, travel } = team
+    _ = (bo.goes_away(1, 2), ann.names(bo, 1000), ann.names(cy, 100, travel), bo.names(cy, 900))
+    (id, approved_id) = (eve.asks(travel, 500), eve.asks(travel, 500))
+    expect route_of(id) == "cy [2,3,4] 900.00"
+    expect decide(cy.client, approved_id, "approve").status() == 200
+
+    _ = bo.names(cy, 300, travel)
+    expect route_of(id) == "over_limit [2,3] null"
+    expect route_of(approved_id) == "approved [2,3,4] 900.00"
+  })
+}
+
+test "the calendar shows a limit for one kind on just the days that it covers" {
+  with_ann_away((team, _) => {
+    Team { ann, bo, eve, travel, .. } = team
+    _ = (ann.names(bo, 1000, last: 2), ann.names(bo, 100, travel, first: 2, last: 2))
+    id = eve.asks(travel, 500)
+    expect route_of(id) == "bo [2,3] 1000.00"
+
+    gap = ShownGap {
+      author_ids: [eve.id],
+      kind_ids: [1, 2],
+      from_amount: 1000.01,
+      reason: "over_limit",
+      chain: [ann.id],
+    }
+
+    expect json.decode<ShownCalendar>(admin().get("/calendar").body).days == [
+      ShownDay { day: march(1), gaps: [gap], request_ids: [] },
+      ShownDay {
+        day: march(2),
+        gaps: [
+          ShownGap { ..gap, kind_ids: [1], from_amount: 100.01 },
+          ShownGap { ..gap, kind_ids: [2] },
+        ],
+        request_ids: [id],
+      },
+    ]
+
+    move_clock(day)
+    expect decide(bo.client, id, "approve").status() == 404
+  })
+}
+
+test "assigning doesn't get round a limit for one kind" {
+  with_ann_away((team, _) => {
+    Team { bo, cy, eve, travel, .. } = team
+    _ = (bo.goes_away(), bo.names(cy, 100, travel), bo.names(cy, 1000))
+    expect assign(admin(), eve.asks(travel, 101), bo.id).text_at("code") == "still_stuck"
+    expect assign(admin(), eve.asks(travel, 100), bo.id).json_at("place.chain_limit") == "100.00"
+  })
+}
+
+// The first 21 steps are those of the last build in which such a limit didn't bind.
+test "an upgrade moves the open requests that are over a limit for one kind, and no closed one" {
+  rows: Sql = """
+    insert into stand_in (employee_id, stand_in_id, first_day, last_day, kind_id, spending_limit)
+      values (2, 3, '2027-03-01', '2027-03-01', 1, 99.99);
+    insert into request (author_id, kind_id, amount, description, status, holder_id, chain, chain_limit)
+      values (4, 1, 100, 'another ticket', 'waiting', 3, array[2, 3], 300);
+    update request set routed_on = '2027-03-01';
+    update request set status = 'approved', closed_by = 3, holder_id = null where id = 2
+    """
+  test_db.run(main, database.Migrations.steps[..21], inserts: [covered_office, rows], () => {
+    expect route_of(1) == "over_limit [2] null" and route_of(2) == "approved [2,3] 300.00"
+  })
+}
+
 // ## Every route, as every kind of caller
 
 fn set_up_office(name: Str) -> Customer {

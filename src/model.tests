@@ -69,11 +69,16 @@ fn StandIn.rank(self) -> List<Int> {
 
 // The entries by which someone could pass on a request of this kind, whatever its amount.
 fn Model.entries(self, who: Int, kind: Int, day: Int) -> List<StandIn> {
-  @stand_ins.filter(named => {
+  fitting = @stand_ins.filter(named => {
     named.who == who
       and named.first <= day <= named.last
       and (named.kind else kind) == kind
       and not @staff[named.to].has_left
+  })
+
+  // With an entry for a stand-in and this kind, every-kind entries for that stand-in don't count.
+  fitting.filter(named => {
+    named.kind is not none or fitting.all(other => other.to != named.to or other.kind is none)
   })
 }
 

@@ -60,6 +60,24 @@ pub fn route(plans: Plans, day: Date, purchase: Purchase) -> Route {
       and purchase.amount <= approver.limit
   }
 
+  // If I've given a stand-in limits for this kind, nothing passes from me to them above them all.
+  claim if result is :held(hold) {
+    every i in 1..hold.chain.size {
+      plans.get(hold.chain[i - 1]) is some(giver) and every given in giver.stand_ins {
+        if given.stand_in_id == hold.chain[i]
+            and given.kind_id == some(purchase.kind_id)
+            and is_in_force(given, day) {
+          any named in giver.stand_ins {
+            named.stand_in_id == given.stand_in_id
+              and named.kind_id == given.kind_id
+              and is_in_force(named, day)
+              and purchase.amount <= named.limit
+          }
+        }
+      }
+    }
+  }
+
   if shortest_chain(plans, day, purchase) is some(hold) { return :held(hold) }
   :stuck(dead_end(plans, day, purchase))
 }
@@ -70,6 +88,34 @@ pub fn Person.is_away(self, day: Date) -> Bool { @absences.any(absence => absenc
 
 fn StandIn.applies(self, day: Date, kind_id: Int) -> Bool {
   @period.includes(day) and (@kind_id is none or @kind_id == some(kind_id))
+}
+
+// One person's entries for just this kind, on that day. Gathering them for everyone whom a search
+// visits can double its time, so that waits until one of their every-kind entries would be used.
+type KindEntries { person: read Person, day: Date, kind_id: Int, stand_in_ids: Set<Int>? = none }
+  claim if @stand_in_ids is some(ids) {
+    every id: Int { ids.has(id) == has_kind_entry(@person, @day, @kind_id, id) }
+  }
+
+// An entry for every kind doesn't count if one of these names the same stand-in.
+fn KindEntries.override(edit self, entry: StandIn) -> Bool {
+  claim result
+    == (entry.kind_id is none and has_kind_entry(@person, @day, @kind_id, entry.stand_in_id))
+
+  if entry.kind_id is not none { return false }
+  if @stand_in_ids is none { @stand_in_ids = @person.named_for_kind(@day, @kind_id) }
+  @stand_in_ids is some(ids) and ids.has(entry.stand_in_id)
+}
+
+fn Person.named_for_kind(self, day: Date, kind_id: Int) -> Set<Int> {
+  claim every id: Int { result.has(id) == has_kind_entry(self, day, kind_id, id) }
+
+  var ids = Set<Int>()
+  for entry in @stand_ins {
+    if entry.kind_id == some(kind_id) and entry.period.includes(day) { ids.add(entry.stand_in_id) }
+  }
+
+  ids
 }
 
 // ## Finding someone present
@@ -117,6 +163,7 @@ fn shortest_chain(plans: Plans, day: Date, purchase: Purchase) -> Hold? {
       return Hold { holder_id: person_id, limit, chain: chain_to(visits, at) }
     }
 
+    var kind_entries = KindEntries { person, day, kind_id: purchase.kind_id }
     for tried, stand_in in person.stand_ins {
       invariant at < visits.size and is_tree(plans, day, purchase, visits)
       invariant visits[at].person_id == person_id and visits[at].limit == limit
@@ -130,7 +177,7 @@ fn shortest_chain(plans: Plans, day: Date, purchase: Purchase) -> Hold? {
       }
 
       invariant every named in person.stand_ins[..tried] {
-        if named.applies(day, purchase.kind_id)
+        if counts(person, named, day, purchase.kind_id)
             and purchase.amount <= named.limit
             and may_handle(plans, purchase, purchase.amount, named.stand_in_id) {
           seen.has(named.stand_in_id)
@@ -138,10 +185,9 @@ fn shortest_chain(plans: Plans, day: Date, purchase: Purchase) -> Hold? {
       }
 
       next_id = stand_in.stand_in_id
+      if next_id == purchase.author_id or seen.has(next_id) { continue }
       allowed = step_limit(plans, day, purchase.kind_id, stand_in) else continue
-      if allowed < purchase.amount or next_id == purchase.author_id or seen.has(next_id) {
-        continue
-      }
+      if allowed < purchase.amount or kind_entries.override(stand_in) { continue }
 
       seen.add(next_id)
       visits.push(Visit { person_id: next_id, limit: min(limit, allowed), from: at })
@@ -157,7 +203,8 @@ fn shortest_chain(plans: Plans, day: Date, purchase: Purchase) -> Hold? {
   none
 }
 
-// The most that a step to this stand-in can carry, or none if there's no such step that day.
+// The most that a step to this stand-in can carry, or none if there's no such step that day. The
+// caller still has to ask whether it's overridden.
 fn step_limit(plans: Plans, day: Date, kind_id: Int, stand_in: StandIn) -> Limit? {
   if not stand_in.applies(day, kind_id) { return none }
   person = try plans.get(stand_in.stand_in_id)
@@ -195,8 +242,10 @@ pub fn highest_limit(plans: Plans, day: Date, purchase: Purchase) -> Limit {
     person = plans.get(person_id) else panic("only current employees are reached")
     if not person.is_away(day) { return limit }
 
+    var kind_entries = KindEntries { person, day, kind_id: purchase.kind_id }
     for stand_in in person.stand_ins {
       allowed = step_limit(plans, day, purchase.kind_id, stand_in) else continue
+      if seen.has(stand_in.stand_in_id) or kind_entries.override(stand_in) { continue }
       next = Reached { person_id: stand_in.stand_in_id, limit: min(limit, allowed) }
       reached.push(next, is_higher)
     }
@@ -242,8 +291,10 @@ type Choice = usable(Int) | only_author | too_low | nobody
 
 fn first_choice(plans: Plans, day: Date, purchase: Purchase, person: Person) -> Choice {
   var choice = Choice.nobody
+  var kind_entries = KindEntries { person, day, kind_id: purchase.kind_id }
   for stand_in in person.stand_ins {
     allowed = step_limit(plans, day, purchase.kind_id, stand_in) else continue
+    if kind_entries.override(stand_in) { continue }
     if allowed < purchase.amount {
       if choice is :nobody { choice = :too_low }
     } else if stand_in.stand_in_id == purchase.author_id {

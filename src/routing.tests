@@ -50,6 +50,25 @@ test "a stand-in acts only on their days, and for their kind" {
   expect route_among([away([names(2, kind_id: software)]), present()]) == stuck(:no_stand_in, [1])
 }
 
+test "a limit for one kind binds, wherever it is among the entries" {
+  var entries: List<StandIn> = [names(2, 1000), names(2, 900), names(2, 1, software)]
+  entries.insert(each(0..=3), names(2, 100, travel))
+  expect route_among([away(entries), present()], 100) == held([1, 2], 100)
+  expect route_among([away(entries), present()], 100.01) == stuck(:over_limit, [1])
+}
+
+test "a limit for one kind binds from its first day to its last" {
+  people = [away([StandIn { ..names(2, 10, travel), period: days(12, 14) }, names(2)]), present()]
+  expect route_among(people, day: each(12, 14)) == stuck(:over_limit, [1])
+  expect route_among(people, day: each(11, 15)) == held([1, 2])
+}
+
+test "an entry that doesn't count leads neither to a loop nor to the author" {
+  bound: List<StandIn> = [names(2, 10, travel), names(2)]
+  expect route_among([away(bound), away([names(1)])]) == stuck(:over_limit, [1])
+  expect route_among([away(bound), present()], author_id: 2) == stuck(:over_limit, [1])
+}
+
 test "the smallest limit is carried, wherever it is on the chain" {
   var limits: List<Limit> = [1000, 900, 800, 700, 600]
   limits[each(0..5)] = 300

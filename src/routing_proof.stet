@@ -13,6 +13,24 @@ spec fn may_handle(plans: Plans, purchase: Purchase, amount: Limit, id: Int) -> 
   id != purchase.author_id and plans.get(id) is some(person) and amount <= person.limit
 }
 
+spec fn is_in_force(named: StandIn, day: Date) -> Bool {
+  named.period.first_day <= day and day <= named.period.last_day
+}
+
+// On that day, this person has an entry for `to` and just this kind.
+spec fn has_kind_entry(person: Person, day: Date, kind_id: Int, to: Int) -> Bool {
+  any named in person.stand_ins {
+    named.stand_in_id == to and is_in_force(named, day) and named.kind_id == some(kind_id)
+  }
+}
+
+// This entry of the person's counts for that day and kind.
+spec fn counts(person: Person, named: StandIn, day: Date, kind_id: Int) -> Bool {
+  is_in_force(named, day)
+    and (named.kind_id == some(kind_id)
+      or (named.kind_id is none and not has_kind_entry(person, day, kind_id, named.stand_in_id)))
+}
+
 // `from` is away, and has named `to` for this day, kind and amount.
 spec fn hands_over(
   plans: Plans,
@@ -23,11 +41,7 @@ spec fn hands_over(
   to: Int,
 ) -> Bool {
   plans.get(from) is some(person) and is_absent(person, day) and any named in person.stand_ins {
-    named.stand_in_id == to
-      and named.period.first_day <= day
-      and day <= named.period.last_day
-      and (named.kind_id else kind_id) == kind_id
-      and amount <= named.limit
+    named.stand_in_id == to and counts(person, named, day, kind_id) and amount <= named.limit
   }
 }
 
@@ -107,7 +121,7 @@ proof fn path_carries(
 // This person is away, and everyone whom they could hand the purchase to has been seen.
 spec fn is_exhausted(plans: Plans, day: Date, purchase: Purchase, seen: Set<Int>, id: Int) -> Bool {
   plans.get(id) is some(person) and is_absent(person, day) and every named in person.stand_ins {
-    if named.applies(day, purchase.kind_id)
+    if counts(person, named, day, purchase.kind_id)
         and purchase.amount <= named.limit
         and may_handle(plans, purchase, purchase.amount, named.stand_in_id) {
       seen.has(named.stand_in_id)
