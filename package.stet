@@ -11,3 +11,6 @@ limits src/main.stet
   only src/plans may use src/access.all_absences, src/access.all_stand_ins
   only src/dispatch, src/decisions may use src/access.open_requests
   nobody may use db.unchecked
+
+  // One handler makes tokens, and it takes an access.Admin. main is here for http.serve's own use.
+  only src/main, src/employees may use auth.new_token

@@ -44,6 +44,9 @@ pub fn sign_in(request: http.SignInRequest, admin_token: keys.Key) -> auth.SignI
 }
 
 fn find_owner(token_hash: [u8; 32]) -> auth.LookupResult<Credential> {
+  // A stored token never passes for ADMIN_TOKEN, whoever it belongs to.
+  claim if succeeds and result is :found(credential, _) { credential.token_hash is not none }
+
   account = Employees.whole().find_by_token<Account>("token_hash", token_hash) else return :unknown
   if account.has_left { return :unknown }
   :found(Credential { employee_id: account.id, token_hash }, Int(account.role))
@@ -120,14 +123,39 @@ pub Writer is verbs.Caller<Credential> {
 // An office manager who is changing something.
 pub check Manager { pub writer: Writer }
 
+fn current_manager(edit tx: Tx, caller: SignedIn<Credential>) -> Manager {
+  writer = current_writer(edit tx, caller)
+  if writer.viewer.role is not :manager { fail error.forbidden() }
+  Manager { writer }
+}
+
 pub Manager is verbs.Caller<Credential> {
   checks = ["employee", "manager"]
   role = Int(Role.manager)
 
   fn admit(take by: SignedIn<Credential>, _given: (), edit tx: Tx) -> Manager {
-    writer = current_writer(edit tx, by)
-    if writer.viewer.role is not :manager { fail error.forbidden() }
-    Manager { writer }
+    current_manager(edit tx, by)
+  }
+
+  fn rank(self) -> Int { Int(Role.manager) }
+}
+
+// Whoever signed in with ADMIN_TOKEN itself. A stored token of the same employee isn't enough.
+pub check Admin { pub manager: Manager }
+
+fn current_admin(edit tx: Tx, caller: SignedIn<Credential>) -> Admin {
+  claim if succeeds { caller.id.token_hash is none }
+
+  if caller.id.token_hash is not none { fail error.forbidden() }
+  Admin { manager: current_manager(edit tx, caller) }
+}
+
+pub Admin is verbs.Caller<Credential> {
+  checks = ["employee", "manager", "admin"]
+  role = Int(Role.manager)
+
+  fn admit(take by: SignedIn<Credential>, _given: (), edit tx: Tx) -> Admin {
+    current_admin(edit tx, by)
   }
 
   fn rank(self) -> Int { Int(Role.manager) }

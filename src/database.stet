@@ -194,5 +194,21 @@ pub Migrations is db.Schema {
                   and spending_limit >= new.chain_limit))))
         """,
     ),
+
+    // That rule takes any entry. Where a step has some for the request's own kind, one of those has
+    // to carry it. An older build would route past them.
+    db_rules.on_update(
+      "approved_within_kind_limit",
+      "request",
+      """
+        new.status <> 'approved' or not exists (
+          select 1 from generate_series(1, cardinality(new.chain) - 1) as step (n)
+          where new.chain_limit > (
+            select max(spending_limit) from stand_in
+            where employee_id = new.chain[step.n] and stand_in_id = new.chain[step.n + 1]
+              and first_day <= new.routed_on and last_day >= new.routed_on
+              and kind_id = new.kind_id))
+        """,
+    ).block_rollback(),
   ]
 }

@@ -9,7 +9,7 @@ import server/owned
 import server/row
 import server/row_ids { Id }
 import server/verbs { Verbs }
-import ./access { Employees, Manager, Role, Viewer }
+import ./access { Admin, Employees, Manager, Role, Viewer }
 import ./dispatch
 import ./money { Limit }
 
@@ -84,11 +84,12 @@ fn change_employee(manager: Manager, edit tx: Tx, id: Int, patch: http.Patch<Det
   row.required(tx.find<Employee>(access.employees(), id))
 }
 
-// The employee's last token stops working.
-fn replace_token(manager: Manager, edit tx: Tx, id: Int) -> http.Response {
+// The employee's last token stops working. Whoever gets the new one can approve in their name, so
+// this isn't for managers.
+fn replace_token(admin: Admin, edit tx: Tx, id: Int) -> http.Response {
   token = auth.new_token()
   tx.must_change(
-    "update {access.editable_employees(manager)} set token_hash = {token.hash} where id = {id}"
+    "update {access.editable_employees(admin.manager)} set token_hash = {token.hash} where id = {id}"
   )
   http.json_with_token(201, "token", token)
 }

@@ -67,7 +67,7 @@ test "the admin's token signs in the first manager, and no other token works" {
   })
 }
 
-test "only managers add and change employees, or hand out tokens" {
+test "only managers add and change employees, and an employee can't hand out tokens" {
   with_server(() => {
     (ann, meg) = (hire("ann"), hire("meg", role: "manager"))
     expect ann.client.get("/employees").int_at("items.size") == 3
@@ -81,6 +81,34 @@ test "only managers add and change employees, or hand out tokens" {
     expect ann.client.get("/me").json_at("spending_limit") == "12.50"
     expect change(meg, `{"role":"employee"}`).status() == 200
     expect meg.client.patch("/employees/{ann.id}", `{"spending_limit":1}`).status() == 403
+  })
+}
+
+fn ask_for_token(client: TestClient, id: Int) -> Reply { client.post("/employees/{id}/token", "") }
+
+fn stored_tokens() -> List<List<Text?>> {
+  test_db.rows("select token_hash::text from employee order by id")
+}
+
+test "only ADMIN_TOKEN itself is given tokens" {
+  with_server(() => {
+    cy = hire("cy")
+    mia = hire("mia", approver_id: cy.id, role: "manager")
+    before = stored_tokens()
+    for id in [cy.id, access.admin_id, mia.id, 99] {
+      expect ask_for_token(mia.client, id).status() == 403
+      expect ask_for_token(cy.client, id).status() == 403
+    }
+
+    expect stored_tokens() == before
+    expect cy.client.get("/me").status() == 200 and mia.client.get("/me").status() == 200
+
+    reply = ask_for_token(admin(), access.admin_id)
+    expect reply.status() == 201
+    first = with_token("employee 1", reply.text_at("token"))
+    expect ask_for_token(first, each(cy.id, access.admin_id)).status() == 403
+    expect first.get("/me").int_at("id") == access.admin_id and cy.client.get("/me").status() == 200
+    expect ask_for_token(admin(), 99).status() == 404
   })
 }
 
@@ -540,18 +568,20 @@ fn signed_in(name: Str) -> TestClient { with_token(name, name) }
 
 // Each of these takes the request from Bo. The columns are what its caller is told, what Bo is told
 // if he approves too late, and the request's status and chain then.
-table Upset     | status: Int | refusal: Int | leaves: Str {
-  ann_returns   | 204         | 404          | `waiting {2}`
-  bo_is_unnamed | 204         | 404          | `exception {2}`
-  bo_goes_away  | 201         | 403          | `exception {2,3}`
-  limit_is_cut  | 200         | 404          | `exception {2}`
-  bo_leaves     | 200         | 401          | `exception {2}`
+table Upset      | status: Int | refusal: Int | leaves: Str {
+  ann_returns    | 204         | 404          | `waiting {2}`
+  bo_is_unnamed  | 204         | 404          | `exception {2}`
+  kind_is_capped | 201         | 404          | `exception {2}`
+  bo_goes_away   | 201         | 403          | `exception {2,3}`
+  limit_is_cut   | 200         | 404          | `exception {2}`
+  bo_leaves      | 200         | 401          | `exception {2}`
 }
 
 fn Upset.send(self) -> Reply {
   match self {
     :ann_returns => signed_in("ann").delete("/absences/1")
     :bo_is_unnamed => signed_in("ann").delete("/stand-ins/1")
+    :kind_is_capped => signed_in("ann").post("/stand-ins", naming(3, 99, kind_id: 1).finish())
     :bo_goes_away => signed_in("bo").post("/absences", period(1, 1).finish())
     :limit_is_cut => admin().patch("/employees/3", `{"spending_limit":99.99}`)
     :bo_leaves => admin().patch("/employees/3", `{"has_left":true}`)
@@ -634,8 +664,8 @@ test "requests made while two people go away all end with the one who is left" {
   })
 }
 
-// In either order the manager's token is the last, since a call that comes after it is refused.
-test "a stolen token can't renew itself while a manager replaces it" {
+// The thief gets 403 if they sign in first, and otherwise 401.
+test "a stolen token can't renew itself while the admin replaces it" {
   rows: Sql = """
     insert into employee (name, role, spending_limit, token_hash)
       values ('meg', 'manager', 0, sha256('meg'))
@@ -646,6 +676,7 @@ test "a stolen token can't renew itself while a manager replaces it" {
       caller.post("/employees/2/token", "")
     })
 
+    expect replies[1].status() is 401 | 403
     expect with_token("the real meg", replies[0].text_at("token")).get("/me").status() == 200
   })
 }
@@ -747,6 +778,32 @@ test "the database refuses an approval unless each step of its chain is real" {
     }
 
     expect decide(cy.client, 1, "approve").status() == 200
+  })
+}
+
+test "the database refuses an approval that's over a limit for its kind, at any step" {
+  with_team(team => {
+    Team { ann, bo, cy, eve, travel } = team
+    software = add_kind("software")
+    _ = (ann.goes_away(), bo.goes_away(), ann.names(bo), bo.names(cy), eve.asks(travel))
+
+    // None of these binds, since each is for another kind, day or pair of people.
+    _ = (ann.names(bo, 1, software), ann.names(bo, 1, travel, first: 3), ann.names(cy, 1, travel))
+    _ = bo.names(cy, 1, travel, last: 1)
+    move_clock(day)
+    wait(15s)
+
+    for (from, to) in [(ann.id, bo.id), (bo.id, cy.id)] {
+      expect_all_refused("approved_within_kind_limit", [
+        """
+          insert into stand_in (employee_id, stand_in_id, first_day, last_day, kind_id, spending_limit)
+          values ({from}, {to}, '2027-03-02', '2027-03-02', {travel}, 999.99)
+          """,
+        "update request set status = 'approved', closed_by = holder_id, holder_id = null",
+      ])
+    }
+
+    expect decide(cy.client, 1, "approve").json_at("place.chain_limit") == "1000.00"
   })
 }
 

@@ -26,7 +26,6 @@ class Office:
         self.managers_writes = [
             ("POST", "/employees", {"name": "mole", "role": "manager", "spending_limit": 1}),
             ("PATCH", f"/employees/{eve['id']}", {"spending_limit": 1}),
-            ("POST", f"/employees/{eve['id']}/token", None),
             ("POST", "/kinds", {"name": f"kind {meg['id']}"}),
             ("POST", f"/requests/{queued['id']}/assign", {"approver_id": boss["id"]}),
             ("POST", f"/requests/{queued['id']}/decision", {"decision": "reject"}),

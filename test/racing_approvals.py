@@ -43,6 +43,7 @@ class Team:
             ((ann["token"], "PUT", absence, later), 404, "waiting", ann["id"]),
             ((ann["token"], "DELETE", f"/stand-ins/{self.naming['id']}", None), 404, "exception", None),
             ((ann["token"], "POST", "/stand-ins", self.entry(cy, 100)), 404, "waiting", cy["id"]),
+            ((ann["token"], "POST", "/stand-ins", self.entry(bo, 99.99) | {"kind_id": 1}), 404, "exception", None),
             ((bo["token"], "POST", "/absences", TODAY_ONLY), 403, "exception", None),
             (change(ann, spending_limit=99.99), 404, "exception", None),
             (change(bo, spending_limit=99.99), 404, "exception", None),
