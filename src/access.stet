@@ -59,7 +59,11 @@ pub check Viewer { pub id: Int, pub role: Role }
 fn current_viewer(edit tx: Tx, caller: SignedIn<Credential>) -> Viewer {
   id = caller.id.employee_id
   var accounts = employees()
-  if caller.id.token_hash is some(hash) { accounts = accounts.where("token_hash = {hash}") }
+  if caller.id.token_hash is some(hash) {
+    // Someone who has left has no token, and is told why.
+    accounts = accounts.where("(token_hash = {hash} or has_left)")
+  }
+
   account = tx.find<Account>(accounts, id) else fail error.new(401, code: "token_replaced")
   if account.has_left { fail error.new(401, code: "has_left") }
   Viewer { id, role: account.role }

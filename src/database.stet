@@ -210,5 +210,17 @@ pub Migrations is db.Schema {
               and kind_id = new.kind_id))
         """,
     ).block_rollback(),
+
+    // With no hash left, there's nothing for a return to bring back. An older build would keep it,
+    // and would let managers make tokens.
+    db.step(
+      "end_leavers_tokens",
+      """
+        alter table employee
+          add constraint leaver_has_no_token check (not has_left or token_hash is null) not valid;
+        update employee set token_hash = null where has_left
+        """,
+    ).block_rollback(),
+    db.step("check_leavers_tokens", "alter table employee validate constraint leaver_has_no_token"),
   ]
 }

@@ -78,7 +78,12 @@ fn change_employee(manager: Manager, edit tx: Tx, id: Int, patch: http.Patch<Det
   }
 
   dispatch.change_plans(edit tx, manager.writer.turn, same => {
-    same.save(access.editable_employees(manager), before, Editable { id, details })
+    rows = access.editable_employees(manager)
+    if details.has_left {
+      same.execute("update {rows} set token_hash = null where id = {id}")
+    }
+
+    same.save(rows, before, Editable { id, details })
   })
 
   row.required(tx.find<Employee>(access.employees(), id))
@@ -87,6 +92,10 @@ fn change_employee(manager: Manager, edit tx: Tx, id: Int, patch: http.Patch<Det
 // The employee's last token stops working. Whoever gets the new one can approve in their name, so
 // this isn't for managers.
 fn replace_token(admin: Admin, edit tx: Tx, id: Int) -> http.Response {
+  if error.found(tx.find<Employee>(access.employees(), id)).has_left {
+    fail error.conflict("That employee has left.", code: "has_left")
+  }
+
   token = auth.new_token()
   tx.must_change(
     "update {access.editable_employees(admin.manager)} set token_hash = {token.hash} where id = {id}"

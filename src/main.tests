@@ -123,6 +123,48 @@ test "a token ends when it's replaced, or when its owner leaves" {
   })
 }
 
+test "leaving ends a token for good, and no other change does" {
+  with_server(() => {
+    (bo, mia) = (hire("bo"), hire("mia", role: "manager"))
+    path = "/employees/{bo.id}"
+    expect mia.client.patch(path, `{"has_left":true}`).status() == 200
+    refused = ask_for_token(admin(), bo.id)
+    expect refused.status() == 409 and refused.text_at("code") == "has_left"
+    expect ask_for_token(mia.client, bo.id).status() == 403
+    expect mia.client.patch(path, `{"has_left":false}`).status() == 200
+    expect bo.client.get("/me").status() == 401
+
+    reply = ask_for_token(admin(), bo.id)
+    expect reply.status() == 201
+    renewed = with_token("bo again", reply.text_at("token"))
+    for body in [
+      `{"spending_limit":5}`,
+      `{"has_left":false}`,
+      `{"name":"Bo","role":"manager","approver_id":1}`,
+      `{"role":"employee"}`,
+    ] {
+      expect mia.client.patch(path, body).status() == 200
+      expect renewed.get("/me").status() == 200 and bo.client.get("/me").status() == 401
+    }
+
+    // A dismissal that's refused ends nothing.
+    expect mia.client.patch(path, `{"has_left":true,"approver_id":99}`).status() == 400
+    expect renewed.get("/me").status() == 200
+  })
+}
+
+// The first 21 steps are those of the last build that kept a leaver's token.
+test "an upgrade ends the tokens of those who have already left" {
+  rows: Sql = """
+    insert into employee (name, role, spending_limit, has_left, token_hash) values
+      ('bo', 'employee', 2000, true, sha256('bo')), ('cy', 'employee', 3000, false, sha256('cy'))
+    """
+  test_db.run(main, database.Migrations.steps[..21], inserts: [rows], () => {
+    expect admin().patch("/employees/2", `{"has_left":false}`).status() == 200
+    expect signed_in("bo").get("/me").status() == 401 and signed_in("cy").get("/me").status() == 200
+  })
+}
+
 test "an approver is another current employee, and a limit is whole cents" {
   with_server(() => {
     (ann, bo) = (hire("ann"), hire("bo"))
@@ -681,6 +723,20 @@ test "a stolen token can't renew itself while the admin replaces it" {
   })
 }
 
+test "a token that's made while its owner is dismissed doesn't work when they return" {
+  with_rows(covered_office, () => {
+    replies = race(2, i => if i == 0 { ask_for_token(admin(), 3) } else { Upset.bo_leaves.send() })
+    expect replies[1].status() == 200
+    expect admin().patch("/employees/3", `{"has_left":false}`).status() == 200
+    expect signed_in("bo").get("/me").status() == 401
+    if replies[0].status() == 201 {
+      expect with_token("bo again", replies[0].text_at("token")).get("/me").status() == 401
+    } else {
+      expect replies[0].status() == 409
+    }
+  })
+}
+
 // ## The database's own rules
 
 // Fails the scene unless the database refuses the statement by this rule.
@@ -719,6 +775,18 @@ test "the database refuses a write that breaks a rule" {
   })
 }
 
+test "the database keeps no token for someone who has left" {
+  with_server(() => {
+    (ann, bo) = (hire("ann"), hire("bo"))
+    expect change(bo, `{"has_left":true}`).status() == 200
+    expect_refused("leaver_has_no_token", "update employee set has_left = true where id = {ann.id}")
+    expect_refused(
+      "leaver_has_no_token",
+      "update employee set token_hash = sha256('bo') where has_left",
+    )
+  })
+}
+
 test "the database refuses a holder who is away, has left, lacks the limit or is off the chain" {
   with_team(team => {
     Team { ann, bo, cy, eve, travel } = team
@@ -736,7 +804,7 @@ test "the database refuses a holder who is away, has left, lacks the limit or is
     expect_refused("holder_has_authority", "update employee set spending_limit = 999.99")
     expect_refused(
       "holder_has_authority",
-      "update employee set has_left = true where id = {ann.id}",
+      "update employee set has_left = true, token_hash = null where id = {ann.id}",
     )
     for _ in 0..2 {
       expect_refused(
@@ -763,7 +831,7 @@ test "the database refuses an approval unless each step of its chain is real" {
       "update employee set approver_id = {bo.id} where id = {eve.id}",
       "update request set assigned_approver_id = {bo.id}",
       "update employee set spending_limit = 999.99 where id = {ann.id}",
-      "update employee set has_left = true where id = {bo.id}",
+      "update employee set has_left = true, token_hash = null where id = {bo.id}",
       "delete from absence where employee_id = {bo.id}",
       "update absence set employee_id = {cy.id} where employee_id = {ann.id}",
       "update stand_in set spending_limit = 999.99 where employee_id = {bo.id}",
@@ -1343,7 +1411,7 @@ table weight_of(step: Step) -> Size {
 fn pick<T: Copy>(edit rng: random.Rng, choices: [T]) -> T { choices[rng.below(choices.size)] }
 
 // Takes one step, in both the server and the model. The first person never leaves.
-fn take_step(edit office: Model, edit rng: random.Rng, people: [Colleague], step: Step) {
+fn take_step(edit office: Model, edit rng: random.Rng, edit people: List<Colleague>, step: Step) {
   person = pick(edit rng, people.filter(each => not office.staff[each.id].has_left))
   other = pick(edit rng, people.filter(each => each.id != person.id))
   (who, is_other_gone) = (person.id, office.staff[other.id].has_left)
@@ -1401,6 +1469,16 @@ fn take_step(edit office: Model, edit rng: random.Rng, people: [Colleague], step
       has_left = not office.staff[mover.id].has_left
       expect change(mover, json.object().put("has_left", has_left).finish()).status() == 200
       office.staff[mover.id].has_left = has_left
+
+      // Their old token has ended either way, and they only get another once they're back.
+      expect mover.client.get("/me").status() == 401
+      reply = ask_for_token(admin(), mover.id)
+      expect reply.status() == if has_left { 409 } else { 201 }
+      for edit each in people {
+        if each.id == mover.id and not has_left {
+          each.client = with_token("back as {mover.id}", reply.text_at("token"))
+        }
+      }
     }
     :ask => office.requests.push(model.Request {
       id: person.asks(kind, amount),
@@ -1437,7 +1515,7 @@ test "the places, inboxes, queue and calendar agree with a plain model after eve
   set_time_limit(5m)
   var rng = random.new(each(1..=8))
   with_server(() => {
-    people = List.filled_by(5, at => {
+    var people = List.filled_by(5, at => {
       hire("person {at}", top_limit, role: if at == 0 { "manager" } else { "employee" })
     })
 
@@ -1458,7 +1536,7 @@ test "the places, inboxes, queue and calendar agree with a plain model after eve
 
     steps = Step.all.flat_map(step => List.filled(weight_of(step), step))
     for _ in 0..80 {
-      take_step(edit office, edit rng, people, pick(edit rng, steps))
+      take_step(edit office, edit rng, edit people, pick(edit rng, steps))
       expect_places(office, people)
       expect_visible(office, pick(edit rng, people))
       expect_calendar(office)

@@ -1,7 +1,8 @@
 #!/usr/bin/env python3
 """Has each kind of write sign in, and then wait for its turn behind a call that ends its access.
 
-It has to be refused, and save nothing. The same write then has to work once access is restored.
+It has to be refused, and save nothing. Once access is restored, the same write has to work with a
+new token, and not with one that has ended.
 """
 from servers import ADMIN, call, day, hire, post, running, send_in_order, sql
 
@@ -58,6 +59,8 @@ def try_write(at, method, suffix, body, refusal):
     assert office.other_rows() == rows, (ending[1:], write)
 
     call(ADMIN, "PATCH", office.path, {"role": "manager", "has_left": False})
+    if refusal == 401:
+        call(office.meg["token"], *write, status=401)
     call(call(ADMIN, "POST", f"{office.path}/token")["token"], *write)
 
 
