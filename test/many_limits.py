@@ -55,3 +55,13 @@ with running():
           values ({FIRST}, '{day(0)}', '{day(400)}')
         """)
     check_calendar("limits of every size, named by an absent stand-in", 10_000_000_000.01)
+
+    # Half of the quota is for every kind, and the other half overrides it with ten entries a kind.
+    sql(f"""
+        delete from stand_in;
+        insert into stand_in (employee_id, stand_in_id, first_day, last_day, kind_id, spending_limit)
+          select {APPROVER}, {LAST} - n % 10, '{day(0)}', '{day(400)}',
+            case when n < 200 then 1 + n / 10 end, case when n < 200 then 1 + n % 10 else n end
+          from generate_series(0, 399) n
+        """)
+    check_calendar("limits for each kind, below those for every kind", 10.01)
