@@ -3,14 +3,18 @@
 An HTTP service on Postgres that routes purchase requests past absent approvers. It follows stand-ins for absent stand-ins to someone present, carries the tightest spending limit along the way, and reroutes waiting requests when plans change. Office managers get an exception queue, and a calendar of the days when a chain loops or runs out. NOTES.md has the rules, and the choices made where SPEC.md is silent.
 
 ## Running it
-`stet build` writes the server to tmp/main. It needs Postgres 14 or later, and creates its own tables. Several copies can share one database. If its `request` table has no `routed_on` column yet, stop the older copies before you start this build, since they can't keep the rules that it adds.
+`stet build` writes the server to tmp/main. It needs Postgres 14 or later, and creates its own tables. Several copies can share one database. Stop any copies of an older build before you start this one, since they can't keep the rules that it adds. They won't start again on the upgraded database.
 
 | Setting | |
 |-|-|
 | `DATABASE_URL` | The database. To try it without one, run `kit/bin/with-database tmp/main` |
-| `ADMIN_TOKEN` | At least 16 bytes. It signs in employee 1, the first manager |
+| `ADMIN_TOKEN` | At least 16 bytes. It signs in employee 1, the first manager, and nothing else can hand out tokens |
 | `TZ` | The office's time zone, such as Europe/Berlin. Give every copy the same one |
 | `HOST`, `PORT`, `HOSTS` | Where it listens (127.0.0.1:8080), and the names that it answers to |
+
+Whoever has `ADMIN_TOKEN` can act in anyone's name, since they can make a token for anyone. It's a setting, so if you change it, don't go back to an old value, which would work again.
+
+Older builds let managers make tokens, and let a token work again when its owner came back. A current employee keeps such a token through the upgrade, so replace any that may be in the wrong hands.
 
 With the server running on an empty database, this has Ann go away, and Eve's request reach Bo:
 
@@ -38,8 +42,8 @@ Each takes a bearer token. A `?` marks a field that may be left out.
 | Route | Who | Body or query |
 |-|-|-|
 | `GET /me`, `GET /employees`, `GET /kinds` | Everyone | |
-| `POST /employees`, `PATCH /employees/:id` | Managers | `name`, `role` (employee or manager), `spending_limit`, `approver_id?`, `has_left?`. A patch takes any of them |
-| `POST /employees/:id/token` | Managers | Returns a new token, and ends the last. It never ends `ADMIN_TOKEN` |
+| `POST /employees`, `PATCH /employees/:id` | Managers | `name`, `role` (employee or manager), `spending_limit`, `approver_id?`, `has_left?`. A patch takes any of them. Leaving ends their token for good |
+| `POST /employees/:id/token` | `ADMIN_TOKEN` only | Returns a new token, and ends the last. It never ends `ADMIN_TOKEN`. For someone who has left, it's 409 `has_left` |
 | `POST /kinds` | Managers | `name` |
 | `POST /absences` | Everyone | `first_day`, `last_day`. A manager may add `employee_id` |
 | `PUT /absences/:id` | Its employee, managers | `first_day`, `last_day` |
@@ -56,6 +60,8 @@ Each takes a bearer token. A `?` marks a field that may be left out.
 
 Lists come as `items` and `next`, which you pass back as `after`. A write that's repeated with the same `idempotency-key` header is done once, except for a new token. `GET /healthz` needs no token.
 
+A stand-in's limit for one kind binds. If Ann names Bo for travel up to 100 and for everything up to 1,000, she passes him no travel over 100 on the days of the travel entry.
+
 A request's `place` has its `status` (waiting, exception, approved, rejected or withdrawn), its `holder_id`, the `chain` of people from its approver onward, and the `chain_limit`. An exception has a `reason`: no_approver, no_stand_in, over_limit, reaches_author or loops.
 
 The calendar lists only days with trouble. Each of a day's `gaps` says which authors and kinds would be stuck, from what amount, and why. `request_ids` are the open requests that would be stuck for lack of cover, if they're still open then. `without_approver` lists those whose requests are stuck on every day, because their approver is missing, has left or has a limit of 0.
@@ -66,6 +72,7 @@ The calendar lists only days with trouble. Each of a day's `gaps` says which aut
 - A request gets either one holder or the exception queue, and the queue only if no chain at all could take it.
 - The holder is present, and each person before them is away and named the next for that day, kind and amount. The author is nowhere on that chain.
 - The amount is within the chain's limit, and no limit along the chain is smaller than that one.
+- On a day when someone has given a stand-in limits for one kind, nothing of that kind passes from them to that stand-in unless it's within one of those limits. Here and below, a chain can't use an every-kind entry in their place.
 
 **Rerouting,** for every route and job, including any that's added later:
 - Absences, stand-ins and employees are only changed inside `dispatch.change_plans`, which reroutes before it returns. Adding an employee and replacing a token are let off, since neither can move a request.
@@ -80,13 +87,16 @@ The calendar lists only days with trouble. Each of a day's `gaps` says which aut
 - Every day, author, kind and amount that would lack cover falls in a gap that's shown, and every open request that would is listed.
 - Each gap's authors and kinds do lack cover at its `from_amount`, each listed request does too, and no day is shown with neither.
 
+**Tokens:** a caller whose credential came from a stored token is never let in as the admin. That the token route asks for the admin, and that `ADMIN_TOKEN` is recognized rightly, are only tested.
+
 These proofs stop at SQL and HTTP. They know which functions were called, but not which rows a statement reads or writes, who signed in, or what the reply's JSON says. They also take on trust that routing is given the right approver, and a stored request's own author, kind and amount, which the model tests. They say nothing about a call that panics or runs out of time.
 
 ### Checked by the database, at each commit
 - An open request is in exactly one place, and its amount is within its stored limit.
 - Its holder is the end of its chain, still works here, has at least the chain's limit, and isn't away on the day that it was last routed for. So a change of plans that left it with the wrong person for one of those reasons is refused too. Its author isn't on that chain.
-- Only its holder approves it, and the whole chain is then checked against the plans: where it starts, who is away, who named whom, and every limit.
+- Only its holder approves it, and the whole chain is then checked against the plans: where it starts, who is away, who named whom, and every limit. A step that has entries for the request's kind has to be within one of those.
 - A request begins open, keeps its amount, chain and limit as it's closed, never changes after that, and is never deleted.
+- Someone who has left has no token stored, so there's none for their return to bring back.
 
 The database doesn't check that an exception has no chain, or that the day a request was routed for is today.
 
@@ -94,7 +104,14 @@ The database doesn't check that an exception has no chain, or that the day a req
 - **Against a plain model,** after each of 640 random steps: loading the plans and saving the places, which of several chains is chosen, that its limit is no lower than it need be, an exception's or a gap's reason, the inboxes, the queue, assigning, and `without_approver`.
 - **Time:** that rerouting runs at midnight and at startup, in the office's time zone, and again after a clock that's behind has placed a request.
 - **Who may see and do what.** Each route is tried as each kind of caller, and a colleague's replies are compared in two offices that differ in one request. Each write is also made to wait behind its caller's dismissal or new token, and a manager's behind their demotion. Ids count up, so a colleague can tell how many requests there have been.
-- **Races.** Approvals and new requests race changes of plans and limits in about 770 simulated runs. On two real copies, an approval races ten kinds of change, in both orders and freely.
-- **Size.** test/everyone_away.py has 2,000 people go away with 10,000 requests open, and tries midnight, a restart, the calendar, a new request, each decision and changes of plans. test/many_limits.py times the calendar where 400 chains each have another limit. The scripts in slow/ go further, and the gate doesn't run them. The scripts need `psql`.
+- **Tokens.** Only `ADMIN_TOKEN` is given one, and one that was replaced or whose owner left stays ended, even if it was made while they were being dismissed.
+- **Upgrading:** open requests follow a limit for one kind as the server starts, closed ones stay as they are, and those who had left lose their tokens.
+- **Races.** Approvals and new requests race changes of plans and limits in about 770 simulated runs. On two real copies, an approval races eleven kinds of change, in both orders and freely.
+- **Size.** test/everyone_away.py has 2,000 people go away with 10,000 requests open, and tries midnight, a restart, the calendar, a new request, each decision and changes of plans. test/many_limits.py times the calendar where 400 chains each have another limit, and where 200 entries override 200 others. The scripts in slow/ go further, and the gate doesn't run them. The scripts need `psql`.
 
-At 2,000 employees and 10,000 open requests, a change of plans took about 50 ms, and a year's calendar about 10 s. With everyone away and no limit low enough to cut a search short, a change of plans took up to 4 s, or 9 s if it moved every request, and other writes wait for it. The calendar took up to 5 s for each such day. That's with three stand-ins each, and NOTES.md says what more can cost.
+## Limits
+**Rerouting is slow in a very large office.** Each change of plans searches again for every open request, while other writes wait. One that passes 30 s gets 503, even if it's a dismissal. After midnight, lists show yesterday's holders for that long too, on top of some ten seconds before it begins.
+
+At 2,000 employees and 10,000 open requests, a change of plans took about 50 ms, and a year's calendar about 10 s. With everyone away and no limit low enough to cut a search short, a change of plans took up to 4 s, or 9 s if it moved every request, and other writes wait for it. The calendar took up to 5 s for each such day. That's with three stand-ins each. With 500 people all away, 100 entries each and 10,000 requests open, a change of plans took 5 s, or 14 s if half of the entries overrode the other half.
+
+**There's no rate limit.** Nothing limits an employee's rate of calls or their closed requests. Writes that are waiting their turn can take all of a copy's database connections, so that reads wait too.
