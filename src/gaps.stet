@@ -176,6 +176,7 @@ fn cover(plans: Plans, day: Date, purchase: Purchase) -> Cover {
 
   var amount: Amount = 0.01, best_chain = List<Int>()
   loop {
+    // The best chain so far carries every smaller amount.
     invariant amount == 0.01 or routing.is_chain(plans, day, purchase, amount - 0.01, best_chain)
 
     match routing.route(plans, day, Purchase { ..purchase, amount }) {

@@ -146,7 +146,10 @@ fn shortest_chain(plans: Plans, day: Date, purchase: Purchase) -> Hold? {
   var seen = Set.of([approver_id])
   var at: Size = 0
   while at < visits.size {
+    // Each visit was reached by a real path.
     invariant at <= visits.size and is_tree(plans, day, purchase, visits)
+
+    // Any chain begins among those who have been seen.
     invariant seen.has(approver_id)
     invariant every id in seen {
       any visit in visits { visit.person_id == id }
