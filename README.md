@@ -103,10 +103,10 @@ The database doesn't check that an exception has no chain, or that the day a req
 ### Only tested
 - **Against a plain model,** after each of 640 random steps: loading the plans and saving the places, which of several chains is chosen, that its limit is no lower than it need be, an exception's or a gap's reason, the inboxes, the queue, assigning, and `without_approver`.
 - **Time:** that rerouting runs at midnight and at startup, in the office's time zone, and again after a clock that's behind has placed a request.
-- **Who may see and do what.** Each route is tried as each kind of caller, and a colleague's replies are compared in two offices that differ in one request. Each write is also made to wait behind its caller's dismissal or new token, and a manager's behind their demotion. Ids count up, so a colleague can tell how many requests there have been.
+- **Who may see and do what.** Each route is tried as each kind of caller, and a colleague's replies are compared in two offices that differ in one request. Each write but the admin's own is also made to wait behind its caller's dismissal or new token, and a manager's behind their demotion. Ids count up, so a colleague can tell how many requests there have been.
 - **Tokens.** Only `ADMIN_TOKEN` is given one, and one that was replaced or whose owner left stays ended, even if it was made while they were being dismissed.
 - **Upgrading:** open requests follow a limit for one kind as the server starts, closed ones stay as they are, and those who had left lose their tokens.
-- **Races.** Approvals and new requests race changes of plans and limits in about 770 simulated runs. On two real copies, an approval races eleven kinds of change, in both orders and freely.
+- **Races.** Approvals and new requests race changes of plans and limits in about 900 simulated runs. On two real copies, an approval races eleven kinds of change, in both orders and freely.
 - **Size.** test/everyone_away.py has 2,000 people go away with 10,000 requests open, and tries midnight, a restart, the calendar, a new request, each decision and changes of plans. test/many_limits.py times the calendar where 400 chains each have another limit, and where 200 entries override 200 others. The scripts in slow/ go further, and the gate doesn't run them. The scripts need `psql`.
 
 ## Limits
