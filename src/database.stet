@@ -222,5 +222,9 @@ pub Migrations is db.Schema {
         """,
     ).block_rollback(),
     db.step("check_leavers_tokens", "alter table employee validate constraint leaver_has_no_token"),
+    db.step(
+      "let_employees_escalate",
+      "alter table employee add column escalates boolean not null default false",
+    ),
   ]
 }

@@ -31,6 +31,7 @@ data Employee is Row {
   role: Role,
   spending_limit: Limit,
   approver_id: Int?,
+  escalates: Bool,  // What they and their stand-ins can't take goes on to their own approver.
   has_left: Bool,
 }
 
@@ -42,6 +43,7 @@ data Details is Json, Row {
   role: Role,
   spending_limit: Limit,
   approver_id: Int? = none,
+  escalates: Bool = false,
   has_left: Bool = false,
 }
 
@@ -58,8 +60,10 @@ fn list_employees(_: Viewer, edit tx: Tx, paging: owned.Wanted<500>) -> Page<Emp
 fn add_employee(manager: Manager, edit tx: Tx, new: Details) -> Created<Employee> {
   if new.approver_id is some(approver_id) { check_current(edit tx, "approver_id", approver_id) }
   Created(row.required(tx.execute_one<Employee>("""
-    insert into {access.editable_employees(manager)} (name, role, spending_limit, approver_id, has_left)
-    values ({new.name}, {new.role}, {new.spending_limit}, {new.approver_id}, {new.has_left})
+    insert into {access.editable_employees(manager)}
+      (name, role, spending_limit, approver_id, escalates, has_left)
+    values ({new.name}, {new.role}, {new.spending_limit}, {new.approver_id}, {new.escalates},
+      {new.has_left})
     returning *
     """)))
 }

@@ -182,6 +182,21 @@ test "an approver is another current employee, and a limit is whole cents" {
   })
 }
 
+test "nobody escalates until a manager says so, and everyone can see who does" {
+  with_server(() => {
+    ann = hire("ann")
+    expect ann.client.patch("/employees/{ann.id}", `{"escalates":true}`).status() == 403
+    expect ann.client.get("/me").json_at("escalates") == "false"
+    expect change(ann, `{"escalates":true}`).json_at("escalates") == "true"
+    expect change(ann, `{"name":"Ann"}`).json_at("escalates") == "true"
+    expect change(ann, each(`{"escalates":null}`, `{"escalates":"no"}`)).status() == 400
+
+    bo = `{"name":"bo","role":"employee","spending_limit":1,"escalates":true}`
+    expect admin().post("/employees", bo).json_at("escalates") == "true"
+    expect ann.client.get("/employees").json_at("items.2.escalates") == "true"
+  })
+}
+
 // ## Kinds of request
 
 fn add_kind(name: Str) -> Int {
