@@ -1,0 +1,92 @@
+// A request's line: its approver, and the people above them to whom it may climb.
+
+// The approver of each person who escalates and has one. Those who have left are here too.
+pub type Escalations = Map<Int, Int>
+
+// Who is that many steps up from the approver, unless the line has ended by then. This doesn't stop
+// at a loop, since going round one again reaches nobody new.
+pub spec fn up(escalations: Escalations, author_id: Int, approver_id: Int?, steps: Int) -> Int? {
+  decreases max(steps, 0)
+
+  id = try if steps <= 0 {
+    approver_id
+  } else {
+    escalations.get(try up(escalations, author_id, approver_id, steps - 1))
+  }
+
+  if id == author_id { none } else { id }
+}
+
+pub spec fn is_on_line(
+  escalations: Escalations,
+  author_id: Int,
+  approver_id: Int?,
+  id: Int,
+) -> Bool {
+  any steps: Int {
+    steps >= 0 and up(escalations, author_id, approver_id, steps) == some(id)
+  }
+}
+
+// These are the first people on the line, in order, and each is there once.
+pub spec fn begins_line(
+  escalations: Escalations,
+  author_id: Int,
+  approver_id: Int?,
+  ids: [Int],
+) -> Bool {
+  every i in 0..ids.size {
+    up(escalations, author_id, approver_id, i) == some(ids[i])
+      and every j in 0..i { ids[j] != ids[i] }
+  }
+}
+
+pub fn line_of(escalations: Escalations, author_id: Int, approver_id: Int?) -> List<Int> {
+  claim begins_line(escalations, author_id, approver_id, result)
+  claim every id: Int {
+    result.has(id) == is_on_line(escalations, author_id, approver_id, id)
+  }
+
+  var line = List<Int>(), passed = Set<Int>(), next = approver_id
+  while next is some(id) and id != author_id and not passed.has(id) {
+    invariant begins_line(escalations, author_id, approver_id, line)
+    invariant next == if line.last() is some(top) { escalations.get(top) } else { approver_id }
+    invariant every on in passed { line.has(on) }
+    invariant next is none or every on in line { passed.has(on) }
+
+    line.push(id)
+    next = escalations.get(id)
+    if next is not none { passed.add(id) }  // Most lines end at once, and need no set.
+  }
+
+  prove every steps: Int {
+    if up(escalations, author_id, approver_id, steps) is some(id) { line.has(id) }
+  } by {
+    stays_on(escalations, author_id, approver_id, line, steps)
+  }
+
+  line
+}
+
+// Once the next person up is nobody new, no later one is.
+proof fn stays_on(
+  escalations: Escalations,
+  author_id: Int,
+  approver_id: Int?,
+  line: [Int],
+  steps: Int,
+) {
+  require begins_line(escalations, author_id, approver_id, line)
+  require if up(escalations, author_id, approver_id, line.size) is some(id) { line.has(id) }
+  claim if up(escalations, author_id, approver_id, steps) is some(id) { line.has(id) }
+  decreases max(steps, 0)
+
+  if steps > 0 {
+    stays_on(escalations, author_id, approver_id, line, steps - 1)
+    if up(escalations, author_id, approver_id, steps - 1) is some(below)
+        and line.find(below) is some(at) {
+      prove up(escalations, author_id, approver_id, steps)
+        == up(escalations, author_id, approver_id, at + 1)
+    }
+  }
+}

@@ -1,0 +1,20 @@
+const author = 9
+
+// The approver is 1, and each pair is someone who escalates and their approver.
+fn line_with(pairs: [(Int, Int)]) -> List<Int> { line_of(Map.of_pairs(pairs), author, 1) }
+
+test "a line goes on for as long as people escalate" {
+  expect line_of(Escalations(), author, none) == []
+  expect line_with([]) == [1]
+  expect line_with([(2, 3), (1, 2)]) == [1, 2, 3]
+  expect line_with([(1, 2), (3, 4)]) == [1, 2]
+}
+
+test "a line ends just before its author" {
+  expect line_with([(1, 2), (2, author), (author, 3)]) == [1, 2]
+  expect line_of(Map.of_pairs([(author, 1)]), author, author) == []
+}
+
+test "a line ends just before anyone who is already on it" {
+  expect line_with([(1, 2), (2, 3), (3, each(1, 2, 3))]) == [1, 2, 3]
+}
