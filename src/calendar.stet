@@ -97,7 +97,7 @@ fn teams_of(office: Office) -> (Map<Int, Team>, List<Int>) {
     invariant are_teams(office, office.members[..at], teams)
 
     if member.approver_id is some(approver_id)
-        and office.plans.get(approver_id) is some(approver)
+        and office.plans.people.get(approver_id) is some(approver)
         and approver.limit > 0 {
       teams.get_or_insert(approver_id, Team { approver_id, author_ids: [] }).author_ids
         .push(member.id)

@@ -57,7 +57,7 @@ spec fn are_teams(office: Office, members: [Member], teams: Map<Int, Team>) -> B
   })
     and every member in members {
       if member.approver_id is some(approver_id)
-          and office.plans.get(approver_id) is some(approver)
+          and office.plans.people.get(approver_id) is some(approver)
           and approver.limit > 0 {
         teams.get(approver_id) is some(team) and team.author_ids.has(member.id)
       }

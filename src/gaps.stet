@@ -27,7 +27,7 @@ const outsider_id = 0
 // Returns the gaps that the approver's absence leaves, for amounts of up to `most`. What's over the
 // approver's own limit is stuck on every day, so that's no gap in their cover.
 pub fn gaps_of(plans: Plans, day: Date, team: Team, kind_ids: [Int], most: Amount) -> List<Gap> {
-  require not plans.has(outsider_id)
+  require not plans.people.has(outsider_id)
 
   // No gap is a false alarm.
   claim every gap in result { is_real(plans, day, gap, most) and is_within(gap, team) }
@@ -39,7 +39,7 @@ pub fn gaps_of(plans: Plans, day: Date, team: Team, kind_ids: [Int], most: Amoun
     }
   }
 
-  approver = plans.get(team.approver_id) else return []
+  approver = plans.people.get(team.approver_id) else return []
   if not approver.is_away(day) { return [] }
   amount = Amount.of(min(most, approver.limit)) else return []
 
@@ -57,7 +57,7 @@ pub fn gaps_of(plans: Plans, day: Date, team: Team, kind_ids: [Int], most: Amoun
 pub fn is_uncovered(plans: Plans, day: Date, purchase: Purchase) -> Bool {
   claim result == lacks_cover(plans, day, purchase)
 
-  approver = plans.get(purchase.approver_id else return false) else return false
+  approver = plans.people.get(purchase.approver_id else return false) else return false
   approver.is_away(day)
     and purchase.amount <= approver.limit
     and routing.route(plans, day, purchase) is :stuck(_)
@@ -70,7 +70,7 @@ type Authors = Map<Shortfall, List<Int>>
 type Groups = Map<(Shortfall, List<Int>), List<Int>>
 
 fn kinds_by_gap(plans: Plans, day: Date, team: Team, kind_ids: [Int], amount: Amount) -> Groups {
-  proved require not plans.has(outsider_id)
+  proved require not plans.people.has(outsider_id)
   claim are_groups_stuck(plans, day, team, amount, result)
   claim every kind_id in kind_ids { is_kind_grouped(plans, day, team, amount, result, kind_id) }
 
@@ -94,7 +94,8 @@ fn add_kind(
   kind_id: Int,
   amount: Amount,
 ) {
-  proved require not plans.has(outsider_id), are_groups_stuck(plans, day, team, amount, groups)
+  proved require not plans.people.has(outsider_id),
+    are_groups_stuck(plans, day, team, amount, groups)
   claim are_groups_stuck(plans, day, team, amount, groups)
   claim keeps_all(old groups, groups) and is_kind_grouped(plans, day, team, amount, groups, kind_id)
 
@@ -116,7 +117,7 @@ fn authors_by_shortfall(
   outsiders: Purchase,
   author_ids: [Int],
 ) -> Authors {
-  proved require not plans.has(outsiders.author_id)
+  proved require not plans.people.has(outsiders.author_id)
   claim every shortfall, ids in result {
     are_stuck(plans, day, outsiders, author_ids, shortfall, ids)
   }
@@ -147,7 +148,7 @@ fn shortfall_for(
   usual: Cover,
   author_id: Int,
 ) -> Shortfall? {
-  proved require not plans.has(outsiders.author_id), is_exact(plans, day, outsiders, usual)
+  proved require not plans.people.has(outsiders.author_id), is_exact(plans, day, outsiders, usual)
   claim is_first_stuck(plans, day, Purchase { ..outsiders, author_id }, result)
 
   purchase = Purchase { ..outsiders, author_id }

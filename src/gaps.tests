@@ -11,9 +11,9 @@ fn names(stand_in_id: Int, limit: Limit = 1000, kind_id: Int? = none) -> StandIn
 
 // Person 1 is away, and approves for 2, 3 and 4. The kinds are 1 and 2.
 fn gaps_with(stand_ins: List<StandIn>, most: Amount = 5000) -> List<Gap> {
-  var plans = Plans()
-  plans[1] = Person { limit: 1000, absences: [all_day], stand_ins }
-  for id in 2..=5 { plans[id] = Person { limit: 1000 } }
+  var plans = Plans {}
+  plans.people[1] = Person { limit: 1000, absences: [all_day], stand_ins }
+  for id in 2..=5 { plans.people[id] = Person { limit: 1000 } }
   gaps_of(plans, day, Team { approver_id: 1, author_ids: [2, 3, 4] }, [1, 2], most)
 }
 
@@ -38,7 +38,7 @@ expect gaps_with([names(2)])
 
 // The offices are small and their limits are a few cents, so that every request can be tried.
 test "a request is in a gap exactly if routing leaves it stuck" (seed: u64) {
-  var rng = random.new(seed), plans = Plans()
+  var rng = random.new(seed), plans = Plans {}
   for id in 1..=6 {
     stand_ins = List.filled_by(rng.below(4), _ => {
       names(
@@ -49,7 +49,7 @@ test "a request is in a gap exactly if routing leaves it stuck" (seed: u64) {
     })
 
     absences: List<Period> = if id == 1 or rng.below(2) == 0 { [all_day] } else { [] }
-    plans[id] = Person {
+    plans.people[id] = Person {
       limit: Money.units(if id == 1 { 4 } else { rng.below(7) }),
       absences,
       stand_ins,

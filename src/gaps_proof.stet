@@ -12,7 +12,7 @@ spec fn is_stuck(plans: Plans, day: Date, purchase: Purchase) -> Bool {
 // The approver could take this purchase, but is away, and no chain reaches anyone who can.
 pub spec fn lacks_cover(plans: Plans, day: Date, purchase: Purchase) -> Bool {
   purchase.approver_id is some(approver_id)
-    and plans.get(approver_id) is some(approver)
+    and plans.people.get(approver_id) is some(approver)
     and routing.is_absent(approver, day)
     and purchase.amount <= approver.limit
     and is_stuck(plans, day, purchase)
@@ -70,7 +70,7 @@ spec fn is_exact(plans: Plans, day: Date, purchase: Purchase, found: Cover) -> B
 
 // Any author's chain would do for an outsider, and an outsider's does for anyone who isn't on it.
 proof fn shares_answer(plans: Plans, day: Date, outsiders: Purchase, usual: Cover, author_id: Int) {
-  require not plans.has(outsiders.author_id), is_exact(plans, day, outsiders, usual)
+  require not plans.people.has(outsiders.author_id), is_exact(plans, day, outsiders, usual)
   require not usual.best_chain.has(author_id)
   claim is_exact(plans, day, Purchase { ..outsiders, author_id }, usual)
 }

@@ -4,6 +4,7 @@ part routing_proof
 import json { Json }
 import sql { Row }
 import time { Date }
+import ./lines { Escalations }
 import ./money { Amount, Limit }
 
 // Both days are included.
@@ -15,8 +16,9 @@ pub data StandIn { stand_in_id: Int, period: Period, kind_id: Int?, limit: Limit
 // The stand-ins are in order of preference.
 pub data Person { limit: Limit, absences: List<Period> = [], stand_ins: List<StandIn> = [] }
 
-// Each current employee, by id. Someone who has left isn't here, though they may still be named.
-pub type Plans = Map<Int, Person>
+// `people` has each current employee, by id. Someone who has left isn't among them, though they may
+// still be named, or be on a line.
+pub data Plans { people: Map<Int, Person> = Map(), escalations: Escalations = Map() }
 
 pub data Purchase { author_id: Int, approver_id: Int?, kind_id: Int, amount: Amount }
 
@@ -52,18 +54,18 @@ pub fn route(plans: Plans, day: Date, purchase: Purchase) -> Route {
 
   // However the stand-ins are arranged, nothing waits on an empty desk, and nobody gains authority.
   claim if result is :held(hold) {
-    plans.get(hold.holder_id) is some(holder)
+    plans.people.get(hold.holder_id) is some(holder)
       and not is_absent(holder, day)
       and purchase.amount <= holder.limit
       and purchase.approver_id is some(approver_id)
-      and plans.get(approver_id) is some(approver)
+      and plans.people.get(approver_id) is some(approver)
       and purchase.amount <= approver.limit
   }
 
   // If I've given a stand-in limits for this kind, nothing passes from me to them above them all.
   claim if result is :held(hold) {
     every i in 1..hold.chain.size {
-      plans.get(hold.chain[i - 1]) is some(giver) and every given in giver.stand_ins {
+      plans.people.get(hold.chain[i - 1]) is some(giver) and every given in giver.stand_ins {
         if given.stand_in_id == hold.chain[i]
             and given.kind_id == some(purchase.kind_id)
             and is_in_force(given, day) {
@@ -139,7 +141,7 @@ fn shortest_chain(plans: Plans, day: Date, purchase: Purchase) -> Hold? {
   }
 
   approver_id = try purchase.approver_id
-  approver = try plans.get(approver_id)
+  approver = try plans.people.get(approver_id)
   if approver_id == purchase.author_id or approver.limit < purchase.amount { return none }
 
   var visits: List<Visit> = [Visit { person_id: approver_id, limit: approver.limit, from: 0 }]
@@ -160,7 +162,7 @@ fn shortest_chain(plans: Plans, day: Date, purchase: Purchase) -> Hold? {
     }
 
     Visit { person_id, limit, .. } = visits[at]
-    person = plans.get(person_id) else panic("only current employees are visited")
+    person = plans.people.get(person_id) else panic("only current employees are visited")
     if not person.is_away(day) {
       proof path_carries(plans, day, purchase, visits, at, limit)
       return Hold { holder_id: person_id, limit, chain: chain_to(visits, at) }
@@ -210,7 +212,7 @@ fn shortest_chain(plans: Plans, day: Date, purchase: Purchase) -> Hold? {
 // caller still has to ask whether it's overridden.
 fn step_limit(plans: Plans, day: Date, kind_id: Int, stand_in: StandIn) -> Limit? {
   if not stand_in.applies(day, kind_id) { return none }
-  person = try plans.get(stand_in.stand_in_id)
+  person = try plans.people.get(stand_in.stand_in_id)
   min(stand_in.limit, person.limit)
 }
 
@@ -236,13 +238,13 @@ fn chain_to(visits: [Visit], end: Size) -> List<Int> {
 // 0 if there's no chain. It always goes on from whoever was reached with the highest limit.
 pub fn highest_limit(plans: Plans, day: Date, purchase: Purchase) -> Limit {
   approver_id = purchase.approver_id else return 0
-  approver = plans.get(approver_id) else return 0
+  approver = plans.people.get(approver_id) else return 0
   var reached = Heap<Reached>(), seen = Set.of([purchase.author_id])
   reached.push(Reached { person_id: approver_id, limit: approver.limit }, is_higher)
   while reached.pop(is_higher) is some(Reached { person_id, limit }) {
     if seen.has(person_id) { continue }
     seen.add(person_id)
-    person = plans.get(person_id) else panic("only current employees are reached")
+    person = plans.people.get(person_id) else panic("only current employees are reached")
     if not person.is_away(day) { return limit }
 
     var kind_entries = KindEntries { person, day, kind_id: purchase.kind_id }
@@ -266,14 +268,14 @@ fn is_higher(one: Reached, other: Reached) -> Bool { one.limit > other.limit }
 // When no chain works, this follows each person's first usable choice to show where that ends.
 fn dead_end(plans: Plans, day: Date, purchase: Purchase) -> DeadEnd {
   approver_id = purchase.approver_id else return DeadEnd { reason: :no_approver, chain: [] }
-  approver = plans.get(approver_id) else return DeadEnd { reason: :no_approver, chain: [] }
+  approver = plans.people.get(approver_id) else return DeadEnd { reason: :no_approver, chain: [] }
   var chain: List<Int> = [approver_id]
   if approver_id == purchase.author_id { return DeadEnd { reason: :reaches_author, chain } }
   if approver.limit < purchase.amount { return DeadEnd { reason: :over_limit, chain } }
 
   var seen = Set.of([approver_id]), person_id = approver_id
   loop {
-    person = plans.get(person_id) else panic("only current employees are followed")
+    person = plans.people.get(person_id) else panic("only current employees are followed")
     match first_choice(plans, day, purchase, person) {
       :usable(next_id) => person_id = next_id
       :only_author => return DeadEnd {

@@ -25,8 +25,8 @@ fn route_among(
   day: Int = 15,
   author_id: Int = author,
 ) -> Route {
-  var plans = Plans()
-  for at, person in people { plans[at + 1] = person }
+  var plans = Plans {}
+  for at, person in people { plans.people[at + 1] = person }
   route(plans, march(day), Purchase { author_id, approver_id: 1, kind_id: travel, amount })
 }
 

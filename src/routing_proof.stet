@@ -10,7 +10,7 @@ pub spec fn is_absent(person: Person, day: Date) -> Bool {
 
 // This person may be on the chain of such a purchase, if it's for `amount`.
 spec fn may_handle(plans: Plans, purchase: Purchase, amount: Limit, id: Int) -> Bool {
-  id != purchase.author_id and plans.get(id) is some(person) and amount <= person.limit
+  id != purchase.author_id and plans.people.get(id) is some(person) and amount <= person.limit
 }
 
 spec fn is_in_force(named: StandIn, day: Date) -> Bool {
@@ -40,9 +40,11 @@ spec fn hands_over(
   from: Int,
   to: Int,
 ) -> Bool {
-  plans.get(from) is some(person) and is_absent(person, day) and any named in person.stand_ins {
-    named.stand_in_id == to and counts(person, named, day, kind_id) and amount <= named.limit
-  }
+  plans.people.get(from) is some(person)
+    and is_absent(person, day)
+    and any named in person.stand_ins {
+      named.stand_in_id == to and counts(person, named, day, kind_id) and amount <= named.limit
+    }
 }
 
 // These people can pass `amount` along from the approver.
@@ -64,7 +66,7 @@ pub spec fn is_chain(
   chain: [Int],
 ) -> Bool {
   is_path(plans, day, purchase, amount, chain)
-    and plans.get(chain[chain.size - 1]) is some(holder)
+    and plans.people.get(chain[chain.size - 1]) is some(holder)
     and not is_absent(holder, day)
 }
 
@@ -120,13 +122,15 @@ proof fn path_carries(
 
 // This person is away, and everyone whom they could hand the purchase to has been seen.
 spec fn is_exhausted(plans: Plans, day: Date, purchase: Purchase, seen: Set<Int>, id: Int) -> Bool {
-  plans.get(id) is some(person) and is_absent(person, day) and every named in person.stand_ins {
-    if counts(person, named, day, purchase.kind_id)
-        and purchase.amount <= named.limit
-        and may_handle(plans, purchase, purchase.amount, named.stand_in_id) {
-      seen.has(named.stand_in_id)
+  plans.people.get(id) is some(person)
+    and is_absent(person, day)
+    and every named in person.stand_ins {
+      if counts(person, named, day, purchase.kind_id)
+          and purchase.amount <= named.limit
+          and may_handle(plans, purchase, purchase.amount, named.stand_in_id) {
+        seen.has(named.stand_in_id)
+      }
     }
-  }
 }
 
 // A chain that starts among exhausted people never leaves them, so it ends with someone who is
