@@ -226,5 +226,64 @@ pub Migrations is db.Schema {
       "let_employees_escalate",
       "alter table employee add column escalates boolean not null default false",
     ),
+
+    // An older build would move a request and leave this as it was.
+    db.step(
+      "record_passed_over",
+      """
+        alter table request add column passed_over bigint[] not null default '\{}';
+        create index on request using gin (passed_over)
+        """,
+    ).block_rollback(),
+    db_rules.on_update(
+      "closing_keeps_passed_over",
+      "request",
+      "new.status in ('waiting', 'exception') or new.passed_over = old.passed_over",
+    ),
+
+    // The next two rules take over from approved_along_real_chain, which had every chain start with
+    // the approver. Those who were passed over, and then the chain's first person, have to be the
+    // beginning of the request's line.
+    db_rules.on_update(
+      "approved_from_line",
+      "request",
+      """
+        new.status <> 'approved' or (
+          coalesce(new.passed_over[1], new.chain[1]) = coalesce(
+            new.assigned_approver_id, (select approver_id from employee where id = new.author_id))
+          and new.author_id <> all(new.passed_over)
+          and not exists (
+            select 1 from generate_series(1, cardinality(new.passed_over)) as step (n)
+            where not exists (
+              select 1 from employee
+              where id = new.passed_over[step.n] and escalates
+                and approver_id = coalesce(new.passed_over[step.n + 1], new.chain[1]))))
+        """,
+    ),
+
+    // The chain keeps everyone's own limit, and each person before the last is away and has named
+    // the next.
+    db_rules.on_update(
+      "approved_along_real_steps",
+      "request",
+      """
+        new.status <> 'approved' or not exists (
+          select 1 from generate_series(1, cardinality(new.chain)) as step (n)
+          where not exists (
+              select 1 from employee
+              where id = new.chain[step.n] and not has_left and spending_limit >= new.chain_limit)
+            or (step.n < cardinality(new.chain)) <> exists (
+              select 1 from absence
+              where employee_id = new.chain[step.n]
+                and first_day <= new.routed_on and last_day >= new.routed_on)
+            or (step.n < cardinality(new.chain) and not exists (
+              select 1 from stand_in
+              where employee_id = new.chain[step.n] and stand_in_id = new.chain[step.n + 1]
+                and first_day <= new.routed_on and last_day >= new.routed_on
+                and (kind_id is null or kind_id = new.kind_id)
+                and spending_limit >= new.chain_limit)))
+        """,
+    ),
+    db_rules.drop("approved_along_real_chain"),
   ]
 }

@@ -842,9 +842,14 @@ test "the database refuses an approval unless each step of its chain is real" {
     _ = (ann.goes_away(), bo.goes_away(), ann.names(bo), bo.names(cy), eve.asks(travel))
     approval: sql.Statement =
       "update request set status = 'approved', closed_by = holder_id, holder_id = null"
-    changes: List<sql.Statement> = [
+    other_starts: List<sql.Statement> = [
       "update employee set approver_id = {bo.id} where id = {eve.id}",
       "update request set assigned_approver_id = {bo.id}",
+    ]
+
+    for first in other_starts { expect_all_refused("approved_from_line", [first, approval]) }
+
+    changes: List<sql.Statement> = [
       "update employee set spending_limit = 999.99 where id = {ann.id}",
       "update employee set has_left = true, token_hash = null where id = {bo.id}",
       "delete from absence where employee_id = {bo.id}",
@@ -857,10 +862,53 @@ test "the database refuses an approval unless each step of its chain is real" {
     ]
 
     for first in changes {
-      expect_all_refused("approved_along_real_chain", [first, approval])
+      expect_all_refused("approved_along_real_steps", [first, approval])
     }
 
     expect decide(cy.client, 1, "approve").status() == 200
+  })
+}
+
+test "the database allows an approval from up the line, and from nowhere else" {
+  with_team(team => {
+    Team { ann, bo, cy, eve, travel } = team
+    _ = eve.asks(travel)
+    _ = change(ann, `{"approver_id":3,"escalates":true}`)
+    _ = change(bo, `{"approver_id":4,"escalates":true}`)
+    climb: sql.Statement =
+      "update request set passed_over = array[2, 3], chain = array[4], holder_id = 4"
+    approval: sql.Statement =
+      "update request set status = 'approved', closed_by = holder_id, holder_id = null"
+    changes: List<sql.Statement> = [
+      "update employee set escalates = false where id = {ann.id}",
+      "update employee set escalates = false where id = {bo.id}",
+      "update employee set approver_id = 1 where id = {ann.id}",
+      "update employee set approver_id = null where id = {bo.id}",
+      "update employee set approver_id = null where id = {eve.id}",
+      "update request set assigned_approver_id = 1",
+      "update request set passed_over = array[]::bigint[]",
+      "update request set passed_over = array[2]",
+      "update request set passed_over = array[3]",
+    ]
+
+    for first in changes {
+      expect_all_refused("approved_from_line", [climb, first, approval])
+    }
+
+    // Each step is real, but the line would have to pass the author.
+    expect_all_refused("approved_from_line", [
+      climb,
+      "update employee set approver_id = {eve.id} where id = {ann.id}",
+      "update employee set approver_id = {cy.id}, escalates = true where id = {eve.id}",
+      "update request set assigned_approver_id = {ann.id}, passed_over = array[2, 5]",
+      approval,
+    ])
+
+    with db.Pool = db.new_pool(), db.Db = test_db.of_scene() {
+      db.transaction(tx => for statement in [climb, approval] { tx.execute(statement) })
+    }
+
+    expect stored_places() == [`approved {4}`]
   })
 }
 
@@ -907,6 +955,10 @@ test "the database keeps a request's record from when it's made" {
       )
     }
 
+    expect_refused(
+      "closing_keeps_passed_over",
+      "update request set status = 'rejected', closed_by = 2, holder_id = null, passed_over = chain",
+    )
     expect_refused("request_is_kept", "delete from request")
     expect_refused(
       "begins_open",
