@@ -260,11 +260,16 @@ pub Requests is row_ids.Table {
   fn column() -> row_ids.Column { Requests.whole().ids_in("id") }
 }
 
-// A request is seen by its author, by the people on its chain and by managers.
+// A request is seen by its author, by the people on its chain, by those it passed over and by
+// managers.
 pub fn visible_requests(viewer: Viewer) -> sql.Rows<Requests> {
   if viewer.role is :manager { return Requests.rows().read_only() }
   Requests.rows()
-    .where_any(["author_id = {viewer.id}", "chain @> array[{viewer.id}::bigint]"])
+    .where_any([
+      "author_id = {viewer.id}",
+      "chain @> array[{viewer.id}::bigint]",
+      "passed_over @> array[{viewer.id}::bigint]",
+    ])
     .read_only()
 }
 

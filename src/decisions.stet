@@ -71,7 +71,7 @@ fn decide(writer: Writer, edit tx: Tx, id: Int, new: NewDecision) -> Request {
 
 data Assignment is Json { approver_id: Int }
 
-// The request's chain starts afresh from the new approver, so every rule of routing still applies.
+// The request's line starts afresh from the new approver, so every rule of routing still applies.
 fn assign(manager: Manager, edit tx: Tx, id: Int, new: Assignment) -> Request {
   claim if succeeds {
     after Tx.save<Requests, sql.Everyone, Request> returned _ {

@@ -10,7 +10,7 @@ import ./places { Place }
 import ./plans
 import ./routing { Purchase }
 
-// An open request, with the approver that its chain starts from.
+// An open request, with the approver that its line starts from.
 pub data Open is Row {
   id: Int,
   author_id: Int,
@@ -28,7 +28,7 @@ pub fn read_open(edit tx: Tx, requests: sql.Rows<Requests>) -> List<Open> {
   tx.all<Open>("""
     select request.id, author_id, kind_id, amount,
       coalesce(assigned_approver_id, employee.approver_id) as approver_id,
-      status, holder_id, chain, chain_limit, reason
+      status, holder_id, chain, chain_limit, reason, passed_over
     from {requests} join {access.employees()} on employee.id = author_id
     where status in ('waiting', 'exception') order by request.id
     """)

@@ -31,8 +31,8 @@ claim before Db.write inside dispatch.change_plans,
   employees.add_employee,
   employees.replace_token { true }
 
-// Those others leave the plans alone. A new employee has no requests and is on no chain, and
-// routing doesn't read tokens.
+// Those others leave the plans alone. A new employee has no requests and is on no chain or
+// line, and routing doesn't read tokens.
 claim before access.editable_absences inside dispatch.change_plans { not dispatch.reroute called }
 claim before access.editable_stand_ins inside dispatch.change_plans { not dispatch.reroute called }
 

@@ -369,7 +369,7 @@ test "a request follows the chain to someone present, with the tightest limit" {
 
     id = eve.asks(travel, 300)
     expect eve.client.get("/requests/{id}").json_at("place")
-      == `{"status":"waiting","holder_id":4,"chain":[2,3,4],"chain_limit":300.00,"reason":null}`
+      == `{"status":"waiting","holder_id":4,"chain":[2,3,4],"chain_limit":300.00,"reason":null,"passed_over":[]}`
     expect cy.client.get("/inbox").int_at("items.0.id") == id
     expect ann.client.get("/inbox").int_at("items.size") == 0
     expect admin().get("/exceptions").int_at("items.size") == 0
@@ -559,7 +559,7 @@ test "only the holder decides, and the decision is final" {
 
     expect ann.client.delete("/absences/{ann_is_away}").status() == 204
     expect ann.client.get("/requests/{id}").json_at("place")
-      == `{"status":"approved","holder_id":null,"chain":[2,3],"chain_limit":300.00,"reason":null}`
+      == `{"status":"approved","holder_id":null,"chain":[2,3],"chain_limit":300.00,"reason":null,"passed_over":[]}`
     expect place_of(other_id) == "rejected"
   })
 }

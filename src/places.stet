@@ -15,20 +15,23 @@ pub data Place {
   holder_id: Int?,
   chain: List<Int>,
   chain_limit: Limit?,
-  reason: Reason?,  // Why it's an exception
+  reason: Reason?,         // Why it's an exception
+  passed_over: List<Int>,  // Those on its line before the chain's first person
 }
 
 pub Place is Json { writes_null = true }
 pub Place is Row
 
-// An open request belongs with the person at the end of a chain that keeps every limit, or in the
-// exception queue if there's no such chain.
+// An open request belongs with the person at the end of a chain that keeps every limit, and starts
+// as low on its line as any does, or in the exception queue if there's no such chain.
 pub spec fn is_right(plans: Plans, day: Date, purchase: Purchase, place: Place) -> Bool {
   match place.status {
     :waiting => place.chain_limit is some(limit)
       and purchase.amount <= limit
       and routing.is_chain(plans, day, purchase, limit, place.chain)
       and place.holder_id == place.chain.last()
+      and routing.climbs_to(plans, purchase, place.passed_over, place.chain[0])
+      and routing.are_unable(plans, day, purchase, place.passed_over)
     :exception => place.holder_id is none and every chain: List<Int> {
       not routing.is_chain(plans, day, purchase, purchase.amount, chain)
     }
@@ -49,6 +52,7 @@ fn Place.of(take route: Route) -> Place {
       and result.holder_id == some(hold.holder_id)
       and result.chain_limit == some(hold.limit)
       and result.chain == hold.chain
+      and result.passed_over == hold.passed_over
       and result.reason is none
     :stuck(end) =>
       result.status is :exception and result.holder_id is none and result.reason == some(end.reason)
@@ -61,6 +65,7 @@ fn Place.of(take route: Route) -> Place {
       chain: hold.chain,
       chain_limit: hold.limit,
       reason: none,
+      passed_over: hold.passed_over,
     }
     :stuck(end) => Place {
       status: :exception,
@@ -68,6 +73,7 @@ fn Place.of(take route: Route) -> Place {
       chain: end.chain,
       chain_limit: none,
       reason: end.reason,
+      passed_over: end.passed_over,
     }
   }
 }
@@ -113,9 +119,12 @@ pub fn Place.closed(self, decision: Decision, decider: Decider) -> Place {
     succeeds == (decider.is_author and @status is :waiting | :exception)
   }
 
-  // Closing never rewrites the record of who could decide, and up to what amount.
+  // Closing never rewrites the record of who could decide, up to what amount, or who was passed
+  // over.
   claim if succeeds {
-    result.chain == @chain and result.chain_limit == @chain_limit
+    result.chain == @chain
+      and result.chain_limit == @chain_limit
+      and result.passed_over == @passed_over
   }
 
   if @status is not (:waiting | :exception) { fail Refusal.already_closed }

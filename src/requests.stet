@@ -76,9 +76,10 @@ fn submit(writer: Writer, edit tx: Tx, new: NewRequest) -> Created<Request> {
   Created(row.required(tx.execute_one<Request>("""
     insert into {own}
       (author_id, kind_id, amount, description, status, holder_id, chain, chain_limit, reason,
-        routed_on)
+        passed_over, routed_on)
     values ({author_id}, {new.kind_id}, {new.amount}, {new.description}, {place.status},
-      {place.holder_id}, {place.chain}::bigint[], {place.chain_limit}, {place.reason}, {today})
+      {place.holder_id}, {place.chain}::bigint[], {place.chain_limit}, {place.reason},
+      {place.passed_over}::bigint[], {today})
     returning *
     """)))
 }

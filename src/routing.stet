@@ -22,15 +22,16 @@ pub data Plans { people: Map<Int, Person> = Map(), escalations: Escalations = Ma
 
 pub data Purchase { author_id: Int, approver_id: Int?, kind_id: Int, amount: Amount }
 
-// A chain lists people from the approver to the holder. `limit` is the smallest along it.
-pub data Hold { holder_id: Int, limit: Limit, chain: List<Int> }
+// A chain lists people from someone on the request's line to the holder. `limit` is the smallest
+// along it, and `passed_over` has those who come before its start on the line.
+pub data Hold { holder_id: Int, limit: Limit, chain: List<Int>, passed_over: List<Int> = [] }
 
 pub type Reason = no_approver | no_stand_in | over_limit | reaches_author | loops
 pub Reason is Json
 pub Reason is Row
 
 // The chain goes as far as it can. If it loops or reaches the author, it ends with that person.
-pub data DeadEnd { reason: Reason, chain: List<Int> }
+pub data DeadEnd { reason: Reason, chain: List<Int>, passed_over: List<Int> = [] }
 
 pub type Route = held(Hold) | stuck(DeadEnd)
 
@@ -47,9 +48,31 @@ pub fn route(plans: Plans, day: Date, purchase: Purchase) -> Route {
     every chain: List<Int> { not is_chain(plans, day, purchase, purchase.amount, chain) }
   }
 
+  // It climbs no further than it must.
+  claim if result is :held(hold) {
+    climbs_to(plans, purchase, hold.passed_over, hold.chain[0])
+      and are_unable(plans, day, purchase, hold.passed_over)
+  }
+
+  // An exception's chain starts from the first person whose own limit covers it, if there's one.
+  claim if result is :stuck(end) { starts_right(plans, purchase, end) }
+
   // Nobody gets to approve their own spending, or to choose who does.
   claim if result is :held(hold) {
-    hold.holder_id != purchase.author_id and not hold.chain.has(purchase.author_id)
+    hold.holder_id != purchase.author_id
+      and not hold.chain.has(purchase.author_id)
+      and not hold.passed_over.has(purchase.author_id)
+  }
+
+  // Nobody goes over my head unless I escalate, or while I'm here and could approve it myself.
+  claim if result is :held(hold) {
+    (purchase.approver_id == some(hold.passed_over.first() else hold.chain[0]))
+      and every id in hold.passed_over {
+        plans.escalations.has(id)
+          and if plans.people.get(id) is some(person) {
+            is_absent(person, day) or person.limit < purchase.amount
+          }
+      }
   }
 
   // However the stand-ins are arranged, nothing waits on an empty desk, and nobody gains authority.
@@ -57,9 +80,8 @@ pub fn route(plans: Plans, day: Date, purchase: Purchase) -> Route {
     plans.people.get(hold.holder_id) is some(holder)
       and not is_absent(holder, day)
       and purchase.amount <= holder.limit
-      and purchase.approver_id is some(approver_id)
-      and plans.people.get(approver_id) is some(approver)
-      and purchase.amount <= approver.limit
+      and plans.people.get(hold.chain[0]) is some(first)
+      and purchase.amount <= first.limit
   }
 
   // If I've given a stand-in limits for this kind, nothing passes from me to them above them all.
@@ -80,8 +102,27 @@ pub fn route(plans: Plans, day: Date, purchase: Purchase) -> Route {
     }
   }
 
-  if shortest_chain(plans, day, purchase) is some(hold) { return :held(hold) }
-  :stuck(dead_end(plans, day, purchase))
+  line = lines.line_of(plans.escalations, purchase.author_id, purchase.approver_id)
+
+  // Whoever led nowhere from lower down leads nowhere from higher up, so the searches share this.
+  // However long the line is, they then cost about as much as one search of the whole office.
+  var seen = Set<Int>()
+  for at, start_id in line {
+    invariant every id in seen { is_exhausted(plans, day, purchase, seen, id) }
+    invariant are_unable(plans, day, purchase, line[..at])
+
+    if shortest_chain(plans, day, purchase, start_id, edit seen) is some(hold) {
+      return :held(Hold { ..hold, passed_over: line[..at] })
+    }
+  }
+
+  :stuck(why_stuck(plans, day, purchase, line))
+}
+
+// Returns the position of the first person on the line who works here, and whose own limit covers
+// the amount.
+pub fn first_with_authority(plans: Plans, line: [Int], amount: Amount) -> Int? {
+  line.find_where(id => plans.people.get(id) is some(person) and amount <= person.limit)
 }
 
 fn Period.includes(self, day: Date) -> Bool { @first_day <= day <= @last_day }
@@ -123,38 +164,49 @@ fn Person.named_for_kind(self, day: Date, kind_id: Int) -> Set<Int> {
 // ## Finding someone present
 
 // Someone whom the search has reached. `from` is the position of the visit that led here, and the
-// first visit, which is the approver's, has 0.
+// first visit has 0.
 data Visit { person_id: Int, limit: Limit, from: Size }
 
-// A breadth-first search, so of two people who could take the request, the one nearer the approver
+// A breadth-first search, so of two people who could take the request, the one nearer the start
 // does. A limit that's too low rules out a step whichever way it's reached, so one visit to each
 // person is enough.
-fn shortest_chain(plans: Plans, day: Date, purchase: Purchase) -> Hold? {
+fn shortest_chain(
+  plans: Plans,
+  day: Date,
+  purchase: Purchase,
+  start_id: Int,
+  edit seen: Set<Int>,
+) -> Hold? {
+  proved require is_on_line(plans, purchase, start_id), start_id != purchase.author_id
+  proved require every id in seen { is_exhausted(plans, day, purchase, seen, id) }
+
   claim if result is some(hold) {
     purchase.amount <= hold.limit
       and is_chain(plans, day, purchase, hold.limit, hold.chain)
+      and hold.chain[0] == start_id
       and hold.chain.last() == some(hold.holder_id)
   }
 
   claim if result is none {
-    every chain: List<Int> { not is_chain(plans, day, purchase, purchase.amount, chain) }
+    is_unable(plans, day, purchase, start_id)
+      and every id in seen { is_exhausted(plans, day, purchase, seen, id) }
   }
 
-  approver_id = try purchase.approver_id
-  approver = try plans.people.get(approver_id)
-  if approver_id == purchase.author_id or approver.limit < purchase.amount { return none }
+  start = try plans.people.get(start_id)
+  if start.limit < purchase.amount { return none }
 
-  var visits: List<Visit> = [Visit { person_id: approver_id, limit: approver.limit, from: 0 }]
-  var seen = Set.of([approver_id])
+  var visits: List<Visit> = [Visit { person_id: start_id, limit: start.limit, from: 0 }]
+  seen.add(start_id)
   var at: Size = 0
   while at < visits.size {
     // Each visit was reached by a real path.
     invariant at <= visits.size and is_tree(plans, day, purchase, visits)
 
-    // Any chain begins among those who have been seen.
-    invariant seen.has(approver_id)
+    // Any chain from the start begins among those who have been seen.
+    invariant visits[0].person_id == start_id and seen.has(start_id)
+    invariant every id in old seen { seen.has(id) }
     invariant every id in seen {
-      any visit in visits { visit.person_id == id }
+      (old seen).has(id) or any visit in visits { visit.person_id == id }
     }
 
     invariant every visit in visits[..at] {
@@ -172,9 +224,10 @@ fn shortest_chain(plans: Plans, day: Date, purchase: Purchase) -> Hold? {
     for tried, stand_in in person.stand_ins {
       invariant at < visits.size and is_tree(plans, day, purchase, visits)
       invariant visits[at].person_id == person_id and visits[at].limit == limit
-      invariant seen.has(approver_id)
+      invariant visits[0].person_id == start_id and seen.has(start_id)
+      invariant every id in old seen { seen.has(id) }
       invariant every id in seen {
-        any visit in visits { visit.person_id == id }
+        (old seen).has(id) or any visit in visits { visit.person_id == id }
       }
 
       invariant every visit in visits[..at] {
@@ -201,7 +254,9 @@ fn shortest_chain(plans: Plans, day: Date, purchase: Purchase) -> Hold? {
     at += 1
   }
 
-  prove every chain: List<Int> { not is_chain(plans, day, purchase, purchase.amount, chain) } by {
+  prove every chain: List<Int> {
+    if is_chain(plans, day, purchase, purchase.amount, chain) { not seen.has(chain[0]) }
+  } by {
     no_way_out(plans, day, purchase, seen, chain)
   }
 
@@ -237,10 +292,12 @@ fn chain_to(visits: [Visit], end: Size) -> List<Int> {
 // The most that any chain could carry for this author and kind, whatever the purchase's amount, or
 // 0 if there's no chain. It always goes on from whoever was reached with the highest limit.
 pub fn highest_limit(plans: Plans, day: Date, purchase: Purchase) -> Limit {
-  approver_id = purchase.approver_id else return 0
-  approver = plans.people.get(approver_id) else return 0
   var reached = Heap<Reached>(), seen = Set.of([purchase.author_id])
-  reached.push(Reached { person_id: approver_id, limit: approver.limit }, is_higher)
+  for start_id in lines.line_of(plans.escalations, purchase.author_id, purchase.approver_id) {
+    start = plans.people.get(start_id) else continue  // They've left.
+    reached.push(Reached { person_id: start_id, limit: start.limit }, is_higher)
+  }
+
   while reached.pop(is_higher) is some(Reached { person_id, limit }) {
     if seen.has(person_id) { continue }
     seen.add(person_id)
@@ -265,8 +322,24 @@ fn is_higher(one: Reached, other: Reached) -> Bool { one.limit > other.limit }
 
 // ## Saying why there's nobody
 
+fn why_stuck(plans: Plans, day: Date, purchase: Purchase, line: [Int]) -> DeadEnd {
+  proved require lines.begins_line(
+    plans.escalations, purchase.author_id, purchase.approver_id, line,
+  )
+  proved require every id: Int { line.has(id) == is_on_line(plans, purchase, id) }
+  claim starts_right(plans, purchase, result)
+
+  at = first_with_authority(plans, line, purchase.amount) else return dead_end(plans, day, purchase)
+  end = dead_end(plans, day, Purchase { ..purchase, approver_id: line[at] })
+  DeadEnd { ..end, passed_over: line[..at] }
+}
+
 // When no chain works, this follows each person's first usable choice to show where that ends.
 fn dead_end(plans: Plans, day: Date, purchase: Purchase) -> DeadEnd {
+  claim result.passed_over.is_empty()
+  claim result.chain.first()
+    == if purchase.approver_id is some(id) and plans.people.has(id) { some(id) } else { none }
+
   approver_id = purchase.approver_id else return DeadEnd { reason: :no_approver, chain: [] }
   approver = plans.people.get(approver_id) else return DeadEnd { reason: :no_approver, chain: [] }
   var chain: List<Int> = [approver_id]

@@ -18,23 +18,27 @@ fn away(stand_ins: List<StandIn>, limit: Limit = 1000) -> Person {
   Person { limit, absences: [days(10, 20)], stand_ins }
 }
 
-// The people's ids count from 1, and the first is the approver.
+// The people's ids count from 1, and the first is the approver. Each pair in `escalating` is
+// someone who escalates, and their approver.
 fn route_among(
   people: [Person],
   amount: Amount = 100,
   day: Int = 15,
   author_id: Int = author,
+  escalating: [(Int, Int)] = [],
 ) -> Route {
-  var plans = Plans {}
+  var plans = Plans { escalations: Map.of_pairs(escalating) }
   for at, person in people { plans.people[at + 1] = person }
   route(plans, march(day), Purchase { author_id, approver_id: 1, kind_id: travel, amount })
 }
 
-fn held(chain: List<Int>, limit: Limit = 1000) -> Route {
-  :held(Hold { holder_id: chain[chain.size - 1], limit, chain })
+fn held(chain: List<Int>, limit: Limit = 1000, passed_over: List<Int> = []) -> Route {
+  :held(Hold { holder_id: chain[chain.size - 1], limit, chain, passed_over })
 }
 
-fn stuck(reason: Reason, chain: List<Int>) -> Route { :stuck(DeadEnd { reason, chain }) }
+fn stuck(reason: Reason, chain: List<Int>, passed_over: List<Int> = []) -> Route {
+  :stuck(DeadEnd { reason, chain, passed_over })
+}
 
 test "an absence includes its first and last days, and a stand-in only acts during it" {
   people = [away([names(2)]), present()]
@@ -109,4 +113,34 @@ test "a chain neither ends at the author nor passes through them" {
 test "someone who has left takes nothing" {
   expect route_among([]) == stuck(:no_approver, [])
   expect route_among([away([names(2)])]) == stuck(:no_stand_in, [1])
+}
+
+test "an approver's stand-ins come before the next person up, however long their chain" {
+  people = [away([names(3)]), present(), away([names(4, 100)]), present()]
+  expect route_among(people, 100, escalating: [(1, 2)]) == held([1, 3, 4], 100)
+  expect route_among(people, 100.01, escalating: [(1, 2)]) == held([2], passed_over: [1])
+}
+
+test "a chain from up the line keeps only its own limits, even to a stand-in of someone lower" {
+  people = [away([names(3, 10)], 200), away([names(1), names(3)]), present()]
+  expect route_among(people, each(100, 300), escalating: [(1, 2)]) == held([2, 3], passed_over: [1])
+}
+
+test "a stand-in who escalates doesn't take the request up their own line" {
+  people = [away([names(2)]), away([]), present()]
+  expect route_among(people, escalating: [(2, 3)]) == stuck(:no_stand_in, [1, 2])
+}
+
+test "the line goes on past someone whom a lower chain has already tried" {
+  people = [away([names(2)]), away([names(1)]), present()]
+  expect route_among(people, escalating: [(1, 2), (2, 3)]) == held([3], passed_over: [1, 2])
+}
+
+test "an exception starts from the first person with the limit, or else from the approver" {
+  people = [present(10), away([names(3)], 100), away([names(2)])]
+  escalating = [(1, 7), (7, 2), (2, 3)]  // 7 has left.
+  expect route_among(people, 100, escalating: escalating) == stuck(:loops, [2, 3, 2], [1, 7])
+  expect route_among(people, 101, escalating: escalating) == stuck(:over_limit, [3], [1, 7, 2])
+  expect route_among(people, 1001, escalating: escalating) == stuck(:over_limit, [1])
+  expect route_among([], escalating: escalating) == stuck(:no_approver, [])
 }

@@ -47,10 +47,14 @@ spec fn hands_over(
     }
 }
 
-// These people can pass `amount` along from the approver.
+pub spec fn is_on_line(plans: Plans, purchase: Purchase, id: Int) -> Bool {
+  lines.is_on_line(plans.escalations, purchase.author_id, purchase.approver_id, id)
+}
+
+// These people can pass `amount` along from someone on the purchase's line.
 spec fn is_path(plans: Plans, day: Date, purchase: Purchase, amount: Limit, path: [Int]) -> Bool {
   path.size > 0
-    and purchase.approver_id == some(path[0])
+    and is_on_line(plans, purchase, path[0])
     and (every id in path { may_handle(plans, purchase, amount, id) })
     and every i in 1..path.size {
       hands_over(plans, day, purchase.kind_id, amount, path[i - 1], path[i])
@@ -70,12 +74,59 @@ pub spec fn is_chain(
     and not is_absent(holder, day)
 }
 
+// ## How far a purchase climbs
+
+// The purchase's line begins with those who were passed over, and `start_id` is next.
+pub spec fn climbs_to(plans: Plans, purchase: Purchase, passed_over: [Int], start_id: Int) -> Bool {
+  lines.begins_line(
+    plans.escalations,
+    purchase.author_id,
+    purchase.approver_id,
+    passed_over + [start_id],
+  )
+}
+
+// No chain from this person could take the purchase.
+spec fn is_unable(plans: Plans, day: Date, purchase: Purchase, id: Int) -> Bool {
+  every chain: List<Int> {
+    if is_chain(plans, day, purchase, purchase.amount, chain) { chain[0] != id }
+  }
+}
+
+pub spec fn are_unable(plans: Plans, day: Date, purchase: Purchase, ids: [Int]) -> Bool {
+  every id in ids { is_unable(plans, day, purchase, id) }
+}
+
+// This person works here, and their own limit covers the amount.
+pub spec fn has_authority(plans: Plans, amount: Limit, id: Int) -> Bool {
+  plans.people.get(id) is some(person) and amount <= person.limit
+}
+
+// So has someone on the purchase's line.
+pub spec fn is_within_reach(plans: Plans, purchase: Purchase) -> Bool {
+  any id: Int {
+    is_on_line(plans, purchase, id) and has_authority(plans, purchase.amount, id)
+  }
+}
+
+spec fn starts_right(plans: Plans, purchase: Purchase, end: DeadEnd) -> Bool {
+  if is_within_reach(plans, purchase) {
+    end.chain.first() is some(start_id)
+      and has_authority(plans, purchase.amount, start_id)
+      and climbs_to(plans, purchase, end.passed_over, start_id)
+      and every id in end.passed_over { not has_authority(plans, purchase.amount, id) }
+  } else {
+    end.passed_over.is_empty()
+      and (end.chain.is_empty() or end.chain.first() == purchase.approver_id)
+  }
+}
+
 // ## Why a chain that's found is real
 
-// The first visit is the approver's, and each other is one step on from an earlier one.
+// The first visit is to someone on the line, and each other is one step on from an earlier one.
 spec fn is_tree(plans: Plans, day: Date, purchase: Purchase, visits: [Visit]) -> Bool {
   visits.size > 0
-    and purchase.approver_id == some(visits[0].person_id)
+    and is_on_line(plans, purchase, visits[0].person_id)
     and (every visit in visits {
       purchase.amount <= visit.limit and may_handle(plans, purchase, visit.limit, visit.person_id)
     })
@@ -110,6 +161,7 @@ proof fn path_carries(
 ) {
   require 0 <= at < visits.size, is_tree(plans, day, purchase, visits), amount <= visits[at].limit
   claim is_path(plans, day, purchase, amount, path_to(visits, at))
+  claim path_to(visits, at).first() == some(visits[0].person_id)
   claim path_to(visits, at).last() == some(visits[at].person_id)
   decreases at
 
@@ -136,11 +188,10 @@ spec fn is_exhausted(plans: Plans, day: Date, purchase: Purchase, seen: Set<Int>
 // A chain that starts among exhausted people never leaves them, so it ends with someone who is
 // away.
 proof fn no_way_out(plans: Plans, day: Date, purchase: Purchase, seen: Set<Int>, chain: [Int]) {
-  require purchase.approver_id is some(approver_id) and seen.has(approver_id)
   require every id in seen { is_exhausted(plans, day, purchase, seen, id) }
-  claim not is_chain(plans, day, purchase, purchase.amount, chain)
+  claim if is_chain(plans, day, purchase, purchase.amount, chain) { not seen.has(chain[0]) }
 
-  if is_chain(plans, day, purchase, purchase.amount, chain) {
+  if is_chain(plans, day, purchase, purchase.amount, chain) and seen.has(chain[0]) {
     stays_seen(plans, day, purchase, seen, chain, chain.size - 1)
   }
 }

@@ -56,7 +56,7 @@ class Team:
         (_, _, path, _), refusal, status, holder_id = upset
         place = call(ADMIN, "GET", self.path)["place"]
         if approval_status == 200:
-            assert place == {"status": "approved", "holder_id": None, "reason": None,
+            assert place == {"status": "approved", "holder_id": None, "reason": None, "passed_over": [],
                              "chain": [self.ann["id"], self.bo["id"]], "chain_limit": 300}, (upset, place)
         else:
             assert (approval_status, place["status"], place["holder_id"]) == (refusal, status, holder_id), (
