@@ -1244,6 +1244,229 @@ test "an upgrade moves the open requests that are over a limit for one kind, and
   })
 }
 
+// ## Climbing the line
+
+// Eve's approver is Ann, Ann's is Dee, and Dee's is Flo. Only Ann and Dee escalate.
+data Firm {
+  ann: Colleague,
+  bo: Colleague,
+  cy: Colleague,
+  dee: Colleague,
+  eve: Colleague,
+  flo: Colleague,
+}
+
+fn with_firm(scene: fn(Firm)) {
+  with_server(() => {
+    (flo, bo, cy) = (hire("flo", 100_000), hire("bo", 2000), hire("cy", 3000))
+    dee = hire("dee", 25_000, flo.id)
+    ann = hire("ann", 5000, dee.id)
+    _ = (add_kind("travel"), set_escalates(ann, true), set_escalates(dee, true))
+    scene(Firm { ann, bo, cy, dee, eve: hire("eve", 0, ann.id), flo })
+  })
+}
+
+fn set_escalates(colleague: Colleague, escalates: Bool) -> Reply {
+  change(colleague, json.object().put("escalates", escalates).finish())
+}
+
+fn Colleague.escalates_to(self, approver: Colleague) {
+  body = json.object().put("approver_id", approver.id).put("escalates", true).finish()
+  expect change(self, body).status() == 200
+}
+
+// Returns the request's id.
+fn Colleague.asks_for(self, amount: Money) -> Int {
+  @client.post("/requests", "\{\"kind_id\":1,\"amount\":{amount},\"description\":\"a trip\"}")
+    .int_at("id")
+}
+
+// Its holder or reason, its chain, its limit and whom it passed over, all by name.
+fn climb_of(request_id: Int) -> Text {
+  (request, staff) = (admin().get("/requests/{request_id}"), admin().get("/employees"))
+  names = ["chain", "passed_over"].map(field => {
+    json.decode<List<Int>>(request.json_at("place.{field}"))
+      .map(id => staff.text_at("items.{id - 1}.name"))
+      .join(" ")
+  })
+
+  "{place_of(request_id)} [{names[0]}] {request.json_at("place.chain_limit")} past [{names[1]}]"
+}
+
+test "a request climbs to the first limit that covers it, for as long as people escalate" {
+  with_firm(firm => {
+    Firm { dee, eve, .. } = firm
+    expect climb_of(eve.asks_for(5000)) == "ann [ann] 5000.00 past []"
+    (for_dee, for_flo) = (eve.asks_for(5000.01), eve.asks_for(30_000))
+    expect climb_of(for_dee) == "dee [dee] 25000.00 past [ann]"
+    expect climb_of(for_flo) == "flo [flo] 100000.00 past [ann dee]"
+    expect climb_of(eve.asks_for(100_000.01)) == "over_limit [ann] null past []"
+
+    expect dee.client.patch("/employees/{dee.id}", `{"escalates":false}`).status() == 403
+    expect set_escalates(dee, false).status() == 200
+    expect climb_of(for_flo) == "over_limit [ann] null past []"
+    expect climb_of(for_dee) == "dee [dee] 25000.00 past [ann]"
+  })
+}
+
+test "someone who was passed over sees the request but can't decide it, until it comes back down" {
+  with_firm(firm => {
+    Firm { ann, bo, dee, eve, flo, .. } = firm
+    ann_is_away = ann.goes_away(1, 1)
+    _ = ann.names(bo, 500)
+    (small, large) = (eve.asks_for(500), eve.asks_for(800))
+    expect climb_of(small) == "bo [ann bo] 500.00 past []"
+    expect climb_of(large) == "dee [dee] 25000.00 past [ann]"
+    expect ann.client.get("/requests/{large}").status() == 200
+    for decision in ["approve", "reject", "withdraw"] {
+      expect decide(ann.client, large, decision).status() == 403
+    }
+
+    expect bo.client.get("/requests/{large}").status() == 404
+    expect flo.client.get("/requests/{large}").status() == 404
+
+    expect ann.client.delete("/absences/{ann_is_away}").status() == 204
+    for id in [small, large] { expect climb_of(id) == "ann [ann] 5000.00 past []" }
+    expect decide(dee.client, large, "approve").status() == 404
+  })
+}
+
+test "stand-ins act up the line too, and a closed request keeps whom it passed over" {
+  with_firm(firm => {
+    Firm { ann, bo, cy, dee, eve, .. } = firm
+    ann_is_away = ann.goes_away(1, 1)
+    _ = (dee.goes_away(1, 1), ann.names(bo, 500), dee.names(cy, 10_000))
+    (small, large) = (eve.asks_for(800), eve.asks_for(3000.01))
+    expect climb_of(small) == "cy [dee cy] 3000.00 past [ann]"
+    expect climb_of(large) == "flo [flo] 100000.00 past [ann dee]"
+
+    expect decide(cy.client, small, "approve").status() == 200
+    expect ann.client.delete("/absences/{ann_is_away}").status() == 204
+    expect climb_of(large) == "ann [ann] 5000.00 past []"
+    expect climb_of(small) == "approved [dee cy] 3000.00 past [ann]"
+    expect ann.client.get("/requests/{small}").status() == 200
+  })
+}
+
+test "a line goes on past someone who has left, and not to their stand-ins" {
+  with_firm(firm => {
+    Firm { ann, bo, dee, eve, .. } = firm
+    if each(false, true) { _ = (ann.goes_away(), ann.names(bo)) }
+    expect change(ann, `{"has_left":true}`).status() == 200
+    (id, approved_id) = (eve.asks_for(50), eve.asks_for(50))
+    expect climb_of(id) == "dee [dee] 25000.00 past [ann]"
+    expect decide(dee.client, approved_id, "approve").status() == 200
+
+    expect set_escalates(ann, false).status() == 200
+    expect climb_of(id) == "no_approver [] null past []"
+  })
+}
+
+test "a line that loops ends before the author, or before anyone who is on it" {
+  with_firm(firm => {
+    Firm { ann, dee, eve, flo, .. } = firm
+    flo.escalates_to(ann)
+    expect climb_of(eve.asks_for(100_000.01)) == "over_limit [ann] null past []"
+    expect climb_of(flo.asks_for(30_000)) == "over_limit [ann] null past []"
+
+    _ = flo.goes_away(1, 1)
+    id = dee.asks_for(50)
+    expect climb_of(id) == "ann [ann] 5000.00 past [flo]"
+    _ = ann.goes_away(1, 1)
+    expect climb_of(id) == "no_stand_in [flo] null past []"
+  })
+}
+
+test "assigning starts a new line" {
+  with_firm(firm => {
+    Firm { ann, bo, cy, dee, flo, .. } = firm
+    bo.escalates_to(ann)
+    flo_is_away = flo.goes_away(1, 1)
+    (id, approved_id) = (dee.asks_for(4000), dee.asks_for(4000))
+    expect place_of(id) == "no_stand_in"
+    refused = assign(admin(), id, cy.id)
+    expect refused.status() == 409 and refused.text_at("code") == "still_stuck"
+    expect assign(admin(), id, bo.id).status() == 200
+    expect climb_of(id) == "ann [ann] 5000.00 past [bo]"
+    expect assign(admin(), approved_id, bo.id).status() == 200
+    expect decide(ann.client, approved_id, "approve").status() == 200
+
+    _ = ann.goes_away(1, 1)
+    expect flo.client.delete("/absences/{flo_is_away}").status() == 204
+    expect climb_of(id) == "no_stand_in [ann] null past [bo]"
+  })
+}
+
+test "a request climbs at midnight, and comes back down a day later" {
+  with_firm(firm => {
+    _ = firm.ann.goes_away(2, 2)
+    id = firm.eve.asks_for(50)
+    move_clock(day)
+    expect becomes_true(15s, () => climb_of(id) == "dee [dee] 25000.00 past [ann]")
+    move_clock(day)
+    expect decide(firm.dee.client, id, "approve").status() == 404
+    expect becomes_true(15s, () => climb_of(id) == "ann [ann] 5000.00 past []")
+  })
+}
+
+// The first 24 steps are those of the last build in which nobody escalated.
+test "an upgrade leaves requests where they were, until a manager lets them climb" {
+  rows: Sql = """
+    insert into employee (name, role, spending_limit, approver_id, token_hash) values
+      ('dee', 'employee', 25000, null, sha256('dee')), ('ann', 'employee', 5000, 2, sha256('ann')),
+      ('eve', 'employee', 0, 3, sha256('eve'));
+    insert into kind (name) values ('travel');
+    insert into request
+      (author_id, kind_id, amount, description, status, holder_id, chain, chain_limit, reason, routed_on)
+      values (4, 1, 50, 'a ticket', 'waiting', 3, array[3], 5000, null, '2027-03-01'),
+        (4, 1, 7000, 'a flight', 'exception', null, array[3], null, 'over_limit', '2027-03-01');
+    update request set status = 'approved', closed_by = 3, holder_id = null where id = 1
+    """
+  test_db.run(main, database.Migrations.steps[..24], inserts: [rows], () => {
+    for at in 0..4 {
+      expect admin().get("/employees").json_at("items.{at}.escalates") == "false"
+    }
+
+    expect climb_of(1) == "approved [ann] 5000.00 past []"
+    expect climb_of(2) == "over_limit [ann] null past []"
+
+    expect admin().patch("/employees/3", `{"escalates":true}`).status() == 200
+    expect climb_of(2) == "dee [dee] 25000.00 past [ann]"
+    expect decide(signed_in("dee"), 2, "approve").status() == 200
+  })
+}
+
+test "an approval up the line races with a change that brings the request back down" {
+  set_time_limit(5m)
+  rows: Sql = """
+    insert into employee (name, role, spending_limit, approver_id, escalates, token_hash) values
+      ('dee', 'employee', 1000, null, false, sha256('dee')), ('ann', 'employee', 10, 2, true, null),
+      ('eve', 'employee', 0, 3, false, null);
+    insert into kind (name) values ('travel');
+    insert into request
+      (author_id, kind_id, amount, description, status, holder_id, chain, chain_limit, passed_over)
+      values (4, 1, 100, 'a ticket', 'waiting', 2, array[2], 1000, array[3])
+    """
+  (patch, leaves) =
+    each((`{"escalates":false}`, `exception {3}`), (`{"spending_limit":100}`, `waiting {3}`))
+  with_rows(rows, () => {
+    replies = race(2, i => {
+      if i == 0 {
+        decide(signed_in("dee"), 1, "approve")
+      } else {
+        admin().patch("/employees/3", patch)
+      }
+    })
+
+    expect replies[1].status() == 200
+    if replies[0].status() == 200 {
+      expect stored_places() == [`approved {2}`]
+    } else {
+      expect replies[0].status() == 404 and stored_places() == [leaves]
+    }
+  })
+}
+
 // ## Every route, as every kind of caller
 
 fn set_up_office(name: Str) -> Customer {
