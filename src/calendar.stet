@@ -1,4 +1,4 @@
-// The managers' calendar of the days when a chain loops or runs out.
+// The managers' calendar of the days when chains loop or run out, and climbing doesn't help.
 part calendar_proof
 
 import error
@@ -12,6 +12,7 @@ import ./access { Overseer }
 import ./days
 import ./dispatch { Open }
 import ./gaps { Gap, Team }
+import ./lines
 import ./money { Amount }
 import ./plans
 import ./routing { Plans, Purchase }
@@ -88,7 +89,8 @@ fn calendar_of(office: Office, first_day: Date, last_day: Date, most: Amount) ->
   Calendar { first_day, last_day, days: bad_days, without_approver }
 }
 
-// Returns each approver's team, and the employees who have no approver who could take a request.
+// Returns each approver's team, and the employees who have nobody on their line who could take a
+// request.
 fn teams_of(office: Office) -> (Map<Int, Team>, List<Int>) {
   claim are_teams(office, office.members, result.0)
 
@@ -96,9 +98,9 @@ fn teams_of(office: Office) -> (Map<Int, Team>, List<Int>) {
   for at, member in office.members {
     invariant are_teams(office, office.members[..at], teams)
 
+    line = lines.line_of(office.plans.escalations, member.id, member.approver_id)
     if member.approver_id is some(approver_id)
-        and office.plans.people.get(approver_id) is some(approver)
-        and approver.limit > 0 {
+        and routing.first_with_authority(office.plans, line, 0.01) is not none {
       teams.get_or_insert(approver_id, Team { approver_id, author_ids: [] }).author_ids
         .push(member.id)
     } else {

@@ -49,16 +49,17 @@ spec fn is_reported(office: Office, most: Amount, bad_days: [BadDay], day: Date)
       and every open in office.open { not is_at_stake(office, most, day, open) })
 }
 
-// A team has only its approver's people, and has them all if that approver can approve anything.
+// A team has only its approver's people, and has each whose line can approve anything.
 spec fn are_teams(office: Office, members: [Member], teams: Map<Int, Team>) -> Bool {
   (every approver_id, team in teams {
     team.approver_id == approver_id
       and every id in team.author_ids { reports_to(office.members, id, approver_id) }
   })
     and every member in members {
-      if member.approver_id is some(approver_id)
-          and office.plans.people.get(approver_id) is some(approver)
-          and approver.limit > 0 {
+      if member.approver_id is some(approver_id) and any id: Int {
+        lines.is_on_line(office.plans.escalations, member.id, approver_id, id)
+          and routing.has_authority(office.plans, 0.01, id)
+      } {
         teams.get(approver_id) is some(team) and team.author_ids.has(member.id)
       }
     }

@@ -4,7 +4,8 @@ part gaps_proof
 
 import json { Json }
 import time { Date }
-import ./money { Amount }
+import ./lines
+import ./money { Amount, Limit }
 import ./routing { DeadEnd, Hold, Plans, Purchase, Reason }
 
 // An approver, and the employees whose requests go to them.
@@ -21,13 +22,13 @@ pub data Gap is Json {
   chain: List<Int>,
 }
 
-// Employees' ids begin at 1, so this author is on no chain.
+// Employees' ids begin at 1, so this author is on no chain or line.
 const outsider_id = 0
 
-// Returns the gaps that the approver's absence leaves, for amounts of up to `most`. What's over the
-// approver's own limit is stuck on every day, so that's no gap in their cover.
+// Returns the gaps that absences leave, for amounts of up to `most`. What's over every own limit on
+// its line is stuck on every day, so that's no gap in their cover.
 pub fn gaps_of(plans: Plans, day: Date, team: Team, kind_ids: [Int], most: Amount) -> List<Gap> {
-  require not plans.people.has(outsider_id)
+  require not plans.people.has(outsider_id), not plans.escalations.has(outsider_id)
 
   // No gap is a false alarm.
   claim every gap in result { is_real(plans, day, gap, most) and is_within(gap, team) }
@@ -39,11 +40,9 @@ pub fn gaps_of(plans: Plans, day: Date, team: Team, kind_ids: [Int], most: Amoun
     }
   }
 
-  approver = plans.people.get(team.approver_id) else return []
-  if not approver.is_away(day) { return [] }
-  amount = Amount.of(min(most, approver.limit)) else return []
+  if is_covered_in_person(plans, day, team) { return [] }
 
-  kinds_by_gap(plans, day, team, kind_ids, amount).map(((shortfall, author_ids), kinds) => Gap {
+  kinds_by_gap(plans, day, team, kind_ids, most).map(((shortfall, author_ids), kinds) => Gap {
     approver_id: team.approver_id,
     author_ids,
     kind_ids: kinds,
@@ -53,14 +52,46 @@ pub fn gaps_of(plans: Plans, day: Date, team: Team, kind_ids: [Int], most: Amoun
   })
 }
 
-// Returns whether the approver could take this purchase, but is away, and nobody else can.
+// Returns whether someone on its line has the limit for this purchase, but nobody can take it.
 pub fn is_uncovered(plans: Plans, day: Date, purchase: Purchase) -> Bool {
   claim result == lacks_cover(plans, day, purchase)
 
-  approver = plans.people.get(purchase.approver_id else return false) else return false
-  approver.is_away(day)
-    and purchase.amount <= approver.limit
-    and routing.route(plans, day, purchase) is :stuck(_)
+  line = lines.line_of(plans.escalations, purchase.author_id, purchase.approver_id)
+  at = routing.first_with_authority(plans, line, purchase.amount) else return false
+  plans.people[line[at]].is_away(day) and routing.route(plans, day, purchase) is :stuck(_)
+}
+
+// Returns whether each author's line has someone present whose own limit is its highest. That's so
+// on most days, which then need no search. Only an author who is on the team's line has another.
+fn is_covered_in_person(plans: Plans, day: Date, team: Team) -> Bool {
+  usual = lines.line_of(plans.escalations, outsider_id, team.approver_id)
+  is_top_present(plans, day, usual) and team.author_ids.all(id => {
+    not usual.has(id)
+      or is_top_present(plans, day, lines.line_of(plans.escalations, id, team.approver_id))
+  })
+}
+
+fn is_top_present(plans: Plans, day: Date, line: [Int]) -> Bool {
+  top = top_limit(plans, line)
+  line.any(
+    id => plans.people.get(id) is some(person) and person.limit == top and not person.is_away(day)
+  )
+}
+
+// The highest own limit among those on the line who work here, or 0 if there are none.
+fn top_limit(plans: Plans, line: [Int]) -> Limit {
+  claim every id in line {
+    if plans.people.get(id) is some(person) { person.limit <= result }
+  }
+
+  claim result == 0 or any id in line { routing.has_authority(plans, result, id) }
+
+  var top: Limit = 0
+  for id in line {
+    if plans.people.get(id) is some(person) { top = max(top, person.limit) }
+  }
+
+  top
 }
 
 // The authors who have each shortfall.
@@ -70,7 +101,7 @@ type Authors = Map<Shortfall, List<Int>>
 type Groups = Map<(Shortfall, List<Int>), List<Int>>
 
 fn kinds_by_gap(plans: Plans, day: Date, team: Team, kind_ids: [Int], amount: Amount) -> Groups {
-  proved require not plans.people.has(outsider_id)
+  proved require is_stranger(plans, outsider_id)
   claim are_groups_stuck(plans, day, team, amount, result)
   claim every kind_id in kind_ids { is_kind_grouped(plans, day, team, amount, result, kind_id) }
 
@@ -94,8 +125,7 @@ fn add_kind(
   kind_id: Int,
   amount: Amount,
 ) {
-  proved require not plans.people.has(outsider_id),
-    are_groups_stuck(plans, day, team, amount, groups)
+  proved require is_stranger(plans, outsider_id), are_groups_stuck(plans, day, team, amount, groups)
   claim are_groups_stuck(plans, day, team, amount, groups)
   claim keeps_all(old groups, groups) and is_kind_grouped(plans, day, team, amount, groups, kind_id)
 
@@ -117,7 +147,7 @@ fn authors_by_shortfall(
   outsiders: Purchase,
   author_ids: [Int],
 ) -> Authors {
-  proved require not plans.people.has(outsiders.author_id)
+  proved require is_stranger(plans, outsiders.author_id)
   claim every shortfall, ids in result {
     are_stuck(plans, day, outsiders, author_ids, shortfall, ids)
   }
@@ -140,7 +170,7 @@ fn authors_by_shortfall(
   authors
 }
 
-// Authors fare the same as an outsider, unless they're on one of the outsider's chains.
+// Authors fare the same as an outsider, unless they're on the outsider's line or chains.
 fn shortfall_for(
   plans: Plans,
   day: Date,
@@ -148,7 +178,7 @@ fn shortfall_for(
   usual: Cover,
   author_id: Int,
 ) -> Shortfall? {
-  proved require not plans.people.has(outsiders.author_id), is_exact(plans, day, outsiders, usual)
+  proved require is_stranger(plans, outsiders.author_id), is_exact(plans, day, outsiders, usual)
   claim is_first_stuck(plans, day, Purchase { ..outsiders, author_id }, result)
 
   purchase = Purchase { ..outsiders, author_id }
@@ -165,15 +195,21 @@ fn shortfall_for(
 data Shortfall { from_amount: Amount, end: DeadEnd }
 
 // `best_chain` carries every amount that isn't stuck. It's empty if they all are.
-data Cover { best_chain: List<Int>, shortfall: Shortfall? }
+data Cover { line: List<Int>, best_chain: List<Int>, shortfall: Shortfall? }
 
 fn Cover.involves(self, id: Int) -> Bool {
-  @best_chain.has(id) or (@shortfall is some(shortfall) and shortfall.end.chain.has(id))
+  @line.has(id)
+    or @best_chain.has(id)
+    or (@shortfall is some(shortfall) and shortfall.end.chain.has(id))
 }
 
-// Looks for the least amount, up to the purchase's, that would be stuck.
+// Looks for the least amount, up to the purchase's, that would lack cover.
 fn cover(plans: Plans, day: Date, purchase: Purchase) -> Cover {
   claim is_exact(plans, day, purchase, result)
+
+  line = lines.line_of(plans.escalations, purchase.author_id, purchase.approver_id)
+  most = Amount.of(min(purchase.amount, top_limit(plans, line)))
+    else return Cover { line, best_chain: [], shortfall: none }
 
   var amount: Amount = 0.01, best_chain = List<Int>()
   loop {
@@ -181,11 +217,15 @@ fn cover(plans: Plans, day: Date, purchase: Purchase) -> Cover {
     invariant amount == 0.01 or routing.is_chain(plans, day, purchase, amount - 0.01, best_chain)
 
     match routing.route(plans, day, Purchase { ..purchase, amount }) {
-      :stuck(end) => return Cover { best_chain, shortfall: Shortfall { from_amount: amount, end } }
+      :stuck(end) => return Cover {
+        line,
+        best_chain,
+        shortfall: Shortfall { from_amount: amount, end },
+      }
       :held(preferred) => {
-        hold = widened(plans, day, purchase, preferred)
-        if hold.limit >= purchase.amount {
-          return Cover { best_chain: hold.chain, shortfall: none }
+        hold = widened(plans, day, Purchase { ..purchase, amount: most }, preferred)
+        if hold.limit >= most {
+          return Cover { line, best_chain: hold.chain, shortfall: none }
         }
 
         best_chain = hold.chain

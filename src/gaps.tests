@@ -36,6 +36,20 @@ expect gaps_with([names(2), names(3)]) == []
 expect gaps_with([names(2)])
   == [Gap { ..no_cover, author_ids: [2], reason: :reaches_author, chain: [1, 2] }]
 
+test "an author who is on the team's line has a shorter one" {
+  var plans = Plans { escalations: Map.of_pairs([(1, 2), (2, 1)]) }
+  plans.people[1] = Person { limit: 100, absences: [all_day] }
+  plans.people[2] = Person { limit: 1000 }
+  team = Team { approver_id: 1, author_ids: [2, 3, 4] }
+  expect gaps_of(plans, day, team, [1, 2], 5000) == [Gap { ..no_cover, author_ids: [2] }]
+
+  // The author's own limit is no cover that they lack.
+  plans.people[1].absences = []
+  plans.people[2].absences = [all_day]
+  expect gaps_of(plans, day, team, [1, 2], 5000)
+    == [Gap { ..no_cover, author_ids: [3, 4], from_amount: 100.01, chain: [2] }]
+}
+
 // The offices are small and their limits are a few cents, so that every request can be tried.
 test "a request is in a gap exactly if routing leaves it stuck" (seed: u64) {
   var rng = random.new(seed), plans = Plans {}
@@ -70,6 +84,45 @@ test "a request is in a gap exactly if routing leaves it stuck" (seed: u64) {
         if matching.first() is some(gap) and gap.from_amount == amount {
           expect route == :stuck(DeadEnd { reason: gap.reason, chain: gap.chain })
         }
+      }
+    }
+  }
+}
+
+// Anyone may be away or escalate to anyone, and 7 has left.
+test "with lines, a request is in a gap exactly if it's stuck within a limit on its line" (
+  seed: u64,
+) {
+  var rng = random.new(seed), plans = Plans {}
+  for id in 1..=7 {
+    if rng.below(4) > 0 { plans.escalations[id] = 1 + (id + rng.below(6)) % 7 }
+    if id == 7 { continue }
+    stand_ins =
+      List.filled_by(rng.below(3), _ => names(1 + rng.below(7), Money.units(1 + rng.below(5))))
+    absences: List<Period> = if rng.below(3) > 0 { [all_day] } else { [] }
+    plans.people[id] = Person { limit: Money.units(rng.below(6)), absences, stand_ins }
+  }
+
+  approver_id = if rng.below(4) == 0 { 7 } else { 1 }
+  gaps = gaps_of(plans, day, Team { approver_id, author_ids: [2, 3, 4, 5, 6] }, [1], 1000)
+  for author_id in 2..=6 {
+    matching = gaps.filter(gap => gap.author_ids.has(author_id))
+    expect matching.size <= 1
+    line = lines.line_of(plans.escalations, author_id, approver_id)
+    for cents in 1..=6 {
+      amount: Amount = Money.units(cents)
+      purchase = Purchase { author_id, approver_id, kind_id: 1, amount }
+      route = routing.route(plans, day, purchase)
+      is_in_reach = line.any(id => id != 7 and amount <= plans.people[id].limit)
+      expect (route is :stuck(_)) == (amount > routing.highest_limit(plans, day, purchase))
+      expect is_uncovered(plans, day, purchase) == (is_in_reach and route is :stuck(_))
+      expect matching.all(gap => gap.from_amount != amount) or is_in_reach
+      if is_in_reach {
+        expect (route is :stuck(_)) == matching.any(gap => gap.from_amount <= amount)
+      }
+
+      if matching.first() is some(gap) and gap.from_amount == amount {
+        expect route is :stuck(end) and end.reason == gap.reason and end.chain == gap.chain
       }
     }
   }

@@ -9,13 +9,9 @@ spec fn is_stuck(plans: Plans, day: Date, purchase: Purchase) -> Bool {
   }
 }
 
-// The approver could take this purchase, but is away, and no chain reaches anyone who can.
+// Someone on its line works here and has the limit for this purchase, but no chain can take it.
 pub spec fn lacks_cover(plans: Plans, day: Date, purchase: Purchase) -> Bool {
-  purchase.approver_id is some(approver_id)
-    and plans.people.get(approver_id) is some(approver)
-    and routing.is_absent(approver, day)
-    and purchase.amount <= approver.limit
-    and is_stuck(plans, day, purchase)
+  routing.is_within_reach(plans, purchase) and is_stuck(plans, day, purchase)
 }
 
 pub spec fn falls_into(purchase: Purchase, gap: Gap) -> Bool {
@@ -56,13 +52,22 @@ pub spec fn is_asked(purchase: Purchase, team: Team, kind_ids: [Int], most: Amou
 
 // ## Why authors can share an outsider's answer
 
+spec fn is_stranger(plans: Plans, id: Int) -> Bool {
+  not plans.people.has(id) and not plans.escalations.has(id)
+}
+
 // No chain carries the shortfall's amount, and the best one carries a cent less. With no shortfall,
-// it carries the whole purchase.
+// it carries as much of the purchase as anyone on the line has the limit for.
 spec fn is_exact(plans: Plans, day: Date, purchase: Purchase, found: Cover) -> Bool {
   match found.shortfall {
-    none => routing.is_chain(plans, day, purchase, purchase.amount, found.best_chain)
+    none => every amount: Amount {
+      if amount <= purchase.amount
+          and routing.is_within_reach(plans, Purchase { ..purchase, amount }) {
+        routing.is_chain(plans, day, purchase, amount, found.best_chain)
+      }
+    }
     some(Shortfall { from_amount, .. }) => from_amount <= purchase.amount
-      and is_stuck(plans, day, Purchase { ..purchase, amount: from_amount })
+      and lacks_cover(plans, day, Purchase { ..purchase, amount: from_amount })
       and (from_amount == 0.01
         or routing.is_chain(plans, day, purchase, from_amount - 0.01, found.best_chain))
   }
@@ -70,21 +75,21 @@ spec fn is_exact(plans: Plans, day: Date, purchase: Purchase, found: Cover) -> B
 
 // Any author's chain would do for an outsider, and an outsider's does for anyone who isn't on it.
 proof fn shares_answer(plans: Plans, day: Date, outsiders: Purchase, usual: Cover, author_id: Int) {
-  require not plans.people.has(outsiders.author_id), is_exact(plans, day, outsiders, usual)
-  require not usual.best_chain.has(author_id)
+  require is_stranger(plans, outsiders.author_id), is_exact(plans, day, outsiders, usual)
+  require not usual.best_chain.has(author_id), not routing.is_on_line(plans, outsiders, author_id)
   claim is_exact(plans, day, Purchase { ..outsiders, author_id }, usual)
 }
 
-// This is the least amount, up to the purchase's, that's stuck.
+// This is the least amount, up to the purchase's, that lacks cover.
 spec fn is_first_stuck(plans: Plans, day: Date, purchase: Purchase, first: Shortfall?) -> Bool {
   (if first is some(Shortfall { from_amount, .. }) {
     from_amount <= purchase.amount
-      and is_stuck(plans, day, Purchase { ..purchase, amount: from_amount })
+      and lacks_cover(plans, day, Purchase { ..purchase, amount: from_amount })
   } else {
     true
   })
     and every amount: Amount {
-      if amount <= purchase.amount and is_stuck(plans, day, Purchase { ..purchase, amount }) {
+      if amount <= purchase.amount and lacks_cover(plans, day, Purchase { ..purchase, amount }) {
         first is some(shortfall) and shortfall.from_amount <= amount
       }
     }
@@ -95,7 +100,7 @@ proof fn nothing_less_is_stuck(plans: Plans, day: Date, purchase: Purchase, foun
   claim is_first_stuck(plans, day, purchase, found.shortfall)
 
   prove every amount: Amount {
-    if amount <= purchase.amount and is_stuck(plans, day, Purchase { ..purchase, amount }) {
+    if amount <= purchase.amount and lacks_cover(plans, day, Purchase { ..purchase, amount }) {
       found.shortfall is some(shortfall) and shortfall.from_amount <= amount
     }
   } by {
@@ -111,7 +116,7 @@ proof fn nothing_less_is_stuck(plans: Plans, day: Date, purchase: Purchase, foun
 
 // ## Gathering the authors
 
-// All of these authors are in the team, and their purchases are stuck from the shortfall's amount.
+// All of these authors are in the team, and their purchases lack cover from the shortfall's amount.
 spec fn are_stuck(
   plans: Plans,
   day: Date,
@@ -123,12 +128,15 @@ spec fn are_stuck(
   author_ids.size > 0
     and shortfall.from_amount <= purchase.amount
     and every author_id in author_ids {
-      team_ids.has(author_id)
-        and is_stuck(plans, day, Purchase { ..purchase, author_id, amount: shortfall.from_amount })
+      team_ids.has(author_id) and lacks_cover(plans, day, Purchase {
+        ..purchase,
+        author_id,
+        amount: shortfall.from_amount,
+      })
     }
 }
 
-// Each amount at which this author's purchase is stuck falls under a shortfall that lists them.
+// Each amount at which this author's purchase lacks cover falls under a shortfall that lists them.
 spec fn is_listed(
   plans: Plans,
   day: Date,
@@ -138,7 +146,7 @@ spec fn is_listed(
 ) -> Bool {
   every amount: Amount {
     if amount <= purchase.amount
-        and is_stuck(plans, day, Purchase { ..purchase, author_id, amount }) {
+        and lacks_cover(plans, day, Purchase { ..purchase, author_id, amount }) {
       any shortfall, ids in authors { ids.has(author_id) and shortfall.from_amount <= amount }
     }
   }
@@ -167,7 +175,7 @@ spec fn are_groups_stuck(
   }
 }
 
-// Each of the team's purchases of this kind that's stuck falls into a group.
+// Each of the team's purchases of this kind that lacks cover falls into a group.
 spec fn is_kind_grouped(
   plans: Plans,
   day: Date,
@@ -179,7 +187,7 @@ spec fn is_kind_grouped(
   every author_id in team.author_ids {
     every amount: Amount {
       purchase = Purchase { author_id, approver_id: team.approver_id, kind_id, amount }
-      if amount <= most and is_stuck(plans, day, purchase) {
+      if amount <= most and lacks_cover(plans, day, purchase) {
         any key, kinds in groups {
           key.1.has(author_id) and kinds.has(kind_id) and key.0.from_amount <= amount
         }

@@ -1196,6 +1196,7 @@ test "the calendar shows a limit for one kind on just the days that it covers" {
     expect route_of(id) == "bo [2,3] 1000.00"
 
     gap = ShownGap {
+      approver_id: ann.id,
       author_ids: [eve.id],
       kind_ids: [1, 2],
       from_amount: 1000.01,
@@ -1356,9 +1357,11 @@ test "a line goes on past someone who has left, and not to their stand-ins" {
     (id, approved_id) = (eve.asks_for(50), eve.asks_for(50))
     expect climb_of(id) == "dee [dee] 25000.00 past [ann]"
     expect decide(dee.client, approved_id, "approve").status() == 200
+    expect not shown_calendar().without_approver.has(eve.id)
 
     expect set_escalates(ann, false).status() == 200
     expect climb_of(id) == "no_approver [] null past []"
+    expect shown_calendar().without_approver.has(eve.id)
   })
 }
 
@@ -1394,6 +1397,42 @@ test "assigning starts a new line" {
     _ = ann.goes_away(1, 1)
     expect flo.client.delete("/absences/{flo_is_away}").status() == 204
     expect climb_of(id) == "no_stand_in [ann] null past [bo]"
+  })
+}
+
+fn shown_calendar(query: Str = "") -> ShownCalendar {
+  json.decode<ShownCalendar>(admin().get("/calendar?{query}").body)
+}
+
+// Each day with a gap for this author, with that gap and the day's requests.
+fn trouble_for(author: Colleague, query: Str = "") -> List<(Text, ShownGap, List<Int>)> {
+  shown_calendar(query).days.flat_map(shown => {
+    shown.gaps
+      .filter(gap => gap.author_ids.has(author.id))
+      .map(gap => (copy shown.day, copy gap, copy shown.request_ids))
+  })
+}
+
+test "the calendar shows only what would have nowhere to go after climbing" {
+  with_firm(firm => {
+    Firm { ann, bo, dee, eve, flo, .. } = firm
+    _ = (ann.goes_away(1, 2), ann.names(bo, 500, last: 2), dee.goes_away(2, 3), flo.goes_away(2, 3))
+    id = eve.asks_for(800)
+    expect place_of(id) == "dee"
+
+    tomorrow = ShownGap {
+      approver_id: ann.id,
+      author_ids: [eve.id],
+      kind_ids: [1],
+      from_amount: 500.01,
+      reason: "over_limit",
+      chain: [ann.id],
+    }
+
+    after = ShownGap { ..tomorrow, from_amount: 5000.01, reason: "no_stand_in", chain: [dee.id] }
+    expect trouble_for(eve) == [(march(2), tomorrow, [id]), (march(3), after, [])]
+    expect trouble_for(eve, "amount=5000") == [(march(2), tomorrow, [id])]
+    expect bad_days() == [march(2), march(3)]
   })
 }
 
@@ -1627,6 +1666,7 @@ fn expect_visible(office: Model, person: Colleague) {
 }
 
 data ShownGap is json.Json {
+  approver_id: Int,
   author_ids: List<Int>,
   kind_ids: List<Int>,
   from_amount: Money,
