@@ -1620,6 +1620,7 @@ data ShownPlace is json.Json {
   chain: List<Int>,
   chain_limit: Money?,
   reason: Text?,
+  passed_over: List<Int>,
 }
 
 data ShownRequest is json.Json {
@@ -1634,12 +1635,12 @@ fn listed(client: TestClient, path: Str) -> List<ShownRequest> {
 }
 
 fn as_shown(office: Model, request: model.Request) -> ShownRequest {
-  model.Place { status, holder, chain, limit, reason } = office.place(request)
+  model.Place { status, holder, chain, limit, reason, passed_over } = office.place(request)
   chain_limit = limit.map(whole => Money.units(whole * 100))
   ShownRequest {
     id: request.id,
     assigned_approver_id: request.assigned,
-    place: ShownPlace { status, holder_id: holder, chain, chain_limit, reason },
+    place: ShownPlace { status, holder_id: holder, chain, chain_limit, reason, passed_over },
     closed_by: request.closed_by,
   }
 }
@@ -1684,8 +1685,7 @@ fn expect_calendar(office: Model) {
   calendar = json.decode<ShownCalendar>(admin().get("/calendar?days=4").body)
   authors = office.staff.keys().filter(id => not office.staff[id].has_left)
   expect calendar.without_approver == authors.filter(author => {
-    approver = office.approver_of(model.Request { id: 0, author, kind: 1, amount: 1 })
-    approver.map(id => office.staff[id].limit == 0) else true
+    not office.is_within_a_limit(model.Request { id: 0, author, kind: 1, amount: 1 })
   })
 
   expect calendar.days.all(shown => not shown.gaps.is_empty() or not shown.request_ids.is_empty())
@@ -1705,6 +1705,7 @@ fn expect_calendar(office: Model) {
 // Limits are whole units, so cover ends a cent above one.
 fn expect_gap(office: Model, gaps: [ShownGap], author: Int, kind: Int, on: Int) {
   matching = gaps.filter(gap => gap.author_ids.has(author) and gap.kind_ids.has(kind))
+  expect matching.all(gap => office.staff[author].approver == some(gap.approver_id))
   for amount in 1..=top_limit {
     request = model.Request { id: 0, author, kind, amount }
     if not office.is_uncovered(request, on) { continue }
@@ -1725,6 +1726,7 @@ type Step =
   | remove_stand_in
   | change_limit
   | change_approver
+  | change_escalates
   | leave_or_return
   | ask
   | decide
@@ -1734,7 +1736,7 @@ type Step =
 table weight_of(step: Step) -> Size {
   :name_stand_in                 => 8
   :go_away or :decide or :assign => 4
-  :ask                           => 3
+  :ask or :change_escalates      => 3
   else                           => 1
 }
 
@@ -1793,6 +1795,11 @@ fn take_step(edit office: Model, edit rng: random.Rng, edit people: List<Colleag
       expect change(person, "\{\"approver_id\":{json.encode(approver)}}").status() == 200
       office.staff[who].approver = approver
     }
+    :change_escalates => {
+      escalates = rng.below(3) > 0
+      expect set_escalates(person, escalates).status() == 200
+      office.staff[who].escalates = escalates
+    }
     :leave_or_return => {
       mover = copy people.first_where(each => office.staff[each.id].has_left)
         else pick(edit rng, people[1..])
@@ -1841,9 +1848,26 @@ fn take_step(edit office: Model, edit rng: random.Rng, edit people: List<Colleag
   }
 }
 
+// Each person escalates to the next, and the last to the second. Their limits differ.
+fn form_ring(edit office: Model, edit rng: random.Rng, people: [Colleague]) {
+  for at, person in people {
+    approver = people.get(at + 1) else people[1]
+    limit = 1 + rng.below(top_limit)
+    person.escalates_to(approver)
+    expect change(person, json.object().put("spending_limit", limit).finish()).status() == 200
+    office.staff[person.id] = model.Employee {
+      ..office.staff[person.id],
+      limit,
+      approver: approver.id,
+      escalates: true,
+    }
+  }
+}
+
 test "the places, inboxes, queue and calendar agree with a plain model after every step" {
   set_time_limit(5m)
-  var rng = random.new(each(1..=8))
+  (may_climb, seed) = (each(false, true), each(1..=8))
+  var rng = random.new(seed)
   with_server(() => {
     var people = List.filled_by(5, at => {
       hire("person {at}", top_limit, role: if at == 0 { "manager" } else { "employee" })
@@ -1864,7 +1888,10 @@ test "the places, inboxes, queue and calendar agree with a plain model after eve
       })
     }
 
-    steps = Step.all.flat_map(step => List.filled(weight_of(step), step))
+    if may_climb { form_ring(edit office, edit rng, people) }
+    steps = Step.all
+      .filter(step => may_climb or step is not :change_escalates)
+      .flat_map(step => List.filled(weight_of(step), step))
     for _ in 0..80 {
       take_step(edit office, edit rng, edit people, pick(edit rng, steps))
       expect_places(office, people)

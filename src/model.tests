@@ -2,7 +2,14 @@
 // spec and NOTES.md, and calls none of the server's code. It tries every chain. Days are days of
 // March, and money is in whole units.
 
-pub data Employee { limit: Int, approver: Int?, is_manager: Bool, has_left: Bool = false }
+pub data Employee {
+  limit: Int,
+  approver: Int?,
+  is_manager: Bool,
+  escalates: Bool = false,
+  has_left: Bool = false,
+}
+
 pub data Absence { id: Int, who: Int, first: Int, last: Int }
 pub data StandIn { id: Int, who: Int, to: Int, first: Int, last: Int, kind: Int?, limit: Int }
 
@@ -12,6 +19,7 @@ pub data Place {
   chain: List<Int>,
   limit: Int? = none,
   reason: Text? = none,
+  passed_over: List<Int> = [],
 }
 
 pub data Request {
@@ -39,23 +47,49 @@ pub fn Model.place(self, request: Request) -> Place {
 }
 
 pub fn Model.place_on(self, request: Request, day: Int) -> Place {
-  approver = @approver_of(request) else return exception("no_approver", [])
-  chains = @chains(request, approver, day)
-  best = chains.min_by(chain => (chain.people.size, copy chain.ranks))
-    else return @dead_end(request, approver, day)
-  Place { status: "waiting", holder: best.people.last(), chain: best.people, limit: best.limit }
+  line = @line(request)
+  for at, who in line {
+    if @staff[who].has_left { continue }
+    chains = @chains(request, who, day)
+    best = chains.min_by(chain => (chain.people.size, copy chain.ranks)) else continue
+    return Place {
+      status: "waiting",
+      holder: best.people.last(),
+      chain: best.people,
+      limit: best.limit,
+      passed_over: line[..at],
+    }
+  }
+
+  if line.is_empty() { return exception("no_approver", []) }
+  at = line.find_where(who => @covers(who, request)) else 0
+  if @staff[line[at]].has_left { return exception("no_approver", []) }
+  Place { ..@dead_end(request, line[at], day), passed_over: line[..at] }
 }
 
-// The approver could take the request, and so it's only stuck because of who is away.
+// Someone on its line could take the request, and so it's only stuck because of who is away.
 pub fn Model.is_uncovered(self, request: Request, day: Int) -> Bool {
-  @approver_of(request) is some(approver)
-    and request.amount <= @staff[approver].limit
-    and @chains(request, approver, day).is_empty()
+  @is_within_a_limit(request) and @place_on(request, day).status == "exception"
 }
 
-pub fn Model.approver_of(self, request: Request) -> Int? {
-  approver = try (request.assigned else @staff[request.author].approver)
-  if @staff[approver].has_left { none } else { approver }
+pub fn Model.is_within_a_limit(self, request: Request) -> Bool {
+  @line(request).any(who => @covers(who, request))
+}
+
+fn Model.covers(self, who: Int, request: Request) -> Bool {
+  not @staff[who].has_left and request.amount <= @staff[who].limit
+}
+
+fn Model.line(self, request: Request) -> List<Int> {
+  var who = request.assigned else @staff[request.author].approver else return []
+  var line = List<Int>()
+  while who != request.author and not line.has(who) {
+    line.push(who)
+    if not @staff[who].escalates { break }
+    who = @staff[who].approver else break
+  }
+
+  line
 }
 
 fn Model.is_away(self, who: Int, day: Int) -> Bool {
@@ -139,7 +173,8 @@ fn Model.dead_end(self, request: Request, approver: Int, day: Int) -> Place {
 // These return the HTTP status that the server should answer with.
 
 pub fn Model.may_see(self, who: Int, request: Request) -> Bool {
-  @staff[who].is_manager or request.author == who or @place(request).chain.has(who)
+  place = @place(request)
+  @staff[who].is_manager or request.author == who or (place.passed_over + place.chain).has(who)
 }
 
 pub fn Model.decide(edit self, who: Int, at: Int, decision: Str) -> Int {
@@ -158,7 +193,13 @@ pub fn Model.decide(edit self, who: Int, at: Int, decision: Str) -> Int {
 
   if not may { return 403 }
   @requests[at].closed_by = who
-  @requests[at].last_place = Place { status, chain: place.chain, limit: place.limit }
+  @requests[at].last_place = Place {
+    status,
+    chain: place.chain,
+    limit: place.limit,
+    passed_over: place.passed_over,
+  }
+
   200
 }
 
