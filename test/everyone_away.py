@@ -3,7 +3,7 @@
 each kind of write. Every limit is high, so each request's search covers the whole office.
 
 The rows are loaded by SQL, since making them through the routes takes minutes. CALENDAR_DAYS
-sets how much of their week away the calendar is asked for.
+sets how much of their week away the calendar is asked for, and ESCALATES=true has everyone escalate.
 """
 import datetime
 import os
@@ -13,6 +13,7 @@ from servers import ADMIN, TODAY, call, day, hire, post, running, sql, timed, wa
 EMPLOYEES, REQUESTS = 2000, 10_000
 FIRST, LAST = 2, EMPLOYEES + 1  # Employee 1 is the admin.
 CALENDAR_DAYS = int(os.environ.get("CALENDAR_DAYS", 1))
+ESCALATES = os.environ.get("ESCALATES", "false")
 MANAGER = {"token": ADMIN}
 
 
@@ -22,8 +23,8 @@ def load_office():
     sql(f"""
         select setseed(0.5);
         insert into kind (name) select 'kind ' || n from generate_series(1, 20) n;
-        insert into employee (name, role, spending_limit, approver_id)
-          select 'person ' || id, 'employee', 10000,
+        insert into employee (name, role, spending_limit, escalates, approver_id)
+          select 'person ' || id, 'employee', 10000, {ESCALATES},
             case id when {FIRST} then {LAST} else {FIRST} + (id - {FIRST} - 1) / 10 end
           from generate_series({FIRST}, {LAST}) id;
         insert into stand_in (employee_id, stand_in_id, first_day, last_day, spending_limit)

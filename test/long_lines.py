@@ -1,0 +1,67 @@
+#!/usr/bin/env python3
+"""Has 10,000 requests climb a long line, in an office of 2,000, and then moves them all.
+
+Each person on the line has a higher limit than the last, and only the top one's covers the requests.
+Everyone else's approver is somewhere on it. LINE sets its length.
+"""
+import os
+
+from servers import ADMIN, call, day, post, running, sql, timed
+
+EMPLOYEES, REQUESTS = 2000, int(os.environ.get("REQUESTS", 10_000))
+LINE = int(os.environ.get("LINE", 20))
+FIRST, TOP, LAST = 2, LINE + 1, EMPLOYEES + 1  # The line is FIRST to TOP, and each limit is an id.
+MANAGER = {"token": ADMIN}
+
+
+def load_office():
+    # The requests are stored as exceptions, and the server has to place them when it starts.
+    sql(f"""
+        insert into kind (name) select 'kind ' || n from generate_series(1, 20) n;
+        insert into employee (name, role, spending_limit, escalates, approver_id)
+          select 'person ' || id, 'employee', id, true,
+            case when id < {TOP} then id + 1 when id > {TOP} then {FIRST} + (id - {TOP} - 1) % {LINE} end
+          from generate_series({FIRST}, {LAST}) id;
+        insert into request (author_id, kind_id, amount, description, status, chain, reason)
+          select {FIRST} + n % {EMPLOYEES}, 1 + n % 20, {TOP}, 'supplies', 'exception', '{{}}', 'no_approver'
+          from generate_series(0, {REQUESTS - 1}) n;
+        analyze employee, request
+        """)
+
+
+def count(condition):
+    return int(sql(f"select count(*) from request where {condition}"))
+
+
+def check_calendars(climbing):
+    assert timed("a year's calendar", lambda: call(ADMIN, "GET", "/calendar?days=366"))["days"] == []
+    timed("a change of plans", post(MANAGER, "/absences", employee_id=TOP, first_day=day(1), last_day=day(1)))
+    [entry] = timed("a day with the top away", lambda: call(ADMIN, "GET", f"/calendar?from={day(1)}&days=1"))["days"]
+    assert len(entry["request_ids"]) == climbing
+    assert sum(len(gap["author_ids"]) for gap in entry["gaps"]) == EMPLOYEES - 1
+    for gap in entry["gaps"]:
+        from_amount = 0.01 if gap["approver_id"] == TOP else round(TOP - 0.99, 2)
+        assert (gap["from_amount"], gap["reason"], gap["chain"]) == (from_amount, "no_stand_in", [TOP]), gap
+
+
+def climb_and_return():
+    climbing = count(f"author_id <> {TOP}")
+    assert count(f"holder_id = {TOP}") == climbing
+    check_calendars(climbing)
+
+    author, top = (call(ADMIN, "POST", f"/employees/{id}/token") for id in [FIRST, TOP])
+    request = timed("a new request", post(author, "/requests", kind_id=1, amount=TOP, description="tea"))
+    approved = timed("an approval", post(top, f"/requests/{request['id']}/decision", decision="approve"))
+    assert approved["place"]["passed_over"] == list(range(FIRST + 1, TOP))
+
+    below_top = f"/employees/{TOP - 1}"
+    timed("the line is cut", lambda: call(ADMIN, "PATCH", below_top, {"escalates": False}))
+    assert count("status = 'waiting' and cardinality(passed_over) > 0") == 0
+    timed("the line is mended", lambda: call(ADMIN, "PATCH", below_top, {"escalates": True}))
+    assert count(f"holder_id = {TOP}") == climbing
+
+
+with running():
+    load_office()
+with running():
+    climb_and_return()
