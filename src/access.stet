@@ -264,12 +264,10 @@ pub Requests is row_ids.Table {
 // managers.
 pub fn visible_requests(viewer: Viewer) -> sql.Rows<Requests> {
   if viewer.role is :manager { return Requests.rows().read_only() }
+
+  // A search of `passed_over` alone can read the whole table, since it often finds nothing.
   Requests.rows()
-    .where_any([
-      "author_id = {viewer.id}",
-      "chain @> array[{viewer.id}::bigint]",
-      "passed_over @> array[{viewer.id}::bigint]",
-    ])
+    .where_any(["author_id = {viewer.id}", "(passed_over || chain) @> array[{viewer.id}::bigint]"])
     .read_only()
 }
 

@@ -232,7 +232,8 @@ pub Migrations is db.Schema {
       "record_passed_over",
       """
         alter table request add column passed_over bigint[] not null default '\{}';
-        create index on request using gin (passed_over)
+        create index on request using gin ((passed_over || chain));
+        drop index request_chain_idx
         """,
     ).block_rollback(),
     db_rules.on_update(

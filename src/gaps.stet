@@ -56,6 +56,13 @@ pub fn gaps_of(plans: Plans, day: Date, team: Team, kind_ids: [Int], most: Amoun
 pub fn is_uncovered(plans: Plans, day: Date, purchase: Purchase) -> Bool {
   claim result == lacks_cover(plans, day, purchase)
 
+  // This is asked of each request on each day, and most are settled without working out a line.
+  if plans.people.get(purchase.approver_id else return false) is some(approver)
+      and purchase.amount <= approver.limit
+      and not approver.is_away(day) {
+    return false
+  }
+
   line = lines.line_of(plans.escalations, purchase.author_id, purchase.approver_id)
   at = routing.first_with_authority(plans, line, purchase.amount) else return false
   plans.people[line[at]].is_away(day) and routing.route(plans, day, purchase) is :stuck(_)
