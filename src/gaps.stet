@@ -40,7 +40,15 @@ pub fn gaps_of(plans: Plans, day: Date, team: Team, kind_ids: [Int], most: Amoun
     }
   }
 
-  if is_covered_in_person(plans, day, team) { return [] }
+  if is_covered_in_person(plans, day, team) {
+    prove every purchase: Purchase {
+      if is_asked(purchase, team, kind_ids, most) { not lacks_cover(plans, day, purchase) }
+    } by {
+      takes_in_person(plans, day, purchase)
+    }
+
+    return []
+  }
 
   kinds_by_gap(plans, day, team, kind_ids, most).map(((shortfall, author_ids), kinds) => Gap {
     approver_id: team.approver_id,
@@ -55,6 +63,12 @@ pub fn gaps_of(plans: Plans, day: Date, team: Team, kind_ids: [Int], most: Amoun
 // Returns whether someone on its line has the limit for this purchase, but nobody can take it.
 pub fn is_uncovered(plans: Plans, day: Date, purchase: Purchase) -> Bool {
   claim result == lacks_cover(plans, day, purchase)
+
+  proof takes_in_person(plans, day, purchase)
+  prove if routing.is_within_reach(plans, purchase) {
+    lines.up(plans.escalations, purchase.author_id, purchase.approver_id, 0) is some(id)
+      and purchase.approver_id == some(id)
+  }
 
   // This is asked of each request on each day, and most are settled without working out a line.
   if plans.people.get(purchase.approver_id else return false) is some(approver)
@@ -71,18 +85,36 @@ pub fn is_uncovered(plans: Plans, day: Date, purchase: Purchase) -> Bool {
 // Returns whether each author's line has someone present whose own limit is its highest. That's so
 // on most days, which then need no search. Only an author who is on the team's line has another.
 fn is_covered_in_person(plans: Plans, day: Date, team: Team) -> Bool {
+  proved require is_stranger(plans, outsider_id)
+  claim if result {
+    every id in team.author_ids { has_top_present(plans, day, id, team.approver_id) }
+  }
+
   usual = lines.line_of(plans.escalations, outsider_id, team.approver_id)
-  is_top_present(plans, day, usual) and team.author_ids.all(id => {
-    not usual.has(id)
-      or is_top_present(plans, day, lines.line_of(plans.escalations, id, team.approver_id))
-  })
+  if not is_top_present(plans, day, usual) { return false }
+  for at, id in team.author_ids {
+    invariant every done in team.author_ids[..at] {
+      has_top_present(plans, day, done, team.approver_id)
+    }
+
+    if usual.has(id) {
+      own = lines.line_of(plans.escalations, id, team.approver_id)
+      if not is_top_present(plans, day, own) { return false }
+    } else {
+      proof lines.is_shared(plans.escalations, outsider_id, id, team.approver_id)
+    }
+
+    prove has_top_present(plans, day, id, team.approver_id)
+  }
+
+  true
 }
 
 fn is_top_present(plans: Plans, day: Date, line: [Int]) -> Bool {
   top = top_limit(plans, line)
-  line.any(
-    id => plans.people.get(id) is some(person) and person.limit == top and not person.is_away(day)
-  )
+  line.any(id => {
+    plans.people.get(id) is some(person) and person.limit == top and not person.is_away(day)
+  })
 }
 
 // The highest own limit among those on the line who work here, or 0 if there are none.
@@ -186,6 +218,7 @@ fn shortfall_for(
   author_id: Int,
 ) -> Shortfall? {
   proved require is_stranger(plans, outsiders.author_id), is_exact(plans, day, outsiders, usual)
+  proved require lists_line(plans, outsiders, usual.line)
   claim is_first_stuck(plans, day, Purchase { ..outsiders, author_id }, result)
 
   purchase = Purchase { ..outsiders, author_id }
@@ -212,7 +245,7 @@ fn Cover.involves(self, id: Int) -> Bool {
 
 // Looks for the least amount, up to the purchase's, that would lack cover.
 fn cover(plans: Plans, day: Date, purchase: Purchase) -> Cover {
-  claim is_exact(plans, day, purchase, result)
+  claim is_exact(plans, day, purchase, result) and lists_line(plans, purchase, result.line)
 
   line = lines.line_of(plans.escalations, purchase.author_id, purchase.approver_id)
   most = Amount.of(min(purchase.amount, top_limit(plans, line)))

@@ -50,6 +50,42 @@ pub spec fn is_asked(purchase: Purchase, team: Team, kind_ids: [Int], most: Amou
     and purchase.amount <= most
 }
 
+// ## Why most days need no search
+
+// Someone on the author's line is present, and nobody on it has a higher limit.
+spec fn has_top_present(plans: Plans, day: Date, author_id: Int, approver_id: Int) -> Bool {
+  any top_id: Int {
+    lines.is_on_line(plans.escalations, author_id, approver_id, top_id)
+      and plans.people.get(top_id) is some(top)
+      and not routing.is_absent(top, day)
+      and every id: Int {
+        if lines.is_on_line(plans.escalations, author_id, approver_id, id)
+            and plans.people.get(id) is some(person) {
+          person.limit <= top.limit
+        }
+      }
+  }
+}
+
+// Whoever is on the line, is present and has the limit is a whole chain.
+proof fn takes_in_person(plans: Plans, day: Date, purchase: Purchase) {
+  claim if lacks_cover(plans, day, purchase) {
+    every id: Int {
+      if routing.is_on_line(plans, purchase, id) and plans.people.get(id) is some(person) {
+        routing.is_absent(person, day) or person.limit < purchase.amount
+      }
+    }
+  } by {
+    prove every id: Int {
+      if routing.is_on_line(plans, purchase, id) and plans.people.get(id) is some(person) {
+        routing.is_absent(person, day) or person.limit < purchase.amount
+      }
+    } by {
+      prove not routing.is_chain(plans, day, purchase, purchase.amount, [id])
+    }
+  }
+}
+
 // ## Why authors can share an outsider's answer
 
 spec fn is_stranger(plans: Plans, id: Int) -> Bool {
@@ -78,6 +114,12 @@ proof fn shares_answer(plans: Plans, day: Date, outsiders: Purchase, usual: Cove
   require is_stranger(plans, outsiders.author_id), is_exact(plans, day, outsiders, usual)
   require not usual.best_chain.has(author_id), not routing.is_on_line(plans, outsiders, author_id)
   claim is_exact(plans, day, Purchase { ..outsiders, author_id }, usual)
+
+  lines.is_shared(plans.escalations, outsiders.author_id, author_id, outsiders.approver_id)
+}
+
+spec fn lists_line(plans: Plans, purchase: Purchase, line: [Int]) -> Bool {
+  every id: Int { line.has(id) == routing.is_on_line(plans, purchase, id) }
 }
 
 // This is the least amount, up to the purchase's, that lacks cover.

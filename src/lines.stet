@@ -6,6 +6,7 @@ pub type Escalations = Map<Int, Int>
 // Who is that many steps up from the approver, unless the line has ended by then. This doesn't stop
 // at a loop, since going round one again reaches nobody new.
 pub spec fn up(escalations: Escalations, author_id: Int, approver_id: Int?, steps: Int) -> Int? {
+  claim if result is not none { approver_id is some(first_id) and first_id != author_id }
   decreases max(steps, 0)
 
   id = try if steps <= 0 {
@@ -88,5 +89,62 @@ proof fn stays_on(
       prove up(escalations, author_id, approver_id, steps)
         == up(escalations, author_id, approver_id, at + 1)
     }
+  }
+}
+
+// An author who isn't on a stranger's line has the same one, though theirs may end with the
+// stranger.
+pub proof fn is_shared(
+  escalations: Escalations,
+  stranger_id: Int,
+  author_id: Int,
+  approver_id: Int?,
+) {
+  require not escalations.has(stranger_id)
+  require not is_on_line(escalations, stranger_id, approver_id, author_id)
+  claim every id: Int {
+    if id != stranger_id {
+      is_on_line(escalations, author_id, approver_id, id)
+        == is_on_line(escalations, stranger_id, approver_id, id)
+    }
+  }
+
+  prove every steps: Int {
+    if steps >= 0 {
+      is_step_shared(escalations, stranger_id, author_id, approver_id, steps)
+    }
+  } by {
+    shares_step(escalations, stranger_id, author_id, approver_id, steps)
+  }
+}
+
+spec fn is_step_shared(
+  escalations: Escalations,
+  stranger_id: Int,
+  author_id: Int,
+  approver_id: Int?,
+  steps: Int,
+) -> Bool {
+  own = up(escalations, author_id, approver_id, steps)
+  up(escalations, stranger_id, approver_id, steps)
+    == if own == some(stranger_id) { none } else { own }
+}
+
+proof fn shares_step(
+  escalations: Escalations,
+  stranger_id: Int,
+  author_id: Int,
+  approver_id: Int?,
+  steps: Int,
+) {
+  require steps >= 0, not escalations.has(stranger_id)
+  require not is_on_line(escalations, stranger_id, approver_id, author_id)
+  claim is_step_shared(escalations, stranger_id, author_id, approver_id, steps)
+  decreases steps
+
+  prove up(escalations, stranger_id, approver_id, steps) != some(author_id)
+
+  if steps > 0 {
+    shares_step(escalations, stranger_id, author_id, approver_id, steps - 1)
   }
 }

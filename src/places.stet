@@ -54,8 +54,11 @@ fn Place.of(take route: Route) -> Place {
       and result.chain == hold.chain
       and result.passed_over == hold.passed_over
       and result.reason is none
-    :stuck(end) =>
-      result.status is :exception and result.holder_id is none and result.reason == some(end.reason)
+    :stuck(end) => result.status is :exception
+      and result.holder_id is none
+      and result.reason == some(end.reason)
+      and result.chain == end.chain
+      and result.passed_over == end.passed_over
   }
 
   match take route {

@@ -67,12 +67,7 @@ pub fn route(plans: Plans, day: Date, purchase: Purchase) -> Route {
   // Nobody goes over my head unless I escalate, or while I'm here and could approve it myself.
   claim if result is :held(hold) {
     (purchase.approver_id == some(hold.passed_over.first() else hold.chain[0]))
-      and every id in hold.passed_over {
-        plans.escalations.has(id)
-          and if plans.people.get(id) is some(person) {
-            is_absent(person, day) or person.limit < purchase.amount
-          }
-      }
+      and every id in hold.passed_over { is_passed_fairly(plans, day, purchase, id) }
   }
 
   // However the stand-ins are arranged, nothing waits on an empty desk, and nobody gains authority.
@@ -112,6 +107,12 @@ pub fn route(plans: Plans, day: Date, purchase: Purchase) -> Route {
     invariant are_unable(plans, day, purchase, line[..at])
 
     if shortest_chain(plans, day, purchase, start_id, edit seen) is some(hold) {
+      prove every i in 0..at { is_passed_fairly(plans, day, purchase, line[i]) } by {
+        prove lines.up(plans.escalations, purchase.author_id, purchase.approver_id, i + 1)
+          is not none
+        prove not is_chain(plans, day, purchase, purchase.amount, [line[i]])
+      }
+
       return :held(Hold { ..hold, passed_over: line[..at] })
     }
   }
@@ -252,6 +253,10 @@ fn shortest_chain(
     }
 
     at += 1
+  }
+
+  prove every id in seen { is_exhausted(plans, day, purchase, seen, id) } by {
+    if (old seen).has(id) { prove is_exhausted(plans, day, purchase, old seen, id) }
   }
 
   prove every chain: List<Int> {

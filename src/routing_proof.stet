@@ -102,11 +102,21 @@ pub spec fn has_authority(plans: Plans, amount: Limit, id: Int) -> Bool {
   plans.people.get(id) is some(person) and amount <= person.limit
 }
 
-// So has someone on the purchase's line.
+// Someone on the purchase's line has that authority.
 pub spec fn is_within_reach(plans: Plans, purchase: Purchase) -> Bool {
   any id: Int {
     is_on_line(plans, purchase, id) and has_authority(plans, purchase.amount, id)
   }
+}
+
+// This person escalates, and couldn't have approved the purchase themselves that day.
+spec fn is_passed_fairly(plans: Plans, day: Date, purchase: Purchase, id: Int) -> Bool {
+  plans.escalations.has(id)
+    and if plans.people.get(id) is some(person) {
+      is_absent(person, day) or person.limit < purchase.amount
+    } else {
+      true
+    }
 }
 
 spec fn starts_right(plans: Plans, purchase: Purchase, end: DeadEnd) -> Bool {
