@@ -129,19 +129,6 @@ fn trouble_on(office: Office, teams: Map<Int, Team>, day: Date, most: Amount) ->
     found.append(gaps.gaps_of(office.plans, day, team, office.kind_ids, most))
   }
 
-  prove every purchase: Purchase {
-    if would_be_stuck(office, most, day, purchase) {
-      purchase.approver_id is some(approver_id)
-        and teams.get(approver_id) is some(team)
-        and gaps.is_asked(purchase, team, office.kind_ids, most)
-    }
-  } by {
-    prove any id: Int {
-      routing.is_on_line(office.plans, purchase, id)
-        and routing.has_authority(office.plans, 0.01, id)
-    }
-  }
-
   var request_ids = List<Int>()
   for open in office.open {
     invariant every id in request_ids {

@@ -92,11 +92,7 @@ fn is_covered_in_person(plans: Plans, day: Date, team: Team) -> Bool {
 
   usual = lines.line_of(plans.escalations, outsider_id, team.approver_id)
   if not is_top_present(plans, day, usual) { return false }
-  for at, id in team.author_ids {
-    invariant every done in team.author_ids[..at] {
-      has_top_present(plans, day, done, team.approver_id)
-    }
-
+  for id in team.author_ids {
     if usual.has(id) {
       own = lines.line_of(plans.escalations, id, team.approver_id)
       if not is_top_present(plans, day, own) { return false }

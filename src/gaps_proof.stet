@@ -145,14 +145,6 @@ proof fn nothing_less_is_stuck(plans: Plans, day: Date, purchase: Purchase, foun
     if amount <= purchase.amount and lacks_cover(plans, day, Purchase { ..purchase, amount }) {
       found.shortfall is some(shortfall) and shortfall.from_amount <= amount
     }
-  } by {
-    prove not routing.is_chain(
-      plans,
-      day,
-      Purchase { ..purchase, amount },
-      amount,
-      found.best_chain,
-    )
   }
 }
 

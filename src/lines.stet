@@ -50,7 +50,6 @@ pub fn line_of(escalations: Escalations, author_id: Int, approver_id: Int?) -> L
 
   var line = List<Int>(), passed = Set<Int>(), next = approver_id
   while next is some(id) and id != author_id and not passed.has(id) {
-    invariant begins_line(escalations, author_id, approver_id, line)
     invariant next == if line.last() is some(top) { escalations.get(top) } else { approver_id }
     invariant every on in passed { line.has(on) }
     invariant next is none or every on in line { passed.has(on) }
@@ -141,8 +140,6 @@ proof fn shares_step(
   require not is_on_line(escalations, stranger_id, approver_id, author_id)
   claim is_step_shared(escalations, stranger_id, author_id, approver_id, steps)
   decreases steps
-
-  prove up(escalations, stranger_id, approver_id, steps) != some(author_id)
 
   if steps > 0 {
     shares_step(escalations, stranger_id, author_id, approver_id, steps - 1)

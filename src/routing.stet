@@ -104,6 +104,8 @@ pub fn route(plans: Plans, day: Date, purchase: Purchase) -> Route {
   var seen = Set<Int>()
   for at, start_id in line {
     invariant every id in seen { is_exhausted(plans, day, purchase, seen, id) }
+
+    // Nobody lower down could take it.
     invariant are_unable(plans, day, purchase, line[..at])
 
     if shortest_chain(plans, day, purchase, start_id, edit seen) is some(hold) {
