@@ -1,6 +1,6 @@
 # Out of Office Cover
 
-An HTTP service on Postgres that routes purchase requests past absent approvers. It follows stand-ins for absent stand-ins to someone present, carries the tightest spending limit along the way, and reroutes waiting requests when plans change. Office managers get an exception queue, and a calendar of the days when a chain loops or runs out. NOTES.md has the rules, and the choices made where SPEC.md is silent.
+An HTTP service on Postgres that routes purchase requests past absent approvers. It follows stand-ins for absent stand-ins to someone present, carries the tightest spending limit along the way, and reroutes waiting requests when plans change. What an approver and their stand-ins can't take may climb to that approver's own. Office managers get an exception queue, and a calendar of the days when a chain loops or runs out. NOTES.md has the rules, and the choices made where SPEC.md is silent.
 
 ## Running it
 `stet build` writes the server to tmp/main. It needs Postgres 14 or later, and creates its own tables. Several copies can share one database. Stop any copies of an older build before you start this one, since they can't keep the rules that it adds. They won't start again on the upgraded database.
@@ -16,24 +16,30 @@ Whoever has `ADMIN_TOKEN` can act in anyone's name, since they can make a token 
 
 Older builds let managers make tokens, and let a token work again when its owner came back. A current employee keeps such a token through the upgrade, so replace any that may be in the wrong hands.
 
-With the server running on an empty database, this has Ann go away, and Eve's request reach Bo:
+With the server running on an empty database, this has Ann go away. Eve's small request reaches Bo, who stands in for her, and a larger one climbs to Dee:
 
 ```sh
 call() { curl -s "127.0.0.1:${PORT:-8080}$2" -H "Authorization: Bearer $1" ${3:+--json "$3"}; echo; }
 token() { call "$ADMIN_TOKEN" "/employees/$1/token" '{}' | cut -d '"' -f 4; }
 
 call "$ADMIN_TOKEN" /kinds '{"name": "travel"}'
-call "$ADMIN_TOKEN" /employees '{"name": "Ann", "role": "employee", "spending_limit": 5000}'
+call "$ADMIN_TOKEN" /employees '{"name": "Dee", "role": "employee", "spending_limit": 25000}'
+call "$ADMIN_TOKEN" /employees '{"name": "Ann", "role": "employee", "spending_limit": 5000, "approver_id": 2, "escalates": true}'
 call "$ADMIN_TOKEN" /employees '{"name": "Bo", "role": "employee", "spending_limit": 2000}'
-call "$ADMIN_TOKEN" /employees '{"name": "Eve", "role": "employee", "spending_limit": 0, "approver_id": 2}'
-ANN=$(token 2) BO=$(token 3) EVE=$(token 4)
+call "$ADMIN_TOKEN" /employees '{"name": "Eve", "role": "employee", "spending_limit": 0, "approver_id": 3}'
+DEE=$(token 2) ANN=$(token 3) BO=$(token 4) EVE=$(token 5)
 
 DAYS="\"first_day\": \"$(date +%F)\", \"last_day\": \"$(date +%F)\""
 call "$ANN" /absences "{$DAYS}"
-call "$ANN" /stand-ins "{$DAYS, \"stand_in_id\": 3, \"spending_limit\": 500}"
+call "$ANN" /stand-ins "{$DAYS, \"stand_in_id\": 4, \"spending_limit\": 500}"
 call "$EVE" /requests '{"kind_id": 1, "amount": 120.50, "description": "Train to Leeds"}'
 call "$BO" /requests/1/decision '{"decision": "approve"}'
-call "$ADMIN_TOKEN" /calendar  # Today, Eve's requests of 500.01 or more have nowhere to go.
+
+call "$EVE" /requests '{"kind_id": 1, "amount": 800, "description": "Flight to Oslo"}'  # chain [2], passed_over [3]
+call "$DEE" /requests/2/decision '{"decision": "approve"}'
+
+call "$DEE" /absences "{$DAYS}"
+call "$ADMIN_TOKEN" /calendar  # With Dee away too, Eve's requests of 500.01 or more have nowhere to go.
 ```
 
 ## Routes
@@ -42,7 +48,7 @@ Each takes a bearer token. A `?` marks a field that may be left out.
 | Route | Who | Body or query |
 |-|-|-|
 | `GET /me`, `GET /employees`, `GET /kinds` | Everyone | |
-| `POST /employees`, `PATCH /employees/:id` | Managers | `name`, `role` (employee or manager), `spending_limit`, `approver_id?`, `has_left?`. A patch takes any of them. Leaving ends their token for good |
+| `POST /employees`, `PATCH /employees/:id` | Managers | `name`, `role` (employee or manager), `spending_limit`, `approver_id?`, `escalates?`, `has_left?`. A patch takes any of them. Leaving ends their token for good |
 | `POST /employees/:id/token` | `ADMIN_TOKEN` only | Returns a new token, and ends the last. It never ends `ADMIN_TOKEN`. For someone who has left, it's 409 `has_left` |
 | `POST /kinds` | Managers | `name` |
 | `POST /absences` | Everyone | `first_day`, `last_day`. A manager may add `employee_id` |
@@ -51,25 +57,30 @@ Each takes a bearer token. A `?` marks a field that may be left out.
 | `DELETE /absences/:id`, `DELETE /stand-ins/:id` | Its employee, managers | |
 | `GET /absences`, `GET /stand-ins` | Everyone | `employee_id?`. Lists your own that aren't over, and where you're named. Managers see all |
 | `POST /requests` | Everyone | `kind_id`, `amount`, `description` |
-| `GET /requests`, `GET /requests/:id` | Its author, its chain, managers | `status?`, `author_id?` |
+| `GET /requests`, `GET /requests/:id` | Its author, its chain, those it passed over, managers | `status?`, `author_id?` |
 | `GET /inbox` | Everyone | The requests that are waiting with you |
 | `POST /requests/:id/decision` | Its holder, or its author to withdraw | `decision` (approve, reject or withdraw), `note?`. A manager may reject an exception |
 | `GET /exceptions` | Managers | The exception queue |
-| `POST /requests/:id/assign` | Managers | `approver_id`, for an exception |
+| `POST /requests/:id/assign` | Managers | `approver_id`, for an exception. Its line then starts from them |
 | `GET /calendar` | Managers | `from?` (today), `days?` (90, at most 366), `amount?` (ignores larger requests) |
 
 Lists come as `items` and `next`, which you pass back as `after`. A write that's repeated with the same `idempotency-key` header is done once, except for a new token. `GET /healthz` needs no token.
 
 A stand-in's limit for one kind binds. If Ann names Bo for travel up to 100 and for everything up to 1,000, she passes him no travel over 100 on the days of the travel entry.
 
-A request's `place` has its `status` (waiting, exception, approved, rejected or withdrawn), its `holder_id`, the `chain` of people from its approver onward, and the `chain_limit`. An exception has a `reason`: no_approver, no_stand_in, over_limit, reaches_author or loops.
+A request's *line* begins with its approver, and goes on to the approver of each person who `escalates`, even one who has left. It ends just before the request's author, or anyone who is already on it. The request goes to the first person on the line from whom a chain can carry it that day, so an approver's stand-ins come before the next person up. Only that chain's own limits count. It moves up and back down as plans and days change.
 
-The calendar lists only days with trouble. Each of a day's `gaps` says which authors and kinds would be stuck, from what amount, and why. `request_ids` are the open requests that would be stuck for lack of cover, if they're still open then. `without_approver` lists those whose requests are stuck on every day, because their approver is missing, has left or has a limit of 0.
+A request's `place` has its `status` (waiting, exception, approved, rejected or withdrawn), its `holder_id`, the `chain` of people from someone on its line onward, the `chain_limit`, and `passed_over`, the people on the line before the chain's first. An exception has a `reason`: no_approver, no_stand_in, over_limit, reaches_author or loops. Its chain starts from the first person on the line who works here and whose own limit covers it, or else from the approver.
+
+The calendar lists only days with trouble. Each of a day's `gaps` says which authors and kinds would be stuck even after climbing, from what amount, and why. Its `approver_id` is the authors' own approver, who may be present. `request_ids` are the open requests that would be stuck for lack of cover, if they're still open then. `without_approver` lists those whose requests are stuck on every day, because nobody on their line still works here with a limit above 0.
 
 ## What's proved, and what isn't
 ### Proved
 **Routing,** for any plans, day and request:
-- A request gets either one holder or the exception queue, and the queue only if no chain at all could take it.
+- A request gets either one holder or the exception queue, and the queue only if no chain from anyone on its line could take it.
+- It climbs no further than it must. A held request's `passed_over` is exactly the line below its chain, and no chain from any of those people could take it.
+- It never climbs past someone who doesn't escalate, or to or past its author.
+- An exception's chain starts from the first person on the line who works here and has the limit, and passes over just those below them. If there's no such person, it passes over nobody.
 - The holder is present, and each person before them is away and named the next for that day, kind and amount. The author is nowhere on that chain.
 - The amount is within the chain's limit, and no limit along the chain is smaller than that one.
 - On a day when someone has given a stand-in limits for one kind, nothing of that kind passes from them to that stand-in unless it's within one of those limits. Here and below, a chain can't use an every-kind entry in their place.
@@ -81,37 +92,47 @@ The calendar lists only days with trouble. Each of a day's `gaps` says which aut
 
 **Decisions:**
 - Only the holder approves. The holder may reject, and a manager may reject an exception. Only the author withdraws. The rule refuses none of those, and allows nothing on a closed request.
-- What's saved is that request, closed in the caller's name, with the chain, limit and amount that it had.
+- What's saved is that request, closed in the caller's name, with the chain, limit, amount and `passed_over` that it had.
 
-**The calendar,** for any office and range of days. A request *lacks cover* if its approver could take it but is away, and no chain reaches anyone who can.
+**The calendar,** for any office and range of days. A request *lacks cover* if someone on its line works here and has an own limit that covers it, but no chain from anyone on that line can take it.
 - Every day, author, kind and amount that would lack cover falls in a gap that's shown, and every open request that would is listed.
 - Each gap's authors and kinds do lack cover at its `from_amount`, each listed request does too, and no day is shown with neither.
 
 **Tokens:** a caller whose credential came from a stored token is never let in as the admin. That the token route asks for the admin, and that `ADMIN_TOKEN` is recognized rightly, are only tested.
 
-These proofs stop at SQL and HTTP. They know which functions were called, but not which rows a statement reads or writes, who signed in, or what the reply's JSON says. They also take on trust that routing is given the right approver, and a stored request's own author, kind and amount, which the model tests. They say nothing about a call that panics or runs out of time.
+These proofs stop at SQL and HTTP. They know which functions were called, but not which rows a statement reads or writes, who signed in, or what the reply's JSON says. They also take on trust that routing is given the right approver, who escalates to whom, and a stored request's own author, kind and amount, which the model tests. They say nothing about a call that panics or runs out of time.
 
 ### Checked by the database, at each commit
 - An open request is in exactly one place, and its amount is within its stored limit.
 - Its holder is the end of its chain, still works here, has at least the chain's limit, and isn't away on the day that it was last routed for. So a change of plans that left it with the wrong person for one of those reasons is refused too. Its author isn't on that chain.
-- Only its holder approves it, and the whole chain is then checked against the plans: where it starts, who is away, who named whom, and every limit. A step that has entries for the request's kind has to be within one of those.
-- A request begins open, keeps its amount, chain and limit as it's closed, never changes after that, and is never deleted.
+- Only its holder approves it, and the whole chain is then checked against the plans: who is away, who named whom, and every limit. It has to start on the request's line, with `passed_over` leading up to it through people who escalate, none of them its author. A step that has entries for the request's kind has to be within one of those.
+- A request begins open, keeps its amount, chain, limit and `passed_over` as it's closed, never changes after that, and is never deleted.
 - Someone who has left has no token stored, so there's none for their return to bring back.
 
-The database doesn't check that an exception has no chain, or that the day a request was routed for is today.
+The database doesn't check that an exception has no chain, that a request climbed no further than it had to, or that the day a request was routed for is today.
 
 ### Only tested
-- **Against a plain model,** after each of 640 random steps: loading the plans and saving the places, which of several chains is chosen, that its limit is no lower than it need be, an exception's or a gap's reason, the inboxes, the queue, assigning, and `without_approver`.
+- **Against a plain model,** after each of 1,280 random steps, half of them in offices where people escalate: loading the plans and saving the places, who sees a request, which of one person's chains is chosen, that its limit is no lower than it need be, an exception's or a gap's reason, the inboxes, the queue, assigning, and `without_approver`.
 - **Time:** that rerouting runs at midnight and at startup, in the office's time zone, and again after a clock that's behind has placed a request.
 - **Who may see and do what.** Each route is tried as each kind of caller, and a colleague's replies are compared in two offices that differ in one request. Each write but the admin's own is also made to wait behind its caller's dismissal or new token, and a manager's behind their demotion. Ids count up, so a colleague can tell how many requests there have been.
 - **Tokens.** Only `ADMIN_TOKEN` is given one, and one that was replaced or whose owner left stays ended, even if it was made while they were being dismissed.
-- **Upgrading:** open requests follow a limit for one kind as the server starts, closed ones stay as they are, and those who had left lose their tokens.
-- **Races.** Approvals and new requests race changes of plans and limits in about 900 simulated runs. On two real copies, an approval races eleven kinds of change, in both orders and freely.
-- **Size.** test/everyone_away.py has 2,000 people go away with 10,000 requests open, and tries midnight, a restart, the calendar, a new request, each decision and changes of plans. test/many_limits.py times the calendar where 400 chains each have another limit, and where 200 entries override 200 others. The scripts in slow/ go further, and the gate doesn't run them. The scripts need `psql`.
+- **Upgrading:** open requests follow a limit for one kind as the server starts, closed ones stay as they are, and those who had left lose their tokens. Nobody escalates until a manager says so.
+- **Races.** Approvals and new requests race changes of plans and limits in about 900 simulated runs. An approval up the line also races the changes that bring it back down. On two real copies, an approval races eleven kinds of change, in both orders and freely.
+- **Size.** test/everyone_away.py has 2,000 people go away with 10,000 requests open, and tries midnight, a restart, the calendar, a new request, each decision and changes of plans. test/many_limits.py times the calendar where 400 chains each have another limit, and where 200 entries override 200 others. test/long_lines.py has 10,000 requests climb a line of 20. The scripts in slow/ go further, and the gate doesn't run them. The scripts need `psql`.
 
 ## Limits
 **Rerouting is slow in a very large office.** Each change of plans searches again for every open request, while other writes wait. One that passes 30 s gets 503, even if it's a dismissal. After midnight, lists show yesterday's holders for that long too, on top of some ten seconds before it begins.
 
 At 2,000 employees and 10,000 open requests, a change of plans took about 50 ms, and a year's calendar about 10 s. With everyone away and no limit low enough to cut a search short, a change of plans took up to 4 s, or 9 s if it moved every request, and other writes wait for it. The calendar took up to 5 s for each such day. That's with three stand-ins each. With 500 people all away, 100 entries each and 10,000 requests open, a change of plans took 5 s, or 14 s if half of the entries overrode the other half.
+
+**Long lines cost time in proportion to their length.** Each search walks the request's line, and each request stores everyone whom it passed over. The searches up one line share their work, so in that office with everyone away and escalating, four or five to a line, the times were at most a quarter longer. These are for 2,000 employees, 20 kinds and 10,000 open requests that all climb to the top of one line, from halfway up on average. `LINE=200 test/long_lines.py` gives a row.
+
+| People on the line | A change of plans | One that moves every request | A year's calendar | Each day with the top person away |
+|-|-|-|-|-|
+| 20 | 0.1 s | 6 s | 2 s | 0.1 s |
+| 200 | 0.2 s | 6 s | 15 s | 0.4 s |
+| 2,000 | 1.6 s | 18 to 28 s | 3 min | 11 s |
+
+The last row is close to the 30 s that a change may take, and two months of such days would pass the calendar's 10 minutes. Nothing limits a line's length.
 
 **There's no rate limit.** Nothing limits an employee's rate of calls or their closed requests. Writes that are waiting their turn can take all of a copy's database connections, so that reads wait too.
