@@ -1,7 +1,7 @@
 # Notes
 
 ## Open questions
-None.
+1. Should `GET /me/calendar` list a request that hasn't reached the caller yet? The ticket keeps the requests whose line the caller is on. But people further up a line have no part in a request, and rule 7 keeps it from them. Listing it would tell them that one of their people made it and that it's still open, and trying values of `amount` would give its amount to the cent. The ticket doesn't name rule 7, so the rule stands, and a request is listed only if the caller may also see it. In the ticket's case 2, Dee sees Eve's gap, but not Eve's request for 800 until it has climbed to her. To list it sooner, rule 7 needs an exception.
 
 ## Rules that must always hold
 1. Every open request sits with exactly one person, or in the exception queue.
@@ -17,6 +17,7 @@ None.
 11. A token that has stopped working never works again.
 12. A request climbs no further than it must. It's never with someone higher up, or their stand-in, while someone lower on its line or their stand-ins could take it.
 13. A request never climbs past someone who doesn't escalate, and never to or past its own author.
+14. My calendar shows each gap that the managers' calendar shows for my people, and no gap for anyone else.
 
 ## Other rules
 - One server is one office, with one currency. Amounts are whole cents, up to 999,999,999,999.99, and a limit applies to each request by itself.
@@ -43,7 +44,7 @@ None.
 - Only a caller who signed in with `ADMIN_TOKEN` itself is given tokens. Everyone else gets 403, even for their own, and even with a stored token of employee 1.
 - Upgrading ends the tokens of those who have left, and keeps those of current employees. That includes a token that a manager made, and the old token of someone who left and came back before the upgrade, since nothing recorded either.
 - Managers are trusted: they can change anyone's limit or approver, including their own.
-- The calendar may take up to 10 minutes to answer, and any other call up to 30 seconds.
+- Either calendar may take up to 10 minutes to answer, and any other call up to 30 seconds.
 - Each change of plans searches again for every open request, while other writes wait. One that passes 30 seconds gets 503, even if it's a dismissal.
 - Employees are trusted not to flood the server. Nothing limits their rate of calls or their closed requests.
 - Kinds' names are compared exactly, so "travel" and "Travel" are two kinds.
@@ -51,4 +52,8 @@ None.
 - Everyone can see each employee's name, role, limit and approver, and whether they escalate.
 - An amount over the own limit of everyone on its line who still works here isn't a gap on the calendar, since it's stuck whoever is away. Any other that would be an exception is one, even on a day when the author's own approver is present.
 - A gap's `approver_id` is its authors' own approver, wherever its chain starts.
+- My *people* are the current employees who have me on the line that a new request of theirs would follow. Standing in for someone doesn't make their people mine, and nor does being a manager.
+- My calendar is the managers', in the same order, with only my people in `author_ids` and `without_approver`. Gaps and days with nothing left are left out, and gaps that now look alike aren't merged. It should take no longer than the managers' for the same query.
+- My calendar lists a request if I'm on its line and may see it, even if it was assigned or its author has left. A manager may see them all.
+- A gap on my calendar has its whole reason and chain, so I can tell that the colleagues on it are away that day, and whom they named.
 - An employee may have 400 absences and 400 stand-in entries that aren't over, and 1,000 open requests.
