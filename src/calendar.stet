@@ -1,4 +1,5 @@
-// The managers' calendar of the days when chains loop or run out, and climbing doesn't help.
+// The calendar of the days when chains loop or run out, and climbing doesn't help. Managers see all
+// of it, and everyone sees their own part.
 part calendar_proof
 
 import error
@@ -8,7 +9,7 @@ import time { Date }
 import server/db { Tx }
 import server/http
 import server/verbs { Verbs }
-import ./access { Overseer }
+import ./access { Overseer, Viewer }
 import ./days
 import ./dispatch { Open }
 import ./gaps { Gap, Team }
@@ -19,7 +20,10 @@ import ./routing { Plans, Purchase }
 
 pub fn add_routes(edit router: http.Router<access.Credential>) {
   // With 2,000 people and 10,000 requests, each day on which everyone is away can take 5 s.
-  router.with(http.Options { time_limit: 10m }, group => group.read("GET /calendar", show_calendar))
+  router.with(http.Options { time_limit: 10m }, group => {
+    group.read("GET /calendar", show_calendar)
+    group.read("GET /me/calendar", show_own_calendar)
+  })
 }
 
 type DayCount = Int where 1 <= it <= 366
@@ -47,22 +51,36 @@ data Member is Row { id: Int, approver_id: Int? }
 data Office { plans: Plans, members: List<Member>, kind_ids: List<Int>, open: List<Open> }
 
 fn show_calendar(overseer: Overseer, request: http.Request, wanted: Wanted) -> Calendar {
-  today = days.today()
-  first_day = wanted.from else today
-  error.check(first_day >= today, "The calendar begins today or later.", code: "in_the_past")
-  last_day =
-    error.check_field("days", first_day.plus_days(wanted.days - 1), "goes past the year 9999")
+  (first_day, last_day) = wanted.first_and_last_day()
+  office = load_office(overseer.viewer, first_day, last_day)
+  request.compute(() => calendar_of(office, first_day, last_day, wanted.amount))
+}
 
-  office = db.snapshot(tx => Office {
+fn show_own_calendar(viewer: Viewer, request: http.Request, wanted: Wanted) -> Calendar {
+  (first_day, last_day) = wanted.first_and_last_day()
+  office = load_office(viewer, first_day, last_day)
+  request.compute(() => own_calendar_of(office, viewer.id, first_day, last_day, wanted.amount))
+}
+
+fn Wanted.first_and_last_day(self) -> (Date, Date) {
+  today = days.today()
+  first_day = @from else today
+  error.check(first_day >= today, "The calendar begins today or later.", code: "in_the_past")
+  last_day = error.check_field("days", first_day.plus_days(@days - 1), "goes past the year 9999")
+  (first_day, last_day)
+}
+
+// This has only the requests that the viewer may see. Being further up a request's line isn't
+// enough, since a calendar that lists it gives away its amount to anyone who varies `amount`.
+fn load_office(viewer: Viewer, first_day: Date, last_day: Date) -> Office {
+  db.snapshot(tx => Office {
     plans: plans.load(edit tx, first_day, last_day),
     members: tx.all<Member>(
       "select id, approver_id from {access.employees()} where not has_left order by id"
     ),
     kind_ids: tx.all<Int>("select id from {access.kinds()} order by id"),
-    open: dispatch.read_open(edit tx, access.visible_requests(overseer.viewer)),
+    open: dispatch.read_open(edit tx, access.visible_requests(viewer)),
   })
-
-  request.compute(() => calendar_of(office, first_day, last_day, wanted.amount))
 }
 
 fn calendar_of(office: Office, first_day: Date, last_day: Date, most: Amount) -> Calendar {
@@ -141,4 +159,50 @@ fn trouble_on(office: Office, teams: Map<Int, Team>, day: Date, most: Amount) ->
   }
 
   BadDay { day, gaps: found, request_ids }
+}
+
+// ## One person's part
+
+fn own_calendar_of(
+  office: Office,
+  own_id: Int,
+  first_day: Date,
+  last_day: Date,
+  most: Amount,
+) -> Calendar {
+  people = office.members.filter(member => office.is_above(own_id, member.id, member.approver_id))
+  approver_ids = Set.of(people.map(member => member.approver_id))
+
+  // Other teams needn't be searched. These are kept whole, since a team's gaps are grouped and
+  // ordered by all of its authors, and in a line that loops, only some of those may be our people.
+  nearby = Office {
+    ..office,
+    members: office.members.filter(member => approver_ids.has(member.approver_id)),
+    open: office.open.filter(open => office.is_above(own_id, open.author_id, open.approver_id)),
+  }
+
+  calendar_of(nearby, first_day, last_day, most).only_for(Set.of(people.map(member => member.id)))
+}
+
+// Returns whether `id` is on the line of a request with this author and approver.
+fn Office.is_above(self, id: Int, author_id: Int, approver_id: Int?) -> Bool {
+  lines.line_of(@plans.escalations, author_id, approver_id).has(id)
+}
+
+fn Calendar.only_for(self, people: Set<Int>) -> Calendar {
+  Calendar {
+    ..self,
+    days: @days.filter_map(shown => shown.only_for(people)),
+    without_approver: @without_approver.filter(id => people.has(id)),
+  }
+}
+
+fn BadDay.only_for(self, people: Set<Int>) -> BadDay? {
+  kept = @gaps.filter_map(gap => gap_for(gap, people))
+  if kept.is_empty() and @request_ids.is_empty() { none } else { BadDay { ..self, gaps: kept } }
+}
+
+fn gap_for(gap: Gap, people: Set<Int>) -> Gap? {
+  author_ids = gap.author_ids.filter(id => people.has(id))
+  if author_ids.is_empty() { none } else { Gap { ..gap, author_ids } }
 }

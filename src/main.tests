@@ -1506,6 +1506,160 @@ test "an approval up the line races with a change that brings the request back d
   })
 }
 
+// ## An approver's own calendar
+
+// In this firm only Ann escalates, and the scene is also given Gil, whose approver is Cy. Ann, Dee
+// and Cy are away tomorrow, when Bo stands in for Ann up to 500.
+fn with_gaps_tomorrow(scene: fn(Firm, Colleague)) {
+  with_firm(firm => {
+    Firm { ann, bo, cy, dee, .. } = firm
+    _ = (set_escalates(dee, false), ann.names(bo, 500, first: 2, last: 2))
+    _ = (ann.goes_away(2, 2), dee.goes_away(2, 2), cy.goes_away(2, 2))
+    scene(firm, hire("gil", 0, cy.id))
+  })
+}
+
+fn Colleague.calendar(self, query: Str = "") -> ShownCalendar {
+  json.decode<ShownCalendar>(@client.get("/me/calendar?{query}").body)
+}
+
+fn only_tomorrow(gaps: List<ShownGap>, request_ids: List<Int> = []) -> List<ShownDay> {
+  [ShownDay { day: march(2), gaps, request_ids }]
+}
+
+// The gap that an absent approver leaves by naming nobody.
+fn bare_gap(author: Colleague, approver: Colleague) -> ShownGap {
+  ShownGap {
+    approver_id: approver.id,
+    author_ids: [author.id],
+    kind_ids: [1],
+    from_amount: 0.01,
+    reason: "no_stand_in",
+    chain: [approver.id],
+  }
+}
+
+fn Firm.eves_gap(self) -> ShownGap {
+  ShownGap { ..bare_gap(@eve, @ann), from_amount: 500.01, reason: "over_limit" }
+}
+
+test "my calendar has the gaps of those whose line I'm on" {
+  with_gaps_tomorrow((firm, gil) => {
+    Firm { ann, bo, cy, dee, eve, flo } = firm
+    expect ann.calendar().days == only_tomorrow([firm.eves_gap()])
+    expect cy.calendar().days == only_tomorrow([bare_gap(gil, cy)])
+    expect dee.calendar().days == only_tomorrow([bare_gap(ann, dee), firm.eves_gap()])
+    for nobodys in [flo, bo, eve] {
+      expect nobodys.client.get("/me/calendar").body
+        == `{"first_day":"2027-03-01","last_day":"2027-05-29","days":[],"without_approver":[]}`
+    }
+
+    _ = set_escalates(ann, false)
+    expect dee.calendar().days == only_tomorrow([bare_gap(ann, dee)])
+  })
+}
+
+test "my calendar lists my people's requests that are at stake, and takes the same query" {
+  with_gaps_tomorrow((firm, gil) => {
+    Firm { ann, cy, eve, .. } = firm
+    (large, _, gils) = (eve.asks_for(800), eve.asks_for(100), gil.asks_for(50))
+    expect ann.calendar().days == only_tomorrow([firm.eves_gap()], [large])
+    expect cy.calendar().days == only_tomorrow([bare_gap(gil, cy)], [gils])
+    expect ann.calendar("amount=500").days == [] and ann.calendar("days=1").days == []
+  })
+}
+
+test "my calendar shows a gap that's further up my people's line" {
+  with_gaps_tomorrow((firm, _) => {
+    Firm { ann, dee, flo, .. } = firm
+    _ = ann.names(flo, 5000, first: 2, last: 2)
+    expect ann.calendar().days == only_tomorrow([
+      ShownGap { ..firm.eves_gap(), from_amount: 5000.01, reason: "no_stand_in", chain: [dee.id] },
+    ])
+
+    absence_id = dee.client.get("/absences").int_at("items.0.id")
+    expect dee.client.delete("/absences/{absence_id}").status() == 204
+    expect ann.calendar().days == [] and dee.calendar().days == []
+  })
+}
+
+test "an assigned request is on the calendar of its new line, and not of its old one" {
+  with_gaps_tomorrow((firm, gil) => {
+    Firm { ann, cy, .. } = firm
+    id = gil.asks_for(4000)
+    expect assign(admin(), id, ann.id).status() == 200
+    expect ann.calendar().days == only_tomorrow([firm.eves_gap()], [id])
+    expect cy.calendar().days == only_tomorrow([bare_gap(gil, cy)])
+  })
+}
+
+test "my calendar says which of my people have no approver" {
+  with_gaps_tomorrow((firm, gil) => {
+    expect change(firm.cy, `{"spending_limit":0}`).status() == 200
+    expect firm.cy.calendar() == ShownCalendar { days: [], without_approver: [gil.id] }
+    expect firm.ann.calendar().without_approver == []
+  })
+}
+
+test "a manager's own calendar is like anyone's, and it refuses what the managers' does" {
+  with_gaps_tomorrow((firm, gil) => {
+    Firm { ann, cy, eve, .. } = firm
+    _ = (change(cy, `{"role":"manager"}`), eve.asks_for(800))
+    expect cy.calendar().days == only_tomorrow([bare_gap(gil, cy)])
+    for query in ["from=2027-02-28", "days=0", "days=367", "from=9999-12-31&days=2", "amount=0"] {
+      reply = cy.client.get("/me/calendar?{query}")
+      expect reply.status() == 400 and reply.body == admin().get("/calendar?{query}").body
+    }
+
+    expect anonymous().get("/me/calendar").status() == 401
+    expect ann.client.get("/calendar").status() == 403
+  })
+}
+
+test "my calendar lists a request from further down only once I may see it" {
+  with_gaps_tomorrow((firm, _) => {
+    Firm { ann, dee, eve, .. } = firm
+    (id, gaps) = (eve.asks_for(800), [bare_gap(ann, dee), firm.eves_gap()])
+    expect dee.client.get("/requests/{id}").status() == 404
+    expect dee.calendar().days == only_tomorrow(gaps)
+
+    _ = change(dee, `{"role":"manager"}`)
+    expect dee.calendar().days == only_tomorrow(gaps, [id])
+
+    _ = (change(dee, `{"role":"employee"}`), ann.goes_away(1, 1))
+    expect place_of(id) == "dee"
+    expect dee.calendar().days == only_tomorrow(gaps, [id])
+    expect ann.calendar().days.map(shown => copy shown.request_ids) == [[id]]
+  })
+}
+
+test "a request stays on my calendar after its author has left" {
+  with_gaps_tomorrow((firm, _) => {
+    id = firm.eve.asks_for(800)
+    _ = change(firm.eve, `{"has_left":true}`)
+    expect firm.ann.calendar().days == only_tomorrow([], [id])
+  })
+}
+
+fn ShownCalendar.authors_and_kinds(self) -> List<(List<Int>, List<Int>)> {
+  @days.flat_map(shown => shown.gaps.map(gap => (copy gap.author_ids, copy gap.kind_ids)))
+}
+
+// Ann and Dee escalate to each other, so Dee is in Ann's team, but isn't one of her own people. Eve
+// is covered up to 500 for both kinds, and Dee only for travel.
+test "where a line loops, my calendar leaves me out of a gap, and merges none" {
+  with_firm(firm => {
+    Firm { ann, bo, dee, eve, .. } = firm
+    dee.escalates_to(ann)
+    _ = (ann.goes_away(2, 2), ann.names(bo, 500), ann.names(bo, 100, add_kind("software")))
+    _ = (dee.goes_away(2, 2), dee.names(bo, 500))
+    expect shown_calendar().authors_and_kinds()
+      == [([dee.id, eve.id], [1]), ([dee.id], [2]), ([eve.id], [2]), ([ann.id], [1, 2])]
+    expect dee.calendar().authors_and_kinds()
+      == [([eve.id], [1]), ([eve.id], [2]), ([ann.id], [1, 2])]
+  })
+}
+
 // ## Every route, as every kind of caller
 
 fn set_up_office(name: Str) -> Customer {
@@ -1568,6 +1722,7 @@ test "each route keeps one team's plans and requests from another" {
     [
       :shared("GET /employees"),
       :shared("GET /kinds"),
+      :shared_input("GET /me/calendar", "days"),  // It's a count, and nobody's id.
       :shared_input("POST /requests", "kind_id"),
       :shared_input("POST /stand-ins", "kind_id"),
       :shared_input("POST /stand-ins", "stand_in_id"),
@@ -1609,6 +1764,24 @@ test "a colleague who has no part in a request can't tell who made it, for what,
       "/requests?author_id={eve.id}",
       "/requests?author_id={bo.id}",
     ])
+  })
+}
+
+test "someone further up a request's line can't tell from their calendar who made it, or for what" {
+  set_time_limit(5m)
+  two_worlds.run(with_server, worlds => {
+    dee = hire("dee")
+    ann = hire("ann", approver_id: dee.id)
+    (eve, gil) = (hire("eve", approver_id: ann.id), hire("gil"))
+    _ = (add_kind("travel"), set_escalates(ann, true), ann.goes_away(2, 2), dee.goes_away(2, 2))
+    _ = worlds.secretly_either(
+      owner: admin(),
+      outsiders: [dee.client],
+      () => eve.client.post("/requests", purchase(1, 800)),
+      () => gil.client.post("/requests", purchase(1, 900)),
+    )
+
+    worlds.also_get(["/me/calendar?amount=799.99", "/me/calendar?amount=800"])
   })
 }
 
