@@ -1854,8 +1854,7 @@ data ShownCalendar is json.Json { days: List<ShownDay>, without_approver: List<I
 // No limit in the model's office is above this.
 const top_limit = 5
 
-fn expect_calendar(office: Model) {
-  calendar = json.decode<ShownCalendar>(admin().get("/calendar?days=4").body)
+fn expect_calendar(office: Model, calendar: ShownCalendar) {
   authors = office.staff.keys().filter(id => not office.staff[id].has_left)
   expect calendar.without_approver == authors.filter(author => {
     not office.is_within_a_limit(model.Request { id: 0, author, kind: 1, amount: 1 })
@@ -1889,6 +1888,31 @@ fn expect_gap(office: Model, gaps: [ShownGap], author: Int, kind: Int, on: Int) 
   }
 
   expect matching.is_empty()
+}
+
+// It's the managers' calendar, cut down to this person's people and the requests that they may see.
+fn expect_own_calendar(office: Model, managers: ShownCalendar, person: Colleague) {
+  if office.staff[person.id].has_left {
+    expect person.client.get("/me/calendar").status() == 401
+    return
+  }
+
+  people = office.people_of(person.id)
+  request_ids = office.requests
+    .filter(request => office.is_on_line(person.id, request) and office.may_see(person.id, request))
+    .map(request => request.id)
+  days = managers.days.map(shown => ShownDay {
+    day: shown.day,
+    gaps: shown.gaps
+      .map(gap => ShownGap { ..gap, author_ids: gap.author_ids.filter(id => people.has(id)) })
+      .filter(gap => not gap.author_ids.is_empty()),
+    request_ids: shown.request_ids.filter(id => request_ids.has(id)),
+  })
+
+  expect person.calendar("days=4") == ShownCalendar {
+    days: days.filter(shown => not shown.gaps.is_empty() or not shown.request_ids.is_empty()),
+    without_approver: managers.without_approver.filter(id => people.has(id)),
+  }
 }
 
 type Step =
@@ -2037,7 +2061,7 @@ fn form_ring(edit office: Model, edit rng: random.Rng, people: [Colleague]) {
   }
 }
 
-test "the places, inboxes, queue and calendar agree with a plain model after every step" {
+test "the places, inboxes, queue and calendars agree with a plain model after every step" {
   set_time_limit(5m)
   (may_climb, seed) = (each(false, true), each(1..=8))
   var rng = random.new(seed)
@@ -2069,7 +2093,9 @@ test "the places, inboxes, queue and calendar agree with a plain model after eve
       take_step(edit office, edit rng, edit people, pick(edit rng, steps))
       expect_places(office, people)
       expect_visible(office, pick(edit rng, people))
-      expect_calendar(office)
+      calendar = shown_calendar("days=4")
+      expect_calendar(office, calendar)
+      for person in people { expect_own_calendar(office, calendar, person) }
     }
   })
 }

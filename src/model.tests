@@ -76,6 +76,15 @@ pub fn Model.is_within_a_limit(self, request: Request) -> Bool {
   @line(request).any(who => @covers(who, request))
 }
 
+pub fn Model.is_on_line(self, who: Int, request: Request) -> Bool { @line(request).has(who) }
+
+// The current employees who would have this person on the line of a new request.
+pub fn Model.people_of(self, who: Int) -> List<Int> {
+  @staff.keys().filter(author => {
+    not @staff[author].has_left and @is_on_line(who, Request { id: 0, author, kind: 1, amount: 1 })
+  })
+}
+
 fn Model.covers(self, who: Int, request: Request) -> Bool {
   not @staff[who].has_left and request.amount <= @staff[who].limit
 }
