@@ -11,7 +11,7 @@ import server/http
 import server/verbs { Verbs }
 import ./access { Overseer, Viewer }
 import ./days
-import ./dispatch { Open }
+import ./dispatch
 import ./gaps { Gap, Team }
 import ./lines
 import ./money { Amount }
@@ -47,6 +47,9 @@ data BadDay is Json { day: Date, gaps: List<Gap>, request_ids: List<Int> }
 
 data Member is Row { id: Int, approver_id: Int? }
 
+// An open request without its place, which can list a whole line, and so is slow to copy.
+data Open { id: Int, purchase: Purchase }
+
 // All that the calendar is worked out from, as it was at one moment.
 data Office { plans: Plans, members: List<Member>, kind_ids: List<Int>, open: List<Open> }
 
@@ -79,7 +82,8 @@ fn load_office(viewer: Viewer, first_day: Date, last_day: Date) -> Office {
       "select id, approver_id from {access.employees()} where not has_left order by id"
     ),
     kind_ids: tx.all<Int>("select id from {access.kinds()} order by id"),
-    open: dispatch.read_open(edit tx, access.visible_requests(viewer)),
+    open: dispatch.read_open(edit tx, access.visible_requests(viewer))
+      .map(open => Open { id: open.id, purchase: open.purchase() }),
   })
 }
 
@@ -153,7 +157,7 @@ fn trouble_on(office: Office, teams: Map<Int, Team>, day: Date, most: Amount) ->
       any each in office.open { each.id == id and is_at_stake(office, most, day, each) }
     }
 
-    if open.amount <= most and gaps.is_uncovered(office.plans, day, open.purchase()) {
+    if open.purchase.amount <= most and gaps.is_uncovered(office.plans, day, open.purchase) {
       request_ids.push(open.id)
     }
   }
@@ -170,7 +174,8 @@ fn own_calendar_of(
   last_day: Date,
   most: Amount,
 ) -> Calendar {
-  people = office.members.filter(member => office.is_above(own_id, member.id, member.approver_id))
+  below = lines.below(office.plans.escalations, own_id)
+  people = office.members.filter(member => below.has_line(member.id, member.approver_id))
   approver_ids = Set.of(people.map(member => member.approver_id))
 
   // Other teams needn't be searched. These are kept whole, since a team's gaps are grouped and
@@ -178,15 +183,12 @@ fn own_calendar_of(
   nearby = Office {
     ..office,
     members: office.members.filter(member => approver_ids.has(member.approver_id)),
-    open: office.open.filter(open => office.is_above(own_id, open.author_id, open.approver_id)),
+    open: office.open.filter(open => {
+      below.has_line(open.purchase.author_id, open.purchase.approver_id)
+    }),
   }
 
   calendar_of(nearby, first_day, last_day, most).only_for(Set.of(people.map(member => member.id)))
-}
-
-// Returns whether `id` is on the line of a request with this author and approver.
-fn Office.is_above(self, id: Int, author_id: Int, approver_id: Int?) -> Bool {
-  lines.line_of(@plans.escalations, author_id, approver_id).has(id)
 }
 
 fn Calendar.only_for(self, people: Set<Int>) -> Calendar {

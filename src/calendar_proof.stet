@@ -14,7 +14,7 @@ spec fn would_be_stuck(office: Office, most: Amount, day: Date, purchase: Purcha
 }
 
 spec fn is_at_stake(office: Office, most: Amount, day: Date, open: Open) -> Bool {
-  open.amount <= most and gaps.lacks_cover(office.plans, day, open.purchase())
+  open.purchase.amount <= most and gaps.lacks_cover(office.plans, day, open.purchase)
 }
 
 spec fn is_true_gap(office: Office, most: Amount, day: Date, gap: Gap) -> Bool {

@@ -145,3 +145,36 @@ proof fn shares_step(
     shares_step(escalations, stranger_id, author_id, approver_id, steps - 1)
   }
 }
+
+// ## Whose lines someone is on
+
+// `steps` has the top person, and everyone who escalates to them, with how far below them they are.
+pub type Below { escalations: read Escalations, top_id: Int, steps: Map<Int, Int> }
+
+pub fn below(escalations: Escalations, top_id: Int) -> Below {
+  var next_down = Map<Int, List<Int>>()
+  for id, approver_id in escalations { next_down.get_or_insert(approver_id, []).push(id) }
+
+  var steps = Map.of_pairs([(top_id, 0)]), pending: List<Int> = [top_id]
+  while pending.pop() is some(approver_id) {
+    for id in next_down.get(approver_id) else continue {
+      if steps.has(id) { continue }
+      steps[id] = steps[approver_id] + 1
+      pending.push(id)
+    }
+  }
+
+  Below { escalations, top_id, steps }
+}
+
+// Returns whether the top person is on the line of a request with this author and approver.
+pub fn Below.has_line(self, author_id: Int, approver_id: Int?) -> Bool {
+  approver_steps = @steps.get(approver_id else return false) else return false
+
+  // The line only ends too soon if its author is on the way, which takes a loop or an assignment.
+  if @steps.get(author_id) is some(author_steps) and author_steps <= approver_steps {
+    return line_of(@escalations, author_id, approver_id).has(@top_id)
+  }
+
+  true
+}

@@ -1,3 +1,5 @@
+import random
+
 const author = 9
 
 // The approver is 1, and each pair is someone who escalates and their approver.
@@ -17,4 +19,22 @@ test "a line ends just before its author" {
 
 test "a line ends just before anyone who is already on it" {
   expect line_with([(1, 2), (2, 3), (3, each(1, 2, 3))]) == [1, 2, 3]
+}
+
+test "those below someone are those whose lines they're on" (seed: u64) {
+  var rng = random.new(seed), escalations = Escalations()
+  for id in 1..=7 {
+    if rng.below(5) > 0 { escalations[id] = 1 + rng.below(7) }
+  }
+
+  for top_id in 1..=7 {
+    found = below(escalations, top_id)
+    for author_id in 1..=7 {
+      expect not found.has_line(author_id, none)
+      for approver_id in 1..=7 {
+        expect found.has_line(author_id, approver_id)
+          == line_of(escalations, author_id, approver_id).has(top_id)
+      }
+    }
+  }
 }
