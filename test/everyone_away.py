@@ -8,7 +8,8 @@ sets how much of their week away the calendar is asked for, and ESCALATES=true h
 import datetime
 import os
 
-from servers import ADMIN, TODAY, call, day, hire, post, running, sql, timed, wait_until
+from servers import (ADMIN, TODAY, call, check_own_calendar, day, hire, post, running, select_ids, sql, timed,
+                     wait_until)
 
 EMPLOYEES, REQUESTS = 2000, 10_000
 FIRST, LAST = 2, EMPLOYEES + 1  # Employee 1 is the admin.
@@ -69,6 +70,13 @@ def check_calendar():
     for entry in calendar["days"]:
         assert len(entry["request_ids"]) == REQUESTS
         assert len({id for gap in entry["gaps"] for id in gap["author_ids"]}) == EMPLOYEES
+
+    # If everyone escalates, all are below the first person, who only has a part in some requests.
+    people = select_ids(f"""select id from employee
+                            where approver_id = {FIRST} or (escalates and id <> {FIRST})""")
+    request_ids = select_ids(f"""select id from request where {FIRST} = any(chain)
+                                 and author_id in ({", ".join(map(str, people))})""")
+    check_own_calendar("the first person's part", FIRST, f"days={CALENDAR_DAYS}", calendar, people, request_ids)
 
 
 def try_each_write():

@@ -6,7 +6,7 @@ Everyone else's approver is somewhere on it. LINE sets its length.
 """
 import os
 
-from servers import ADMIN, call, day, post, running, sql, timed
+from servers import ADMIN, call, check_own_calendar, day, post, running, select_ids, sql, timed
 
 EMPLOYEES, REQUESTS = 2000, int(os.environ.get("REQUESTS", 10_000))
 LINE = int(os.environ.get("LINE", 20))
@@ -36,12 +36,20 @@ def count(condition):
 def check_calendars(climbing):
     assert timed("a year's calendar", lambda: call(ADMIN, "GET", "/calendar?days=366"))["days"] == []
     timed("a change of plans", post(MANAGER, "/absences", employee_id=TOP, first_day=day(1), last_day=day(1)))
-    [entry] = timed("a day with the top away", lambda: call(ADMIN, "GET", f"/calendar?from={day(1)}&days=1"))["days"]
+    tomorrow = f"from={day(1)}&days=1"
+    calendar = timed("a day with the top away", lambda: call(ADMIN, "GET", f"/calendar?{tomorrow}"))
+    [entry] = calendar["days"]
     assert len(entry["request_ids"]) == climbing
     assert sum(len(gap["author_ids"]) for gap in entry["gaps"]) == EMPLOYEES - 1
     for gap in entry["gaps"]:
         from_amount = 0.01 if gap["approver_id"] == TOP else round(TOP - 0.99, 2)
         assert (gap["from_amount"], gap["reason"], gap["chain"]) == (from_amount, "no_stand_in", [TOP]), gap
+
+    everyone = set(range(FIRST, LAST + 1)) - {TOP}
+    check_own_calendar("the top's part of that day", TOP, tomorrow, calendar, everyone, set(entry["request_ids"]))
+    people = select_ids(f"select id from employee where approver_id in ({FIRST}, {FIRST + 1})")
+    request_ids = select_ids(f"select id from request where {FIRST + 1} = any(passed_over)")
+    check_own_calendar("a part near the bottom", FIRST + 1, tomorrow, calendar, people, request_ids)
 
 
 def climb_and_return():
