@@ -174,24 +174,59 @@ fn own_calendar_of(
   last_day: Date,
   most: Amount,
 ) -> Calendar {
-  below = lines.below(office.plans.escalations, own_id)
-  people = office.members.filter(member => below.has_line(member.id, member.approver_id))
+  // No day is a false alarm.
+  claim every shown in result.days {
+    first_day.through(last_day).has(shown.day)
+      and is_true(office, most, shown)
+      and (shown.gaps.size > 0 or shown.request_ids.size > 0)
+  }
+
+  // None of my people's trouble is left out, on any of the days.
+  claim every day in first_day.through(last_day) {
+    is_own_reported(office, own_id, most, result.days, day)
+  }
+
+  // It names nobody else as an author, and no request that couldn't come to me.
+  claim every shown in result.days { is_only_own(office, own_id, shown) }
+  claim every id in result.without_approver { is_own_person(office, own_id, id) }
+
+  (nearby, people) = office.around(own_id)
+  whole = calendar_of(nearby, first_day, last_day, most)
+  own = whole.only_for(people)
+
+  proof nothing_else_is_shown(office, own_id, nearby, people, most, whole.days, own.days)
+  prove every day in first_day.through(last_day) {
+    is_own_reported(office, own_id, most, own.days, day)
+  } by {
+    nothing_is_lost(office, own_id, nearby, people, most, whole.days, own.days, day)
+  }
+
+  own
+}
+
+// Returns as much of the office as this person's calendar needs, and the ids of their people.
+fn Office.around(self, own_id: Int) -> (Office, Set<Int>) {
+  claim is_around(self, own_id, result.0, result.1)
+
+  below = lines.below(@plans.escalations, own_id)
+  people = @members.filter(member => below.has_line(member.id, member.approver_id))
   approver_ids = Set.of(people.map(member => member.approver_id))
 
   // Other teams needn't be searched. These are kept whole, since a team's gaps are grouped and
   // ordered by all of its authors, and in a line that loops, only some of those may be our people.
   nearby = Office {
-    ..office,
-    members: office.members.filter(member => approver_ids.has(member.approver_id)),
-    open: office.open.filter(open => {
-      below.has_line(open.purchase.author_id, open.purchase.approver_id)
-    }),
+    ..self,
+    members: @members.filter(member => approver_ids.has(member.approver_id)),
+    open: @open.filter(open => below.has_line(open.purchase.author_id, open.purchase.approver_id)),
   }
 
-  calendar_of(nearby, first_day, last_day, most).only_for(Set.of(people.map(member => member.id)))
+  (nearby, Set.of(people.map(member => member.id)))
 }
 
 fn Calendar.only_for(self, people: Set<Int>) -> Calendar {
+  claim are_days_cut(@days, people, result.days)
+  claim every id in result.without_approver { people.has(id) }
+
   Calendar {
     ..self,
     days: @days.filter_map(shown => shown.only_for(people)),
@@ -200,11 +235,15 @@ fn Calendar.only_for(self, people: Set<Int>) -> Calendar {
 }
 
 fn BadDay.only_for(self, people: Set<Int>) -> BadDay? {
+  claim if result is some(cut) { is_day_cut(self, people, cut) } else { not concerns(self, people) }
+
   kept = @gaps.filter_map(gap => gap_for(gap, people))
   if kept.is_empty() and @request_ids.is_empty() { none } else { BadDay { ..self, gaps: kept } }
 }
 
 fn gap_for(gap: Gap, people: Set<Int>) -> Gap? {
+  claim if result is some(cut) { is_gap_cut(gap, people, cut) } else { not names_any(gap, people) }
+
   author_ids = gap.author_ids.filter(id => people.has(id))
   if author_ids.is_empty() { none } else { Gap { ..gap, author_ids } }
 }

@@ -1,4 +1,5 @@
-// The terms of the claims about a whole calendar. None of this runs.
+// The terms of the claims about a whole calendar, and the lemmas that prove them. None of this
+// runs.
 part of calendar
 
 spec fn reports_to(members: [Member], author_id: Int, approver_id: Int?) -> Bool {
@@ -63,4 +64,141 @@ spec fn are_teams(office: Office, members: [Member], teams: Map<Int, Team>) -> B
         teams.get(approver_id) is some(team) and team.author_ids.has(member.id)
       }
     }
+}
+
+// ## One person's part
+
+spec fn is_own_person(office: Office, own_id: Int, id: Int) -> Bool {
+  any member in office.members {
+    member.id == id and lines.is_on_line(office.plans.escalations, id, member.approver_id, own_id)
+  }
+}
+
+spec fn is_only_own(office: Office, own_id: Int, shown: BadDay) -> Bool {
+  (every gap in shown.gaps {
+    every id in gap.author_ids { is_own_person(office, own_id, id) }
+  })
+    and every id in shown.request_ids {
+      any open in office.open {
+        open.id == id and routing.is_on_line(office.plans, open.purchase, own_id)
+      }
+    }
+}
+
+// Whatever lacks cover on that day is shown, if this person is on its line.
+spec fn is_own_reported(
+  office: Office,
+  own_id: Int,
+  most: Amount,
+  bad_days: [BadDay],
+  day: Date,
+) -> Bool {
+  (every purchase: Purchase {
+    if would_be_stuck(office, most, day, purchase)
+        and routing.is_on_line(office.plans, purchase, own_id) {
+      any shown in bad_days {
+        shown.day == day and any gap in shown.gaps { gaps.falls_into(purchase, gap) }
+      }
+    }
+  })
+    and every open in office.open {
+      if is_at_stake(office, most, day, open)
+          and routing.is_on_line(office.plans, open.purchase, own_id) {
+        any shown in bad_days { shown.day == day and shown.request_ids.has(open.id) }
+      }
+    }
+}
+
+// ## Why cutting a calendar down gives that part
+
+// `nearby` has all of this person's people, and just the requests whose line they're on.
+spec fn is_around(office: Office, own_id: Int, nearby: Office, people: Set<Int>) -> Bool {
+  identical(nearby.plans, office.plans)
+    and nearby.kind_ids == office.kind_ids
+    and (every id in people { is_own_person(office, own_id, id) })
+    and (every member in nearby.members { office.members.has(member) })
+    and (every member in office.members {
+      if lines.is_on_line(office.plans.escalations, member.id, member.approver_id, own_id) {
+        people.has(member.id) and nearby.members.has(member)
+      }
+    })
+    and (every open in nearby.open {
+      office.open.has(open) and routing.is_on_line(office.plans, open.purchase, own_id)
+    })
+    and every open in office.open {
+      if routing.is_on_line(office.plans, open.purchase, own_id) { nearby.open.has(open) }
+    }
+}
+
+spec fn names_any(gap: Gap, people: Set<Int>) -> Bool {
+  any id in gap.author_ids { people.has(id) }
+}
+
+spec fn concerns(shown: BadDay, people: Set<Int>) -> Bool {
+  shown.request_ids.size > 0 or any gap in shown.gaps { names_any(gap, people) }
+}
+
+spec fn is_gap_cut(gap: Gap, people: Set<Int>, cut: Gap) -> Bool {
+  cut == Gap { ..gap, author_ids: cut.author_ids }
+    and cut.author_ids.size > 0
+    and (every id in cut.author_ids { gap.author_ids.has(id) and people.has(id) })
+    and every id in gap.author_ids {
+      if people.has(id) { cut.author_ids.has(id) }
+    }
+}
+
+spec fn is_day_cut(shown: BadDay, people: Set<Int>, cut: BadDay) -> Bool {
+  cut.day == shown.day
+    and cut.request_ids == shown.request_ids
+    and (cut.gaps.size > 0 or cut.request_ids.size > 0)
+    and (every kept in cut.gaps {
+      any gap in shown.gaps { is_gap_cut(gap, people, kept) }
+    })
+    and every gap in shown.gaps {
+      if names_any(gap, people) {
+        any kept in cut.gaps { is_gap_cut(gap, people, kept) }
+      }
+    }
+}
+
+spec fn are_days_cut(whole: [BadDay], people: Set<Int>, own: [BadDay]) -> Bool {
+  (every cut in own {
+    any shown in whole { is_day_cut(shown, people, cut) }
+  })
+    and every shown in whole {
+      if concerns(shown, people) {
+        any cut in own { is_day_cut(shown, people, cut) }
+      }
+    }
+}
+
+proof fn nothing_else_is_shown(
+  office: Office,
+  own_id: Int,
+  nearby: Office,
+  people: Set<Int>,
+  most: Amount,
+  whole: [BadDay],
+  own: [BadDay],
+) {
+  require is_around(office, own_id, nearby, people), are_days_cut(whole, people, own)
+  require every shown in whole { is_true(nearby, most, shown) }
+  claim every cut in own {
+    is_true(office, most, cut) and is_only_own(office, own_id, cut)
+  }
+}
+
+proof fn nothing_is_lost(
+  office: Office,
+  own_id: Int,
+  nearby: Office,
+  people: Set<Int>,
+  most: Amount,
+  whole: [BadDay],
+  own: [BadDay],
+  day: Date,
+) {
+  require is_around(office, own_id, nearby, people), are_days_cut(whole, people, own)
+  require is_reported(nearby, most, whole, day)
+  claim is_own_reported(office, own_id, most, own, day)
 }

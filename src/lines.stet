@@ -150,14 +150,24 @@ proof fn shares_step(
 
 // `steps` has the top person, and everyone who escalates to them, with how far below them they are.
 pub type Below { escalations: read Escalations, top_id: Int, steps: Map<Int, Int> }
+  claim leads_to(@escalations, @top_id, @steps) and has_all_below(@escalations, @steps, [])
 
 pub fn below(escalations: Escalations, top_id: Int) -> Below {
-  var next_down = Map<Int, List<Int>>()
-  for id, approver_id in escalations { next_down.get_or_insert(approver_id, []).push(id) }
+  claim identical(result.escalations, escalations) and result.top_id == top_id
 
+  next_down = by_approver(escalations)
   var steps = Map.of_pairs([(top_id, 0)]), pending: List<Int> = [top_id]
   while pending.pop() is some(approver_id) {
-    for id in next_down.get(approver_id) else continue {
+    invariant leads_to(escalations, top_id, steps) and has_all_below(escalations, steps, pending)
+    invariant every id in pending { steps.has(id) }
+
+    ids = next_down.get(approver_id) else continue
+    for at, id in ids {
+      invariant leads_to(escalations, top_id, steps) and steps.has(approver_id)
+      invariant has_all_below(escalations, steps, pending + [approver_id])
+      invariant every each in pending { steps.has(each) }
+      invariant every done in ids[..at] { steps.has(done) }
+
       if steps.has(id) { continue }
       steps[id] = steps[approver_id] + 1
       pending.push(id)
@@ -167,8 +177,33 @@ pub fn below(escalations: Escalations, top_id: Int) -> Below {
   Below { escalations, top_id, steps }
 }
 
+// Returns those who escalate to each approver.
+fn by_approver(escalations: Escalations) -> Map<Int, List<Int>> {
+  claim every id, approver_id in escalations {
+    result.get(approver_id) is some(ids) and ids.has(id)
+  }
+
+  claim every approver_id, ids in result {
+    every id in ids { escalations.get(id) == some(approver_id) }
+  }
+
+  var found = Map<Int, List<Int>>()
+  for id, approver_id in escalations { found.get_or_insert(approver_id, []).push(id) }
+  found
+}
+
 // Returns whether the top person is on the line of a request with this author and approver.
 pub fn Below.has_line(self, author_id: Int, approver_id: Int?) -> Bool {
+  claim result == is_on_line(@escalations, author_id, approver_id, @top_id)
+
+  prove every count: Int {
+    if up(@escalations, author_id, approver_id, count) == some(@top_id) {
+      approver_id is some(id) and @steps.has(id)
+    }
+  } by {
+    starts_below(@escalations, @steps, author_id, approver_id, count)
+  }
+
   approver_steps = @steps.get(approver_id else return false) else return false
 
   // The line only ends too soon if its author is on the way, which takes a loop or an assignment.
@@ -176,5 +211,64 @@ pub fn Below.has_line(self, author_id: Int, approver_id: Int?) -> Bool {
     return line_of(@escalations, author_id, approver_id).has(@top_id)
   }
 
+  proof nears_top(@escalations, @top_id, @steps, author_id, approver_id, approver_steps)
   true
+}
+
+// Everyone here but the top person escalates to someone who is one step nearer to them.
+spec fn leads_to(escalations: Escalations, top_id: Int, steps: Map<Int, Int>) -> Bool {
+  steps.get(top_id) == some(0) and every id, count in steps {
+    id == top_id
+      or (count > 0 and escalations.get(id) is some(next) and steps.get(next) == some(count - 1))
+  }
+}
+
+// Whoever escalates to someone here is here too, unless that someone is still pending.
+spec fn has_all_below(escalations: Escalations, steps: Map<Int, Int>, pending: [Int]) -> Bool {
+  every id, approver_id in escalations {
+    if steps.has(approver_id) { steps.has(id) or pending.has(approver_id) }
+  }
+}
+
+proof fn starts_below(
+  escalations: Escalations,
+  steps: Map<Int, Int>,
+  author_id: Int,
+  approver_id: Int?,
+  count: Int,
+) {
+  require has_all_below(escalations, steps, [])
+  claim if up(escalations, author_id, approver_id, count) is some(id) and steps.has(id) {
+    approver_id is some(first_id) and steps.has(first_id)
+  }
+
+  decreases max(count, 0)
+
+  if count > 0 {
+    starts_below(escalations, steps, author_id, approver_id, count - 1)
+  }
+}
+
+// Each step up is one nearer the top, so it can't be to an author who is further down.
+proof fn nears_top(
+  escalations: Escalations,
+  top_id: Int,
+  steps: Map<Int, Int>,
+  author_id: Int,
+  approver_id: Int?,
+  count: Int,
+) {
+  require leads_to(escalations, top_id, steps)
+  require approver_id is some(id)
+    and steps.get(id) is some(most)
+    and 0 <= count <= most
+    and (steps.get(author_id) else most + 1) > most
+  claim approver_id is some(first_id)
+    and up(escalations, author_id, approver_id, count) is some(id)
+    and steps.get(id) == some(steps[first_id] - count)
+  decreases count
+
+  if count > 0 {
+    nears_top(escalations, top_id, steps, author_id, approver_id, count - 1)
+  }
 }
