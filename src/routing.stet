@@ -103,6 +103,7 @@ pub fn route(plans: Plans, day: Date, purchase: Purchase) -> Route {
   // However long the line is, they then cost about as much as one search of the whole office.
   var seen = Set<Int>()
   for at, start_id in line {
+    // Everyone who has been seen leads nowhere, which is why the searches can share them.
     invariant every id in seen { is_exhausted(plans, day, purchase, seen, id) }
 
     // Nobody lower down could take it.
