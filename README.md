@@ -1,6 +1,6 @@
 # Out of Office Cover
 
-An HTTP service on Postgres that routes purchase requests past absent approvers. It follows stand-ins for absent stand-ins to someone present, carries the tightest spending limit along the way, and reroutes waiting requests when plans change. What an approver and their stand-ins can't take may climb to that approver's own. Office managers get an exception queue, and a calendar of the days when a chain loops or runs out. NOTES.md has the rules, and the choices made where SPEC.md is silent.
+An HTTP service on Postgres that routes purchase requests past absent approvers. It follows stand-ins for absent stand-ins to someone present, carries the tightest spending limit along the way, and reroutes waiting requests when plans change. What an approver and their stand-ins can't take may climb to that approver's own. Office managers get an exception queue, and a calendar of the days when a chain loops or runs out. Approvers see their own part of that calendar. NOTES.md has the rules, and the choices made where SPEC.md is silent.
 
 ## Running it
 `stet build` writes the server to tmp/main. It needs Postgres 14 or later, and creates its own tables. Several copies can share one database. Stop any copies of an older build before you start this one, since they can't keep the rules that it adds. They won't start again on the upgraded database.
@@ -40,6 +40,7 @@ call "$DEE" /requests/2/decision '{"decision": "approve"}'
 
 call "$DEE" /absences "{$DAYS}"
 call "$ADMIN_TOKEN" /calendar  # With Dee away too, Eve's requests of 500.01 or more have nowhere to go.
+call "$ANN" /me/calendar       # Ann sees that gap too, but not the one for her own requests.
 ```
 
 ## Routes
@@ -63,6 +64,7 @@ Each takes a bearer token. A `?` marks a field that may be left out.
 | `GET /exceptions` | Managers | The exception queue |
 | `POST /requests/:id/assign` | Managers | `approver_id`, for an exception. Its line then starts from them |
 | `GET /calendar` | Managers | `from?` (today), `days?` (90, at most 366), `amount?` (ignores larger requests) |
+| `GET /me/calendar` | Everyone | The same. It shows your own part of that calendar |
 
 Lists come as `items` and `next`, which you pass back as `after`. A write that's repeated with the same `idempotency-key` header is done once, except for a new token. `GET /healthz` needs no token.
 
@@ -73,6 +75,8 @@ A request's *line* begins with its approver, and goes on to the approver of each
 A request's `place` has its `status` (waiting, exception, approved, rejected or withdrawn), its `holder_id`, the `chain` of people from someone on its line onward, the `chain_limit`, and `passed_over`, the people on the line before the chain's first. An exception has a `reason`: no_approver, no_stand_in, over_limit, reaches_author or loops. Its chain starts from the first person on the line who works here and whose own limit covers it, or else from the approver.
 
 The calendar lists only days with trouble. Each of a day's `gaps` says which authors and kinds would be stuck even after climbing, from what amount, and why. Its `approver_id` is the authors' own approver, who may be present. `request_ids` are the open requests that would be stuck for lack of cover, if they're still open then. `without_approver` lists those whose requests are stuck on every day, because nobody on their line still works here with a limit above 0.
+
+`GET /me/calendar` is that calendar, cut down to your *people*: the current employees who would have you on the line of a new request, however far down they are. `author_ids` and `without_approver` keep only them, and a gap's other fields are as a manager sees them. `request_ids` keeps the requests whose line you're on, which for an assigned one starts from its assigned approver. It leaves out any that you may not see, so one from further down isn't listed until it has reached you, unless you're a manager (NOTES.md has an open question on that). Gaps and days with nothing left are left out, and the rest keep their order.
 
 ## What's proved, and what isn't
 ### Proved
@@ -98,6 +102,13 @@ The calendar lists only days with trouble. Each of a day's `gaps` says which aut
 - Every day, author, kind and amount that would lack cover falls in a gap that's shown, and every open request that would is listed.
 - Each gap's authors and kinds do lack cover at its `from_amount`, each listed request does too, and no day is shown with neither.
 
+**Your own calendar,** for any office, person and range of days:
+- Every day, kind and amount at which one of your people would lack cover falls in a gap that you're shown. Of the open requests that were read for you, each that has you on its line and would lack cover is listed.
+- Its gaps' authors and `without_approver` are only your people, and you're on the line of each listed request.
+- As on the managers', all that its days show does lack cover, and no day is empty.
+
+That its gaps match the managers' field for field and in order, that `without_approver` misses none of your people, and that it reads just the requests that you may see, are only tested.
+
 **Tokens:** a caller whose credential came from a stored token is never let in as the admin. That the token route asks for the admin, and that `ADMIN_TOKEN` is recognized rightly, are only tested.
 
 These proofs stop at SQL and HTTP. They know which functions were called, but not which rows a statement reads or writes, who signed in, or what the reply's JSON says. They also take on trust that routing is given the right approver, who escalates to whom, and a stored request's own author, kind and amount, which the model tests. They say nothing about a call that panics or runs out of time.
@@ -112,13 +123,13 @@ These proofs stop at SQL and HTTP. They know which functions were called, but no
 The database doesn't check that an exception has no chain, that a request climbed no further than it had to, or that the day a request was routed for is today.
 
 ### Only tested
-- **Against a plain model,** after each of 1,280 random steps, half of them in offices where people escalate: loading the plans and saving the places, who sees a request, which of one person's chains is chosen, that its limit is no lower than it need be, an exception's or a gap's reason, the inboxes, the queue, assigning, and `without_approver`.
+- **Against a plain model,** after each of 1,280 random steps, half of them in offices where people escalate: loading the plans and saving the places, who sees a request, which of one person's chains is chosen, that its limit is no lower than it need be, an exception's or a gap's reason, the inboxes, the queue, assigning, `without_approver`, and that each person's calendar is exactly their part of the managers'.
 - **Time:** that rerouting runs at midnight and at startup, in the office's time zone, and again after a clock that's behind has placed a request.
 - **Who may see and do what.** Each route is tried as each kind of caller, and a colleague's replies are compared in two offices that differ in one request. Each write but the admin's own is also made to wait behind its caller's dismissal or new token, and a manager's behind their demotion. Ids count up, so a colleague can tell how many requests there have been.
 - **Tokens.** Only `ADMIN_TOKEN` is given one, and one that was replaced or whose owner left stays ended, even if it was made while they were being dismissed.
 - **Upgrading:** open requests follow a limit for one kind as the server starts, closed ones stay as they are, and those who had left lose their tokens. Nobody escalates until a manager says so.
 - **Races.** Approvals and new requests race changes of plans and limits in about 900 simulated runs. An approval up the line also races the changes that bring it back down. On two real copies, an approval races eleven kinds of change, in both orders and freely.
-- **Size.** test/everyone_away.py has 2,000 people go away with 10,000 requests open, and tries midnight, a restart, the calendar, a new request, each decision and changes of plans. test/many_limits.py times the calendar where 400 chains each have another limit, and where 200 entries override 200 others. test/long_lines.py has 10,000 requests climb a line of 20. The scripts in slow/ go further, and the gate doesn't run them. The scripts need `psql`.
+- **Size.** test/everyone_away.py has 2,000 people go away with 10,000 requests open, and tries midnight, a restart, both calendars, a new request, each decision and changes of plans. test/many_limits.py times the calendar where 400 chains each have another limit, and where 200 entries override 200 others. test/long_lines.py has 10,000 requests climb a line of 20. The scripts in slow/ go further, and the gate doesn't run them. The scripts need `psql`.
 
 ## Limits
 **Rerouting is slow in a very large office.** Each change of plans searches again for every open request, while other writes wait. One that passes 30 s gets 503, even if it's a dismissal. After midnight, lists show yesterday's holders for that long too, on top of some ten seconds before it begins.
@@ -135,4 +146,6 @@ At 2,000 employees and 10,000 open requests, a change of plans took about 50 ms,
 
 The last row is close to the 30 s that a change may take, and two months of such days would pass the calendar's 10 minutes. Nothing limits a line's length.
 
-**There's no rate limit.** Nothing limits an employee's rate of calls or their closed requests. Writes that are waiting their turn can take all of a copy's database connections, so that reads wait too.
+**Your own calendar costs about your share of the managers'.** It searches only the teams that have some of your people. At the bottom of a line of 200, 90 days took 0.04 s, and the managers' took 3.3 s. At the top, where the whole office is yours, it does the same search as the managers', and takes about as long. Checking which requests you may see then adds some 10 to 40 ms.
+
+**There's no rate limit.** Nothing limits an employee's rate of calls, even for their calendar, or their closed requests. Writes that are waiting their turn can take all of a copy's database connections, so that reads wait too.
