@@ -82,36 +82,33 @@ The calendar lists only days with trouble. Each of a day's `gaps` says which aut
 ### Proved
 **Routing,** for any plans, day and request:
 - A request gets either one holder or the exception queue, and the queue only if no chain from anyone on its line could take it.
-- It climbs no further than it must. A held request's `passed_over` is exactly the line below its chain, and no chain from any of those people could take it.
+- It climbs no further than it must. A waiting request's `passed_over` lists just the people on its line before its chain, and no chain from any of them could take it.
 - It never climbs past someone who doesn't escalate, or to or past its author.
 - An exception's chain starts from the first person on the line who works here and has the limit, and passes over just those below them. If there's no such person, it passes over nobody.
 - The holder is present, and each person before them is away and named the next for that day, kind and amount. The author is nowhere on that chain.
 - The amount is within the chain's limit, and no limit along the chain is smaller than that one.
-- On a day when someone has given a stand-in limits for one kind, nothing of that kind passes from them to that stand-in unless it's within one of those limits. Here and below, a chain can't use an every-kind entry in their place.
+- On a day when someone has given a stand-in limits for one kind, nothing of that kind passes straight from them to that stand-in unless it's within one of those limits. Their every-kind entries for that stand-in don't count, but a larger request may still get there through someone else.
 
-**Rerouting,** for every route and job, including any that's added later:
-- Absences, stand-ins and employees are only changed inside `dispatch.change_plans`, which reroutes before it returns. Adding an employee and replacing a token are let off, since neither can move a request.
-- Rerouting loads today's plans. Each request that it reads is then in a right place by those plans, or is moved to one.
+**Rerouting:**
+- No route or job, even one that's added later, changes absences, stand-ins or employees without rerouting. Adding an employee and replacing a token are let off, since neither can move a request.
+- Rerouting leaves each request that it reads with a holder whom the rules above allow today, or in the queue if there's none. That it reads every open request, and keeps an exception's reason and chain up to date, is only tested.
 - A new request is routed by today's plans, and a request is routed again before a decision and after an assignment.
 
 **Decisions:**
-- Only the holder approves. The holder may reject, and a manager may reject an exception. Only the author withdraws. The rule refuses none of those, and allows nothing on a closed request.
+- Only the holder approves. Only the holder rejects, or a manager if it's an exception. Only the author withdraws. The rule for decisions always allows those, and allows nothing on a closed request.
 - What's saved is that request, closed in the caller's name, with the chain, limit, amount and `passed_over` that it had.
 
-**The calendar,** for any office and range of days. A request *lacks cover* if someone on its line works here and has an own limit that covers it, but no chain from anyone on that line can take it.
-- Every day, author, kind and amount that would lack cover falls in a gap that's shown, and every open request that would is listed.
-- Each gap's authors and kinds do lack cover at its `from_amount`, each listed request does too, and no day is shown with neither.
+**Both calendars,** for the days and up to the `amount` that you ask for. A request *lacks cover* if someone on its line works here and has the limit for it, but no chain from that line can take it. One that's over every limit on its line is stuck too, but has no gap of its own and isn't listed.
+- The managers' calendar misses nothing. Every request that could be made and would lack cover falls in one of that day's gaps, and every open one that would is listed.
+- Your own misses none of your people's gaps. Of the open requests that you may see, it lists each that has you on its line and would lack cover.
+- Your own names only your people, as a gap's authors or in `without_approver`, and lists only requests whose line you're on.
+- Neither raises a false alarm. A gap's authors and kinds do lack cover at its `from_amount`, and so does each listed request. Each day that's shown has a gap or a request.
 
-**Your own calendar,** for any office, person and range of days:
-- Every day, kind and amount at which one of your people would lack cover falls in a gap that you're shown. Of the open requests that were read for you, each that has you on its line and would lack cover is listed.
-- Its gaps' authors and `without_approver` are only your people, and you're on the line of each listed request.
-- As on the managers', all that its days show does lack cover, and no day is empty.
+The rest is only tested: a gap's reason and chain, who belongs in `without_approver`, that your gaps match the managers' field for field and in order, and that your calendar keeps from you the requests that you may not see.
 
-That its gaps match the managers' field for field and in order, that `without_approver` misses none of your people, and that it reads just the requests that you may see, are only tested.
+**Tokens:** a token that the server handed out, even employee 1's, never passes the check for `ADMIN_TOKEN`. That the token route makes that check, and that `ADMIN_TOKEN` itself is recognized rightly, are only tested.
 
-**Tokens:** a caller whose credential came from a stored token is never let in as the admin. That the token route asks for the admin, and that `ADMIN_TOKEN` is recognized rightly, are only tested.
-
-These proofs stop at SQL and HTTP. They know which functions were called, but not which rows a statement reads or writes, who signed in, or what the reply's JSON says. They also take on trust that routing is given the right approver, who escalates to whom, and a stored request's own author, kind and amount, which the model tests. They say nothing about a call that panics or runs out of time.
+**Where the proofs stop.** They don't cover which rows a statement reads or writes, who signed in, or what the reply's JSON says. So it's only tested that the rules are given the right plans, days, approver and caller, and a stored request's own author, kind and amount. Nor do they promise an answer. A call can run out of time or memory, and in a large office some do, as REVIEWS.md shows.
 
 ### Checked by the database, at each commit
 - An open request is in exactly one place, and its amount is within its stored limit.
