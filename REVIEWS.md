@@ -35,3 +35,28 @@ These follow NOTES.md, and each was seen.
 3. **A manager can approve someone else's exception of any amount alone.** One with a limit of 0 raised it to 900,000, assigned an exception for that much to himself, approved it, and set it back. The request shows the assignment and his approval, but no route shows who changed the limit. Managers are trusted, by NOTES.md.
 
 The owner has already accepted that a limit for one kind can be passed by way of a third person, that lists lag after midnight (about 10 s here), and that there's no rate limit.
+
+## 2027-01-07, at 4e8149a
+A second review of the same code, of what the first left out. No write was lost or doubled, and upgrades were sound. It found one more bug, again in a large office.
+
+### What was tried
+- Upgrades from three older builds (9ed75f9, a0e8cab and 5e7ff6d), each with four random offices, and two new copies starting at once. Requests kept their places, holders could still approve, writes from before the upgrade weren't done again when repeated, and the old builds wouldn't start afterwards. Also one upgrade with a million closed requests, where one copy was killed as it started.
+- Two copies and eight callers for 100 s, retrying under idempotency keys, through 33 kills, stops, freezes and cuts of the database's connections. Each of 1,692 requests and 585 decisions was saved once, the plans matched the replies, and rerouting afresh moved nothing.
+- Repeats after a demotion, someone else's idempotency key, paging while rows are deleted, eight slow calendars at once beside writes, and callers who hang up on a calendar.
+- Midnight, changes of plans and restarts during a shutdown, with up to 5,000 people and 25,000 open requests.
+- Postgres itself wasn't restarted or failed over, and no pooler or restored backup was tried.
+
+### Bugs
+The rows were loaded by SQL, and the server was `stet build`'s, on four cores.
+
+**1. Once a shutdown with a long loop begins, no plans can be changed, and nobody can be dismissed.**
+- *Input:* one kind, and nobody escalates. 2,000 people with a limit of 5,000 are away for the week from tomorrow. Each names the next for that week, up to 5,000, and the last names the first. Another 1,000 people, with a limit of 0 and approvers among those, have 20 open requests each, all under 3,000. That's within the quotas, though so long a loop is unlikely. Let midnight pass and rerouting finish, and then send `PATCH /employees/77` with `{"has_left": true}`, or add or delete an absence or a stand-in.
+- *Right answer:* each is saved, and the dismissed employee's token ends. NOTES.md lets a change of plans fail only by passing 30 s, with 503. An absence weeks ahead moves no request, and with half as many requests it was saved in 5 s.
+- *What it did:* each got 500 in about 2 s, "this needs more than a request's memory limit of 268435456 bytes: it may have been done", and none was saved. The dismissed employee could still sign in. Deleting an absence or an entry that would break the loop failed in the same way, and a restart didn't help. New requests and a manager's rejection still worked. Changes worked again after the midnight on which the absences ended.
+
+### For the owner to decide
+README.md or NOTES.md allows for each of these, and each was seen.
+1. **The 30 s limit can keep someone from coming back, at 10,000 requests too.** In that office with half the requests, deleting one person's absence got 503 after 30 s, so the requests that they could have taken stayed in the queue. A dismissal got 503 too. So did a return with short chains, at 5,000 people, three stand-ins each and 25,000 requests. The first midnight's rerouting took about 2 minutes in the first of those offices. In the bug's it took about 4, and a new request got 503 meanwhile.
+2. **Changing a leaked `ADMIN_TOKEN` doesn't shut its holder out.** A token that they made for employee 1 still signed in as a manager afterwards, and raised a limit to 900,000. Making it needn't end a token that anyone uses, no route shows that it exists, and employee 1 can't be dismissed. `POST /employees/1/token` ends it, but README.md doesn't say to replace tokens after a leak.
+3. **A copy with the wrong `TZ` lets yesterday's stand-in approve.** With one copy still in yesterday, Bo's approval got 404 from the right copy and 200 from the other, though Ann was back. The request had also gone back to Bo, and stayed there for the 39 s that it was watched. README.md says to give every copy the same zone, and nothing refuses one that differs.
+4. **An old copy that's left running through an upgrade still lets managers make tokens.** A manager got one for her own approver from a0e8cab's build, and the new copy accepted it. README.md says to stop old copies first, and nothing checks that.
