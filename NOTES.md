@@ -1,7 +1,7 @@
 # Notes
 
 ## Open questions
-1. Should `GET /me/calendar` list a request that hasn't reached the caller yet? The ticket keeps the requests whose line the caller is on. But people further up a line have no part in a request, and rule 7 keeps it from them. Listing it would tell them that one of their people made it and that it's still open, and trying values of `amount` would give its amount to the cent. The ticket doesn't name rule 7, so the rule stands, and a request is listed only if the caller may also see it. In the ticket's case 2, Dee sees Eve's gap, but not Eve's request for 800 until it has climbed to her. To list it sooner, rule 7 needs an exception.
+None.
 
 ## Rules that must always hold
 1. Every open request sits with exactly one person, or in the exception queue.
@@ -44,6 +44,7 @@
 - Only a caller who signed in with `ADMIN_TOKEN` itself is given tokens. Everyone else gets 403, even for their own, and even with a stored token of employee 1.
 - Upgrading ends the tokens of those who have left, and keeps those of current employees. That includes a token that a manager made, and the old token of someone who left and came back before the upgrade, since nothing recorded either.
 - Managers are trusted: they can change anyone's limit or approver, including their own.
+- Whoever runs the copies is trusted to give them one time zone, and to stop old ones. Nothing checks either.
 - Either calendar may take up to 10 minutes to answer, and any other call up to 30 seconds.
 - Each change of plans searches again for every open request, while other writes wait. One that passes 30 seconds gets 503, even if it's a dismissal.
 - Employees are trusted not to flood the server. Nothing limits their rate of calls or their closed requests.
@@ -55,5 +56,5 @@
 - My *people* are the current employees who have me on the line that a new request of theirs would follow. Standing in for someone doesn't make their people mine, and nor does being a manager.
 - My calendar is the managers', in the same order, with only my people in `author_ids` and `without_approver`. Gaps and days with nothing left are left out, and gaps that now look alike aren't merged. It should take no longer than the managers' for the same query.
 - My calendar lists a request if I'm on its line and may see it, even if it was assigned or its author has left. A manager may see them all.
-- A gap on my calendar has its whole reason and chain, so I can tell that the colleagues on it are away that day, and whom they named.
+- A gap on my calendar has its whole reason and chain, so I can tell that the colleagues on it are away that day, and whom they named. An approver may therefore learn when a colleague is away, by naming them as a stand-in.
 - An employee may have 400 absences and 400 stand-in entries that aren't over, and 1,000 open requests.

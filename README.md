@@ -12,7 +12,7 @@ An HTTP service on Postgres that routes purchase requests past absent approvers.
 | `TZ` | The office's time zone, such as Europe/Berlin. Give every copy the same one |
 | `HOST`, `PORT`, `HOSTS` | Where it listens (127.0.0.1:8080), and the names that it answers to |
 
-Whoever has `ADMIN_TOKEN` can act in anyone's name, since they can make a token for anyone. It's a setting, so if you change it, don't go back to an old value, which would work again.
+Whoever has `ADMIN_TOKEN` can act in anyone's name, since they can make a token for anyone. It's a setting, so if you change it, don't go back to an old value, which would work again. Changing it ends no other token. So after a leak, replace every token too, including employee 1's.
 
 Older builds let managers make tokens, and let a token work again when its owner came back. A current employee keeps such a token through the upgrade, so replace any that may be in the wrong hands.
 
@@ -76,7 +76,7 @@ A request's `place` has its `status` (waiting, exception, approved, rejected or 
 
 The calendar lists only days with trouble. Each of a day's `gaps` says which authors and kinds would be stuck even after climbing, from what amount, and why. Its `approver_id` is the authors' own approver, who may be present. `request_ids` are the open requests that would be stuck for lack of cover, if they're still open then. `without_approver` lists those whose requests are stuck on every day, because nobody on their line still works here with a limit above 0.
 
-`GET /me/calendar` is that calendar, cut down to your *people*: the current employees who would have you on the line of a new request, however far down they are. `author_ids` and `without_approver` keep only them, and a gap's other fields are as a manager sees them. `request_ids` keeps the requests whose line you're on, which for an assigned one starts from its assigned approver. It leaves out any that you may not see, so one from further down isn't listed until it has reached you, unless you're a manager (NOTES.md has an open question on that). Gaps and days with nothing left are left out, and the rest keep their order.
+`GET /me/calendar` is that calendar, cut down to your *people*: the current employees who would have you on the line of a new request, however far down they are. `author_ids` and `without_approver` keep only them, and a gap's other fields are as a manager sees them. `request_ids` keeps the requests whose line you're on, which for an assigned one starts from its assigned approver. It leaves out any that you may not see, so one from further down isn't listed until it has reached you, unless you're a manager. Gaps and days with nothing left are left out, and the rest keep their order.
 
 ## What's proved, and what isn't
 ### Proved
@@ -129,7 +129,7 @@ The database doesn't check that an exception has no chain, that a request climbe
 - **Size.** test/everyone_away.py has 2,000 people go away with 10,000 requests open, and tries midnight, a restart, both calendars, a new request, each decision and changes of plans. test/many_limits.py times the calendar where 400 chains each have another limit, and where 200 entries override 200 others. test/long_lines.py has 10,000 requests climb a line of 20. The scripts in slow/ go further, and the gate doesn't run them. The scripts need `psql`.
 
 ## Limits
-**Rerouting is slow in a very large office.** Each change of plans searches again for every open request, while other writes wait. One that passes 30 s gets 503, even if it's a dismissal. After midnight, lists show yesterday's holders for that long too, on top of some ten seconds before it begins.
+**Rerouting is slow in a very large office.** Each change of plans searches again for every open request, while other writes wait. One that passes 30 s gets 503, even if it's a dismissal. To shut someone out when their dismissal gets 503, replace their token, which reroutes nothing. After midnight, lists show yesterday's holders for that long too, on top of some ten seconds before it begins.
 
 At 2,000 employees and 10,000 open requests, a change of plans took about 50 ms, and a year's calendar about 10 s. With everyone away and no limit low enough to cut a search short, a change of plans took up to 4 s, or 9 s if it moved every request, and other writes wait for it. The calendar took up to 5 s for each such day. That's with three stand-ins each. With 500 people all away, 100 entries each and 10,000 requests open, a change of plans took 5 s, or 14 s if half of the entries overrode the other half.
 
