@@ -5,11 +5,10 @@ each kind of write. Every limit is high, so each request's search covers the who
 The rows are loaded by SQL, since making them through the routes takes minutes. CALENDAR_DAYS
 sets how much of their week away the calendar is asked for, and ESCALATES=true has everyone escalate.
 """
-import datetime
 import os
 
-from servers import (ADMIN, TODAY, call, check_own_calendar, day, hire, post, running, select_ids, sql, timed,
-                     wait_until)
+from servers import (ADMIN, call, check_own_calendar, count, day, hire, post, running, select_ids, signed_in, sql,
+                     timed, wait_until, zone_with_midnight_in)
 
 EMPLOYEES, REQUESTS = 2000, 10_000
 FIRST, LAST = 2, EMPLOYEES + 1  # Employee 1 is the admin.
@@ -41,23 +40,6 @@ def load_office():
           from generate_series(0, {REQUESTS - 1}) n;
         analyze employee, stand_in, absence, request
         """)
-
-
-def zone_with_midnight_in(seconds):
-    """Returns a time zone in which TODAY ends that much later."""
-    midnight = datetime.datetime.combine(TODAY, datetime.time(), datetime.timezone.utc)
-    ahead = midnight + datetime.timedelta(days=1, seconds=-seconds) - datetime.datetime.now(midnight.tzinfo)
-    size = abs(int(ahead.total_seconds()))
-    sign = "-" if ahead.total_seconds() > 0 else "+"
-    return f"OFF{sign}{size // 3600}:{size // 60 % 60:02}:{size % 60:02}"
-
-
-def count(condition):
-    return int(sql(f"select count(*) from request where {condition}"))
-
-
-def signed_in(id):
-    return call(ADMIN, "POST", f"/employees/{id}/token")
 
 
 def decide(person, request_id, decision):

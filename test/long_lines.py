@@ -6,7 +6,7 @@ Everyone else's approver is somewhere on it. LINE sets its length.
 """
 import os
 
-from servers import ADMIN, call, check_own_calendar, day, post, running, select_ids, sql, timed
+from servers import ADMIN, call, check_own_calendar, count, day, post, running, select_ids, sql, timed
 
 EMPLOYEES, REQUESTS = 2000, int(os.environ.get("REQUESTS", 10_000))
 LINE = int(os.environ.get("LINE", 20))
@@ -27,10 +27,6 @@ def load_office():
           from generate_series(0, {REQUESTS - 1}) n;
         analyze employee, request
         """)
-
-
-def count(condition):
-    return int(sql(f"select count(*) from request where {condition}"))
 
 
 def check_calendars(climbing):

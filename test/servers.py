@@ -98,8 +98,25 @@ def sql(statements):
     return subprocess.check_output(PSQL + ["-c", statements], text=True).strip()
 
 
-def wait_until(what, is_done):
-    deadline = time.monotonic() + 90
+def zone_with_midnight_in(seconds):
+    """Returns a time zone in which TODAY ends that much later."""
+    midnight = datetime.datetime.combine(TODAY, datetime.time(), datetime.timezone.utc)
+    ahead = midnight + datetime.timedelta(days=1, seconds=-seconds) - datetime.datetime.now(midnight.tzinfo)
+    size = abs(int(ahead.total_seconds()))
+    sign = "-" if ahead.total_seconds() > 0 else "+"
+    return f"OFF{sign}{size // 3600}:{size // 60 % 60:02}:{size % 60:02}"
+
+
+def count(condition):
+    return int(sql(f"select count(*) from request where {condition}"))
+
+
+def signed_in(id):
+    return call(ADMIN, "POST", f"/employees/{id}/token")
+
+
+def wait_until(what, is_done, seconds=90):
+    deadline = time.monotonic() + seconds
     while not is_done():
         assert time.monotonic() < deadline, f"gave up waiting until {what}"
         time.sleep(0.02)

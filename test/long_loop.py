@@ -1,0 +1,36 @@
+#!/usr/bin/env python3
+"""Changes plans while each of 20,000 open requests has a loop of 2,000 people as its chain.
+
+Storing those chains takes the server minutes, so here they're loaded by SQL. slow/loop_begins.py
+lets midnight pass instead.
+"""
+from offices import FIRST, load_long_loop
+from servers import ADMIN, call, count, day, running, sql, timed
+
+REQUESTS = 20_000
+
+
+def load_office():
+    first_buyer = load_long_loop(first_day=0, approvers=1)
+
+    # What takes minutes is compressing the chains and indexing them, and no answer depends on either.
+    sql(f"""
+        drop index request_expr_idx;
+        alter table request alter chain set storage external;
+        insert into request (author_id, kind_id, amount, description, status, chain, reason, routed_on)
+          select {first_buyer} + n % 1000, 1, 1 + n % 2999, 'supplies', 'exception',
+            array(select {FIRST} + step % 2000 from generate_series(0, 2000) step), 'loops', '{day(0)}'
+          from generate_series(1, {REQUESTS}) n;
+        analyze employee, request
+        """)
+
+
+with running():
+    load_office()
+    timed("an absence a month ahead",
+          lambda: call(ADMIN, "POST", "/absences", {"first_day": day(30), "last_day": day(30)}))
+    assert count("reason = 'loops'") == REQUESTS
+
+    [absence] = call(ADMIN, "GET", f"/absences?employee_id={FIRST}")["items"]
+    timed("the buyers' approver returns", lambda: call(ADMIN, "DELETE", f"/absences/{absence['id']}"))
+    assert count(f"holder_id = {FIRST}") == REQUESTS

@@ -1,0 +1,53 @@
+"""Large offices that the quotas allow. They're loaded by SQL, since the routes would take hours."""
+from servers import day, sql
+
+FIRST = 2  # Employee 1 is the admin.
+
+
+def add_people(people, kinds=20, escalates=False, team=10):
+    """Each has a limit of 5,000. The first has no approver, and the rest come `team` to an approver."""
+    sql(f"""
+        insert into kind (name) select 'kind ' || n from generate_series(1, {kinds}) n;
+        insert into employee (name, role, spending_limit, escalates, approver_id)
+          select 'person ' || n, 'employee', 5000, {escalates},
+            case when n > 0 then {FIRST} + (n - 1) / {team} end
+          from generate_series(0, {people - 1}) n
+        """)
+
+
+def send_everyone_away(first, last):
+    sql(f"""insert into absence (employee_id, first_day, last_day)
+            select id, '{day(first)}', '{day(last)}' from employee where id >= {FIRST} order by id""")
+
+
+def name_stand_ins(people, further_on, each=1):
+    """For each absence and kind, names `each` people. `further_on` is SQL, and may use n and kind.id."""
+    sql(f"""
+        insert into stand_in (employee_id, stand_in_id, first_day, last_day, kind_id, spending_limit)
+          select employee_id, {FIRST} + (employee_id - {FIRST} + {further_on}) % {people},
+            first_day, last_day, kind.id, 5000
+          from absence, kind, generate_series(1, {each}) n order by absence.id, kind.id, n;
+        analyze employee, kind, absence, stand_in
+        """)
+
+
+def add_requests(requests, first_author, authors):
+    """They're stored as exceptions, and the server has to place them."""
+    sql(f"""
+        insert into request (author_id, kind_id, amount, description, status, chain, reason)
+          select {first_author} + n % {authors}, 1 + n % (select count(*) from kind), 1 + n % 2999,
+            'supplies', 'exception', '{{}}', 'no_approver'
+          from generate_series(0, {requests - 1}) n;
+        analyze employee, request
+        """)
+
+
+def load_long_loop(first_day, approvers):
+    """2,000 people are away for a week, and each names the next. Returns the first id of 1,000 buyers,
+    whose approvers are the first of those people."""
+    add_people(2000, kinds=1)
+    send_everyone_away(first_day, first_day + 6)
+    name_stand_ins(2000, "1")
+    sql(f"""insert into employee (name, role, spending_limit, approver_id)
+            select 'buyer ' || n, 'employee', 0, {FIRST} + n % {approvers} from generate_series(0, 999) n""")
+    return FIRST + 2000
