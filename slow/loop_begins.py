@@ -1,5 +1,5 @@
 #!/usr/bin/env python3
-"""Lets midnight put 20,000 open requests on a loop of 2,000 people, and then changes plans.
+"""Lets midnight put 20,000 open requests on a loop of 2,000 people, and then tries every route.
 
 It needs the same PROGRAM, PORT and empty DATABASE_URL as the scripts in test/.
 """
@@ -9,6 +9,7 @@ import time
 
 sys.path.insert(0, str(pathlib.Path(__file__).resolve().parents[1] / "test"))
 
+from every_route import try_every_route
 from offices import FIRST, add_requests, load_long_loop
 from servers import (ADMIN, call, count, day, running, send, signed_in, sql, timed, wait_until,
                      zone_with_midnight_in)
@@ -52,4 +53,5 @@ with running():
 with running(zone_with_midnight_in(5)):
     timed("the loop begins", lambda: wait_until("it's tomorrow", lambda: count("status = 'waiting'") == 0, 900))
     change_what_moves_nothing(first_buyer)
+    try_every_route(FIRST + 50, "days=1")
     break_loop(FIRST + 1000)

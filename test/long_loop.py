@@ -1,11 +1,11 @@
 #!/usr/bin/env python3
-"""Changes plans while each of 20,000 open requests has a loop of 2,000 people as its chain.
+"""Reads calendars and changes plans while each of 20,000 open requests has a loop of 2,000 people as its chain.
 
 Storing those chains takes the server minutes, so here they're loaded by SQL. slow/loop_begins.py
 lets midnight pass instead.
 """
 from offices import FIRST, load_long_loop
-from servers import ADMIN, call, count, day, running, sql, timed
+from servers import ADMIN, call, count, day, running, signed_in, sql, timed
 
 REQUESTS = 20_000
 
@@ -27,6 +27,10 @@ def load_office():
 
 with running():
     load_office()
+    for token in [ADMIN, signed_in(FIRST)["token"]]:
+        assert call(token, "GET", f"/me/calendar?from={day(7)}")["days"] == []
+    assert call(ADMIN, "GET", f"/calendar?from={day(7)}")["days"] == []
+
     timed("an absence a month ahead",
           lambda: call(ADMIN, "POST", "/absences", {"first_day": day(30), "last_day": day(30)}))
     assert count("reason = 'loops'") == REQUESTS
