@@ -11,7 +11,7 @@ import server/http
 import server/verbs { Verbs }
 import ./access { Overseer, Viewer }
 import ./days
-import ./dispatch
+import ./dispatch { Open }
 import ./gaps { Gap, Team }
 import ./lines
 import ./money { Amount }
@@ -47,9 +47,6 @@ data BadDay is Json { day: Date, gaps: List<Gap>, request_ids: List<Int> }
 
 data Member is Row { id: Int, approver_id: Int? }
 
-// An open request without its place, which can list a whole line, and so is slow to copy.
-data Open { id: Int, purchase: Purchase }
-
 // All that the calendar is worked out from, as it was at one moment.
 data Office { plans: Plans, members: List<Member>, kind_ids: List<Int>, open: List<Open> }
 
@@ -82,8 +79,7 @@ fn load_office(viewer: Viewer, first_day: Date, last_day: Date) -> Office {
       "select id, approver_id from {access.employees()} where not has_left order by id"
     ),
     kind_ids: tx.all<Int>("select id from {access.kinds()} order by id"),
-    open: dispatch.read_open(edit tx, access.visible_requests(viewer))
-      .map(open => Open { id: open.id, purchase: open.purchase() }),
+    open: dispatch.read_open(edit tx, access.visible_requests(viewer)),
   })
 }
 

@@ -21,6 +21,7 @@ pub data Person { limit: Limit, absences: List<Period> = [], stand_ins: List<Sta
 pub data Plans { people: Map<Int, Person> = Map(), escalations: Escalations = Map() }
 
 pub data Purchase { author_id: Int, approver_id: Int?, kind_id: Int, amount: Amount }
+pub Purchase is Row
 
 // A chain lists people from someone on the request's line to the holder. `limit` is the smallest
 // along it, and `passed_over` has those who come before its start on the line.

@@ -23,10 +23,11 @@ def load_office():
           from generate_series(1, {REQUESTS}) n;
         analyze employee, request
         """)
+    return first_buyer
 
 
 with running():
-    load_office()
+    first_buyer = load_office()
     for token in [ADMIN, signed_in(FIRST)["token"]]:
         assert call(token, "GET", f"/me/calendar?from={day(7)}")["days"] == []
     assert call(ADMIN, "GET", f"/calendar?from={day(7)}")["days"] == []
@@ -35,6 +36,7 @@ with running():
           lambda: call(ADMIN, "POST", "/absences", {"first_day": day(30), "last_day": day(30)}))
     assert count("reason = 'loops'") == REQUESTS
 
-    [absence] = call(ADMIN, "GET", f"/absences?employee_id={FIRST}")["items"]
-    timed("the buyers' approver returns", lambda: call(ADMIN, "DELETE", f"/absences/{absence['id']}"))
-    assert count(f"holder_id = {FIRST}") == REQUESTS
+    # This buyer's requests are spread evenly among the rest, and the last of all is theirs.
+    timed("a buyer's new approver", lambda: call(ADMIN, "PATCH", f"/employees/{first_buyer}", {"approver_id": 1}))
+    assert count(f"author_id = {first_buyer} and reason = 'over_limit' and chain = '{{1}}'") == 20
+    assert count("reason = 'loops'") == REQUESTS - 20
