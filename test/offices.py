@@ -51,3 +51,17 @@ def load_long_loop(first_day, approvers):
     sql(f"""insert into employee (name, role, spending_limit, approver_id)
             select 'buyer ' || n, 'employee', 0, {FIRST} + n % {approvers} from generate_series(0, 999) n""")
     return FIRST + 2000
+
+
+def load_shutdown(people, kinds=20, team=10):
+    """All are away for the 14 days from tomorrow. For kind k, each names the person k further on."""
+    add_people(people, kinds, team=team)
+    send_everyone_away(1, 14)
+    name_stand_ins(people, "kind.id")
+
+
+def empty_office():
+    sql(f"""truncate request, stand_in, absence, kind restart identity;
+            update employee set approver_id = null;
+            delete from employee where id >= {FIRST};
+            alter sequence employee_id_seq restart with {FIRST}""")
