@@ -18,6 +18,7 @@ None.
 12. A request climbs no further than it must. It's never with someone higher up, or their stand-in, while someone lower on its line or their stand-ins could take it.
 13. A request never climbs past someone who doesn't escalate, and never to or past its own author.
 14. My calendar shows each gap that the managers' calendar shows for my people, and no gap for anyone else.
+15. A calendar that's answered is whole. It never leaves out a day or a gap in order to fit.
 
 ## Other rules
 - One server is one office, with one currency. Amounts are whole cents, up to 999,999,999,999.99, and a limit applies to each request by itself.
@@ -46,6 +47,7 @@ None.
 - Managers are trusted: they can change anyone's limit or approver, including their own.
 - Whoever runs the copies is trusted to give them one time zone, and to stop old ones. Nothing checks either.
 - Either calendar may take up to 10 minutes to answer, and any other call up to 30 seconds.
+- A calendar whose single day is over the size limit is refused like any other. Where my line loops back to me, the gaps for my own requests count toward my calendar's size, though they aren't sent.
 - Each change of plans searches again for every open request, while other writes wait. One that passes 30 seconds gets 503, even if it's a dismissal.
 - Employees are trusted not to flood the server. Nothing limits their rate of calls or their closed requests.
 - Kinds' names are compared exactly, so "travel" and "Travel" are two kinds.

@@ -78,6 +78,8 @@ The calendar lists only days with trouble. Each of a day's `gaps` says which aut
 
 `GET /me/calendar` is that calendar, cut down to your *people*: the current employees who would have you on the line of a new request, however far down they are. `author_ids` and `without_approver` keep only them, and a gap's other fields are as a manager sees them. `request_ids` keeps the requests whose line you're on, which for an assigned one starts from its assigned approver. It leaves out any that you may not see, so one from further down isn't listed until it has reached you, unless you're a manager. Gaps and days with nothing left are left out, and the rest keep their order.
 
+Either calendar gets 400 `too_large` if its reply would be over **250 MB** (250,000,000 bytes). Ask for fewer days. A calendar is never cut short to fit.
+
 ## What's proved, and what isn't
 ### Proved
 **Routing,** for any plans, day and request:

@@ -11,7 +11,7 @@ import sys
 sys.path.insert(0, str(pathlib.Path(__file__).resolve().parents[1] / "test"))
 
 from every_route import try_every_route
-from offices import (FIRST, add_people, add_requests, empty_office, load_shutdown, name_stand_ins,
+from offices import (FIRST, add_people, add_requests, empty_database, load_shutdown, name_stand_ins,
                      send_everyone_away)
 from servers import ADMIN, count, day, running, send, signed_in, sql, timed, wait_until
 
@@ -71,8 +71,8 @@ with running():
     load_shutdown(500)
     try_every_route(FIRST + 50, "days=90")
 for name, load, queries in OFFICES:
+    empty_database()
     with running():
-        empty_office()
         load()
         first = signed_in(FIRST)["token"]
         for days, fits in queries:

@@ -16,11 +16,16 @@ import ./gaps { Gap, Team }
 import ./lines
 import ./money { Amount }
 import ./plans
+import ./room { Room }
 import ./routing { Plans, Purchase }
 
+// A larger reply is refused.
+const max_bytes = 250_000_000
+
 pub fn add_routes(edit router: http.Router<access.Credential>) {
-  // With 2,000 people and 10,000 requests, each day on which everyone is away can take 5 s.
-  router.with(http.Options { time_limit: 10m }, group => {
+  // With 2,000 people and 10,000 requests, each day on which everyone is away can take 5 s. A
+  // large reply takes several times its size in memory, and is slow just to copy.
+  router.with(http.Options { time_limit: 10m, cpu: 10s, memory: 4 << 30 }, group => {
     group.read("GET /calendar", show_calendar)
     group.read("GET /me/calendar", show_own_calendar)
   })
@@ -50,16 +55,37 @@ data Member is Row { id: Int, approver_id: Int? }
 // All that the calendar is worked out from, as it was at one moment.
 data Office { plans: Plans, members: List<Member>, kind_ids: List<Int>, open: List<Open> }
 
-fn show_calendar(overseer: Overseer, request: http.Request, wanted: Wanted) -> Calendar {
+fn show_calendar(overseer: Overseer, request: http.Request, wanted: Wanted) -> http.Response {
   (first_day, last_day) = wanted.first_and_last_day()
   office = load_office(overseer.viewer, first_day, last_day)
-  request.compute(() => calendar_of(office, first_day, last_day, wanted.amount))
+  http.json(200, request.compute(() => {
+    json_within(
+      max_bytes,
+      room => calendar_of(office, first_day, last_day, wanted.amount, edit room),
+    )
+  }))
 }
 
-fn show_own_calendar(viewer: Viewer, request: http.Request, wanted: Wanted) -> Calendar {
+fn show_own_calendar(viewer: Viewer, request: http.Request, wanted: Wanted) -> http.Response {
   (first_day, last_day) = wanted.first_and_last_day()
   office = load_office(viewer, first_day, last_day)
-  request.compute(() => own_calendar_of(office, viewer.id, first_day, last_day, wanted.amount))
+  http.json(200, request.compute(() => {
+    json_within(
+      max_bytes,
+      room => own_calendar_of(office, viewer.id, first_day, last_day, wanted.amount, edit room),
+    )
+  }))
+}
+
+// Returns a whole calendar, or fails with 400. `work_out` leaves a few bytes uncounted, so the
+// reply is measured again.
+fn json_within(bytes: Int, work_out: fn(edit Room) -> Calendar fails error.Error) -> Text {
+  claim if succeeds { result.size <= bytes }
+
+  var for_parts = Room { left: bytes }, for_reply = Room { left: bytes }
+  text = json.encode(work_out(edit for_parts))
+  for_reply.spend(text.size)
+  text
 }
 
 fn Wanted.first_and_last_day(self) -> (Date, Date) {
@@ -83,16 +109,26 @@ fn load_office(viewer: Viewer, first_day: Date, last_day: Date) -> Office {
   })
 }
 
-fn calendar_of(office: Office, first_day: Date, last_day: Date, most: Amount) -> Calendar {
+fn calendar_of(
+  office: Office,
+  first_day: Date,
+  last_day: Date,
+  most: Amount,
+  edit room: Room,
+) -> Calendar {
   // No day is a false alarm.
-  claim every shown in result.days {
-    first_day.through(last_day).has(shown.day)
-      and is_true(office, most, shown)
-      and (shown.gaps.size > 0 or shown.request_ids.size > 0)
+  claim if succeeds {
+    every shown in result.days {
+      first_day.through(last_day).has(shown.day)
+        and is_true(office, most, shown)
+        and (shown.gaps.size > 0 or shown.request_ids.size > 0)
+    }
   }
 
   // No trouble is left out, on any of the days.
-  claim every day in first_day.through(last_day) { is_reported(office, most, result.days, day) }
+  claim if succeeds {
+    every day in first_day.through(last_day) { is_reported(office, most, result.days, day) }
+  }
 
   (teams, without_approver) = teams_of(office)
   dates = first_day.through(last_day)
@@ -100,7 +136,7 @@ fn calendar_of(office: Office, first_day: Date, last_day: Date, most: Amount) ->
   for at, day in dates {
     invariant every done in dates[..at] { is_reported(office, most, bad_days, done) }
 
-    found = trouble_on(office, teams, day, most)
+    found = trouble_on(office, teams, day, most, edit room)
     if not found.gaps.is_empty() or not found.request_ids.is_empty() { bad_days.push(found) }
   }
 
@@ -129,9 +165,17 @@ fn teams_of(office: Office) -> (Map<Int, Team>, List<Int>) {
   (teams, without_approver)
 }
 
-fn trouble_on(office: Office, teams: Map<Int, Team>, day: Date, most: Amount) -> BadDay {
+fn trouble_on(
+  office: Office,
+  teams: Map<Int, Team>,
+  day: Date,
+  most: Amount,
+  edit room: Room,
+) -> BadDay {
   proved require are_teams(office, office.members, teams)
-  claim result.day == day and is_true(office, most, result) and is_whole(office, most, result)
+  claim if succeeds {
+    result.day == day and is_true(office, most, result) and is_whole(office, most, result)
+  }
 
   var found = List<Gap>()
   for _, team in teams {
@@ -144,7 +188,7 @@ fn trouble_on(office: Office, teams: Map<Int, Team>, day: Date, most: Amount) ->
       }
     }
 
-    found.append(gaps.gaps_of(office.plans, day, team, office.kind_ids, most))
+    found.append(gaps.gaps_of(office.plans, day, team, office.kind_ids, most, edit room))
   }
 
   var request_ids = List<Int>()
@@ -158,6 +202,7 @@ fn trouble_on(office: Office, teams: Map<Int, Team>, day: Date, most: Amount) ->
     }
   }
 
+  if not request_ids.is_empty() { room.spend(json.encode(request_ids).size) }
   BadDay { day, gaps: found, request_ids }
 }
 
@@ -169,25 +214,35 @@ fn own_calendar_of(
   first_day: Date,
   last_day: Date,
   most: Amount,
+  edit room: Room,
 ) -> Calendar {
   // No day is a false alarm.
-  claim every shown in result.days {
-    first_day.through(last_day).has(shown.day)
-      and is_true(office, most, shown)
-      and (shown.gaps.size > 0 or shown.request_ids.size > 0)
+  claim if succeeds {
+    every shown in result.days {
+      first_day.through(last_day).has(shown.day)
+        and is_true(office, most, shown)
+        and (shown.gaps.size > 0 or shown.request_ids.size > 0)
+    }
   }
 
   // None of my people's trouble is left out, on any of the days.
-  claim every day in first_day.through(last_day) {
-    is_own_reported(office, own_id, most, result.days, day)
+  claim if succeeds {
+    every day in first_day.through(last_day) {
+      is_own_reported(office, own_id, most, result.days, day)
+    }
   }
 
   // It names nobody else as an author, and no request that couldn't come to me.
-  claim every shown in result.days { is_only_own(office, own_id, shown) }
-  claim every id in result.without_approver { is_own_person(office, own_id, id) }
+  claim if succeeds {
+    every shown in result.days { is_only_own(office, own_id, shown) }
+  }
+
+  claim if succeeds {
+    every id in result.without_approver { is_own_person(office, own_id, id) }
+  }
 
   (nearby, people) = office.around(own_id)
-  whole = calendar_of(nearby, first_day, last_day, most)
+  whole = calendar_of(nearby, first_day, last_day, most, edit room)
   own = whole.only_for(people)
 
   proof nothing_else_is_shown(office, own_id, nearby, people, most, whole.days, own.days)

@@ -6,6 +6,7 @@ import json { Json }
 import time { Date }
 import ./lines
 import ./money { Amount, Limit }
+import ./room { Room }
 import ./routing { DeadEnd, Hold, Plans, Purchase, Reason }
 
 // An approver, and the employees whose requests go to them.
@@ -27,16 +28,27 @@ const outsider_id = 0
 
 // Returns the gaps that absences leave, for amounts of up to `most`. What's over every own limit on
 // its line is stuck on every day, so that's no gap in their cover.
-pub fn gaps_of(plans: Plans, day: Date, team: Team, kind_ids: [Int], most: Amount) -> List<Gap> {
+pub fn gaps_of(
+  plans: Plans,
+  day: Date,
+  team: Team,
+  kind_ids: [Int],
+  most: Amount,
+  edit room: Room,
+) -> List<Gap> {
   require not plans.people.has(outsider_id), not plans.escalations.has(outsider_id)
 
   // No gap is a false alarm.
-  claim every gap in result { is_real(plans, day, gap, most) and is_within(gap, team) }
+  claim if succeeds {
+    every gap in result { is_real(plans, day, gap, most) and is_within(gap, team) }
+  }
 
   // Whatever anyone in the team could ask for that would lack cover, a gap says so.
-  claim every purchase: Purchase {
-    if is_asked(purchase, team, kind_ids, most) and lacks_cover(plans, day, purchase) {
-      any gap in result { falls_into(purchase, gap) }
+  claim if succeeds {
+    every purchase: Purchase {
+      if is_asked(purchase, team, kind_ids, most) and lacks_cover(plans, day, purchase) {
+        any gap in result { falls_into(purchase, gap) }
+      }
     }
   }
 
@@ -50,14 +62,19 @@ pub fn gaps_of(plans: Plans, day: Date, team: Team, kind_ids: [Int], most: Amoun
     return []
   }
 
-  kinds_by_gap(plans, day, team, kind_ids, most).map(((shortfall, author_ids), kinds) => Gap {
+  kinds_by_gap(plans, day, team, kind_ids, most, edit room)
+    .map(((shortfall, author_ids), kinds) => gap_of(team, shortfall, author_ids, kinds))
+}
+
+fn gap_of(team: Team, shortfall: Shortfall, author_ids: [Int], kind_ids: [Int]) -> Gap {
+  Gap {
     approver_id: team.approver_id,
     author_ids,
-    kind_ids: kinds,
+    kind_ids,
     from_amount: shortfall.from_amount,
     reason: shortfall.end.reason,
     chain: shortfall.end.chain,
-  })
+  }
 }
 
 // Returns whether someone on its line has the limit for this purchase, but nobody can take it.
@@ -135,10 +152,19 @@ type Authors = Map<Shortfall, List<Int>>
 // The kinds for which those authors have that shortfall.
 type Groups = Map<(Shortfall, List<Int>), List<Int>>
 
-fn kinds_by_gap(plans: Plans, day: Date, team: Team, kind_ids: [Int], amount: Amount) -> Groups {
+fn kinds_by_gap(
+  plans: Plans,
+  day: Date,
+  team: Team,
+  kind_ids: [Int],
+  amount: Amount,
+  edit room: Room,
+) -> Groups {
   proved require is_stranger(plans, outsider_id)
-  claim are_groups_stuck(plans, day, team, amount, result)
-  claim every kind_id in kind_ids { is_kind_grouped(plans, day, team, amount, result, kind_id) }
+  claim if succeeds { are_groups_stuck(plans, day, team, amount, result) }
+  claim if succeeds {
+    every kind_id in kind_ids { is_kind_grouped(plans, day, team, amount, result, kind_id) }
+  }
 
   var groups = Groups()
   for at, kind_id in kind_ids {
@@ -146,7 +172,7 @@ fn kinds_by_gap(plans: Plans, day: Date, team: Team, kind_ids: [Int], amount: Am
       is_kind_grouped(plans, day, team, amount, groups, done)
     }
 
-    add_kind(edit groups, plans, day, team, kind_id, amount)
+    add_kind(edit groups, plans, day, team, kind_id, amount, edit room)
   }
 
   groups
@@ -159,10 +185,13 @@ fn add_kind(
   team: Team,
   kind_id: Int,
   amount: Amount,
+  edit room: Room,
 ) {
   proved require is_stranger(plans, outsider_id), are_groups_stuck(plans, day, team, amount, groups)
-  claim are_groups_stuck(plans, day, team, amount, groups)
-  claim keeps_all(old groups, groups) and is_kind_grouped(plans, day, team, amount, groups, kind_id)
+  claim if succeeds { are_groups_stuck(plans, day, team, amount, groups) }
+  claim if succeeds {
+    keeps_all(old groups, groups) and is_kind_grouped(plans, day, team, amount, groups, kind_id)
+  }
 
   outsiders = Purchase { author_id: outsider_id, approver_id: team.approver_id, kind_id, amount }
   authors = authors_by_shortfall(plans, day, outsiders, team.author_ids)
@@ -172,7 +201,13 @@ fn add_kind(
       _rest.has(done) or (groups.get((done, ids)) is some(kinds) and kinds.has(kind_id))
     }
 
-    groups.get_or_insert((shortfall, author_ids), []).push(kind_id)
+    edit kinds = groups.get_or_insert((shortfall, author_ids), [])
+    if kinds.is_empty() {
+      room.spend(json.encode(gap_of(team, shortfall, author_ids, [])).size)
+    }
+
+    room.spend(2)  // A kind takes at least a digit and a comma.
+    kinds.push(kind_id)
   }
 }
 

@@ -9,12 +9,17 @@ fn names(stand_in_id: Int, limit: Limit = 1000, kind_id: Int? = none) -> StandIn
   StandIn { stand_in_id, period: all_day, kind_id, limit }
 }
 
+fn all_gaps(plans: Plans, on: Date, team: Team, kind_ids: [Int], most: Amount) -> List<Gap> {
+  var room = Room { left: 1_000_000 }
+  gaps_of(plans, on, team, kind_ids, most, edit room) catch _ { panic("these offices are small") }
+}
+
 // Person 1 is away, and approves for 2, 3 and 4. The kinds are 1 and 2.
 fn gaps_with(stand_ins: List<StandIn>, most: Amount = 5000) -> List<Gap> {
   var plans = Plans {}
   plans.people[1] = Person { limit: 1000, absences: [all_day], stand_ins }
   for id in 2..=5 { plans.people[id] = Person { limit: 1000 } }
-  gaps_of(plans, day, Team { approver_id: 1, author_ids: [2, 3, 4] }, [1, 2], most)
+  all_gaps(plans, day, Team { approver_id: 1, author_ids: [2, 3, 4] }, [1, 2], most)
 }
 
 const no_cover = Gap {
@@ -41,12 +46,12 @@ test "an author who is on the team's line has a shorter one" {
   plans.people[1] = Person { limit: 100, absences: [all_day] }
   plans.people[2] = Person { limit: 1000 }
   team = Team { approver_id: 1, author_ids: [2, 3, 4] }
-  expect gaps_of(plans, day, team, [1, 2], 5000) == [Gap { ..no_cover, author_ids: [2] }]
+  expect all_gaps(plans, day, team, [1, 2], 5000) == [Gap { ..no_cover, author_ids: [2] }]
 
   // The author's own limit is no cover that they lack.
   plans.people[1].absences = []
   plans.people[2].absences = [all_day]
-  expect gaps_of(plans, day, team, [1, 2], 5000)
+  expect all_gaps(plans, day, team, [1, 2], 5000)
     == [Gap { ..no_cover, author_ids: [3, 4], from_amount: 100.01, chain: [2] }]
 }
 
@@ -70,7 +75,7 @@ test "a request is in a gap exactly if routing leaves it stuck" (seed: u64) {
     }
   }
 
-  gaps = gaps_of(plans, day, Team { approver_id: 1, author_ids: [2, 3, 4, 5, 6] }, [1, 2], 1000)
+  gaps = all_gaps(plans, day, Team { approver_id: 1, author_ids: [2, 3, 4, 5, 6] }, [1, 2], 1000)
   for author_id in 2..=6 {
     for kind_id in 1..=2 {
       matching = gaps.filter(gap => gap.author_ids.has(author_id) and gap.kind_ids.has(kind_id))
@@ -104,7 +109,7 @@ test "with lines, a request is in a gap exactly if it's stuck within a limit on 
   }
 
   approver_id = if rng.below(4) == 0 { 7 } else { 1 }
-  gaps = gaps_of(plans, day, Team { approver_id, author_ids: [2, 3, 4, 5, 6] }, [1], 1000)
+  gaps = all_gaps(plans, day, Team { approver_id, author_ids: [2, 3, 4, 5, 6] }, [1], 1000)
   for author_id in 2..=6 {
     matching = gaps.filter(gap => gap.author_ids.has(author_id))
     expect matching.size <= 1

@@ -60,8 +60,6 @@ def load_shutdown(people, kinds=20, team=10):
     name_stand_ins(people, "kind.id")
 
 
-def empty_office():
-    sql(f"""truncate request, stand_in, absence, kind restart identity;
-            update employee set approver_id = null;
-            delete from employee where id >= {FIRST};
-            alter sequence employee_id_seq restart with {FIRST}""")
+def empty_database():
+    """No server may be running. The next to start makes its tables again."""
+    sql("set client_min_messages = warning; drop schema public cascade; create schema public")

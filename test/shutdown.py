@@ -5,7 +5,7 @@ Nearly every author then has a long chain of their own for each kind, so a reply
 """
 import math
 
-from offices import FIRST, empty_office, load_shutdown
+from offices import FIRST, empty_database, load_shutdown
 from servers import ADMIN, call, day, running, timed
 
 
@@ -47,6 +47,7 @@ def check_large_office():
 with running():
     load_shutdown(500)
     check_two_weeks()
-    empty_office()
+empty_database()
+with running():
     load_shutdown(2000)
     check_large_office()

@@ -1,0 +1,68 @@
+import random
+import ./routing { Period, Person, StandIn }
+
+fn march(day: Int) -> Date { Date.of(2027, 3, day) else panic("that's a day in March") }
+
+fn some_days(edit rng: random.Rng) -> Period {
+  Period { first_day: march(1 + rng.below(2)), last_day: march(2 + rng.below(2)) }
+}
+
+// Each approver comes before their people, so no line loops.
+fn random_office(edit rng: random.Rng) -> Office {
+  var office = Office { plans: Plans {}, members: [], kind_ids: [1, 2, 3], open: [] }
+  for id in 1..=12 {
+    approver_id: Int? = if id == 1 { none } else { 1 + rng.below(id - 1) }
+    office.members.push(Member { id, approver_id })
+    if approver_id is some(above) and rng.below(2) == 0 { office.plans.escalations[id] = above }
+
+    stand_ins = List.filled_by(rng.below(4), _ => StandIn {
+      stand_in_id: 1 + rng.below(12),
+      period: some_days(edit rng),
+      kind_id: if rng.below(2) == 0 { 1 + rng.below(3) } else { none },
+      limit: money.Money.units(1 + rng.below(5)),
+    })
+
+    absences = List.filled_by(rng.below(3), _ => some_days(edit rng))
+    office.plans.people[id] = Person { limit: 1, absences, stand_ins }
+    purchase = Purchase { author_id: id, approver_id, kind_id: 1, amount: 0.03 }
+    office.open.push(Open { id, purchase })
+  }
+
+  office
+}
+
+// It's the managers' calendar if there's no `own_id`.
+fn reply(office: Office, own_id: Int?, bytes: Int) -> Text {
+  json_within(bytes, room => match own_id {
+    some(id) => own_calendar_of(office, id, march(1), march(4), 1, edit room)
+    none => calendar_of(office, march(1), march(4), 1, edit room)
+  })
+}
+
+test "a calendar is refused if it's a byte over the limit, and is otherwise whole" (seed: u64) {
+  var rng = random.new(seed)
+  office = random_office(edit rng)
+  for own_id in [none, some(1), some(2)] {
+    whole = reply(office, own_id, max_bytes)
+    expect reply(office, own_id, whole.size) == whole
+    for bytes in [whole.size - 1, rng.below(whole.size)] {
+      expect reply(office, own_id, bytes) fails error.Error { status: 400, .. }
+    }
+  }
+}
+
+test "the search stops as soon as its gaps or its requests don't fit" {
+  var plans = Plans {}, room = Room { left: 2 }
+  plans.people[1] = Person {
+    limit: 1,
+    absences: [Period { first_day: march(1), last_day: march(1) }],
+  }
+
+  purchase = Purchase { author_id: 2, approver_id: 1, kind_id: 1, amount: 1 }
+  office = each(
+    Office { plans, members: [Member { id: 2, approver_id: 1 }], kind_ids: [1], open: [] },
+    Office { plans, members: [], kind_ids: [1], open: [Open { id: 1, purchase }] },
+  )
+
+  expect calendar_of(office, march(1), march(1), 1, edit room) fails error.Error { status: 400, .. }
+}
