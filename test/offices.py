@@ -22,7 +22,10 @@ def send_everyone_away(first, last):
 
 def name_stand_ins(people, further_on, each=1):
     """For each absence and kind, names `each` people. `further_on` is SQL, and may use n and kind.id."""
+    # Checking a foreign key row by row would take most of the time, and these rows need no checking.
     sql(f"""
+        alter table stand_in drop constraint if exists stand_in_employee_id_fkey,
+          drop constraint if exists stand_in_stand_in_id_fkey, drop constraint if exists stand_in_kind_id_fkey;
         insert into stand_in (employee_id, stand_in_id, first_day, last_day, kind_id, spending_limit)
           select employee_id, {FIRST} + (employee_id - {FIRST} + {further_on}) % {people},
             first_day, last_day, kind.id, 5000
@@ -58,6 +61,19 @@ def load_shutdown(people, kinds=20, team=10):
     add_people(people, kinds, team=team)
     send_everyone_away(1, 14)
     name_stand_ins(people, "kind.id")
+
+
+def load_year_of_holidays(people):
+    """All escalate. Each has ten five-day holidays, 36 days apart, and for each names two people a kind.
+    Those are away at the same time, so the days on which a whole line is away have gaps."""
+    add_people(people, escalates=True)
+    sql(f"""
+        insert into absence (employee_id, first_day, last_day)
+          select id, first_day, first_day + 4 from employee, generate_series(0, 9) n,
+            lateral (select date '{day(1)}' + 36 * n + (id % 25)::int as first_day) holiday
+          where id >= {FIRST} order by id, n
+        """)
+    name_stand_ins(people, "25 * (kind.id + n)", each=2)
 
 
 def empty_database():
