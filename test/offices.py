@@ -76,6 +76,14 @@ def load_year_of_holidays(people):
     name_stand_ins(people, "25 * (kind.id + n)", each=2)
 
 
+def load_crowded_day(people):
+    """All are away today, and name the 20 people after them for each kind. 100 requests are open."""
+    add_people(people)
+    send_everyone_away(0, 0)
+    name_stand_ins(people, "n", each=20)
+    add_requests(100, FIRST + 1, 100)
+
+
 def empty_database():
     """No server may be running. The next to start makes its tables again."""
     sql("set client_min_messages = warning; drop schema public cascade; create schema public")
