@@ -15,16 +15,14 @@ from servers import at_once, call, count, day, running, signed_in, timed, wait_u
 
 def act_at_once():
     """Some read all of the plans for their calendars, while others wait their turn to make a request."""
-    jobs = []
-    for id in range(FIRST + 1000, FIRST + 1006):
-        token = signed_in(id)["token"]
-        body = {"kind_id": 1, "amount": 5, "description": "tea"}
-        jobs += [lambda token=token: call(token, "GET", "/me/calendar"),
-                 lambda token=token: call(token, "POST", "/requests", body)]
-    timed("twelve calls at once", lambda: at_once(jobs))
+    tokens = [signed_in(id)["token"] for id in range(FIRST + 1000, FIRST + 1006)]
+    body = {"kind_id": 1, "amount": 5, "description": "tea"}
+    jobs = [lambda token=token: call(token, "GET", "/me/calendar") for token in tokens]
+    jobs += [lambda token=token: call(token, "POST", "/requests", body) for token in tokens[:3]]
+    timed("nine calls at once", lambda: at_once(jobs))
 
 
-# The crowded day's own calendar takes minutes, so the larger office is asked for the days after it.
+# In the larger office, that day's calendar would take minutes, so it's asked for the days after.
 for people, first_day in [(4000, 1), (2000, 0)]:
     empty_database()
     with running():

@@ -43,17 +43,18 @@ claim before access.editable_employees inside dispatch.change_plans,
 }
 
 fn add_routes(edit router: http.Router<access.Credential>) {
-  // A change of plans reroutes every open request. With 10,000 requests and 2,000 people who are
-  // all away, that takes several seconds.
-  router.with(http.Options { cpu: 10s }, group => {
+  // These routes read the plans and search them, for one request or for every open one. With 2,000
+  // people who are all away, that takes several seconds, and a full quota of stand-ins takes 25 kB
+  // a person.
+  router.with(http.Options { cpu: 10s, memory: 1 << 30 }, group => {
     employees.add_routes(edit group)
     absences.add_routes(edit group)
     stand_ins.add_routes(edit group)
+    requests.add_routes(edit group)
+    decisions.add_routes(edit group)
   })
 
   kinds.add_routes(edit router)
-  requests.add_routes(edit router)
-  decisions.add_routes(edit router)
   calendar.add_routes(edit router)
   router.background(dispatch.start_each_day)
   router.health("/healthz", () => true)

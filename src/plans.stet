@@ -20,6 +20,10 @@ data Named is Row {
   spending_limit: Limit,
 }
 
+// How many people's stand-ins are read at a time. A whole office's can be millions of rows, and
+// reading those at once would hold up other calls, and take several times the plans' own memory.
+const batch_size = 250
+
 // Returns all that's needed to route a request on any day from `first` to `last`.
 pub fn load(edit tx: Tx, first: Date, last: Date) -> Plans {
   employees =
@@ -34,26 +38,29 @@ pub fn load(edit tx: Tx, first: Date, last: Date) -> Plans {
     }
   }
 
-  // The order is the order of preference: an entry for one kind comes before one for every kind,
-  // then the lower limit, and then the newer entry.
-  stand_ins = tx.all<Named>("""
-    select * from {access.all_stand_ins()}
-    where first_day <= {last} and last_day >= {first}
-      and employee_id in (select absence.employee_id from {absences})
-    order by kind_id is null, spending_limit, id desc
-    """)
-
-  for named in stand_ins {
-    edit person = people.get(named.employee_id) else continue  // They've left.
-    person.stand_ins.push(StandIn {
-      stand_in_id: named.stand_in_id,
-      period: Period { first_day: named.first_day, last_day: named.last_day },
-      kind_id: named.kind_id,
-      limit: named.spending_limit,
-    })
+  away_ids = people.filter_map((id, person) => if person.absences.is_empty() { none } else { id })
+  for ids in away_ids.chunks(batch_size) {
+    for named in load_stand_ins(edit tx, ids, first, last) {
+      people[named.employee_id].stand_ins.push(StandIn {
+        stand_in_id: named.stand_in_id,
+        period: Period { first_day: named.first_day, last_day: named.last_day },
+        kind_id: named.kind_id,
+        limit: named.spending_limit,
+      })
+    }
   }
 
   Plans { people, escalations: load_escalations(edit tx) }
+}
+
+// The order is the order of preference: an entry for one kind comes before one for every kind, then
+// the lower limit, and then the newer entry.
+fn load_stand_ins(edit tx: Tx, employee_ids: [Int], first: Date, last: Date) -> List<Named> {
+  tx.all<Named>("""
+    select * from {access.all_stand_ins()}
+    where first_day <= {last} and last_day >= {first} and employee_id = any({employee_ids})
+    order by kind_id is null, spending_limit, id desc
+    """)
 }
 
 // A line goes on past someone who has left, so they're included.

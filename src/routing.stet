@@ -135,7 +135,7 @@ fn Period.includes(self, day: Date) -> Bool { @first_day <= day <= @last_day }
 pub fn Person.is_away(self, day: Date) -> Bool { @absences.any(absence => absence.includes(day)) }
 
 fn StandIn.applies(self, day: Date, kind_id: Int) -> Bool {
-  @period.includes(day) and (@kind_id is none or @kind_id == some(kind_id))
+  (@kind_id is none or @kind_id == some(kind_id)) and @period.includes(day)
 }
 
 // One person's entries for just this kind, on that day. Gathering them for everyone whom a search
@@ -247,6 +247,8 @@ fn shortest_chain(
         }
       }
 
+      // Most of a long list is for other kinds or days, which is quicker to see than who it names.
+      if not stand_in.applies(day, purchase.kind_id) { continue }
       next_id = stand_in.stand_in_id
       if next_id == purchase.author_id or seen.has(next_id) { continue }
       allowed = step_limit(plans, day, purchase.kind_id, stand_in) else continue
