@@ -437,6 +437,71 @@ test "a retry doesn't make a second request, even if a reply is lost" {
   })
 }
 
+// ## Blank text
+
+// Sends it as a new employee's name, a patched name, a kind's name and a description.
+fn send_text(team: Team, text: Str) -> List<(Text, Reply)> {
+  employee = json.object().put("name", text).put("role", "employee").put("spending_limit", 1)
+  name = json.object().put("name", text).finish()
+  request = json.object().put("kind_id", team.travel).put("amount", 5).put("description", text)
+  [
+    ("name", admin().post("/employees", employee.finish())),
+    ("name", change(team.bo, name)),
+    ("name", admin().post("/kinds", name)),
+    ("description", team.eve.client.post("/requests", request.finish())),
+  ]
+}
+
+fn stored_texts() -> List<List<Text?>> {
+  test_db.rows("""
+    select name from employee union all select name from kind
+    union all select description from request order by 1
+    """)
+}
+
+fn expect_text_refused(team: Team, text: Str) {
+  before = stored_texts()
+  for (field, reply) in send_text(team, text) {
+    expect reply.status() == 400 and reply.text_at("field") == field
+  }
+
+  expect stored_texts() == before
+}
+
+fn expect_text_kept(team: Team, text: Str) {
+  for (field, reply) in send_text(team, text) {
+    expect reply.status() < 300 and reply.text_at(field) == text
+  }
+}
+
+test "a name or a description can't be blank, and keeps the spaces around it" {
+  with_team(team => {
+    for blank in ["", " ", "\t\n", "\u{A0}"] { expect_text_refused(team, blank) }
+    expect_text_kept(team, " a ")
+  })
+}
+
+test "blank text that an older build saved keeps working, and a note may be blank" {
+  rows: Sql = """
+    insert into employee (name, role, spending_limit, approver_id, token_hash) values
+      (' ', 'employee', 5000, null, sha256('ann')), ('eve', 'employee', 0, 2, null);
+    insert into kind (name) values (' ');
+    insert into request
+      (author_id, kind_id, amount, description, status, holder_id, chain, chain_limit, routed_on)
+      values (3, 1, 50, ' ', 'waiting', 2, array[2], 5000, '2027-03-01')
+    """
+  test_db.run(main, database.Migrations.steps, inserts: [rows], () => {
+    expect admin().get("/employees").text_at("items.1.name") == " "
+    expect admin().get("/kinds").text_at("items.0.name") == " "
+    expect admin().get("/requests").text_at("items.0.description") == " "
+    expect admin().patch("/employees/2", `{"spending_limit":60}`).text_at("name") == " "
+    expect admin().patch("/employees/2", `{"name":" "}`).text_at("field") == "name"
+
+    approved = signed_in("ann").post("/requests/1/decision", `{"decision":"approve","note":" "}`)
+    expect approved.text_at("place.status") == "approved" and approved.text_at("note") == " "
+  })
+}
+
 // ## Rerouting
 
 test "a waiting request moves with each change of plans" {
