@@ -481,6 +481,23 @@ test "a name or a description can't be blank, and keeps the spaces around it" {
   })
 }
 
+// Unicode's White_Space, and characters that aren't, though some libraries take them for it.
+const white_space: Str = "\t\n\u{B}\u{C}\r \u{85}\u{A0}\u{1680}\u{2000}\u{2001}\u{2002}\u{2003}\u{2004}\u{2005}\u{2006}\u{2007}\u{2008}\u{2009}\u{200A}\u{2028}\u{2029}\u{202F}\u{205F}\u{3000}"
+
+const near_misses: Str =
+  "a\u{1C}\u{1F}\u{AD}\u{180E}\u{200B}\u{200C}\u{200D}\u{2060}\u{2800}\u{FEFF}"
+
+test "text is refused as blank exactly if each of its characters is white space" {
+  with_team(team => {
+    expect_text_refused(team, white_space)
+    for space in white_space.chars { expect_text_refused(team, "{space}") }
+    for other in near_misses.chars {
+      expect_text_kept(team, "{other}")
+      expect_text_kept(team, "{white_space}{other}{white_space}")
+    }
+  })
+}
+
 test "blank text that an older build saved keeps working, and a note may be blank" {
   rows: Sql = """
     insert into employee (name, role, spending_limit, approver_id, token_hash) values
