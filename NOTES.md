@@ -50,6 +50,7 @@ None.
 - A calendar whose single day is over the size limit is refused like any other. Where my line loops back to me, the gaps for my own requests count toward my calendar's size, though they aren't sent.
 - Each change of plans searches again for every open request, while other writes wait. One that passes 30 seconds gets 503, even if it's a dismissal.
 - Employees are trusted not to flood the server. Nothing limits their rate of calls or their closed requests.
+- A blank name or description that an older build saved keeps working. A patch that gives a blank name gets 400, even if it's the stored one. A decision's note may be blank, and zero-width characters aren't white space.
 - Kinds' names are compared exactly, so "travel" and "Travel" are two kinds.
 - `GET /healthz` says that the server is up, and doesn't ask the database.
 - Everyone can see each employee's name, role, limit and approver, and whether they escalate.

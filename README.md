@@ -66,6 +66,8 @@ Each takes a bearer token. A `?` marks a field that may be left out.
 | `GET /calendar` | Managers | `from?` (today), `days?` (90, at most 366), `amount?` (ignores larger requests) |
 | `GET /me/calendar` | Everyone | The same. It shows your own part of that calendar |
 
+A `name` or a `description` that's all white space, as Unicode defines it, gets 400 naming that field. Any other text is kept exactly as given.
+
 Lists come as `items` and `next`, which you pass back as `after`. A write that's repeated with the same `idempotency-key` header is done once, except for a new token. `GET /healthz` needs no token.
 
 A stand-in's limit for one kind binds. If Ann names Bo for travel up to 100 and for everything up to 1,000, she passes him no travel over 100 on the days of the travel entry.

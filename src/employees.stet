@@ -12,6 +12,7 @@ import server/verbs { Verbs }
 import ./access { Admin, Employees, Manager, Role, Viewer }
 import ./dispatch
 import ./money { Limit }
+import ./texts
 
 pub fn add_routes(edit router: http.Router<access.Credential>) {
   router.query("GET /me", show_caller)
@@ -58,6 +59,7 @@ fn list_employees(_: Viewer, edit tx: Tx, paging: owned.Wanted<500>) -> Page<Emp
 }
 
 fn add_employee(manager: Manager, edit tx: Tx, new: Details) -> Created<Employee> {
+  texts.check_not_blank("name", new.name)
   if new.approver_id is some(approver_id) { check_current(edit tx, "approver_id", approver_id) }
   Created(row.required(tx.execute_one<Employee>("""
     insert into {access.editable_employees(manager)}
@@ -68,9 +70,18 @@ fn add_employee(manager: Manager, edit tx: Tx, new: Details) -> Created<Employee
     """)))
 }
 
-fn change_employee(manager: Manager, edit tx: Tx, id: Int, patch: http.Patch<Details>) -> Employee {
+fn change_employee(
+  manager: Manager,
+  edit tx: Tx,
+  id: Int,
+  body: http.Later<json.Doc>,
+  patch: http.Patch<Details>,
+) -> Employee {
   before = error.found(tx.find<Editable>(access.employees(), id))
   details = patch.applied_to(before.details)
+
+  // A stored name may be blank, so it's only checked if the patch gives one.
+  if body.read().at("name").as_text() is some(name) { texts.check_not_blank("name", name) }
   if id == access.admin_id and (details.role is not :manager or details.has_left) {
     fail error.conflict("The admin is always a manager.", code: "admin_stays")
   }

@@ -9,6 +9,7 @@ import server/owned
 import server/row_ids { Id }
 import server/verbs { Verbs }
 import ./access { Kinds, Manager, Viewer }
+import ./texts
 
 pub fn add_routes(edit router: http.Router<access.Credential>) {
   router.query("GET /kinds", list_kinds)
@@ -25,6 +26,7 @@ fn list_kinds(_: Viewer, edit tx: Tx, paging: owned.Wanted<500>) -> Page<Kind> {
 }
 
 fn add_kind(manager: Manager, edit tx: Tx, new: NewKind) -> Created<Kind> {
+  texts.check_not_blank("name", new.name)
   added = tx.execute_one<Kind>("""
     insert into {access.editable_kinds(manager)} (name) values ({new.name})
     on conflict (name) do nothing returning *

@@ -16,6 +16,7 @@ import ./money { Amount }
 import ./places { Place, Status }
 import ./plans
 import ./routing { Purchase }
+import ./texts
 
 pub fn add_routes(edit router: http.Router<access.Credential>) {
   router.change("POST /requests", submit)
@@ -60,6 +61,7 @@ fn submit(writer: Writer, edit tx: Tx, new: NewRequest) -> Created<Request> {
       and dispatch.is_right_today(asked, found)
   }
 
+  texts.check_not_blank("description", new.description)
   (author_id, own) = (writer.viewer.id, access.own_requests(writer))
   kinds.check_exists(edit tx, new.kind_id)
   count =

@@ -1,0 +1,9 @@
+// Names and descriptions, as callers send them.
+import error
+import unicode
+
+// Fails with 400 if this field of the body is all white space. That's no rule of the fields' types,
+// since older builds saved such text. `is_blank` would also refuse zero-width characters.
+pub fn check_not_blank(field: Str, text: Str) {
+  _ = error.check_field(field, unicode.trim(text).bytes.first(), "can't be blank")
+}
