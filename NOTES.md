@@ -19,6 +19,7 @@ None.
 13. A request never climbs past someone who doesn't escalate, and never to or past its own author.
 14. My calendar shows each gap that the managers' calendar shows for my people, and no gap for anyone else.
 15. A calendar that's answered is whole. It never leaves out a day or a gap in order to fit.
+16. In a large office that's within the quotas, such as those in README.md, a call gets its answer or a refusal that README.md describes, and never 500 or 507.
 
 ## Other rules
 - One server is one office, with one currency. Amounts are whole cents, up to 999,999,999,999.99, and a limit applies to each request by itself.

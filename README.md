@@ -102,17 +102,17 @@ Either calendar gets 400 `too_large` if its reply would be over **250 MB** (250,
 - Only the holder approves. Only the holder rejects, or a manager if it's an exception. Only the author withdraws. The rule for decisions always allows those, and allows nothing on a closed request.
 - What's saved is that request, closed in the caller's name, with the chain, limit, amount and `passed_over` that it had.
 
-**Both calendars,** for the days and up to the `amount` that you ask for. A request *lacks cover* if someone on its line works here and has the limit for it, but no chain from that line can take it. One that's over every limit on its line is stuck too, but has no gap of its own and isn't listed.
+**Both calendars,** whenever they're answered, for the days and up to the `amount` that you ask for. A request *lacks cover* if someone on its line works here and has the limit for it, but no chain from that line can take it. One that's over every limit on its line is stuck too, but has no gap of its own and isn't listed.
 - The managers' calendar misses nothing. Every request that could be made and would lack cover falls in one of that day's gaps, and every open one that would is listed.
 - Your own misses none of your people's gaps. Of the open requests that you may see, it lists each that has you on its line and would lack cover.
 - Your own names only your people, as a gap's authors or in `without_approver`, and lists only requests whose line you're on.
 - Neither raises a false alarm. A gap's authors and kinds do lack cover at its `from_amount`, and so does each listed request. Each day that's shown has a gap or a request.
 
-The rest is only tested: a gap's reason and chain, who belongs in `without_approver`, that your gaps match the managers' field for field and in order, and that your calendar keeps from you the requests that you may not see.
+The rest is only tested: that only a calendar over the size limit is refused, a gap's reason and chain, who belongs in `without_approver`, that your gaps match the managers' field for field and in order, and that your calendar keeps from you the requests that you may not see.
 
 **Tokens:** a token that the server handed out, even employee 1's, never passes the check for `ADMIN_TOKEN`. That the token route makes that check, and that `ADMIN_TOKEN` itself is recognized rightly, are only tested.
 
-**Where the proofs stop.** They don't cover which rows a statement reads or writes, who signed in, or what the reply's JSON says. So it's only tested that the rules are given the right plans, days, approver and caller, and a stored request's own author, kind and amount. Nor do they promise an answer. A call can run out of time or memory, and in a large office some do, as REVIEWS.md shows.
+**Where the proofs stop.** They don't cover which rows a statement reads or writes, who signed in, or what the reply's JSON says. So it's only tested that the rules are given the right plans, days, approver and caller, and a stored request's own author, kind and amount. Nor do they promise an answer. That calls fit in their time and memory is only tested, in the offices under Size.
 
 ### Checked by the database, at each commit
 - An open request is in exactly one place, and its amount is within its stored limit.
@@ -129,13 +129,26 @@ The database doesn't check that an exception has no chain, that a request climbe
 - **Who may see and do what.** Each route is tried as each kind of caller, and a colleague's replies are compared in two offices that differ in one request. Each write but the admin's own is also made to wait behind its caller's dismissal or new token, and a manager's behind their demotion. Ids count up, so a colleague can tell how many requests there have been.
 - **Tokens.** Only `ADMIN_TOKEN` is given one, and one that was replaced or whose owner left stays ended, even if it was made while they were being dismissed.
 - **Upgrading:** open requests follow a limit for one kind as the server starts, closed ones stay as they are, and those who had left lose their tokens. Nobody escalates until a manager says so.
+- **Blank text.** Each of Unicode's white spaces is refused in each name and description, and blank ones that are already stored keep working.
 - **Races.** Approvals and new requests race changes of plans and limits in about 900 simulated runs. An approval up the line also races the changes that bring it back down. On two real copies, an approval races eleven kinds of change, in both orders and freely.
-- **Size.** test/everyone_away.py has 2,000 people go away with 10,000 requests open, and tries midnight, a restart, both calendars, a new request, each decision and changes of plans. test/many_limits.py times the calendar where 400 chains each have another limit, and where 200 entries override 200 others. test/long_lines.py has 10,000 requests climb a line of 20. The scripts in slow/ go further, and the gate doesn't run them. The scripts need `psql`.
+- **Size.** test/everyone_away.py has 2,000 people go away with 10,000 requests open, and tries midnight, a restart, both calendars, a new request, each decision and changes of plans. test/many_limits.py times the calendar where 400 chains each have another limit, and where 200 entries override 200 others. test/long_lines.py has 10,000 requests climb a line of 20. test/long_loop.py has 20,000 requests on a loop of 2,000 people. test/shutdown.py asks for calendars of up to 90 MB, and one that's refused. test/year_of_holidays.py and test/crowded_day.py give 2,000 people 400 entries each. The scripts in slow/ go further, and try every route in such offices, but the gate doesn't run them. The scripts need `psql`.
 
 ## Limits
-**Rerouting is slow in a very large office.** Each change of plans searches again for every open request, while other writes wait. One that passes 30 s gets 503, even if it's a dismissal. To shut someone out when their dismissal gets 503, replace their token, which reroutes nothing. After midnight, lists show yesterday's holders for that long too, on top of some ten seconds before it begins.
+**A call that runs out of time is refused.** A calendar has 10 minutes, and any other call has 30 s, which includes its wait behind other writes or midnight's rerouting. A write then gets 503, and a read gets 504. A server that's too busy also answers 503.
+
+**Rerouting is slow in a very large office.** Each change of plans searches again for every open request, while other writes wait. One that passes 30 s gets 503 and changes nothing, even if it's a dismissal. To shut someone out when their dismissal gets 503, replace their token, which reroutes nothing. After midnight, lists show yesterday's holders for that long too, on top of some ten seconds before it begins.
 
 At 2,000 employees and 10,000 open requests, a change of plans took about 50 ms, and a year's calendar about 10 s. With everyone away and no limit low enough to cut a search short, a change of plans took up to 4 s, or 9 s if it moved every request, and other writes wait for it. The calendar took up to 5 s for each such day. That's with three stand-ins each. With 500 people all away, 100 entries each and 10,000 requests open, a change of plans took 5 s, or 14 s if half of the entries overrode the other half.
+
+**Long loops and full quotas are slow too.** These offices have 2,000 people, who are all away.
+
+| Office | Times |
+|-|-|
+| One loop through everyone, with 20,000 requests on it | A change of plans takes 10 s if it moves few requests. One that moves them all, such as a return or a dismissal of someone on the loop, gets 503. Midnight's rerouting takes about 4 minutes as the loop begins |
+| Long loops for each of 20 kinds | Each day of the calendar takes 5 s and 90 MB, so two days fit in a reply. With 500 people, 14 days take 5 s and 75 MB |
+| 400 entries each in force, and 100 requests | A new request or a decision takes 2 s, a change of plans 3 s, and that day's calendar 30 s |
+
+**Give a large office's server a few GB of memory.** A calendar takes about four times its reply's size while it's made, and several may be made at once. A call is stopped at 4 GiB for a calendar, or 1 GiB for a write that routes requests, and then gets 507 or 500. None of the offices here comes near that.
 
 **Long lines cost time in proportion to their length.** Each search walks the request's line, and each request stores everyone whom it passed over. The searches up one line share their work, so in that office with everyone away and escalating, four or five to a line, the times were at most a quarter longer. These are for 2,000 employees, 20 kinds and 10,000 open requests that all climb to the top of one line, from halfway up on average. `LINE=200 test/long_lines.py` gives a row.
 
