@@ -79,6 +79,7 @@ def select_ids(query):
 
 
 def at_once(jobs):
+    vars(local).clear()  # This thread's connections may be idle for so long that the server closes them.
     with ThreadPoolExecutor(12) as pool:
         return list(pool.map(lambda job: job(), jobs))
 
