@@ -47,10 +47,7 @@ fn hire(
     .put("spending_limit", limit)
     .put("approver_id", approver_id)
   id = admin().post("/employees", body.finish()).int_at("id")
-  Colleague {
-    id,
-    client: with_token(name, admin().post("/employees/{id}/token", "").text_at("token")),
-  }
+  Colleague { id, client: with_token(name, ask_for_token(admin(), id).text_at("token")) }
 }
 
 fn change(colleague: Colleague, body: Str) -> Reply {
@@ -75,7 +72,7 @@ test "only managers add and change employees, and an employee can't hand out tok
         .status()
       == 403
     expect ann.client.patch("/employees/{ann.id}", `{"spending_limit":9999}`).status() == 403
-    expect ann.client.post("/employees/{meg.id}/token", "").status() == 403
+    expect ask_for_token(ann.client, meg.id).status() == 403
 
     expect meg.client.patch("/employees/{ann.id}", `{"spending_limit":12.5}`).status() == 200
     expect ann.client.get("/me").json_at("spending_limit") == "12.50"
@@ -115,7 +112,7 @@ test "only ADMIN_TOKEN itself is given tokens" {
 test "a token ends when it's replaced, or when its owner leaves" {
   with_server(() => {
     (ann, bo) = (hire("ann"), hire("bo"))
-    expect admin().post("/employees/{ann.id}/token", "").status() == 201
+    expect ask_for_token(admin(), ann.id).status() == 201
     expect change(bo, `{"has_left":true}`).status() == 200
     expect ann.client.get("/me").status() == 401 and bo.client.get("/me").status() == 401
     expect admin().patch("/employees/1", `{"has_left":true}`).status() == 409
@@ -205,8 +202,8 @@ fn add_kind(name: Str) -> Int {
 
 test "managers add each kind once, and everyone can list them" {
   with_server(() => {
-    (ann, travel) = (hire("ann"), add_kind("travel"))
-    expect ann.client.get("/kinds").int_at("items.0.id") == travel
+    (ann, id) = (hire("ann"), add_kind("travel"))
+    expect ann.client.get("/kinds").int_at("items.0.id") == id
     expect ann.client.post("/kinds", `{"name":"toys"}`).status() == 403
     expect admin().post("/kinds", `{"name":"travel"}`).status() == 409
   })
@@ -328,17 +325,23 @@ test "a stand-in is another current employee, with a limit, a real kind and real
 
 // ## Requests
 
-// Ann approves Eve's requests. Everyone's own limit is 1,000, and nobody has any plans yet.
-data Team { ann: Colleague, bo: Colleague, cy: Colleague, eve: Colleague, travel: Int }
+// The ids of the kinds that an office adds first and second.
+const travel = 1
+const software = 2
 
-fn with_team(scene: fn(Team)) {
+// Ann approves Eve's requests, and nobody has any plans yet. Their ids are 2 to 5.
+data Team { ann: Colleague, bo: Colleague, cy: Colleague, eve: Colleague }
+
+// `limits` are Ann's, Bo's and Cy's own.
+fn with_team(limits: [Int; 3] = [1000, 1000, 1000], scene: fn(Team)) {
   with_server(() => {
-    (ann, bo, cy) = (hire("ann"), hire("bo"), hire("cy"))
-    scene(Team { ann, bo, cy, eve: hire("eve", approver_id: ann.id), travel: add_kind("travel") })
+    (ann, bo, cy) = (hire("ann", limits[0]), hire("bo", limits[1]), hire("cy", limits[2]))
+    _ = add_kind("travel")
+    scene(Team { ann, bo, cy, eve: hire("eve", approver_id: ann.id) })
   })
 }
 
-fn purchase(kind_id: Int, amount: Int) -> Text {
+fn purchase(kind_id: Int, amount: Money) -> Text {
   json.object()
     .put("kind_id", kind_id)
     .put("amount", amount)
@@ -347,7 +350,7 @@ fn purchase(kind_id: Int, amount: Int) -> Text {
 }
 
 // Returns the request's id.
-fn Colleague.asks(self, kind_id: Int, amount: Int = 100) -> Int {
+fn Colleague.asks(self, kind_id: Int, amount: Money = 100) -> Int {
   @client.post("/requests", purchase(kind_id, amount)).int_at("id")
 }
 
@@ -355,16 +358,28 @@ fn Colleague.asks(self, kind_id: Int, amount: Int = 100) -> Int {
 fn place_of(request_id: Int) -> Text {
   request = admin().get("/requests/{request_id}")
   match request.text_at("place.status") {
-    "waiting" =>
-      admin().get("/employees").text_at("items.{request.int_at("place.holder_id") - 1}.name")
+    "waiting" => name_of(request.int_at("place.holder_id"))
     "exception" => request.text_at("place.reason")
     else => request.text_at("place.status")
   }
 }
 
+// That place, and then the request's chain, its limit and whom it passed over, as in
+// "cy [dee cy] 3000.00 past [ann]".
+fn route_of(request_id: Int) -> Text {
+  request = admin().get("/requests/{request_id}")
+  names = ["chain", "passed_over"].map(field => {
+    json.decode<List<Int>>(request.json_at("place.{field}")).map(id => name_of(id)).join(" ")
+  })
+
+  "{place_of(request_id)} [{names[0]}] {request.json_at("place.chain_limit")} past [{names[1]}]"
+}
+
+fn name_of(id: Int) -> Text { admin().get("/employees").text_at("items.{id - 1}.name") }
+
 test "a request follows the chain to someone present, with the tightest limit" {
   with_team(team => {
-    Team { ann, bo, cy, eve, travel } = team
+    Team { ann, bo, cy, eve } = team
     _ = (ann.goes_away(), bo.goes_away(), ann.names(bo, 300), bo.names(cy, 800))
 
     id = eve.asks(travel, 300)
@@ -383,8 +398,8 @@ test "a request follows the chain to someone present, with the tightest limit" {
 
 test "a stand-in for one kind is preferred, then the lower limit, then the newer" {
   with_team(team => {
-    Team { ann, bo, cy, eve, travel } = team
-    (di, software) = (hire("di"), add_kind("software"))
+    Team { ann, bo, cy, eve } = team
+    (di, _) = (hire("di"), add_kind("software"))
     _ = (ann.goes_away(), ann.names(bo, 900, travel), ann.names(cy, 50), ann.names(di, 500))
     expect place_of(eve.asks(travel, 10)) == "bo"
     expect place_of(eve.asks(software, 10)) == "cy"
@@ -396,7 +411,7 @@ test "a stand-in for one kind is preferred, then the lower limit, then the newer
 
 test "a request is an exception if its author is the stand-in, or has no approver" {
   with_team(team => {
-    Team { ann, bo, eve, travel, .. } = team
+    Team { ann, bo, eve, .. } = team
     _ = (ann.goes_away(), ann.names(eve))
     expect place_of(eve.asks(travel)) == "reaches_author"
     expect eve.client.get("/inbox").int_at("items.size") == 0
@@ -406,7 +421,7 @@ test "a request is an exception if its author is the stand-in, or has no approve
 
 test "a request is seen by its author, its chain and managers" {
   with_team(team => {
-    Team { ann, bo, cy, eve, travel } = team
+    Team { ann, bo, cy, eve } = team
     _ = (ann.goes_away(), ann.names(bo))
     id = eve.asks(travel)
     for client in [eve.client, ann.client, bo.client, admin()] {
@@ -424,15 +439,15 @@ test "a request is seen by its author, its chain and managers" {
 test "a request needs a real kind and an amount above zero" {
   with_team(team => {
     expect team.eve.client.post("/requests", purchase(99, 1)).status() == 400
-    expect team.eve.client.post("/requests", purchase(team.travel, 0)).status() == 400
+    expect team.eve.client.post("/requests", purchase(travel, 0)).status() == 400
   })
 }
 
 test "a retry doesn't make a second request, even if a reply is lost" {
   with_team(team => {
     eve = team.eve.client.with_header("idempotency-key", "k")
-    _ = simulate(only: [:lost_reply], () => eve.post("/requests", purchase(team.travel, 5)))
-    expect eve.post("/requests", purchase(team.travel, 5)).status() == 201
+    _ = simulate(only: [:lost_reply], () => eve.post("/requests", purchase(travel, 5)))
+    expect eve.post("/requests", purchase(travel, 5)).status() == 201
     expect team.ann.client.get("/inbox").int_at("items.size") == 1
   })
 }
@@ -443,7 +458,7 @@ test "a retry doesn't make a second request, even if a reply is lost" {
 fn send_text(team: Team, text: Str) -> List<(Text, Reply)> {
   employee = json.object().put("name", text).put("role", "employee").put("spending_limit", 1)
   name = json.object().put("name", text).finish()
-  request = json.object().put("kind_id", team.travel).put("amount", 5).put("description", text)
+  request = json.object().put("kind_id", travel).put("amount", 5).put("description", text)
   [
     ("name", admin().post("/employees", employee.finish())),
     ("name", change(team.bo, name)),
@@ -523,7 +538,7 @@ test "blank text that an older build saved keeps working, and a note may be blan
 
 test "a waiting request moves with each change of plans" {
   with_team(team => {
-    Team { ann, bo, cy, eve, travel } = team
+    Team { ann, bo, cy, eve } = team
     id = eve.asks(travel)
     expect place_of(id) == "ann"
     ann_is_away = ann.goes_away()
@@ -546,7 +561,7 @@ test "a waiting request moves with each change of plans" {
 
 test "a waiting request moves when a limit or an approver changes, or its holder leaves" {
   with_team(team => {
-    Team { ann, bo, eve, travel, .. } = team
+    Team { ann, bo, eve, .. } = team
     id = eve.asks(travel, 100)
     expect change(ann, `{"spending_limit":99.99}`).status() == 200 and place_of(id) == "over_limit"
     expect change(eve, `{"approver_id":3}`).status() == 200 and place_of(id) == "bo"
@@ -556,7 +571,7 @@ test "a waiting request moves when a limit or an approver changes, or its holder
 
 test "a waiting request moves at midnight, as an absence begins and ends" {
   with_team(team => {
-    Team { ann, bo, eve, travel, .. } = team
+    Team { ann, bo, eve, .. } = team
     _ = (ann.goes_away(2, 2), ann.names(bo))
     id = eve.asks(travel)
     move_clock(14h + 58m)
@@ -570,7 +585,7 @@ test "a waiting request moves at midnight, as an absence begins and ends" {
 
 test "a server that was off at midnight catches up before it answers" {
   with_team(team => {
-    Team { ann, bo, eve, travel, .. } = team
+    Team { ann, bo, eve, .. } = team
     _ = (ann.goes_away(3, 4), ann.names(bo))
     id = eve.asks(travel)
     kill()
@@ -590,7 +605,7 @@ fn fall_behind_midnight(lag: Duration) {
 
 test "a change of plans on a slow clock doesn't leave a request with someone who is away" {
   with_team(team => {
-    Team { ann, bo, cy, eve, travel } = team
+    Team { ann, bo, cy, eve } = team
     _ = (ann.goes_away(2, 2), ann.names(bo))
     id = eve.asks(travel)
     fall_behind_midnight(1m)
@@ -602,7 +617,7 @@ test "a change of plans on a slow clock doesn't leave a request with someone who
 
 test "a day begins by the office's clocks" {
   with_team(team => {
-    Team { ann, bo, eve, travel, .. } = team
+    Team { ann, bo, eve, .. } = team
     _ = (ann.goes_away(2, 2), ann.names(bo))
     id = eve.asks(travel)
     kill()
@@ -621,7 +636,7 @@ fn decide(client: TestClient, request_id: Int, decision: Str) -> Reply {
 
 test "only the holder decides, and the decision is final" {
   with_team(team => {
-    Team { ann, bo, cy, eve, travel } = team
+    Team { ann, bo, cy, eve } = team
     ann_is_away = ann.goes_away()
     _ = ann.names(bo, 300)
     (id, other_id) = (eve.asks(travel), eve.asks(travel))
@@ -648,7 +663,7 @@ test "only the holder decides, and the decision is final" {
 
 test "only the author withdraws, and a manager can reject an exception but not approve it" {
   with_team(team => {
-    Team { ann, eve, travel, .. } = team
+    Team { ann, eve, .. } = team
     (id, exception_id) = (eve.asks(travel), eve.asks(travel, 5000))
     expect decide(ann.client, id, "withdraw").status() == 403
     expect decide(admin(), id, "withdraw").status() == 403
@@ -663,7 +678,7 @@ test "only the author withdraws, and a manager can reject an exception but not a
 
 test "yesterday's stand-in can't approve, even before the midnight job has run" {
   with_team(team => {
-    Team { ann, bo, eve, travel, .. } = team
+    Team { ann, bo, eve, .. } = team
     _ = (ann.goes_away(1, 1), ann.names(bo))
     id = eve.asks(travel)
     move_clock(day)
@@ -755,7 +770,7 @@ test "a new request races with a change of plans or limits" {
   with_rows(covered_office, () => {
     statuses = race(2, i => {
       if i == 0 {
-        signed_in("eve").post("/requests", purchase(1, 100)).status()
+        signed_in("eve").post("/requests", purchase(travel, 100)).status()
       } else {
         upset.send().status()
       }
@@ -795,7 +810,7 @@ test "requests made while two people go away all end with the one who is left" {
     replies = race(5, i => match i {
       1 => signed_in("ann").post("/absences", period(1, 5).finish())
       3 => signed_in("bo").post("/absences", period(1, 5).finish())
-      else => signed_in("eve").post("/requests", purchase(1, 100))
+      else => signed_in("eve").post("/requests", purchase(travel, 100))
     })
 
     expect replies.all(reply => reply.status() == 201)
@@ -812,7 +827,7 @@ test "a stolen token can't renew itself while the admin replaces it" {
   with_rows(rows, () => {
     replies = race(2, i => {
       caller = if i == 0 { admin() } else { signed_in("meg") }
-      caller.post("/employees/2/token", "")
+      ask_for_token(caller, 2)
     })
 
     expect replies[1].status() is 401 | 403
@@ -853,7 +868,7 @@ fn expect_all_refused(rule: Str, statements: [sql.Statement]) {
 
 test "the database refuses a write that breaks a rule" {
   with_team(team => {
-    Team { ann, eve, travel, .. } = team
+    Team { ann, eve, .. } = team
     id = eve.asks(travel)
     expect_refused("in_one_place", "update request set holder_id = null")
     expect_refused("in_one_place", "update request set status = 'exception', reason = 'loops'")
@@ -886,7 +901,7 @@ test "the database keeps no token for someone who has left" {
 
 test "the database refuses a holder who is away, has left, lacks the limit or is off the chain" {
   with_team(team => {
-    Team { ann, bo, cy, eve, travel } = team
+    Team { ann, bo, cy, eve } = team
     _ = (eve.asks(travel), cy.goes_away())
     expect_refused("with_end_of_chain", "update request set holder_id = {bo.id}")
     expect_refused("with_end_of_chain", "update request set chain = array[]::bigint[]")
@@ -919,8 +934,8 @@ test "the database refuses a holder who is away, has left, lacks the limit or is
 
 test "the database refuses an approval unless each step of its chain is real" {
   with_team(team => {
-    Team { ann, bo, cy, eve, travel } = team
-    software = add_kind("software")
+    Team { ann, bo, cy, eve } = team
+    _ = add_kind("software")
     _ = (ann.goes_away(), bo.goes_away(), ann.names(bo), bo.names(cy), eve.asks(travel))
     approval: sql.Statement =
       "update request set status = 'approved', closed_by = holder_id, holder_id = null"
@@ -953,7 +968,7 @@ test "the database refuses an approval unless each step of its chain is real" {
 
 test "the database allows an approval from up the line, and from nowhere else" {
   with_team(team => {
-    Team { ann, bo, cy, eve, travel } = team
+    Team { ann, bo, cy, eve } = team
     _ = eve.asks(travel)
     _ = change(ann, `{"approver_id":3,"escalates":true}`)
     _ = change(bo, `{"approver_id":4,"escalates":true}`)
@@ -996,8 +1011,8 @@ test "the database allows an approval from up the line, and from nowhere else" {
 
 test "the database refuses an approval that's over a limit for its kind, at any step" {
   with_team(team => {
-    Team { ann, bo, cy, eve, travel } = team
-    software = add_kind("software")
+    Team { ann, bo, cy, eve } = team
+    _ = add_kind("software")
     _ = (ann.goes_away(), bo.goes_away(), ann.names(bo), bo.names(cy), eve.asks(travel))
 
     // None of these binds, since each is for another kind, day or pair of people.
@@ -1020,12 +1035,14 @@ test "the database refuses an approval that's over a limit for its kind, at any 
   })
 }
 
-type Closing {}
+// A fragment's type only tells `stet test` which statements to try it in, so it needs no fields.
+// These fragments are what else an update sets as it closes a request.
+type AlsoSet {}
 
 test "the database keeps a request's record from when it's made" {
   with_team(team => {
-    _ = team.eve.asks(team.travel)
-    changes: List<sql.Fragment<Closing>> = [
+    _ = team.eve.asks(travel)
+    changes: List<sql.Fragment<AlsoSet>> = [
       "amount = 1",
       "chain = array[]::bigint[]",
       "chain_limit = null",
@@ -1072,7 +1089,7 @@ fn assign(client: TestClient, request_id: Int, approver_id: Int) -> Reply {
 
 test "an exception stays with the approver whom a manager gives it, and follows their stand-ins" {
   with_team(team => {
-    Team { ann, bo, cy, eve, travel } = team
+    Team { ann, bo, cy, eve } = team
     ann_is_away = ann.goes_away()
     id = eve.asks(travel)
     expect assign(ann.client, id, bo.id).status() == 403
@@ -1088,7 +1105,7 @@ test "an exception stays with the approver whom a manager gives it, and follows 
 
 test "assigning gets round no rule" {
   with_team(team => {
-    Team { ann, bo, cy, eve, travel } = team
+    Team { ann, bo, cy, eve } = team
     (meg, junior) = (hire("meg", role: "manager"), hire("junior", limit: 99))
     _ = (ann.goes_away(), bo.goes_away(), bo.names(eve))
     id = eve.asks(travel, 100)
@@ -1116,7 +1133,7 @@ test "whatever placed a request by yesterday's plans, it then moves by today's" 
   // Ann's absence either begins or ends at midnight.
   (away_on, yesterdays, todays) = each((2, "ann", "bo"), (1, "bo", "ann"))
   with_team(team => {
-    Team { ann, bo, cy, eve, travel } = team
+    Team { ann, bo, cy, eve } = team
     _ = (ann.goes_away(away_on, away_on), ann.names(bo))
     var id = if placing is :assignment { cy.asks(travel) } else { eve.asks(travel) }
     fall_behind_midnight(lag)
@@ -1145,7 +1162,7 @@ fn bad_days(query: Str = "") -> List<Text> {
 
 test "the calendar shows the days when a chain loops or runs out, and the requests at stake" {
   with_team(team => {
-    Team { ann, bo, eve, travel, .. } = team
+    Team { ann, bo, eve, .. } = team
     id = eve.asks(travel)
     expect bad_days() == []
     _ = (ann.goes_away(10, 14), ann.names(bo, last: 13), bo.goes_away(11, 11), bo.names(ann))
@@ -1166,7 +1183,7 @@ test "the calendar shows the days when a chain loops or runs out, and the reques
 
 test "the calendar says from what amount, and can leave out larger requests" {
   with_team(team => {
-    Team { ann, bo, eve, travel, .. } = team
+    Team { ann, bo, eve, .. } = team
     _ = (ann.goes_away(2, 2), ann.names(bo, 300), eve.asks(travel, 300), eve.asks(travel, 1001))
     id = eve.asks(travel, 301)
     calendar = admin().get("/calendar")
@@ -1178,7 +1195,7 @@ test "the calendar says from what amount, and can leave out larger requests" {
 
 test "the calendar follows a request to the approver whom a manager gave it" {
   with_team(team => {
-    Team { bo, cy, travel, .. } = team
+    Team { bo, cy, .. } = team
     id = bo.asks(travel)
     _ = (assign(admin(), id, cy.id), cy.goes_away(7, 7))
     expect admin().get("/calendar").json_at("days")
@@ -1200,82 +1217,72 @@ test "the calendar is for managers, and for up to a year of days to come" {
 
 // ## A limit for one kind
 
-// Ann approves Eve's requests, and is away today and tomorrow. The ids of Ann, Bo and Cy are 2, 3
-// and 4. The scene is also given the id of a second kind, software.
-fn with_ann_away(scene: fn(Team, Int)) {
-  with_server(() => {
-    (ann, bo, cy) = (hire("ann", 5000), hire("bo", 2000), hire("cy", 3000))
-    _ = ann.goes_away(1, 2)
-    team = Team { ann, bo, cy, eve: hire("eve", approver_id: ann.id), travel: add_kind("travel") }
-    scene(team, add_kind("software"))
+// Ann is away today and tomorrow. Everyone's own limit is above those that these tests hand over.
+fn with_ann_away(scene: fn(Team)) {
+  with_team(limits: [5000, 2000, 3000], team => {
+    _ = (team.ann.goes_away(1, 2), add_kind("software"))
+    scene(team)
   })
 }
 
-// Its holder or reason, its chain and its limit.
-fn route_of(request_id: Int) -> Text {
-  request = admin().get("/requests/{request_id}")
-  "{place_of(request_id)} {request.json_at("place.chain")} {request.json_at("place.chain_limit")}"
-}
-
 test "a limit for one kind binds at once, and until it's deleted" {
-  with_ann_away((team, software) => {
-    Team { ann, bo, eve, travel, .. } = team
+  with_ann_away(team => {
+    Team { ann, bo, eve, .. } = team
     _ = ann.names(bo, 1000)
     id = eve.asks(travel, 500)
-    expect route_of(id) == "bo [2,3] 1000.00"
+    expect route_of(id) == "bo [ann bo] 1000.00 past []"
 
     for_travel = ann.names(bo, 100, travel)
-    expect route_of(id) == "over_limit [2] null"
+    expect route_of(id) == "over_limit [ann] null past []"
     expect decide(bo.client, id, "approve").status() == 404
-    expect route_of(eve.asks(travel, 100)) == "bo [2,3] 100.00"
-    a_cent_more = eve.client.post("/requests", `{"kind_id":1,"amount":100.01,"description":"taxi"}`)
-    expect route_of(a_cent_more.int_at("id")) == "over_limit [2] null"
-    expect route_of(eve.asks(software, 500)) == "bo [2,3] 1000.00"
+    expect route_of(eve.asks(travel, 100)) == "bo [ann bo] 100.00 past []"
+    expect route_of(eve.asks(travel, 100.01)) == "over_limit [ann] null past []"
+    expect route_of(eve.asks(software, 500)) == "bo [ann bo] 1000.00 past []"
 
     expect ann.client.delete("/stand-ins/{for_travel}").status() == 204
-    expect route_of(id) == "bo [2,3] 1000.00"
+    expect route_of(id) == "bo [ann bo] 1000.00 past []"
   })
 }
 
 test "a limit for one kind leaves the entries for other stand-ins" {
-  with_ann_away((team, software) => {
-    Team { ann, bo, cy, eve, travel } = team
+  with_ann_away(team => {
+    Team { ann, bo, cy, eve } = team
     _ = (ann.names(bo, 1000), ann.names(bo, 10, travel), ann.names(cy, 1500))
-    expect route_of(eve.asks(travel, 50)) == "cy [2,4] 1500.00"
-    expect route_of(eve.asks(software, 50)) == "bo [2,3] 1000.00"
+    expect route_of(eve.asks(travel, 50)) == "cy [ann cy] 1500.00 past []"
+    expect route_of(eve.asks(software, 50)) == "bo [ann bo] 1000.00 past []"
   })
 }
 
 test "any of several entries for one stand-in and kind may carry a request" {
-  with_ann_away((team, _) => {
-    Team { ann, bo, eve, travel, .. } = team
+  with_ann_away(team => {
+    Team { ann, bo, eve, .. } = team
     _ = (ann.names(bo, 200), ann.names(bo, 100, travel), ann.names(bo, 800, travel))
     id = eve.asks(travel, 500)
-    expect route_of(id) == "bo [2,3] 800.00"
+    expect route_of(id) == "bo [ann bo] 800.00 past []"
     expect decide(bo.client, id, "approve").status() == 200
   })
 }
 
 test "a limit for one kind binds at each step, but only the person who gave it" {
-  with_ann_away((team, _) => {
-    Team { ann, bo, cy, eve, travel } = team
+  with_ann_away(team => {
+    Team { ann, bo, cy, eve } = team
     _ = (bo.goes_away(1, 2), ann.names(bo, 1000), ann.names(cy, 100, travel), bo.names(cy, 900))
     (id, approved_id) = (eve.asks(travel, 500), eve.asks(travel, 500))
-    expect route_of(id) == "cy [2,3,4] 900.00"
+    expect route_of(id) == "cy [ann bo cy] 900.00 past []"
     expect decide(cy.client, approved_id, "approve").status() == 200
 
     _ = bo.names(cy, 300, travel)
-    expect route_of(id) == "over_limit [2,3] null"
-    expect route_of(approved_id) == "approved [2,3,4] 900.00"
+    expect route_of(id) == "over_limit [ann bo] null past []"
+    expect route_of(approved_id) == "approved [ann bo cy] 900.00 past []"
   })
 }
 
 test "the calendar shows a limit for one kind on just the days that it covers" {
-  with_ann_away((team, _) => {
-    Team { ann, bo, eve, travel, .. } = team
+  with_ann_away(team => {
+    Team { ann, bo, eve, .. } = team
     _ = (ann.names(bo, 1000, last: 2), ann.names(bo, 100, travel, first: 2, last: 2))
     id = eve.asks(travel, 500)
-    expect route_of(id) == "bo [2,3] 1000.00"
+    expect route_of(id) == "bo [ann bo] 1000.00 past []"
 
     gap = ShownGap {
       approver_id: ann.id,
@@ -1286,7 +1293,7 @@ test "the calendar shows a limit for one kind on just the days that it covers" {
       chain: [ann.id],
     }
 
-    expect json.decode<ShownCalendar>(admin().get("/calendar").body).days == [
+    expect shown_calendar().days == [
       ShownDay { day: march(1), gaps: [gap], request_ids: [] },
       ShownDay {
         day: march(2),
@@ -1304,8 +1311,8 @@ test "the calendar shows a limit for one kind on just the days that it covers" {
 }
 
 test "assigning doesn't get round a limit for one kind" {
-  with_ann_away((team, _) => {
-    Team { bo, cy, eve, travel, .. } = team
+  with_ann_away(team => {
+    Team { bo, cy, eve, .. } = team
     _ = (bo.goes_away(), bo.names(cy, 100, travel), bo.names(cy, 1000))
     expect assign(admin(), eve.asks(travel, 101), bo.id).text_at("code") == "still_stuck"
     expect assign(admin(), eve.asks(travel, 100), bo.id).json_at("place.chain_limit") == "100.00"
@@ -1323,7 +1330,8 @@ test "an upgrade moves the open requests that are over a limit for one kind, and
     update request set status = 'approved', closed_by = 3, holder_id = null where id = 2
     """
   test_db.run(main, database.Migrations.steps[..21], inserts: [covered_office, rows], () => {
-    expect route_of(1) == "over_limit [2] null" and route_of(2) == "approved [2,3] 300.00"
+    expect route_of(1) == "over_limit [ann] null past []"
+      and route_of(2) == "approved [ann bo] 300.00 past []"
   })
 }
 
@@ -1358,37 +1366,19 @@ fn Colleague.escalates_to(self, approver: Colleague) {
   expect change(self, body).status() == 200
 }
 
-// Returns the request's id.
-fn Colleague.asks_for(self, amount: Money) -> Int {
-  @client.post("/requests", "\{\"kind_id\":1,\"amount\":{amount},\"description\":\"a trip\"}")
-    .int_at("id")
-}
-
-// Its holder or reason, its chain, its limit and whom it passed over, all by name.
-fn climb_of(request_id: Int) -> Text {
-  (request, staff) = (admin().get("/requests/{request_id}"), admin().get("/employees"))
-  names = ["chain", "passed_over"].map(field => {
-    json.decode<List<Int>>(request.json_at("place.{field}"))
-      .map(id => staff.text_at("items.{id - 1}.name"))
-      .join(" ")
-  })
-
-  "{place_of(request_id)} [{names[0]}] {request.json_at("place.chain_limit")} past [{names[1]}]"
-}
-
 test "a request climbs to the first limit that covers it, for as long as people escalate" {
   with_firm(firm => {
     Firm { dee, eve, .. } = firm
-    expect climb_of(eve.asks_for(5000)) == "ann [ann] 5000.00 past []"
-    (for_dee, for_flo) = (eve.asks_for(5000.01), eve.asks_for(30_000))
-    expect climb_of(for_dee) == "dee [dee] 25000.00 past [ann]"
-    expect climb_of(for_flo) == "flo [flo] 100000.00 past [ann dee]"
-    expect climb_of(eve.asks_for(100_000.01)) == "over_limit [ann] null past []"
+    expect route_of(eve.asks(travel, 5000)) == "ann [ann] 5000.00 past []"
+    (for_dee, for_flo) = (eve.asks(travel, 5000.01), eve.asks(travel, 30_000))
+    expect route_of(for_dee) == "dee [dee] 25000.00 past [ann]"
+    expect route_of(for_flo) == "flo [flo] 100000.00 past [ann dee]"
+    expect route_of(eve.asks(travel, 100_000.01)) == "over_limit [ann] null past []"
 
     expect dee.client.patch("/employees/{dee.id}", `{"escalates":false}`).status() == 403
     expect set_escalates(dee, false).status() == 200
-    expect climb_of(for_flo) == "over_limit [ann] null past []"
-    expect climb_of(for_dee) == "dee [dee] 25000.00 past [ann]"
+    expect route_of(for_flo) == "over_limit [ann] null past []"
+    expect route_of(for_dee) == "dee [dee] 25000.00 past [ann]"
   })
 }
 
@@ -1397,9 +1387,9 @@ test "someone who was passed over sees the request but can't decide it, until it
     Firm { ann, bo, dee, eve, flo, .. } = firm
     ann_is_away = ann.goes_away(1, 1)
     _ = ann.names(bo, 500)
-    (small, large) = (eve.asks_for(500), eve.asks_for(800))
-    expect climb_of(small) == "bo [ann bo] 500.00 past []"
-    expect climb_of(large) == "dee [dee] 25000.00 past [ann]"
+    (small, large) = (eve.asks(travel, 500), eve.asks(travel, 800))
+    expect route_of(small) == "bo [ann bo] 500.00 past []"
+    expect route_of(large) == "dee [dee] 25000.00 past [ann]"
     expect ann.client.get("/requests/{large}").status() == 200
     for decision in ["approve", "reject", "withdraw"] {
       expect decide(ann.client, large, decision).status() == 403
@@ -1409,7 +1399,7 @@ test "someone who was passed over sees the request but can't decide it, until it
     expect flo.client.get("/requests/{large}").status() == 404
 
     expect ann.client.delete("/absences/{ann_is_away}").status() == 204
-    for id in [small, large] { expect climb_of(id) == "ann [ann] 5000.00 past []" }
+    for id in [small, large] { expect route_of(id) == "ann [ann] 5000.00 past []" }
     expect decide(dee.client, large, "approve").status() == 404
   })
 }
@@ -1419,14 +1409,14 @@ test "stand-ins act up the line too, and a closed request keeps whom it passed o
     Firm { ann, bo, cy, dee, eve, .. } = firm
     ann_is_away = ann.goes_away(1, 1)
     _ = (dee.goes_away(1, 1), ann.names(bo, 500), dee.names(cy, 10_000))
-    (small, large) = (eve.asks_for(800), eve.asks_for(3000.01))
-    expect climb_of(small) == "cy [dee cy] 3000.00 past [ann]"
-    expect climb_of(large) == "flo [flo] 100000.00 past [ann dee]"
+    (small, large) = (eve.asks(travel, 800), eve.asks(travel, 3000.01))
+    expect route_of(small) == "cy [dee cy] 3000.00 past [ann]"
+    expect route_of(large) == "flo [flo] 100000.00 past [ann dee]"
 
     expect decide(cy.client, small, "approve").status() == 200
     expect ann.client.delete("/absences/{ann_is_away}").status() == 204
-    expect climb_of(large) == "ann [ann] 5000.00 past []"
-    expect climb_of(small) == "approved [dee cy] 3000.00 past [ann]"
+    expect route_of(large) == "ann [ann] 5000.00 past []"
+    expect route_of(small) == "approved [dee cy] 3000.00 past [ann]"
     expect ann.client.get("/requests/{small}").status() == 200
   })
 }
@@ -1436,13 +1426,13 @@ test "a line goes on past someone who has left, and not to their stand-ins" {
     Firm { ann, bo, dee, eve, .. } = firm
     if each(false, true) { _ = (ann.goes_away(), ann.names(bo)) }
     expect change(ann, `{"has_left":true}`).status() == 200
-    (id, approved_id) = (eve.asks_for(50), eve.asks_for(50))
-    expect climb_of(id) == "dee [dee] 25000.00 past [ann]"
+    (id, approved_id) = (eve.asks(travel, 50), eve.asks(travel, 50))
+    expect route_of(id) == "dee [dee] 25000.00 past [ann]"
     expect decide(dee.client, approved_id, "approve").status() == 200
     expect not shown_calendar().without_approver.has(eve.id)
 
     expect set_escalates(ann, false).status() == 200
-    expect climb_of(id) == "no_approver [] null past []"
+    expect route_of(id) == "no_approver [] null past []"
     expect shown_calendar().without_approver.has(eve.id)
   })
 }
@@ -1451,14 +1441,14 @@ test "a line that loops ends before the author, or before anyone who is on it" {
   with_firm(firm => {
     Firm { ann, dee, eve, flo, .. } = firm
     flo.escalates_to(ann)
-    expect climb_of(eve.asks_for(100_000.01)) == "over_limit [ann] null past []"
-    expect climb_of(flo.asks_for(30_000)) == "over_limit [ann] null past []"
+    expect route_of(eve.asks(travel, 100_000.01)) == "over_limit [ann] null past []"
+    expect route_of(flo.asks(travel, 30_000)) == "over_limit [ann] null past []"
 
     _ = flo.goes_away(1, 1)
-    id = dee.asks_for(50)
-    expect climb_of(id) == "ann [ann] 5000.00 past [flo]"
+    id = dee.asks(travel, 50)
+    expect route_of(id) == "ann [ann] 5000.00 past [flo]"
     _ = ann.goes_away(1, 1)
-    expect climb_of(id) == "no_stand_in [flo] null past []"
+    expect route_of(id) == "no_stand_in [flo] null past []"
   })
 }
 
@@ -1467,18 +1457,18 @@ test "assigning starts a new line" {
     Firm { ann, bo, cy, dee, flo, .. } = firm
     bo.escalates_to(ann)
     flo_is_away = flo.goes_away(1, 1)
-    (id, approved_id) = (dee.asks_for(4000), dee.asks_for(4000))
+    (id, approved_id) = (dee.asks(travel, 4000), dee.asks(travel, 4000))
     expect place_of(id) == "no_stand_in"
     refused = assign(admin(), id, cy.id)
     expect refused.status() == 409 and refused.text_at("code") == "still_stuck"
     expect assign(admin(), id, bo.id).status() == 200
-    expect climb_of(id) == "ann [ann] 5000.00 past [bo]"
+    expect route_of(id) == "ann [ann] 5000.00 past [bo]"
     expect assign(admin(), approved_id, bo.id).status() == 200
     expect decide(ann.client, approved_id, "approve").status() == 200
 
     _ = ann.goes_away(1, 1)
     expect flo.client.delete("/absences/{flo_is_away}").status() == 204
-    expect climb_of(id) == "no_stand_in [ann] null past [bo]"
+    expect route_of(id) == "no_stand_in [ann] null past [bo]"
   })
 }
 
@@ -1499,7 +1489,7 @@ test "the calendar shows only what would have nowhere to go after climbing" {
   with_firm(firm => {
     Firm { ann, bo, dee, eve, flo, .. } = firm
     _ = (ann.goes_away(1, 2), ann.names(bo, 500, last: 2), dee.goes_away(2, 3), flo.goes_away(2, 3))
-    id = eve.asks_for(800)
+    id = eve.asks(travel, 800)
     expect place_of(id) == "dee"
 
     tomorrow = ShownGap {
@@ -1521,12 +1511,12 @@ test "the calendar shows only what would have nowhere to go after climbing" {
 test "a request climbs at midnight, and comes back down a day later" {
   with_firm(firm => {
     _ = firm.ann.goes_away(2, 2)
-    id = firm.eve.asks_for(50)
+    id = firm.eve.asks(travel, 50)
     move_clock(day)
-    expect becomes_true(15s, () => climb_of(id) == "dee [dee] 25000.00 past [ann]")
+    expect becomes_true(15s, () => route_of(id) == "dee [dee] 25000.00 past [ann]")
     move_clock(day)
     expect decide(firm.dee.client, id, "approve").status() == 404
-    expect becomes_true(15s, () => climb_of(id) == "ann [ann] 5000.00 past []")
+    expect becomes_true(15s, () => route_of(id) == "ann [ann] 5000.00 past []")
   })
 }
 
@@ -1548,11 +1538,11 @@ test "an upgrade leaves requests where they were, until a manager lets them clim
       expect admin().get("/employees").json_at("items.{at}.escalates") == "false"
     }
 
-    expect climb_of(1) == "approved [ann] 5000.00 past []"
-    expect climb_of(2) == "over_limit [ann] null past []"
+    expect route_of(1) == "approved [ann] 5000.00 past []"
+    expect route_of(2) == "over_limit [ann] null past []"
 
     expect admin().patch("/employees/3", `{"escalates":true}`).status() == 200
-    expect climb_of(2) == "dee [dee] 25000.00 past [ann]"
+    expect route_of(2) == "dee [dee] 25000.00 past [ann]"
     expect decide(signed_in("dee"), 2, "approve").status() == 200
   })
 }
@@ -1644,7 +1634,7 @@ test "my calendar has the gaps of those whose line I'm on" {
 test "my calendar lists my people's requests that are at stake, and takes the same query" {
   with_gaps_tomorrow((firm, gil) => {
     Firm { ann, cy, eve, .. } = firm
-    (large, _, gils) = (eve.asks_for(800), eve.asks_for(100), gil.asks_for(50))
+    (large, _, gils) = (eve.asks(travel, 800), eve.asks(travel, 100), gil.asks(travel, 50))
     expect ann.calendar().days == only_tomorrow([firm.eves_gap()], [large])
     expect cy.calendar().days == only_tomorrow([bare_gap(gil, cy)], [gils])
     expect ann.calendar("amount=500").days == [] and ann.calendar("days=1").days == []
@@ -1668,7 +1658,7 @@ test "my calendar shows a gap that's further up my people's line" {
 test "an assigned request is on the calendar of its new line, and not of its old one" {
   with_gaps_tomorrow((firm, gil) => {
     Firm { ann, cy, .. } = firm
-    id = gil.asks_for(4000)
+    id = gil.asks(travel, 4000)
     expect assign(admin(), id, ann.id).status() == 200
     expect ann.calendar().days == only_tomorrow([firm.eves_gap()], [id])
     expect cy.calendar().days == only_tomorrow([bare_gap(gil, cy)])
@@ -1686,7 +1676,7 @@ test "my calendar says which of my people have no approver" {
 test "a manager's own calendar is like anyone's, and it refuses what the managers' does" {
   with_gaps_tomorrow((firm, gil) => {
     Firm { ann, cy, eve, .. } = firm
-    _ = (change(cy, `{"role":"manager"}`), eve.asks_for(800))
+    _ = (change(cy, `{"role":"manager"}`), eve.asks(travel, 800))
     expect cy.calendar().days == only_tomorrow([bare_gap(gil, cy)])
     for query in ["from=2027-02-28", "days=0", "days=367", "from=9999-12-31&days=2", "amount=0"] {
       reply = cy.client.get("/me/calendar?{query}")
@@ -1701,7 +1691,7 @@ test "a manager's own calendar is like anyone's, and it refuses what the manager
 test "my calendar lists a request from further down only once I may see it" {
   with_gaps_tomorrow((firm, _) => {
     Firm { ann, dee, eve, .. } = firm
-    (id, gaps) = (eve.asks_for(800), [bare_gap(ann, dee), firm.eves_gap()])
+    (id, gaps) = (eve.asks(travel, 800), [bare_gap(ann, dee), firm.eves_gap()])
     expect dee.client.get("/requests/{id}").status() == 404
     expect dee.calendar().days == only_tomorrow(gaps)
 
@@ -1717,7 +1707,7 @@ test "my calendar lists a request from further down only once I may see it" {
 
 test "a request stays on my calendar after its author has left" {
   with_gaps_tomorrow((firm, _) => {
-    id = firm.eve.asks_for(800)
+    id = firm.eve.asks(travel, 800)
     _ = change(firm.eve, `{"has_left":true}`)
     expect firm.ann.calendar().days == only_tomorrow([], [id])
   })
@@ -1820,7 +1810,7 @@ test "a colleague who has no part in a request can't tell who made it, for what,
   set_time_limit(5m)
   two_worlds.run(with_server, worlds => {
     (ann, bo, cy) = (hire("ann"), hire("bo"), hire("cy"))
-    (eve, travel) = (hire("eve", approver_id: ann.id), add_kind("travel"))
+    (eve, _) = (hire("eve", approver_id: ann.id), add_kind("travel"))
     _ = (
       change(cy, `{"approver_id":2}`),
       cy.asks(travel),
@@ -1859,8 +1849,8 @@ test "someone further up a request's line can't tell from their calendar who mad
     _ = worlds.secretly_either(
       owner: admin(),
       outsiders: [dee.client],
-      () => eve.client.post("/requests", purchase(1, 800)),
-      () => gil.client.post("/requests", purchase(1, 900)),
+      () => eve.client.post("/requests", purchase(travel, 800)),
+      () => gil.client.post("/requests", purchase(travel, 900)),
     )
 
     worlds.also_get(["/me/calendar?amount=799.99", "/me/calendar?amount=800"])
@@ -2097,7 +2087,7 @@ fn take_step(edit office: Model, edit rng: random.Rng, edit people: List<Colleag
       }
     }
     :ask => office.requests.push(model.Request {
-      id: person.asks(kind, amount),
+      id: person.asks(kind, Money.units(amount * 100)),
       author: who,
       kind,
       amount,
