@@ -1,58 +1,36 @@
 // These tests run the real server beside an empty database, on a simulated network and clock. The
 // clock starts on Monday 2027-03-01, just after 09:00 UTC.
 import json
-import keys { FakeKeys }
 import random
 import sql
 import tasks
 import server/access_test { Customer }
 import server/db { Schema }
 import server/scenarios {
-  Reply, TestClient, anonymous, as_user, becomes_true, consistently, day, kill, move_clock, start,
-  wait,
+  Reply, TestClient, anonymous, becomes_true, consistently, day, kill, move_clock, start, wait,
 }
 import server/test_db
 import server/two_worlds
 import ./model { Model }
 import ./money { Money }
+import ./scenes/helpers {
+  Colleague, ShownCalendar, ShownDay, ShownGap, add_kind, admin, ask_for_token, assign, change,
+  decide, hire, managers_calendar, march, naming, period, place_of, purchase, route_of,
+  set_escalates, signed_in, software, stored_places, test_keys, travel, with_token,
+}
+import ./scenes/offices { Firm, Team, covered_office, with_firm, with_team }
 
-with scenarios
+with scenarios, Keys, KeyChecks = test_keys()
 
-const admin_token: Str = "the admin's token for tests"
-
-// The test database accepts any client, so its password is empty.
-with Keys, KeyChecks =
-  FakeKeys.with_keys([("DATABASE_URL", "".bytes), ("ADMIN_TOKEN", admin_token.bytes)])
-
-fn with_server(scene: fn()) { test_db.run(main, database.Migrations.steps, scene) }
-
-fn with_token(name: Str, token: Str) -> TestClient {
-  as_user(name).with_header("authorization", "Bearer {token}")
+// The server starts on the tables that these migrations make, with these rows in them, and runs any
+// later migrations itself.
+pub fn with_database(steps: [db.Step], inserts: [Sql], scene: fn()) {
+  test_db.run(main, steps, inserts: inserts, scene)
 }
 
-fn admin() -> TestClient { with_token("admin", admin_token) }
+pub fn with_rows(rows: Sql, scene: fn()) { with_database(database.Migrations.steps, [rows], scene) }
 
-// Someone whom a test has hired.
-data Colleague { id: Int, client: TestClient }
-
-fn hire(
-  name: Str,
-  limit: Int = 1000,
-  approver_id: Int? = none,
-  role: Str = "employee",
-) -> Colleague {
-  body = json.object()
-    .put("name", name)
-    .put("role", role)
-    .put("spending_limit", limit)
-    .put("approver_id", approver_id)
-  id = admin().post("/employees", body.finish()).int_at("id")
-  Colleague { id, client: with_token(name, ask_for_token(admin(), id).text_at("token")) }
-}
-
-fn change(colleague: Colleague, body: Str) -> Reply {
-  admin().patch("/employees/{colleague.id}", body)
-}
+pub fn with_server(scene: fn()) { with_database(database.Migrations.steps, [], scene) }
 
 // ## Employees
 
@@ -80,8 +58,6 @@ test "only managers add and change employees, and an employee can't hand out tok
     expect meg.client.patch("/employees/{ann.id}", `{"spending_limit":1}`).status() == 403
   })
 }
-
-fn ask_for_token(client: TestClient, id: Int) -> Reply { client.post("/employees/{id}/token", "") }
 
 fn stored_tokens() -> List<List<Text?>> {
   test_db.rows("select token_hash::text from employee order by id")
@@ -156,7 +132,7 @@ test "an upgrade ends the tokens of those who have already left" {
     insert into employee (name, role, spending_limit, has_left, token_hash) values
       ('bo', 'employee', 2000, true, sha256('bo')), ('cy', 'employee', 3000, false, sha256('cy'))
     """
-  test_db.run(main, database.Migrations.steps[..21], inserts: [rows], () => {
+  with_database(database.Migrations.steps[..21], [rows], () => {
     expect admin().patch("/employees/2", `{"has_left":false}`).status() == 200
     expect signed_in("bo").get("/me").status() == 401 and signed_in("cy").get("/me").status() == 200
   })
@@ -196,10 +172,6 @@ test "nobody escalates until a manager says so, and everyone can see who does" {
 
 // ## Kinds of request
 
-fn add_kind(name: Str) -> Int {
-  admin().post("/kinds", json.object().put("name", name).finish()).int_at("id")
-}
-
 test "managers add each kind once, and everyone can list them" {
   with_server(() => {
     (ann, id) = (hire("ann"), add_kind("travel"))
@@ -210,17 +182,6 @@ test "managers add each kind once, and everyone can list them" {
 }
 
 // ## Absences
-
-fn march(day_of_month: Int) -> Text { "2027-03-{day_of_month.zero_pad(2)}" }
-
-fn period(first: Int, last: Int) -> json.Writer {
-  json.object().put("first_day", march(first)).put("last_day", march(last))
-}
-
-// Returns the absence's id.
-fn Colleague.goes_away(self, first: Int = 1, last: Int = 5) -> Int {
-  @client.post("/absences", period(first, last).finish()).int_at("id")
-}
 
 test "an absence is kept by its employee or a manager, and hidden from colleagues" {
   with_server(() => {
@@ -263,31 +224,6 @@ test "an absence runs forwards, on real days that aren't over" {
 
 // ## Stand-ins
 
-fn naming(
-  stand_in_id: Int,
-  limit: Int = 1000,
-  kind_id: Int? = none,
-  first: Int = 1,
-  last: Int = 31,
-) -> json.Writer {
-  period(first, last)
-    .put("stand_in_id", stand_in_id)
-    .put("spending_limit", limit)
-    .put("kind_id", kind_id)
-}
-
-// Returns the entry's id.
-fn Colleague.names(
-  self,
-  stand_in: Colleague,
-  limit: Int = 1000,
-  kind_id: Int? = none,
-  first: Int = 1,
-  last: Int = 31,
-) -> Int {
-  @client.post("/stand-ins", naming(stand_in.id, limit, kind_id, first, last).finish()).int_at("id")
-}
-
 test "a stand-in sees that they've been named, but can't name themselves or remove it" {
   with_server(() => {
     (ann, bo, cy) = (hire("ann"), hire("bo"), hire("cy"))
@@ -324,58 +260,6 @@ test "a stand-in is another current employee, with a limit, a real kind and real
 }
 
 // ## Requests
-
-// The ids of the kinds that an office adds first and second.
-const travel = 1
-const software = 2
-
-// Ann approves Eve's requests, and nobody has any plans yet. Their ids are 2 to 5.
-data Team { ann: Colleague, bo: Colleague, cy: Colleague, eve: Colleague }
-
-// `limits` are Ann's, Bo's and Cy's own.
-fn with_team(limits: [Int; 3] = [1000, 1000, 1000], scene: fn(Team)) {
-  with_server(() => {
-    (ann, bo, cy) = (hire("ann", limits[0]), hire("bo", limits[1]), hire("cy", limits[2]))
-    _ = add_kind("travel")
-    scene(Team { ann, bo, cy, eve: hire("eve", approver_id: ann.id) })
-  })
-}
-
-fn purchase(kind_id: Int, amount: Money) -> Text {
-  json.object()
-    .put("kind_id", kind_id)
-    .put("amount", amount)
-    .put("description", "a train ticket")
-    .finish()
-}
-
-// Returns the request's id.
-fn Colleague.asks(self, kind_id: Int, amount: Money = 100) -> Int {
-  @client.post("/requests", purchase(kind_id, amount)).int_at("id")
-}
-
-// The name of the request's holder, or why it's an exception, or how it was closed.
-fn place_of(request_id: Int) -> Text {
-  request = admin().get("/requests/{request_id}")
-  match request.text_at("place.status") {
-    "waiting" => name_of(request.int_at("place.holder_id"))
-    "exception" => request.text_at("place.reason")
-    else => request.text_at("place.status")
-  }
-}
-
-// That place, and then the request's chain, its limit and whom it passed over, as in
-// "cy [dee cy] 3000.00 past [ann]".
-fn route_of(request_id: Int) -> Text {
-  request = admin().get("/requests/{request_id}")
-  names = ["chain", "passed_over"].map(field => {
-    json.decode<List<Int>>(request.json_at("place.{field}")).map(id => name_of(id)).join(" ")
-  })
-
-  "{place_of(request_id)} [{names[0]}] {request.json_at("place.chain_limit")} past [{names[1]}]"
-}
-
-fn name_of(id: Int) -> Text { admin().get("/employees").text_at("items.{id - 1}.name") }
 
 test "a request follows the chain to someone present, with the tightest limit" {
   with_team(team => {
@@ -522,7 +406,7 @@ test "blank text that an older build saved keeps working, and a note may be blan
       (author_id, kind_id, amount, description, status, holder_id, chain, chain_limit, routed_on)
       values (3, 1, 50, ' ', 'waiting', 2, array[2], 5000, '2027-03-01')
     """
-  test_db.run(main, database.Migrations.steps, inserts: [rows], () => {
+  with_rows(rows, () => {
     expect admin().get("/employees").text_at("items.1.name") == " "
     expect admin().get("/kinds").text_at("items.0.name") == " "
     expect admin().get("/requests").text_at("items.0.description") == " "
@@ -630,10 +514,6 @@ test "a day begins by the office's clocks" {
 
 // ## Decisions
 
-fn decide(client: TestClient, request_id: Int, decision: Str) -> Reply {
-  client.post("/requests/{request_id}/decision", json.object().put("decision", decision).finish())
-}
-
 test "only the holder decides, and the decision is final" {
   with_team(team => {
     Team { ann, bo, cy, eve } = team
@@ -690,24 +570,6 @@ test "yesterday's stand-in can't approve, even before the midnight job has run" 
 
 // ## Races
 
-// The rows are loaded by SQL, since a short run lets a simulation try many more orders. Ann is
-// away, and Bo holds Eve's request for 100 as her stand-in. Each one's token is their name.
-const covered_office: Sql = """
-  insert into employee (name, role, spending_limit, approver_id, token_hash) values
-    ('ann', 'employee', 1000, null, sha256('ann')), ('bo', 'employee', 1000, null, sha256('bo')),
-    ('eve', 'employee', 0, 2, sha256('eve'));
-  insert into kind (name) values ('travel');
-  insert into absence (employee_id, first_day, last_day) values (2, '2027-03-01', '2027-03-01');
-  insert into stand_in (employee_id, stand_in_id, first_day, last_day, spending_limit)
-    values (2, 3, '2027-03-01', '2027-03-01', 300);
-  insert into request (author_id, kind_id, amount, description, status, holder_id, chain, chain_limit)
-    values (4, 1, 100, 'a ticket', 'waiting', 3, array[2, 3], 300)
-  """
-
-fn with_rows(rows: Sql, scene: fn()) {
-  test_db.run(main, database.Migrations.steps, inserts: [rows], scene)
-}
-
 // A simulation tries only ten or twenty orders of these calls, so this runs one with the callers
 // starting together, and one with each held back. A call takes about 100 ms of simulated time.
 fn race<T: Owned>(count: Size, call: concurrent fn(Int) -> T) -> List<T> {
@@ -717,8 +579,6 @@ fn race<T: Owned>(count: Size, call: concurrent fn(Int) -> T) -> List<T> {
     call(i)
   }))
 }
-
-fn signed_in(name: Str) -> TestClient { with_token(name, name) }
 
 // Each of these takes the request from Bo. The columns are what its caller is told, what Bo is told
 // if he approves too late, and the request's status and chain then.
@@ -740,11 +600,6 @@ fn Upset.send(self) -> Reply {
     :limit_is_cut => admin().patch("/employees/3", `{"spending_limit":99.99}`)
     :bo_leaves => admin().patch("/employees/3", `{"has_left":true}`)
   }
-}
-
-fn stored_places() -> List<Text> {
-  test_db.rows("select status || ' ' || chain::text from request order by id")
-    .map(row => copy row[0] else "")
 }
 
 test "an approval races with a change of plans or limits" {
@@ -1073,19 +928,12 @@ test "the database keeps a request's record from when it's made" {
 
 // The first 13 steps are those before `routed_on`.
 test "a database from before those rules is upgraded, and its requests can still be approved" {
-  test_db.run(main, database.Migrations.steps[..13], inserts: [covered_office], () => {
+  with_database(database.Migrations.steps[..13], [covered_office], () => {
     expect decide(signed_in("bo"), 1, "approve").json_at("place.chain") == "[2,3]"
   })
 }
 
 // ## The exception queue
-
-fn assign(client: TestClient, request_id: Int, approver_id: Int) -> Reply {
-  client.post(
-    "/requests/{request_id}/assign",
-    json.object().put("approver_id", approver_id).finish(),
-  )
-}
 
 test "an exception stays with the approver whom a manager gives it, and follows their stand-ins" {
   with_team(team => {
@@ -1293,7 +1141,7 @@ test "the calendar shows a limit for one kind on just the days that it covers" {
       chain: [ann.id],
     }
 
-    expect shown_calendar().days == [
+    expect managers_calendar().days == [
       ShownDay { day: march(1), gaps: [gap], request_ids: [] },
       ShownDay {
         day: march(2),
@@ -1329,42 +1177,13 @@ test "an upgrade moves the open requests that are over a limit for one kind, and
     update request set routed_on = '2027-03-01';
     update request set status = 'approved', closed_by = 3, holder_id = null where id = 2
     """
-  test_db.run(main, database.Migrations.steps[..21], inserts: [covered_office, rows], () => {
+  with_database(database.Migrations.steps[..21], [covered_office, rows], () => {
     expect route_of(1) == "over_limit [ann] null past []"
       and route_of(2) == "approved [ann bo] 300.00 past []"
   })
 }
 
 // ## Climbing the line
-
-// Eve's approver is Ann, Ann's is Dee, and Dee's is Flo. Only Ann and Dee escalate.
-data Firm {
-  ann: Colleague,
-  bo: Colleague,
-  cy: Colleague,
-  dee: Colleague,
-  eve: Colleague,
-  flo: Colleague,
-}
-
-fn with_firm(scene: fn(Firm)) {
-  with_server(() => {
-    (flo, bo, cy) = (hire("flo", 100_000), hire("bo", 2000), hire("cy", 3000))
-    dee = hire("dee", 25_000, flo.id)
-    ann = hire("ann", 5000, dee.id)
-    _ = (add_kind("travel"), set_escalates(ann, true), set_escalates(dee, true))
-    scene(Firm { ann, bo, cy, dee, eve: hire("eve", 0, ann.id), flo })
-  })
-}
-
-fn set_escalates(colleague: Colleague, escalates: Bool) -> Reply {
-  change(colleague, json.object().put("escalates", escalates).finish())
-}
-
-fn Colleague.escalates_to(self, approver: Colleague) {
-  body = json.object().put("approver_id", approver.id).put("escalates", true).finish()
-  expect change(self, body).status() == 200
-}
 
 test "a request climbs to the first limit that covers it, for as long as people escalate" {
   with_firm(firm => {
@@ -1429,11 +1248,11 @@ test "a line goes on past someone who has left, and not to their stand-ins" {
     (id, approved_id) = (eve.asks(travel, 50), eve.asks(travel, 50))
     expect route_of(id) == "dee [dee] 25000.00 past [ann]"
     expect decide(dee.client, approved_id, "approve").status() == 200
-    expect not shown_calendar().without_approver.has(eve.id)
+    expect not managers_calendar().without_approver.has(eve.id)
 
     expect set_escalates(ann, false).status() == 200
     expect route_of(id) == "no_approver [] null past []"
-    expect shown_calendar().without_approver.has(eve.id)
+    expect managers_calendar().without_approver.has(eve.id)
   })
 }
 
@@ -1472,13 +1291,9 @@ test "assigning starts a new line" {
   })
 }
 
-fn shown_calendar(query: Str = "") -> ShownCalendar {
-  json.decode<ShownCalendar>(admin().get("/calendar?{query}").body)
-}
-
 // Each day with a gap for this author, with that gap and the day's requests.
 fn trouble_for(author: Colleague, query: Str = "") -> List<(Text, ShownGap, List<Int>)> {
-  shown_calendar(query).days.flat_map(shown => {
+  managers_calendar(query).days.flat_map(shown => {
     shown.gaps
       .filter(gap => gap.author_ids.has(author.id))
       .map(gap => (copy shown.day, copy gap, copy shown.request_ids))
@@ -1533,7 +1348,7 @@ test "an upgrade leaves requests where they were, until a manager lets them clim
         (4, 1, 7000, 'a flight', 'exception', null, array[3], null, 'over_limit', '2027-03-01');
     update request set status = 'approved', closed_by = 3, holder_id = null where id = 1
     """
-  test_db.run(main, database.Migrations.steps[..24], inserts: [rows], () => {
+  with_database(database.Migrations.steps[..24], [rows], () => {
     for at in 0..4 {
       expect admin().get("/employees").json_at("items.{at}.escalates") == "false"
     }
@@ -1589,10 +1404,6 @@ fn with_gaps_tomorrow(scene: fn(Firm, Colleague)) {
     _ = (ann.goes_away(2, 2), dee.goes_away(2, 2), cy.goes_away(2, 2))
     scene(firm, hire("gil", 0, cy.id))
   })
-}
-
-fn Colleague.calendar(self, query: Str = "") -> ShownCalendar {
-  json.decode<ShownCalendar>(@client.get("/me/calendar?{query}").body)
 }
 
 fn only_tomorrow(gaps: List<ShownGap>, request_ids: List<Int> = []) -> List<ShownDay> {
@@ -1725,7 +1536,7 @@ test "where a line loops, my calendar leaves me out of a gap, and merges none" {
     dee.escalates_to(ann)
     _ = (ann.goes_away(2, 2), ann.names(bo, 500), ann.names(bo, 100, add_kind("software")))
     _ = (dee.goes_away(2, 2), dee.names(bo, 500))
-    expect shown_calendar().authors_and_kinds()
+    expect managers_calendar().authors_and_kinds()
       == [([dee.id, eve.id], [1]), ([dee.id], [2]), ([eve.id], [2]), ([ann.id], [1, 2])]
     expect dee.calendar().authors_and_kinds()
       == [([eve.id], [1]), ([eve.id], [2]), ([ann.id], [1, 2])]
@@ -1910,18 +1721,6 @@ fn expect_visible(office: Model, person: Colleague) {
   expect listed(person.client, "/requests")
     == visible.reversed().map(request => as_shown(office, request))
 }
-
-data ShownGap is json.Json {
-  approver_id: Int,
-  author_ids: List<Int>,
-  kind_ids: List<Int>,
-  from_amount: Money,
-  reason: Text,
-  chain: List<Int>,
-}
-
-data ShownDay is json.Json { day: Text, gaps: List<ShownGap>, request_ids: List<Int> }
-data ShownCalendar is json.Json { days: List<ShownDay>, without_approver: List<Int> }
 
 // No limit in the model's office is above this.
 const top_limit = 5
@@ -2165,7 +1964,7 @@ test "the places, inboxes, queue and calendars agree with a plain model after ev
       take_step(edit office, edit rng, edit people, pick(edit rng, steps))
       expect_places(office, people)
       expect_visible(office, pick(edit rng, people))
-      calendar = shown_calendar("days=4")
+      calendar = managers_calendar("days=4")
       expect_calendar(office, calendar)
       for person in people { expect_own_calendar(office, calendar, person) }
     }
