@@ -1,6 +1,6 @@
-// A plain model of the office, for main.tests to compare the server with. It's written from the
-// spec and NOTES.md, and calls none of the server's code. It tries every chain. Days are days of
-// March, and money is in whole units.
+// A plain model of the office, for scenes/against_model.tests to compare the server with. It's
+// written from the spec, README.md and NOTES.md, and calls none of the server's code. It tries
+// every chain. Days are days of March, and money is in whole units.
 
 pub data Employee {
   limit: Int,
