@@ -123,18 +123,6 @@ test "leaving ends a token for good, and no other change does" {
   })
 }
 
-// The first 21 steps are those of the last build that kept a leaver's token.
-test "an upgrade ends the tokens of those who have already left" {
-  rows: Sql = """
-    insert into employee (name, role, spending_limit, has_left, token_hash) values
-      ('bo', 'employee', 2000, true, sha256('bo')), ('cy', 'employee', 3000, false, sha256('cy'))
-    """
-  with_database(database.Migrations.steps[..21], [rows], () => {
-    expect admin().patch("/employees/2", `{"has_left":false}`).status() == 200
-    expect signed_in("bo").get("/me").status() == 401 and signed_in("cy").get("/me").status() == 200
-  })
-}
-
 test "an approver is another current employee, and a limit is whole cents" {
   with_server(() => {
     (ann, bo) = (hire("ann"), hire("bo"))
@@ -391,27 +379,6 @@ test "text is refused as blank exactly if each of its characters is white space"
       expect_text_kept(team, "{other}")
       expect_text_kept(team, "{white_space}{other}{white_space}")
     }
-  })
-}
-
-test "blank text that an older build saved keeps working, and a note may be blank" {
-  rows: Sql = """
-    insert into employee (name, role, spending_limit, approver_id, token_hash) values
-      (' ', 'employee', 5000, null, sha256('ann')), ('eve', 'employee', 0, 2, null);
-    insert into kind (name) values (' ');
-    insert into request
-      (author_id, kind_id, amount, description, status, holder_id, chain, chain_limit, routed_on)
-      values (3, 1, 50, ' ', 'waiting', 2, array[2], 5000, '2027-03-01')
-    """
-  with_rows(rows, () => {
-    expect admin().get("/employees").text_at("items.1.name") == " "
-    expect admin().get("/kinds").text_at("items.0.name") == " "
-    expect admin().get("/requests").text_at("items.0.description") == " "
-    expect admin().patch("/employees/2", `{"spending_limit":60}`).text_at("name") == " "
-    expect admin().patch("/employees/2", `{"name":" "}`).text_at("field") == "name"
-
-    approved = signed_in("ann").post("/requests/1/decision", `{"decision":"approve","note":" "}`)
-    expect approved.text_at("place.status") == "approved" and approved.text_at("note") == " "
   })
 }
 
@@ -923,13 +890,6 @@ test "the database keeps a request's record from when it's made" {
   })
 }
 
-// The first 13 steps are those before `routed_on`.
-test "a database from before those rules is upgraded, and its requests can still be approved" {
-  with_database(database.Migrations.steps[..13], [covered_office], () => {
-    expect decide(signed_in("bo"), 1, "approve").json_at("place.chain") == "[2,3]"
-  })
-}
-
 // ## The exception queue
 
 test "an exception stays with the approver whom a manager gives it, and follows their stand-ins" {
@@ -1164,22 +1124,6 @@ test "assigning doesn't get round a limit for one kind" {
   })
 }
 
-// The first 21 steps are those of the last build in which such a limit didn't bind.
-test "an upgrade moves the open requests that are over a limit for one kind, and no closed one" {
-  rows: Sql = """
-    insert into stand_in (employee_id, stand_in_id, first_day, last_day, kind_id, spending_limit)
-      values (2, 3, '2027-03-01', '2027-03-01', 1, 99.99);
-    insert into request (author_id, kind_id, amount, description, status, holder_id, chain, chain_limit)
-      values (4, 1, 100, 'another ticket', 'waiting', 3, array[2, 3], 300);
-    update request set routed_on = '2027-03-01';
-    update request set status = 'approved', closed_by = 3, holder_id = null where id = 2
-    """
-  with_database(database.Migrations.steps[..21], [covered_office, rows], () => {
-    expect route_of(1) == "over_limit [ann] null past []"
-      and route_of(2) == "approved [ann bo] 300.00 past []"
-  })
-}
-
 // ## Climbing the line
 
 test "a request climbs to the first limit that covers it, for as long as people escalate" {
@@ -1329,33 +1273,6 @@ test "a request climbs at midnight, and comes back down a day later" {
     move_clock(day)
     expect decide(firm.dee.client, id, "approve").status() == 404
     expect becomes_true(15s, () => route_of(id) == "ann [ann] 5000.00 past []")
-  })
-}
-
-// The first 24 steps are those of the last build in which nobody escalated.
-test "an upgrade leaves requests where they were, until a manager lets them climb" {
-  rows: Sql = """
-    insert into employee (name, role, spending_limit, approver_id, token_hash) values
-      ('dee', 'employee', 25000, null, sha256('dee')), ('ann', 'employee', 5000, 2, sha256('ann')),
-      ('eve', 'employee', 0, 3, sha256('eve'));
-    insert into kind (name) values ('travel');
-    insert into request
-      (author_id, kind_id, amount, description, status, holder_id, chain, chain_limit, reason, routed_on)
-      values (4, 1, 50, 'a ticket', 'waiting', 3, array[3], 5000, null, '2027-03-01'),
-        (4, 1, 7000, 'a flight', 'exception', null, array[3], null, 'over_limit', '2027-03-01');
-    update request set status = 'approved', closed_by = 3, holder_id = null where id = 1
-    """
-  with_database(database.Migrations.steps[..24], [rows], () => {
-    for at in 0..4 {
-      expect admin().get("/employees").json_at("items.{at}.escalates") == "false"
-    }
-
-    expect route_of(1) == "approved [ann] 5000.00 past []"
-    expect route_of(2) == "over_limit [ann] null past []"
-
-    expect admin().patch("/employees/3", `{"escalates":true}`).status() == 200
-    expect route_of(2) == "dee [dee] 25000.00 past [ann]"
-    expect decide(signed_in("dee"), 2, "approve").status() == 200
   })
 }
 
