@@ -15,6 +15,14 @@ pub fn with_team(limits: [Int; 3] = [1000, 1000, 1000], scene: fn(Team)) {
   })
 }
 
+// Ann is away today and tomorrow. Everyone's own limit is above those that these tests hand over.
+pub fn with_ann_away(scene: fn(Team)) {
+  with_team(limits: [5000, 2000, 3000], team => {
+    _ = (team.ann.goes_away(1, 2), add_kind("software"))
+    scene(team)
+  })
+}
+
 // Eve's approver is Ann, Ann's is Dee, and Dee's is Flo. Only Ann and Dee escalate.
 pub data Firm {
   ann: Colleague,
