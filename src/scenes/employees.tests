@@ -59,6 +59,22 @@ test "nobody escalates until a manager says so, and everyone can see who does" {
   })
 }
 
+test "a patch that's empty, or whose name is refused, changes nothing" {
+  with_server(() => {
+    bo = hire("bo")
+    before = bo.client.get("/me").body
+    unchanged = change(bo, `{}`)
+    expect unchanged.status() == 200 and unchanged.body == before
+    for body in [`{"name":null}`, `{"name":" ","has_left":true}`] {
+      refused = change(bo, body)
+      expect refused.status() == 400 and refused.text_at("field") == "name"
+    }
+
+    expect bo.client.get("/me").body == before
+    expect admin().patch("/employees/99", `{"name":" "}`).status() == 404
+  })
+}
+
 // ## Tokens
 
 test "the admin's token signs in the first manager, and no other token works" {
@@ -133,5 +149,15 @@ test "leaving ends a token for good, and no other change does" {
     // A dismissal that's refused ends nothing.
     expect mia.client.patch(path, `{"has_left":true,"approver_id":99}`).status() == 400
     expect renewed.get("/me").status() == 200
+  })
+}
+
+test "a repeated call for a token makes another, and ends the first" {
+  with_server(() => {
+    (bo, repeating) = (hire("bo"), admin().with_header("idempotency-key", "k"))
+    (first, second) = (ask_for_token(repeating, bo.id), ask_for_token(repeating, bo.id))
+    expect first.status() == 201 and second.status() == 201
+    expect with_token("first", first.text_at("token")).get("/me").status() == 401
+    expect with_token("second", second.text_at("token")).get("/me").int_at("id") == bo.id
   })
 }

@@ -15,6 +15,7 @@ test "managers add each kind once, and everyone can list them" {
     expect ann.client.get("/kinds").int_at("items.0.id") == id
     expect ann.client.post("/kinds", `{"name":"toys"}`).status() == 403
     expect admin().post("/kinds", `{"name":"travel"}`).status() == 409
+    expect admin().post("/kinds", `{"name":"Travel"}`).status() == 201
   })
 }
 

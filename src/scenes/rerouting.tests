@@ -1,7 +1,12 @@
 // How open requests move as plans and days change.
+import json
 import keys
+import sql
 import server/scenarios { becomes_true, consistently, day, kill, move_clock, start, wait }
-import ./helpers { admin, assign, change, decide, period, place_of, route_of, test_keys, travel }
+import /src/main { with_rows }
+import ./helpers {
+  admin, assign, change, decide, period, place_of, purchase, route_of, signed_in, test_keys, travel,
+}
 import ./offices { Team, with_firm, with_team }
 
 with scenarios, Keys, keys.KeyChecks = test_keys()
@@ -39,6 +44,41 @@ test "a waiting request moves when a limit or an approver changes, or its holder
     expect change(eve, `{"approver_id":3}`).status() == 200 and place_of(id) == "bo"
     expect change(bo, `{"has_left":true}`).status() == 200 and place_of(id) == "no_approver"
   })
+}
+
+// The row's ids are 2 to 52. Rerouting reads a chain of over 50 people apart from the others.
+test "requests move back and forth between chains of 51, 50 and 49 people" {
+  rows: Sql = """
+    insert into employee (name, role, spending_limit, token_hash)
+      select 'person ' || n, 'employee', 1000, sha256(('person ' || n)::bytea)
+      from generate_series(1, 51) n;
+    insert into employee (name, role, spending_limit, approver_id, token_hash) values
+      ('eve', 'employee', 0, 2, sha256('eve')), ('gil', 'employee', 0, 3, sha256('gil'));
+    insert into kind (name) values ('travel');
+    insert into absence (employee_id, first_day, last_day)
+      select id, '2027-03-01', '2027-03-01' from generate_series(2, 51) id;
+    insert into stand_in (employee_id, stand_in_id, first_day, last_day, spending_limit)
+      select employee_id, employee_id + 1, first_day, last_day, 1000 from absence
+    """
+  with_rows(rows, () => {
+    for author in ["eve", "gil"] { _ = signed_in(author).post("/requests", purchase(travel, 5)) }
+    expect_both_with(52)
+    fiftieth = signed_in("person 50")
+    expect fiftieth.delete("/absences/50").status() == 204
+    expect_both_with(51)
+    expect fiftieth.post("/absences", period(1, 1).finish()).status() == 201
+    expect_both_with(52)
+  })
+}
+
+// Each of the two chains has everyone in the row from its approver to this holder.
+fn expect_both_with(holder_id: Int) {
+  for (request_id, approver_id) in [(1, 2), (2, 3)] {
+    request = admin().get("/requests/{request_id}")
+    chain = List.filled_by(holder_id - approver_id + 1, at => approver_id + at)
+    expect request.int_at("place.holder_id") == holder_id
+    expect request.json_at("place.chain") == json.encode(chain)
+  }
 }
 
 // ## A new day

@@ -8,17 +8,23 @@ import ./offices { Team, with_team }
 
 with scenarios, Keys, keys.KeyChecks = test_keys()
 
-// Sends it as a new employee's name, a patched name, a kind's name and a description.
-fn send_text(team: Team, text: Str) -> List<(Text, Reply)> {
-  employee = json.object().put("name", text).put("role", "employee").put("spending_limit", 1)
-  name = json.object().put("name", text).finish()
-  request = json.object().put("kind_id", travel).put("amount", 5).put("description", text)
+// Sends it as a new employee's name, a patched name and a kind's name.
+fn send_name(team: Team, name: Str) -> List<Reply> {
+  employee = json.object().put("name", name).put("role", "employee").put("spending_limit", 1)
+  body = json.object().put("name", name).finish()
   [
-    ("name", admin().post("/employees", employee.finish())),
-    ("name", change(team.bo, name)),
-    ("name", admin().post("/kinds", name)),
-    ("description", team.eve.client.post("/requests", request.finish())),
+    admin().post("/employees", employee.finish()),
+    change(team.bo, body),
+    admin().post("/kinds", body),
   ]
+}
+
+// Sends it as each of those names, and as a description.
+fn send_text(team: Team, text: Str) -> List<(Text, Reply)> {
+  request = json.object().put("kind_id", travel).put("amount", 5).put("description", text)
+  var replies: List<(Text, Reply)> = send_name(team, text).map(reply => (Text("name"), copy reply))
+  replies.push(("description", team.eve.client.post("/requests", request.finish())))
+  replies
 }
 
 fn stored_texts() -> List<List<Text?>> {
@@ -63,6 +69,19 @@ test "text is refused as blank exactly if each of its characters is white space"
     for other in near_misses.chars {
       expect_text_kept(team, "{other}")
       expect_text_kept(team, "{white_space}{other}{white_space}")
+    }
+  })
+}
+
+test "a name has up to 100 characters, however many bytes they take" {
+  with_team(team => {
+    longest = "é".repeat(100)
+    for reply in send_name(team, longest) {
+      expect reply.status() < 300 and reply.text_at("name") == longest
+    }
+
+    for reply in send_name(team, longest + "é") {
+      expect reply.status() == 400 and reply.text_at("field") == "name"
     }
   })
 }
