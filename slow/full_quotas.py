@@ -8,17 +8,20 @@ import sys
 
 sys.path.insert(0, str(pathlib.Path(__file__).resolve().parents[1] / "test"))
 
+from calls import at_once, call, replace_token
+from clock import day, timed, wait_until
+from database import count_requests, empty_database
 from every_route import try_every_route
-from offices import FIRST, empty_database, load_crowded_day
-from servers import at_once, call, count, day, running, signed_in, timed, wait_until
+from offices import FIRST, load_crowded_day
+from servers import running
 
 
 def act_at_once():
     """Some read all of the plans for their calendars, while others wait their turn to make a request."""
-    tokens = [signed_in(id)["token"] for id in range(FIRST + 1000, FIRST + 1006)]
+    callers = [replace_token(id) for id in range(FIRST + 1000, FIRST + 1006)]
     body = {"kind_id": 1, "amount": 5, "description": "tea"}
-    jobs = [lambda token=token: call(token, "GET", "/me/calendar") for token in tokens]
-    jobs += [lambda token=token: call(token, "POST", "/requests", body) for token in tokens[:3]]
+    jobs = [lambda person=person: call(person, "GET", "/me/calendar") for person in callers]
+    jobs += [lambda person=person: call(person, "POST", "/requests", body) for person in callers[:3]]
     timed("nine calls at once", lambda: at_once(jobs))
 
 
@@ -27,6 +30,6 @@ for people, first_day in [(4000, 1), (2000, 0)]:
     empty_database()
     with running():
         load_crowded_day(people)
-        wait_until("the requests are placed", lambda: count("routed_on is null") == 0)
+        wait_until("the requests are placed", lambda: count_requests("routed_on is null") == 0)
         act_at_once()
         try_every_route(FIRST + 500, f"from={day(first_day)}")

@@ -10,10 +10,12 @@ import sys
 
 sys.path.insert(0, str(pathlib.Path(__file__).resolve().parents[1] / "test"))
 
+from calls import ADMIN, replace_token, send
+from clock import day, timed, wait_until
+from database import count_requests, empty_database, sql
 from every_route import try_every_route
-from offices import (FIRST, add_people, add_requests, empty_database, load_shutdown, name_stand_ins,
-                     send_everyone_away)
-from servers import ADMIN, count, day, running, send, signed_in, sql, timed, wait_until
+from offices import FIRST, add_people, add_requests, load_shutdown, name_stand_ins, send_everyone_away
+from servers import running
 
 
 def load_random_limits():
@@ -36,7 +38,7 @@ def load_many_requests():
     add_people(2000, kinds=1)
     send_everyone_away(1, 366)
     add_requests(150_000, FIRST + 1, 1999)
-    wait_until("the requests are placed", lambda: count("routed_on is null") == 0, 900)
+    wait_until("the requests are placed", lambda: count_requests("routed_on is null") == 0, 900)
 
 
 # Each has a count of days to ask for, and whether all of their gaps fit in a reply.
@@ -50,9 +52,9 @@ OFFICES = [
 ]
 
 
-def check(name, token, path, days, fits):
+def check(name, person, path, days, fits):
     status, text = timed(f"{name}, {path}, {days} days",
-                         lambda: send(token, "GET", f"{path}?from={day(1)}&days={days}"))
+                         lambda: send(person, "GET", f"{path}?from={day(1)}&days={days}"))
     reply = json.loads(text)
     if not fits:
         assert (status, reply.get("code")) == (400, "too_large"), (status, text[:200])
@@ -61,7 +63,7 @@ def check(name, token, path, days, fits):
     assert status == 200 and len(text) <= 250_000_000, (status, text[:200])
     assert [entry["day"] for entry in reply["days"]] == [day(1 + n) for n in range(days)]
     pairs = int(sql("select count(*) from employee, kind where approver_id is not null"))
-    requests = count("true")
+    requests = count_requests("true")
     for entry in reply["days"]:
         assert sum(len(gap["author_ids"]) * len(gap["kind_ids"]) for gap in entry["gaps"]) == pairs
         assert len(entry["request_ids"]) == requests
@@ -74,7 +76,7 @@ for name, load, queries in OFFICES:
     empty_database()
     with running():
         load()
-        first = signed_in(FIRST)["token"]
+        first = replace_token(FIRST)
         for days, fits in queries:
             check(name, ADMIN, "/calendar", days, fits)
             if name.startswith("one approver"):  # So everyone is the first person's.

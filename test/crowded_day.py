@@ -5,24 +5,23 @@ PEOPLE sets the office's size.
 """
 import os
 
+from calls import ADMIN, call, decide, replace_token
+from clock import timed, wait_until
+from database import count_requests
 from offices import FIRST, load_crowded_day
-from servers import ADMIN, call, count, running, signed_in, timed, wait_until
+from servers import running
 
 PEOPLE = int(os.environ.get("PEOPLE", 2000))
 
 
-def decide(token, id, decision):
-    return call(token, "POST", f"/requests/{id}/decision", {"decision": decision}, status=200)["place"]["status"]
-
-
 with running():
     load_crowded_day(PEOPLE)
-    wait_until("the requests are placed", lambda: count("routed_on is null") == 0)
+    wait_until("the requests are placed", lambda: count_requests("routed_on is null") == 0)
 
-    author = signed_in(FIRST + 500)["token"]
+    author = replace_token(FIRST + 500)
     body = {"kind_id": 1, "amount": 5, "description": "tea"}
     request = timed("a new request", lambda: call(author, "POST", "/requests", body, status=201))
     assert request["place"]["status"] == "exception"
     assert timed("a withdrawal", lambda: decide(author, request["id"], "withdraw")) == "withdrawn"
     assert timed("a rejection", lambda: decide(ADMIN, 1, "reject")) == "rejected"
-    assert count("status = 'exception'") == 99
+    assert count_requests("status = 'exception'") == 99

@@ -4,7 +4,10 @@
 It has to be refused, and save nothing. Once access is restored, the same write has to work with a
 new token, and not with one that has ended.
 """
-from servers import ADMIN, call, day, hire, post, running, send_in_order, sql
+from calls import ADMIN, call, hire, post, replace_token, send_in_order
+from clock import day
+from database import sql
+from servers import running
 
 DAYS = {"first_day": day(1), "last_day": day(2)}
 
@@ -54,14 +57,14 @@ def try_write(at, method, suffix, body, refusal):
     office = Office()
     write, rows = office.writes[at], office.other_rows()
     ending = ADMIN, method, office.path + suffix, body
-    ended, answered = send_in_order([ending, (office.meg["token"], *write)])
+    ended, answered = send_in_order([ending, (office.meg, *write)])
     assert ended < 300 and answered == refusal, (ending[1:], write, answered)
     assert office.other_rows() == rows, (ending[1:], write)
 
     call(ADMIN, "PATCH", office.path, {"role": "manager", "has_left": False})
     if refusal == 401:
-        call(office.meg["token"], *write, status=401)
-    call(call(ADMIN, "POST", f"{office.path}/token")["token"], *write)
+        call(office.meg, *write, status=401)
+    call(replace_token(office.meg["id"]), *write)
 
 
 with running():

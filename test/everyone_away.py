@@ -7,14 +7,16 @@ sets how much of their week away the calendar is asked for, and ESCALATES=true h
 """
 import os
 
-from servers import (ADMIN, call, check_own_calendar, count, day, hire, post, running, select_ids, signed_in, sql,
-                     timed, wait_until, zone_with_midnight_in)
+from calendars import check_own_calendar
+from calls import ADMIN, call, decide, hire, post, replace_token
+from clock import day, timed, wait_until, zone_with_midnight_in
+from database import count_requests, select_ids, sql
+from servers import running
 
 EMPLOYEES, REQUESTS = 2000, 10_000
 FIRST, LAST = 2, EMPLOYEES + 1  # Employee 1 is the admin.
 CALENDAR_DAYS = int(os.environ.get("CALENDAR_DAYS", 1))
 ESCALATES = os.environ.get("ESCALATES", "false")
-MANAGER = {"token": ADMIN}
 
 
 def load_office():
@@ -42,10 +44,6 @@ def load_office():
         """)
 
 
-def decide(person, request_id, decision):
-    return post(person, f"/requests/{request_id}/decision", decision=decision)()["place"]["status"]
-
-
 def check_calendar():
     calendar = timed("the calendar", lambda: call(ADMIN, "GET", f"/calendar?days={CALENDAR_DAYS}"))
     assert [entry["day"] for entry in calendar["days"]] == [day(1 + n) for n in range(CALENDAR_DAYS)]
@@ -62,36 +60,36 @@ def check_calendar():
 
 
 def try_each_write():
-    author, temp = signed_in(FIRST), hire("temp", 10000, None)
+    author, temp = replace_token(FIRST), hire("temp", 10000, None)
     request = timed("a new request", post(author, "/requests", kind_id=1, amount=5, description="tea"))
     assert request["place"]["reason"] == "loops"
     assert timed("a withdrawal", lambda: decide(author, request["id"], "withdraw")) == "withdrawn"
-    assert timed("a rejection", lambda: decide(MANAGER, 1, "reject")) == "rejected"
-    timed("an assignment", post(MANAGER, "/requests/2/assign", approver_id=temp["id"]))
+    assert timed("a rejection", lambda: decide(ADMIN, 1, "reject")) == "rejected"
+    timed("an assignment", post(ADMIN, "/requests/2/assign", approver_id=temp["id"]))
     assert timed("an approval", lambda: decide(temp, 2, "approve")) == "approved"
 
     timed("a change of plans", post(author, "/absences", first_day=day(9), last_day=day(9)))
-    assert count("status = 'exception'") == REQUESTS - 2
+    assert count_requests("status = 'exception'") == REQUESTS - 2
 
 
 def bring_one_back():
     """Every request but their own then has a chain, and each ends with the same person."""
     back = LAST - 500
-    person, own = signed_in(back), count(f"author_id = {back}")
+    person, own = replace_token(back), count_requests(f"author_id = {back}")
     absence_id = call(ADMIN, "GET", f"/absences?employee_id={back}")["items"][0]["id"]
     timed("one person returns", lambda: call(ADMIN, "DELETE", f"/absences/{absence_id}"))
-    assert count(f"holder_id = {back}") == REQUESTS - 2 - own
+    assert count_requests(f"holder_id = {back}") == REQUESTS - 2 - own
     assert decide(person, 3, "approve") == "approved"
 
 
 with running():
     load_office()
 with running():
-    assert count("status = 'waiting'") == REQUESTS
+    assert count_requests("status = 'waiting'") == REQUESTS
 
 zone = zone_with_midnight_in(5)
 with running(zone):
-    timed("the next day begins", lambda: wait_until("it's tomorrow", lambda: count("status = 'waiting'") == 0))
+    timed("the next day begins", lambda: wait_until("it's tomorrow", lambda: count_requests("status = 'waiting'") == 0))
 with running(zone):  # Starting reroutes too.
     check_calendar()
     try_each_write()

@@ -9,7 +9,9 @@ import random
 import socket
 import time
 
-from servers import ADMIN, PORTS, at_once, call, day, hire, list_all, post, running, timed
+from calls import ADMIN, at_once, call, hire, list_all, post
+from clock import day, timed
+from servers import PORTS, running
 
 EMPLOYEES = int(os.environ.get("EMPLOYEES", 300))
 REQUESTS = int(os.environ.get("REQUESTS", 1000))
@@ -95,7 +97,7 @@ def try_largest_inputs(kind_id):
         ("/requests", 1000, {"kind_id": kind_id, "amount": 1, "description": "a pen"}),
     ]:
         timed(f"a quota of {path}", lambda: at_once([post(author, path, **body)] * quota))
-        assert call(author["token"], "POST", path, body, status=409)["code"] == "over_quota"
+        assert call(author, "POST", path, body, status=409)["code"] == "over_quota"
 
     # A client that never finishes its body mustn't hold the turn that every write needs.
     with socket.create_connection(("127.0.0.1", PORTS[0])) as slow:

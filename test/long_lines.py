@@ -6,12 +6,15 @@ Everyone else's approver is somewhere on it. LINE sets its length.
 """
 import os
 
-from servers import ADMIN, call, check_own_calendar, count, day, post, running, select_ids, sql, timed
+from calendars import check_own_calendar
+from calls import ADMIN, call, post, replace_token
+from clock import day, timed
+from database import count_requests, select_ids, sql
+from servers import running
 
 EMPLOYEES, REQUESTS = 2000, int(os.environ.get("REQUESTS", 10_000))
 LINE = int(os.environ.get("LINE", 20))
 FIRST, TOP, LAST = 2, LINE + 1, EMPLOYEES + 1  # The line is FIRST to TOP, and each limit is an id.
-MANAGER = {"token": ADMIN}
 
 
 def load_office():
@@ -31,7 +34,7 @@ def load_office():
 
 def check_calendars(climbing):
     assert timed("a year's calendar", lambda: call(ADMIN, "GET", "/calendar?days=366"))["days"] == []
-    timed("a change of plans", post(MANAGER, "/absences", employee_id=TOP, first_day=day(1), last_day=day(1)))
+    timed("a change of plans", post(ADMIN, "/absences", employee_id=TOP, first_day=day(1), last_day=day(1)))
     tomorrow = f"from={day(1)}&days=1"
     calendar = timed("a day with the top away", lambda: call(ADMIN, "GET", f"/calendar?{tomorrow}"))
     [entry] = calendar["days"]
@@ -49,20 +52,20 @@ def check_calendars(climbing):
 
 
 def climb_and_return():
-    climbing = count(f"author_id <> {TOP}")
-    assert count(f"holder_id = {TOP}") == climbing
+    climbing = count_requests(f"author_id <> {TOP}")
+    assert count_requests(f"holder_id = {TOP}") == climbing
     check_calendars(climbing)
 
-    author, top = (call(ADMIN, "POST", f"/employees/{id}/token") for id in [FIRST, TOP])
+    author, top = replace_token(FIRST), replace_token(TOP)
     request = timed("a new request", post(author, "/requests", kind_id=1, amount=TOP, description="tea"))
     approved = timed("an approval", post(top, f"/requests/{request['id']}/decision", decision="approve"))
     assert approved["place"]["passed_over"] == list(range(FIRST + 1, TOP))
 
     below_top = f"/employees/{TOP - 1}"
     timed("the line is cut", lambda: call(ADMIN, "PATCH", below_top, {"escalates": False}))
-    assert count("status = 'waiting' and cardinality(passed_over) > 0") == 0
+    assert count_requests("status = 'waiting' and cardinality(passed_over) > 0") == 0
     timed("the line is mended", lambda: call(ADMIN, "PATCH", below_top, {"escalates": True}))
-    assert count(f"holder_id = {TOP}") == climbing
+    assert count_requests(f"holder_id = {TOP}") == climbing
 
 
 with running():

@@ -4,8 +4,11 @@
 Storing those chains takes the server minutes, so here they're loaded by SQL. slow/loop_begins.py
 lets midnight pass instead.
 """
+from calls import ADMIN, call, replace_token
+from clock import day, timed
+from database import count_requests, sql
 from offices import FIRST, load_long_loop
-from servers import ADMIN, call, count, day, running, signed_in, sql, timed
+from servers import running
 
 REQUESTS = 20_000
 
@@ -28,15 +31,15 @@ def load_office():
 
 with running():
     first_buyer = load_office()
-    for token in [ADMIN, signed_in(FIRST)["token"]]:
-        assert call(token, "GET", f"/me/calendar?from={day(7)}")["days"] == []
+    for person in [ADMIN, replace_token(FIRST)]:
+        assert call(person, "GET", f"/me/calendar?from={day(7)}")["days"] == []
     assert call(ADMIN, "GET", f"/calendar?from={day(7)}")["days"] == []
 
     timed("an absence a month ahead",
           lambda: call(ADMIN, "POST", "/absences", {"first_day": day(30), "last_day": day(30)}))
-    assert count("reason = 'loops'") == REQUESTS
+    assert count_requests("reason = 'loops'") == REQUESTS
 
     # This buyer's requests are spread evenly among the rest, and the last of all is theirs.
     timed("a buyer's new approver", lambda: call(ADMIN, "PATCH", f"/employees/{first_buyer}", {"approver_id": 1}))
-    assert count(f"author_id = {first_buyer} and reason = 'over_limit' and chain = '{{1}}'") == 20
-    assert count("reason = 'loops'") == REQUESTS - 20
+    assert count_requests(f"author_id = {first_buyer} and reason = 'over_limit' and chain = '{{1}}'") == 20
+    assert count_requests("reason = 'loops'") == REQUESTS - 20

@@ -5,7 +5,10 @@ The calendar has to give the exact gap, without a search for each limit. A year 
 """
 import time
 
-from servers import ADMIN, call, day, running, sql
+from calls import ADMIN, call
+from clock import day
+from database import sql
+from servers import running
 
 APPROVER, FIRST, LAST = 2, 3, 402  # The stand-ins are FIRST to LAST.
 AUTHOR = LAST + 1

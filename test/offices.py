@@ -1,5 +1,6 @@
 """Large offices that the quotas allow. They're loaded by SQL, since the routes would take hours."""
-from servers import day, sql
+from clock import day
+from database import sql
 
 FIRST = 2  # Employee 1 is the admin.
 
@@ -82,8 +83,3 @@ def load_crowded_day(people):
     send_everyone_away(0, 0)
     name_stand_ins(people, "n", each=20)
     add_requests(100, FIRST + 1, 100)
-
-
-def empty_database():
-    """No server may be running. The next to start makes its tables again."""
-    sql("set client_min_messages = warning; drop schema public cascade; create schema public")

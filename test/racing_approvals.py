@@ -6,7 +6,9 @@ so a handler that read anything before its turn would give a wrong answer. Then 
 """
 import random
 
-from servers import ADMIN, at_once, call, day, hire, post, running, send, send_in_order
+from calls import ADMIN, at_once, call, hire, post, send, send_in_order
+from clock import day
+from servers import running
 
 TODAY_ONLY = {"first_day": day(0), "last_day": day(0)}
 
@@ -27,7 +29,7 @@ class Team:
         return TODAY_ONLY | {"stand_in_id": stand_in["id"], "spending_limit": limit}
 
     def decision(self, person, decision):
-        return person["token"], "POST", f"{self.path}/decision", {"decision": decision}
+        return person, "POST", f"{self.path}/decision", {"decision": decision}
 
     def upsets(self):
         """The calls that take the request from Bo. Each has what he's told if he approves after it,
@@ -39,12 +41,12 @@ class Team:
             return ADMIN, "PATCH", f"/employees/{person['id']}", body
 
         return [
-            ((ann["token"], "DELETE", absence, None), 404, "waiting", ann["id"]),
-            ((ann["token"], "PUT", absence, later), 404, "waiting", ann["id"]),
-            ((ann["token"], "DELETE", f"/stand-ins/{self.naming['id']}", None), 404, "exception", None),
-            ((ann["token"], "POST", "/stand-ins", self.entry(cy, 100)), 404, "waiting", cy["id"]),
-            ((ann["token"], "POST", "/stand-ins", self.entry(bo, 99.99) | {"kind_id": 1}), 404, "exception", None),
-            ((bo["token"], "POST", "/absences", TODAY_ONLY), 403, "exception", None),
+            ((ann, "DELETE", absence, None), 404, "waiting", ann["id"]),
+            ((ann, "PUT", absence, later), 404, "waiting", ann["id"]),
+            ((ann, "DELETE", f"/stand-ins/{self.naming['id']}", None), 404, "exception", None),
+            ((ann, "POST", "/stand-ins", self.entry(cy, 100)), 404, "waiting", cy["id"]),
+            ((ann, "POST", "/stand-ins", self.entry(bo, 99.99) | {"kind_id": 1}), 404, "exception", None),
+            ((bo, "POST", "/absences", TODAY_ONLY), 403, "exception", None),
             (change(ann, spending_limit=99.99), 404, "exception", None),
             (change(bo, spending_limit=99.99), 404, "exception", None),
             (change(bo, has_left=True), 401, "exception", None),

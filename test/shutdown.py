@@ -5,8 +5,11 @@ Nearly every author then has a long chain of their own for each kind, so a reply
 """
 import math
 
-from offices import FIRST, empty_database, load_shutdown
-from servers import ADMIN, call, day, running, timed
+from calls import ADMIN, call
+from clock import day, timed
+from database import empty_database
+from offices import FIRST, load_shutdown
+from servers import running
 
 
 def check_whole(entry, people):

@@ -1,16 +1,19 @@
 #!/usr/bin/env python3
 """Asks for a year's calendars in an office of 2,000 people, who have 400 stand-in entries each for ten
 holidays, and then 320 for eight."""
+from calls import ADMIN, call, replace_token
+from clock import day, timed
+from database import sql
 from every_route import try_every_route
 from offices import FIRST, load_year_of_holidays
-from servers import ADMIN, call, day, running, signed_in, sql, timed
+from servers import running
 
 PEOPLE = 2000
 
 
 def check_year():
-    token = signed_in(FIRST + PEOPLE - 1)["token"]
-    own = timed("a year, with no people", lambda: call(token, "GET", "/me/calendar?days=366", status=200))
+    person = replace_token(FIRST + PEOPLE - 1)
+    own = timed("a year, with no people", lambda: call(person, "GET", "/me/calendar?days=366", status=200))
     assert own["days"] == own["without_approver"] == []
     return timed("the managers' year", lambda: call(ADMIN, "GET", "/calendar?days=366", status=200))["days"]
 
