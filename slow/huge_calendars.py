@@ -14,7 +14,7 @@ from calls import ADMIN, replace_token, send
 from clock import day, timed, wait_until
 from database import count_requests, empty_database, sql
 from every_route import try_every_route
-from offices import FIRST, add_people, add_requests, load_shutdown, name_stand_ins, send_everyone_away
+from offices import FIRST, add_people, add_requests, in_teams_of, load_shutdown, name_stand_ins, send_everyone_away
 from servers import running
 
 
@@ -27,7 +27,7 @@ def load_random_limits():
 
 def load_many_gaps():
     """All are away for a year, in teams of one. The admin stands in, up to another limit for each kind."""
-    add_people(2000, team=1)
+    add_people(2000, approver=in_teams_of(1))
     send_everyone_away(1, 366)
     name_stand_ins(2000, "1")
     sql("""update stand_in set stand_in_id = 1, spending_limit = kind_id;

@@ -2,46 +2,22 @@
 """Has all 2,000 people in an office go away at midnight, with 10,000 requests open, and then tries
 each kind of write. Every limit is high, so each request's search covers the whole office.
 
-The rows are loaded by SQL, since making them through the routes takes minutes. CALENDAR_DAYS
-sets how much of their week away the calendar is asked for, and ESCALATES=true has everyone escalate.
+CALENDAR_DAYS sets how much of their week away the calendar is asked for, and ESCALATES=true has
+everyone escalate.
 """
 import os
 
 from calendars import check_own_calendar
 from calls import ADMIN, call, decide, hire, post, replace_token
 from clock import day, timed, wait_until, zone_with_midnight_in
-from database import count_requests, select_ids, sql
+from database import count_requests, select_ids
+from offices import FIRST, load_week_away
 from servers import running
 
 EMPLOYEES, REQUESTS = 2000, 10_000
-FIRST, LAST = 2, EMPLOYEES + 1  # Employee 1 is the admin.
+LAST = FIRST + EMPLOYEES - 1
 CALENDAR_DAYS = int(os.environ.get("CALENDAR_DAYS", 1))
 ESCALATES = os.environ.get("ESCALATES", "false")
-
-
-def load_office():
-    # Each person names the next, so that chains reach everyone, and two others. The requests are
-    # stored as exceptions, and the server has to place them when it starts.
-    sql(f"""
-        select setseed(0.5);
-        insert into kind (name) select 'kind ' || n from generate_series(1, 20) n;
-        insert into employee (name, role, spending_limit, escalates, approver_id)
-          select 'person ' || id, 'employee', 10000, {ESCALATES},
-            case id when {FIRST} then {LAST} else {FIRST} + (id - {FIRST} - 1) / 10 end
-          from generate_series({FIRST}, {LAST}) id;
-        insert into stand_in (employee_id, stand_in_id, first_day, last_day, spending_limit)
-          select id, {FIRST} + (id - {FIRST} + case n when 1 then 1 else
-              1 + floor(random() * {EMPLOYEES - 1})::int end) % {EMPLOYEES},
-            '{day(0)}', '{day(9)}', 10000
-          from generate_series(1, 3) n, generate_series({FIRST}, {LAST}) id order by n, id;
-        insert into absence (employee_id, first_day, last_day)
-          select id, '{day(1)}', '{day(7)}' from generate_series({FIRST}, {LAST}) id order by id;
-        insert into request (author_id, kind_id, amount, description, status, chain, reason)
-          select {FIRST} + n % {EMPLOYEES}, 1 + floor(random() * 20), 1 + n % 2999, 'supplies',
-            'exception', '{{}}', 'no_approver'
-          from generate_series(0, {REQUESTS - 1}) n;
-        analyze employee, stand_in, absence, request
-        """)
 
 
 def check_calendar():
@@ -83,7 +59,7 @@ def bring_one_back():
 
 
 with running():
-    load_office()
+    load_week_away(EMPLOYEES, REQUESTS, ESCALATES)
 with running():
     assert count_requests("status = 'waiting'") == REQUESTS
 

@@ -9,27 +9,13 @@ import os
 from calendars import check_own_calendar
 from calls import ADMIN, call, post, replace_token
 from clock import day, timed
-from database import count_requests, select_ids, sql
+from database import count_requests, select_ids
+from offices import FIRST, load_long_line
 from servers import running
 
 EMPLOYEES, REQUESTS = 2000, int(os.environ.get("REQUESTS", 10_000))
 LINE = int(os.environ.get("LINE", 20))
-FIRST, TOP, LAST = 2, LINE + 1, EMPLOYEES + 1  # The line is FIRST to TOP, and each limit is an id.
-
-
-def load_office():
-    # The requests are stored as exceptions, and the server has to place them when it starts.
-    sql(f"""
-        insert into kind (name) select 'kind ' || n from generate_series(1, 20) n;
-        insert into employee (name, role, spending_limit, escalates, approver_id)
-          select 'person ' || id, 'employee', id, true,
-            case when id < {TOP} then id + 1 when id > {TOP} then {FIRST} + (id - {TOP} - 1) % {LINE} end
-          from generate_series({FIRST}, {LAST}) id;
-        insert into request (author_id, kind_id, amount, description, status, chain, reason)
-          select {FIRST} + n % {EMPLOYEES}, 1 + n % 20, {TOP}, 'supplies', 'exception', '{{}}', 'no_approver'
-          from generate_series(0, {REQUESTS - 1}) n;
-        analyze employee, request
-        """)
+TOP, LAST = FIRST + LINE - 1, FIRST + EMPLOYEES - 1  # The line is FIRST to TOP, and each limit is an id.
 
 
 def check_calendars(climbing):
@@ -69,6 +55,6 @@ def climb_and_return():
 
 
 with running():
-    load_office()
+    load_long_line(EMPLOYEES, REQUESTS, TOP)
 with running():
     climb_and_return()

@@ -8,6 +8,7 @@ import time
 from calls import ADMIN, call
 from clock import day
 from database import sql
+from offices import add_people
 from servers import running
 
 APPROVER, FIRST, LAST = 2, 3, 402  # The stand-ins are FIRST to LAST.
@@ -15,11 +16,8 @@ AUTHOR = LAST + 1
 
 
 def load_office():
+    add_people(AUTHOR - APPROVER + 1, limit=10000, approver=f"case id when {AUTHOR} then {APPROVER} end")
     sql(f"""
-        insert into kind (name) select 'kind ' || n from generate_series(1, 20) n;
-        insert into employee (name, role, spending_limit)
-          select 'person ' || id, 'employee', 10000 from generate_series({APPROVER}, {AUTHOR}) id;
-        update employee set approver_id = {APPROVER} where id = {AUTHOR};
         insert into absence (employee_id, first_day, last_day)
           values ({APPROVER}, '{day(0)}', '{day(400)}');
         insert into stand_in (employee_id, stand_in_id, first_day, last_day, spending_limit)

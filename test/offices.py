@@ -5,14 +5,18 @@ from database import sql
 FIRST = 2  # Employee 1 is the admin.
 
 
-def add_people(people, kinds=20, escalates=False, team=10):
-    """Each has a limit of 5,000. The first has no approver, and the rest come `team` to an approver."""
+def in_teams_of(size, top="null"):
+    """SQL for each person's approver, with `size` people to an approver. `top` is the first person's."""
+    return f"case id when {FIRST} then {top} else {FIRST} + (id - {FIRST} - 1) / {size} end"
+
+
+def add_people(people, kinds=20, escalates=False, limit=5000, approver=in_teams_of(10)):
+    """Adds the kinds too. `limit` and `approver` are SQL, and may use the person's id."""
     sql(f"""
         insert into kind (name) select 'kind ' || n from generate_series(1, {kinds}) n;
         insert into employee (name, role, spending_limit, escalates, approver_id)
-          select 'person ' || n, 'employee', 5000, {escalates},
-            case when n > 0 then {FIRST} + (n - 1) / {team} end
-          from generate_series(0, {people - 1}) n
+          select 'person ' || id, 'employee', {limit}, {escalates}, {approver}
+          from generate_series({FIRST}, {FIRST + people - 1}) id
         """)
 
 
@@ -35,12 +39,12 @@ def name_stand_ins(people, further_on, each=1):
         """)
 
 
-def add_requests(requests, first_author, authors):
-    """They're stored as exceptions, and the server has to place them."""
+def add_requests(requests, first_author, authors, amount="1 + n % 2999", kind="1 + n % (select count(*) from kind)"):
+    """They're stored as exceptions, and the server has to place them. `amount` and `kind` are SQL, and may use n."""
     sql(f"""
+        select setseed(0.5);
         insert into request (author_id, kind_id, amount, description, status, chain, reason)
-          select {first_author} + n % {authors}, 1 + n % (select count(*) from kind), 1 + n % 2999,
-            'supplies', 'exception', '{{}}', 'no_approver'
+          select {first_author} + n % {authors}, {kind}, {amount}, 'supplies', 'exception', '{{}}', 'no_approver'
           from generate_series(0, {requests - 1}) n;
         analyze employee, request
         """)
@@ -59,7 +63,7 @@ def load_long_loop(first_day, approvers):
 
 def load_shutdown(people, kinds=20, team=10):
     """All are away for the 14 days from tomorrow. For kind k, each names the person k further on."""
-    add_people(people, kinds, team=team)
+    add_people(people, kinds, approver=in_teams_of(team))
     send_everyone_away(1, 14)
     name_stand_ins(people, "kind.id")
 
@@ -83,3 +87,29 @@ def load_crowded_day(people):
     send_everyone_away(0, 0)
     name_stand_ins(people, "n", each=20)
     add_requests(100, FIRST + 1, 100)
+
+
+def load_week_away(people, requests, escalates):
+    """All are away for the week from tomorrow, and every limit is 10,000. For every kind, each names the next
+    person, so that chains reach everyone, and two others. The last person is the first's approver."""
+    add_people(people, escalates=escalates, limit=10000, approver=in_teams_of(10, top=FIRST + people - 1))
+    send_everyone_away(1, 7)
+    sql(f"""
+        select setseed(0.5);
+        insert into stand_in (employee_id, stand_in_id, first_day, last_day, spending_limit)
+          select id, {FIRST} + (id - {FIRST} + case n when 1 then 1 else
+              1 + floor(random() * {people - 1})::int end) % {people},
+            '{day(0)}', '{day(9)}', 10000
+          from generate_series(1, 3) n, generate_series({FIRST}, {FIRST + people - 1}) id order by n, id;
+        analyze stand_in, absence
+        """)
+    add_requests(requests, FIRST, people, kind="1 + floor(random() * 20)")
+
+
+def load_long_line(people, requests, top):
+    """All escalate, and each one's limit is their id. The line runs from the first person up to `top`, and everyone
+    else's approver is somewhere on it. Each request is for the top person's limit."""
+    off_line = f"{FIRST} + (id - {top} - 1) % {top - FIRST + 1}"
+    add_people(people, escalates=True, limit="id",
+               approver=f"case when id < {top} then id + 1 when id > {top} then {off_line} end")
+    add_requests(requests, FIRST, people, amount=top)
