@@ -260,6 +260,9 @@ pub Requests is row_ids.Table {
   fn column() -> row_ids.Column { Requests.whole().ids_in("id") }
 }
 
+// The condition for a request that's still open.
+pub const is_open: Sql = "status in ('waiting', 'exception')"
+
 // A request is seen by its author, by the people on its chain, by those it passed over and by
 // managers.
 pub fn visible_requests(viewer: Viewer) -> sql.Rows<Requests> {
@@ -278,14 +281,14 @@ pub fn own_requests(writer: Writer) -> sql.Writable<Requests, sql.Everyone> {
 // Everyone's, to move or close them. package.stet lets only dispatch.stet and decisions.stet call
 // this.
 pub fn open_requests(_: Turn) -> sql.Writable<Requests, sql.Everyone> {
-  Requests.rows().where("status in ('waiting', 'exception')")
+  Requests.rows().where("{is_open}")
 }
 
 // This only looks, so it doesn't wait for a turn.
 pub fn is_any_routed_for_another_day(edit tx: Tx, today: Date) -> Bool {
   found = tx.one<Int>("""
     select id from {Requests.rows()}
-    where status in ('waiting', 'exception') and routed_on is distinct from {today} limit 1
+    where {is_open} and routed_on is distinct from {today} limit 1
     """)
   found is not none
 }

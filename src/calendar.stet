@@ -11,7 +11,7 @@ import server/http
 import server/verbs { Verbs }
 import ./access { Overseer, Viewer }
 import ./days
-import ./dispatch { Open }
+import ./dispatch
 import ./gaps { Gap, Team }
 import ./lines
 import ./money { Amount }
@@ -52,8 +52,11 @@ data BadDay is Json { day: Date, gaps: List<Gap>, request_ids: List<Int> }
 
 data Member is Row { id: Int, approver_id: Int? }
 
+// An open request. Its place can list the whole office, and no calendar needs that.
+data OpenPurchase is Row { id: Int, purchase: Purchase }
+
 // All that the calendar is worked out from, as it was at one moment.
-data Office { plans: Plans, members: List<Member>, kind_ids: List<Int>, open: List<Open> }
+data Office { plans: Plans, members: List<Member>, kind_ids: List<Int>, open: List<OpenPurchase> }
 
 fn show_calendar(overseer: Overseer, request: http.Request, wanted: Wanted) -> http.Response {
   (first_day, last_day) = wanted.first_and_last_day()
@@ -105,7 +108,10 @@ fn load_office(viewer: Viewer, first_day: Date, last_day: Date) -> Office {
       "select id, approver_id from {access.employees()} where not has_left order by id"
     ),
     kind_ids: tx.all<Int>("select id from {access.kinds()} order by id"),
-    open: dispatch.read_open(edit tx, access.visible_requests(viewer)),
+    open: tx.all<OpenPurchase>("""
+      select id, author_id, approver_id, kind_id, amount
+      from {dispatch.open_among(access.visible_requests(viewer))} order by id
+      """),
   })
 }
 

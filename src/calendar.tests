@@ -25,7 +25,7 @@ fn random_office(edit rng: random.Rng) -> Office {
     absences = List.filled_by(rng.below(3), _ => some_days(edit rng))
     office.plans.people[id] = Person { limit: 1, absences, stand_ins }
     purchase = Purchase { author_id: id, approver_id, kind_id: 1, amount: 0.03 }
-    office.open.push(Open { id, purchase })
+    office.open.push(OpenPurchase { id, purchase })
   }
 
   office
@@ -61,7 +61,7 @@ test "the search stops as soon as its gaps or its requests don't fit" {
   purchase = Purchase { author_id: 2, approver_id: 1, kind_id: 1, amount: 1 }
   office = each(
     Office { plans, members: [Member { id: 2, approver_id: 1 }], kind_ids: [1], open: [] },
-    Office { plans, members: [], kind_ids: [1], open: [Open { id: 1, purchase }] },
+    Office { plans, members: [], kind_ids: [1], open: [OpenPurchase { id: 1, purchase }] },
   )
 
   expect calendar_of(office, march(1), march(1), 1, edit room) fails error.Error { status: 400, .. }

@@ -14,7 +14,7 @@ spec fn would_be_stuck(office: Office, most: Amount, day: Date, purchase: Purcha
     and gaps.lacks_cover(office.plans, day, purchase)
 }
 
-spec fn is_at_stake(office: Office, most: Amount, day: Date, open: Open) -> Bool {
+spec fn is_at_stake(office: Office, most: Amount, day: Date, open: OpenPurchase) -> Bool {
   open.purchase.amount <= most and gaps.lacks_cover(office.plans, day, open.purchase)
 }
 

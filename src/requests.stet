@@ -64,8 +64,7 @@ fn submit(writer: Writer, edit tx: Tx, new: NewRequest) -> Created<Request> {
   texts.check_not_blank("description", new.description)
   (author_id, own) = (writer.viewer.id, access.own_requests(writer))
   kinds.check_exists(edit tx, new.kind_id)
-  count =
-    row.required(tx.one<Int>("select count(*) from {own} where status in ('waiting', 'exception')"))
+  count = row.required(tx.one<Int>("select count(*) from {own} where {access.is_open}"))
   if count >= quota {
     fail error.conflict("That's too many open requests.", code: "over_quota")
   }
