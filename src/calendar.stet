@@ -10,17 +10,14 @@ import server/db { Tx }
 import server/http
 import server/verbs { Verbs }
 import ./access { Overseer, Viewer }
+import ./calendar_size { Budget }
 import ./days
 import ./dispatch
 import ./gaps { Gap, Team }
 import ./lines
 import ./money { Amount }
 import ./plans
-import ./room { Room }
 import ./routing { Plans, Purchase }
-
-// A larger reply is refused.
-const max_bytes = 250_000_000
 
 pub fn add_routes(edit router: http.Router<access.Credential>) {
   // With 2,000 people and 10,000 requests, each day on which everyone is away can take 5 s. A
@@ -59,36 +56,41 @@ data OpenPurchase is Row { id: Int, purchase: Purchase }
 data Office { plans: Plans, members: List<Member>, kind_ids: List<Int>, open: List<OpenPurchase> }
 
 fn show_calendar(overseer: Overseer, request: http.Request, wanted: Wanted) -> http.Response {
-  (first_day, last_day) = wanted.first_and_last_day()
-  office = load_office(overseer.viewer, first_day, last_day)
-  http.json(200, request.compute(() => {
-    json_within(
-      max_bytes,
-      room => calendar_of(office, first_day, last_day, wanted.amount, edit room),
-    )
-  }))
+  send_calendar(overseer.viewer, :whole_office, request, wanted)
 }
 
 fn show_own_calendar(viewer: Viewer, request: http.Request, wanted: Wanted) -> http.Response {
+  send_calendar(viewer, :people_of(viewer.id), request, wanted)
+}
+
+// Whose trouble a calendar shows.
+type Scope = whole_office | people_of(Int)
+
+fn send_calendar(
+  viewer: Viewer,
+  scope: Scope,
+  request: http.Request,
+  wanted: Wanted,
+) -> http.Response {
   (first_day, last_day) = wanted.first_and_last_day()
   office = load_office(viewer, first_day, last_day)
   http.json(200, request.compute(() => {
-    json_within(
-      max_bytes,
-      room => own_calendar_of(office, viewer.id, first_day, last_day, wanted.amount, edit room),
-    )
+    calendar_json(office, scope, first_day, last_day, wanted.amount, calendar_size.max_bytes)
   }))
 }
 
-// Returns a whole calendar, or fails with 400. `work_out` leaves a few bytes uncounted, so the
-// reply is measured again.
-fn json_within(bytes: Int, work_out: fn(edit Room) -> Calendar fails error.Error) -> Text {
-  claim if succeeds { result.size <= bytes }
-
-  var for_parts = Room { left: bytes }, for_reply = Room { left: bytes }
-  text = json.encode(work_out(edit for_parts))
-  for_reply.spend(text.size)
-  text
+fn calendar_json(
+  office: Office,
+  scope: Scope,
+  first_day: Date,
+  last_day: Date,
+  most: Amount,
+  max_bytes: Int,
+) -> Text {
+  calendar_size.json_within(max_bytes, budget => match scope {
+    :whole_office => calendar_of(office, first_day, last_day, most, edit budget)
+    :people_of(own_id) => own_calendar_of(office, own_id, first_day, last_day, most, edit budget)
+  })
 }
 
 fn Wanted.first_and_last_day(self) -> (Date, Date) {
@@ -120,7 +122,7 @@ fn calendar_of(
   first_day: Date,
   last_day: Date,
   most: Amount,
-  edit room: Room,
+  edit budget: Budget,
 ) -> Calendar {
   // No day is a false alarm.
   claim if succeeds {
@@ -142,7 +144,7 @@ fn calendar_of(
   for at, day in dates {
     invariant every done in dates[..at] { is_reported(office, most, bad_days, done) }
 
-    found = trouble_on(office, teams, day, most, edit room)
+    found = trouble_on(office, teams, day, most, edit budget)
     if not found.gaps.is_empty() or not found.request_ids.is_empty() { bad_days.push(found) }
   }
 
@@ -176,7 +178,7 @@ fn trouble_on(
   teams: Map<Int, Team>,
   day: Date,
   most: Amount,
-  edit room: Room,
+  edit budget: Budget,
 ) -> BadDay {
   proved require are_teams(office, office.members, teams)
   claim if succeeds {
@@ -194,7 +196,7 @@ fn trouble_on(
       }
     }
 
-    found.append(gaps.gaps_of(office.plans, day, team, office.kind_ids, most, edit room))
+    found.append(gaps.gaps_of(office.plans, day, team, office.kind_ids, most, edit budget))
   }
 
   var request_ids = List<Int>()
@@ -208,7 +210,7 @@ fn trouble_on(
     }
   }
 
-  if not request_ids.is_empty() { room.spend(json.encode(request_ids).size) }
+  budget.count_requests(request_ids)
   BadDay { day, gaps: found, request_ids }
 }
 
@@ -220,7 +222,7 @@ fn own_calendar_of(
   first_day: Date,
   last_day: Date,
   most: Amount,
-  edit room: Room,
+  edit budget: Budget,
 ) -> Calendar {
   // No day is a false alarm.
   claim if succeeds {
@@ -248,7 +250,7 @@ fn own_calendar_of(
   }
 
   (nearby, people) = office.around(own_id)
-  whole = calendar_of(nearby, first_day, last_day, most, edit room)
+  whole = calendar_of(nearby, first_day, last_day, most, edit budget)
   own = whole.only_for(people)
 
   proof nothing_else_is_shown(office, own_id, nearby, people, most, whole.days, own.days)

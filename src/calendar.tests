@@ -31,28 +31,24 @@ fn random_office(edit rng: random.Rng) -> Office {
   office
 }
 
-// It's the managers' calendar if there's no `own_id`.
-fn reply(office: Office, own_id: Int?, bytes: Int) -> Text {
-  json_within(bytes, room => match own_id {
-    some(id) => own_calendar_of(office, id, march(1), march(4), 1, edit room)
-    none => calendar_of(office, march(1), march(4), 1, edit room)
-  })
+fn reply(office: Office, scope: Scope, max_bytes: Int) -> Text {
+  calendar_json(office, scope, march(1), march(4), 1, max_bytes)
 }
 
 test "a calendar is refused if it's a byte over the limit, and is otherwise whole" (seed: u64) {
   var rng = random.new(seed)
   office = random_office(edit rng)
-  for own_id in [none, some(1), some(2)] {
-    whole = reply(office, own_id, max_bytes)
-    expect reply(office, own_id, whole.size) == whole
+  for scope in [Scope.whole_office, :people_of(1), :people_of(2)] {
+    whole = reply(office, scope, calendar_size.max_bytes)
+    expect reply(office, scope, whole.size) == whole
     for bytes in [whole.size - 1, rng.below(whole.size)] {
-      expect reply(office, own_id, bytes) fails error.Error { status: 400, .. }
+      expect reply(office, scope, bytes) fails error.Error { status: 400, .. }
     }
   }
 }
 
 test "the search stops as soon as its gaps or its requests don't fit" {
-  var plans = Plans {}, room = Room { left: 2 }
+  var plans = Plans {}, budget = Budget { bytes_left: 2 }
   plans.people[1] = Person {
     limit: 1,
     absences: [Period { first_day: march(1), last_day: march(1) }],
@@ -64,5 +60,8 @@ test "the search stops as soon as its gaps or its requests don't fit" {
     Office { plans, members: [], kind_ids: [1], open: [OpenPurchase { id: 1, purchase }] },
   )
 
-  expect calendar_of(office, march(1), march(1), 1, edit room) fails error.Error { status: 400, .. }
+  expect calendar_of(office, march(1), march(1), 1, edit budget) fails error.Error {
+    status: 400,
+    ..,
+  }
 }

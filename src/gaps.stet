@@ -4,9 +4,9 @@ part gaps_proof
 
 import json { Json }
 import time { Date }
+import ./calendar_size { Budget }
 import ./lines
 import ./money { Amount, Limit }
-import ./room { Room }
 import ./routing { DeadEnd, Hold, Plans, Purchase, Reason }
 
 // An approver, and the employees whose requests go to them.
@@ -34,7 +34,7 @@ pub fn gaps_of(
   team: Team,
   kind_ids: [Int],
   most: Amount,
-  edit room: Room,
+  edit budget: Budget,
 ) -> List<Gap> {
   require not plans.people.has(outsider_id), not plans.escalations.has(outsider_id)
 
@@ -62,19 +62,8 @@ pub fn gaps_of(
     return []
   }
 
-  kinds_by_gap(plans, day, team, kind_ids, most, edit room)
-    .map(((shortfall, author_ids), kinds) => gap_of(team, shortfall, author_ids, kinds))
-}
-
-fn gap_of(team: Team, shortfall: Shortfall, author_ids: [Int], kind_ids: [Int]) -> Gap {
-  Gap {
-    approver_id: team.approver_id,
-    author_ids,
-    kind_ids,
-    from_amount: shortfall.from_amount,
-    reason: shortfall.end.reason,
-    chain: shortfall.end.chain,
-  }
+  kinds_by_gap(plans, day, team, kind_ids, most, edit budget)
+    .map((gap, kinds) => Gap { ..gap, kind_ids: kinds })
 }
 
 // Returns whether someone on its line has the limit for this purchase, but nobody can take it.
@@ -149,8 +138,9 @@ fn top_limit(plans: Plans, line: [Int]) -> Limit {
 // The authors who have each shortfall.
 type Authors = Map<Shortfall, List<Int>>
 
-// The kinds for which those authors have that shortfall.
-type Groups = Map<(Shortfall, List<Int>), List<Int>>
+// The kinds that have each gap. They're left out of the key, so that kinds which fare alike share
+// one.
+type Groups = Map<Gap, List<Int>>
 
 fn kinds_by_gap(
   plans: Plans,
@@ -158,7 +148,7 @@ fn kinds_by_gap(
   team: Team,
   kind_ids: [Int],
   amount: Amount,
-  edit room: Room,
+  edit budget: Budget,
 ) -> Groups {
   proved require is_stranger(plans, outsider_id)
   claim if succeeds { are_groups_stuck(plans, day, team, amount, result) }
@@ -172,7 +162,7 @@ fn kinds_by_gap(
       is_kind_grouped(plans, day, team, amount, groups, done)
     }
 
-    add_kind(edit groups, plans, day, team, kind_id, amount, edit room)
+    add_kind(edit groups, plans, day, team, kind_id, amount, edit budget)
   }
 
   groups
@@ -185,7 +175,7 @@ fn add_kind(
   team: Team,
   kind_id: Int,
   amount: Amount,
-  edit room: Room,
+  edit budget: Budget,
 ) {
   proved require is_stranger(plans, outsider_id), are_groups_stuck(plans, day, team, amount, groups)
   claim if succeeds { are_groups_stuck(plans, day, team, amount, groups) }
@@ -198,16 +188,25 @@ fn add_kind(
   for shortfall, author_ids in authors {
     invariant are_groups_stuck(plans, day, team, amount, groups) and keeps_all(old groups, groups)
     invariant every done, ids in authors {
-      _rest.has(done) or (groups.get((done, ids)) is some(kinds) and kinds.has(kind_id))
+      _rest.has(done) or (groups.get(gap_of(team, done, ids)) is some(kinds) and kinds.has(kind_id))
     }
 
-    edit kinds = groups.get_or_insert((shortfall, author_ids), [])
-    if kinds.is_empty() {
-      room.spend(json.encode(gap_of(team, shortfall, author_ids, [])).size)
-    }
-
-    room.spend(2)  // A kind takes at least a digit and a comma.
+    gap = gap_of(team, shortfall, author_ids)
+    edit kinds = groups.get_or_insert(gap, [])
+    if kinds.is_empty() { budget.count_gap(gap) }
+    budget.count_kind()
     kinds.push(kind_id)
+  }
+}
+
+fn gap_of(team: Team, shortfall: Shortfall, author_ids: [Int]) -> Gap {
+  Gap {
+    approver_id: team.approver_id,
+    author_ids,
+    kind_ids: [],
+    from_amount: shortfall.from_amount,
+    reason: shortfall.end.reason,
+    chain: shortfall.end.chain,
   }
 }
 
@@ -219,7 +218,7 @@ fn authors_by_shortfall(
 ) -> Authors {
   proved require is_stranger(plans, outsiders.author_id)
   claim every shortfall, ids in result {
-    are_stuck(plans, day, outsiders, author_ids, shortfall, ids)
+    are_stuck(plans, day, outsiders, author_ids, shortfall.from_amount, ids)
   }
 
   claim every author_id in author_ids { is_listed(plans, day, outsiders, result, author_id) }
@@ -228,7 +227,7 @@ fn authors_by_shortfall(
   var authors = Authors()
   for at, author_id in author_ids {
     invariant every shortfall, ids in authors {
-      are_stuck(plans, day, outsiders, author_ids, shortfall, ids)
+      are_stuck(plans, day, outsiders, author_ids, shortfall.from_amount, ids)
     }
 
     invariant every done in author_ids[..at] { is_listed(plans, day, outsiders, authors, done) }

@@ -10,8 +10,8 @@ fn names(stand_in_id: Int, limit: Limit = 1000, kind_id: Int? = none) -> StandIn
 }
 
 fn all_gaps(plans: Plans, on: Date, team: Team, kind_ids: [Int], most: Amount) -> List<Gap> {
-  var room = Room { left: 1_000_000 }
-  gaps_of(plans, on, team, kind_ids, most, edit room) catch _ { panic("these offices are small") }
+  var budget = Budget { bytes_left: 1_000_000 }
+  gaps_of(plans, on, team, kind_ids, most, edit budget) catch _ { panic("these offices are small") }
 }
 
 // Person 1 is away, and approves for 2, 3 and 4. The kinds are 1 and 2.

@@ -150,24 +150,19 @@ proof fn nothing_less_is_stuck(plans: Plans, day: Date, purchase: Purchase, foun
 
 // ## Gathering the authors
 
-// All of these authors are in the team, and their purchases lack cover from the shortfall's amount.
+// All of these authors are in the team, and their purchases lack cover from that amount.
 spec fn are_stuck(
   plans: Plans,
   day: Date,
   purchase: Purchase,
   team_ids: [Int],
-  shortfall: Shortfall,
+  from_amount: Amount,
   author_ids: [Int],
 ) -> Bool {
-  author_ids.size > 0
-    and shortfall.from_amount <= purchase.amount
-    and every author_id in author_ids {
-      team_ids.has(author_id) and lacks_cover(plans, day, Purchase {
-        ..purchase,
-        author_id,
-        amount: shortfall.from_amount,
-      })
-    }
+  author_ids.size > 0 and from_amount <= purchase.amount and every author_id in author_ids {
+    team_ids.has(author_id)
+      and lacks_cover(plans, day, Purchase { ..purchase, author_id, amount: from_amount })
+  }
 }
 
 // Each amount at which this author's purchase lacks cover falls under a shortfall that lists them.
@@ -195,8 +190,8 @@ spec fn are_groups_stuck(
   amount: Amount,
   groups: Groups,
 ) -> Bool {
-  every key, kinds in groups {
-    kinds.size > 0 and every kind_id in kinds {
+  every gap, kinds in groups {
+    gap.approver_id == team.approver_id and kinds.size > 0 and every kind_id in kinds {
       outsiders = Purchase {
         author_id: outsider_id,
         approver_id: team.approver_id,
@@ -204,7 +199,7 @@ spec fn are_groups_stuck(
         amount,
       }
 
-      are_stuck(plans, day, outsiders, team.author_ids, key.0, key.1)
+      are_stuck(plans, day, outsiders, team.author_ids, gap.from_amount, gap.author_ids)
     }
   }
 }
@@ -222,8 +217,8 @@ spec fn is_kind_grouped(
     every amount: Amount {
       purchase = Purchase { author_id, approver_id: team.approver_id, kind_id, amount }
       if amount <= most and lacks_cover(plans, day, purchase) {
-        any key, kinds in groups {
-          key.1.has(author_id) and kinds.has(kind_id) and key.0.from_amount <= amount
+        any gap, kinds in groups {
+          gap.author_ids.has(author_id) and kinds.has(kind_id) and gap.from_amount <= amount
         }
       }
     }
@@ -231,7 +226,7 @@ spec fn is_kind_grouped(
 }
 
 spec fn keeps_all(before: Groups, now: Groups) -> Bool {
-  every key, kinds in before {
-    now.get(key) is some(more) and every kind_id in kinds { more.has(kind_id) }
+  every gap, kinds in before {
+    now.get(gap) is some(more) and every kind_id in kinds { more.has(kind_id) }
   }
 }
