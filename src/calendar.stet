@@ -53,7 +53,7 @@ data Member is Row { id: Int, approver_id: Int? }
 data OpenPurchase is Row { id: Int, purchase: Purchase }
 
 // All that the calendar is worked out from, as it was at one moment.
-data Office { plans: Plans, members: List<Member>, kind_ids: List<Int>, open: List<OpenPurchase> }
+data Snapshot { plans: Plans, members: List<Member>, kind_ids: List<Int>, open: List<OpenPurchase> }
 
 fn show_calendar(overseer: Overseer, request: http.Request, wanted: Wanted) -> http.Response {
   send_calendar(overseer.viewer, :whole_office, request, wanted)
@@ -73,14 +73,14 @@ fn send_calendar(
   wanted: Wanted,
 ) -> http.Response {
   (first_day, last_day) = wanted.first_and_last_day()
-  office = load_office(viewer, first_day, last_day)
+  snapshot = load_snapshot(viewer, first_day, last_day)
   http.json(200, request.compute(() => {
-    calendar_json(office, scope, first_day, last_day, wanted.amount, calendar_size.max_bytes)
+    calendar_json(snapshot, scope, first_day, last_day, wanted.amount, calendar_size.max_bytes)
   }))
 }
 
 fn calendar_json(
-  office: Office,
+  snapshot: Snapshot,
   scope: Scope,
   first_day: Date,
   last_day: Date,
@@ -88,8 +88,8 @@ fn calendar_json(
   max_bytes: Int,
 ) -> Text {
   calendar_size.json_within(max_bytes, budget => match scope {
-    :whole_office => calendar_of(office, first_day, last_day, most, edit budget)
-    :people_of(own_id) => own_calendar_of(office, own_id, first_day, last_day, most, edit budget)
+    :whole_office => calendar_of(snapshot, first_day, last_day, most, edit budget)
+    :people_of(own_id) => own_calendar_of(snapshot, own_id, first_day, last_day, most, edit budget)
   })
 }
 
@@ -103,8 +103,8 @@ fn Wanted.first_and_last_day(self) -> (Date, Date) {
 
 // This has only the requests that the viewer may see. Being further up a request's line isn't
 // enough, since a calendar that lists it gives away its amount to anyone who varies `amount`.
-fn load_office(viewer: Viewer, first_day: Date, last_day: Date) -> Office {
-  db.snapshot(tx => Office {
+fn load_snapshot(viewer: Viewer, first_day: Date, last_day: Date) -> Snapshot {
+  db.snapshot(tx => Snapshot {
     plans: plans.load(edit tx, first_day, last_day),
     members: tx.all<Member>(
       "select id, approver_id from {access.employees()} where not has_left order by id"
@@ -118,7 +118,7 @@ fn load_office(viewer: Viewer, first_day: Date, last_day: Date) -> Office {
 }
 
 fn calendar_of(
-  office: Office,
+  snapshot: Snapshot,
   first_day: Date,
   last_day: Date,
   most: Amount,
@@ -128,23 +128,23 @@ fn calendar_of(
   claim if succeeds {
     every shown in result.days {
       first_day.through(last_day).has(shown.day)
-        and is_true(office, most, shown)
+        and is_true(snapshot, most, shown)
         and (shown.gaps.size > 0 or shown.request_ids.size > 0)
     }
   }
 
   // No trouble is left out, on any of the days.
   claim if succeeds {
-    every day in first_day.through(last_day) { is_reported(office, most, result.days, day) }
+    every day in first_day.through(last_day) { is_reported(snapshot, most, result.days, day) }
   }
 
-  (teams, without_approver) = teams_of(office)
+  (teams, without_approver) = teams_of(snapshot)
   dates = first_day.through(last_day)
   var bad_days = List<BadDay>()
   for at, day in dates {
-    invariant every done in dates[..at] { is_reported(office, most, bad_days, done) }
+    invariant every done in dates[..at] { is_reported(snapshot, most, bad_days, done) }
 
-    found = trouble_on(office, teams, day, most, edit budget)
+    found = trouble_on(snapshot, teams, day, most, edit budget)
     if not found.gaps.is_empty() or not found.request_ids.is_empty() { bad_days.push(found) }
   }
 
@@ -153,16 +153,16 @@ fn calendar_of(
 
 // Returns each approver's team, and the employees who have nobody on their line who could take a
 // request.
-fn teams_of(office: Office) -> (Map<Int, Team>, List<Int>) {
-  claim are_teams(office, office.members, result.0)
+fn teams_of(snapshot: Snapshot) -> (Map<Int, Team>, List<Int>) {
+  claim are_teams(snapshot, snapshot.members, result.0)
 
   var teams = Map<Int, Team>(), without_approver = List<Int>()
-  for at, member in office.members {
-    invariant are_teams(office, office.members[..at], teams)
+  for at, member in snapshot.members {
+    invariant are_teams(snapshot, snapshot.members[..at], teams)
 
-    line = lines.line_of(office.plans.escalations, member.id, member.approver_id)
+    line = lines.line_of(snapshot.plans.escalations, member.id, member.approver_id)
     if member.approver_id is some(approver_id)
-        and routing.first_with_authority(office.plans, line, 0.01) is not none {
+        and routing.first_with_authority(snapshot.plans, line, 0.01) is not none {
       teams.get_or_insert(approver_id, Team { approver_id, author_ids: [] }).author_ids
         .push(member.id)
     } else {
@@ -174,38 +174,38 @@ fn teams_of(office: Office) -> (Map<Int, Team>, List<Int>) {
 }
 
 fn trouble_on(
-  office: Office,
+  snapshot: Snapshot,
   teams: Map<Int, Team>,
   day: Date,
   most: Amount,
   edit budget: Budget,
 ) -> BadDay {
-  proved require are_teams(office, office.members, teams)
+  proved require are_teams(snapshot, snapshot.members, teams)
   claim if succeeds {
-    result.day == day and is_true(office, most, result) and is_whole(office, most, result)
+    result.day == day and is_true(snapshot, most, result) and is_whole(snapshot, most, result)
   }
 
   var found = List<Gap>()
   for _, team in teams {
     invariant every approver_id, done in teams {
       _rest.has(approver_id) or every purchase: Purchase {
-        if gaps.is_asked(purchase, done, office.kind_ids, most)
-            and gaps.lacks_cover(office.plans, day, purchase) {
+        if gaps.is_asked(purchase, done, snapshot.kind_ids, most)
+            and gaps.lacks_cover(snapshot.plans, day, purchase) {
           any gap in found { gaps.falls_into(purchase, gap) }
         }
       }
     }
 
-    found.append(gaps.gaps_of(office.plans, day, team, office.kind_ids, most, edit budget))
+    found.append(gaps.gaps_of(snapshot.plans, day, team, snapshot.kind_ids, most, edit budget))
   }
 
   var request_ids = List<Int>()
-  for open in office.open {
+  for open in snapshot.open {
     invariant every id in request_ids {
-      any each in office.open { each.id == id and is_at_stake(office, most, day, each) }
+      any each in snapshot.open { each.id == id and is_at_stake(snapshot, most, day, each) }
     }
 
-    if open.purchase.amount <= most and gaps.is_uncovered(office.plans, day, open.purchase) {
+    if open.purchase.amount <= most and gaps.is_uncovered(snapshot.plans, day, open.purchase) {
       request_ids.push(open.id)
     }
   }
@@ -217,7 +217,7 @@ fn trouble_on(
 // ## One person's part
 
 fn own_calendar_of(
-  office: Office,
+  snapshot: Snapshot,
   own_id: Int,
   first_day: Date,
   last_day: Date,
@@ -228,7 +228,7 @@ fn own_calendar_of(
   claim if succeeds {
     every shown in result.days {
       first_day.through(last_day).has(shown.day)
-        and is_true(office, most, shown)
+        and is_true(snapshot, most, shown)
         and (shown.gaps.size > 0 or shown.request_ids.size > 0)
     }
   }
@@ -236,35 +236,35 @@ fn own_calendar_of(
   // None of my people's trouble is left out, on any of the days.
   claim if succeeds {
     every day in first_day.through(last_day) {
-      is_own_reported(office, own_id, most, result.days, day)
+      is_own_reported(snapshot, own_id, most, result.days, day)
     }
   }
 
   // It names nobody else as an author, and no request that couldn't come to me.
   claim if succeeds {
-    every shown in result.days { is_only_own(office, own_id, shown) }
+    every shown in result.days { is_only_own(snapshot, own_id, shown) }
   }
 
   claim if succeeds {
-    every id in result.without_approver { is_own_person(office, own_id, id) }
+    every id in result.without_approver { is_own_person(snapshot, own_id, id) }
   }
 
-  (nearby, people) = office.around(own_id)
+  (nearby, people) = snapshot.around(own_id)
   whole = calendar_of(nearby, first_day, last_day, most, edit budget)
   own = whole.only_for(people)
 
-  proof nothing_else_is_shown(office, own_id, nearby, people, most, whole.days, own.days)
+  proof nothing_else_is_shown(snapshot, own_id, nearby, people, most, whole.days, own.days)
   prove every day in first_day.through(last_day) {
-    is_own_reported(office, own_id, most, own.days, day)
+    is_own_reported(snapshot, own_id, most, own.days, day)
   } by {
-    nothing_is_lost(office, own_id, nearby, people, most, whole.days, own.days, day)
+    nothing_is_lost(snapshot, own_id, nearby, people, most, whole.days, own.days, day)
   }
 
   own
 }
 
-// Returns as much of the office as this person's calendar needs, and the ids of their people.
-fn Office.around(self, own_id: Int) -> (Office, Set<Int>) {
+// Returns as much of the snapshot as this person's calendar needs, and the ids of their people.
+fn Snapshot.around(self, own_id: Int) -> (Snapshot, Set<Int>) {
   claim is_around(self, own_id, result.0, result.1)
 
   below = lines.below(@plans.escalations, own_id)
@@ -273,7 +273,7 @@ fn Office.around(self, own_id: Int) -> (Office, Set<Int>) {
 
   // Other teams needn't be searched. These are kept whole, since a team's gaps are grouped and
   // ordered by all of its authors, and in a line that loops, only some of those may be our people.
-  nearby = Office {
+  nearby = Snapshot {
     ..self,
     members: @members.filter(member => approver_ids.has(member.approver_id)),
     open: @open.filter(open => below.has_line(open.purchase.author_id, open.purchase.approver_id)),

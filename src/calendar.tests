@@ -8,12 +8,12 @@ fn some_days(edit rng: random.Rng) -> Period {
 }
 
 // Each approver comes before their people, so no line loops.
-fn random_office(edit rng: random.Rng) -> Office {
-  var office = Office { plans: Plans {}, members: [], kind_ids: [1, 2, 3], open: [] }
+fn random_snapshot(edit rng: random.Rng) -> Snapshot {
+  var snapshot = Snapshot { plans: Plans {}, members: [], kind_ids: [1, 2, 3], open: [] }
   for id in 1..=12 {
     approver_id: Int? = if id == 1 { none } else { 1 + rng.below(id - 1) }
-    office.members.push(Member { id, approver_id })
-    if approver_id is some(above) and rng.below(2) == 0 { office.plans.escalations[id] = above }
+    snapshot.members.push(Member { id, approver_id })
+    if approver_id is some(above) and rng.below(2) == 0 { snapshot.plans.escalations[id] = above }
 
     stand_ins = List.filled_by(rng.below(4), _ => StandIn {
       stand_in_id: 1 + rng.below(12),
@@ -23,26 +23,26 @@ fn random_office(edit rng: random.Rng) -> Office {
     })
 
     absences = List.filled_by(rng.below(3), _ => some_days(edit rng))
-    office.plans.people[id] = Person { limit: 1, absences, stand_ins }
+    snapshot.plans.people[id] = Person { limit: 1, absences, stand_ins }
     purchase = Purchase { author_id: id, approver_id, kind_id: 1, amount: 0.03 }
-    office.open.push(OpenPurchase { id, purchase })
+    snapshot.open.push(OpenPurchase { id, purchase })
   }
 
-  office
+  snapshot
 }
 
-fn reply(office: Office, scope: Scope, max_bytes: Int) -> Text {
-  calendar_json(office, scope, march(1), march(4), 1, max_bytes)
+fn reply(snapshot: Snapshot, scope: Scope, max_bytes: Int) -> Text {
+  calendar_json(snapshot, scope, march(1), march(4), 1, max_bytes)
 }
 
 test "a calendar is refused if it's a byte over the limit, and is otherwise whole" (seed: u64) {
   var rng = random.new(seed)
-  office = random_office(edit rng)
+  snapshot = random_snapshot(edit rng)
   for scope in [Scope.whole_office, :people_of(1), :people_of(2)] {
-    whole = reply(office, scope, calendar_size.max_bytes)
-    expect reply(office, scope, whole.size) == whole
+    whole = reply(snapshot, scope, calendar_size.max_bytes)
+    expect reply(snapshot, scope, whole.size) == whole
     for bytes in [whole.size - 1, rng.below(whole.size)] {
-      expect reply(office, scope, bytes) fails error.Error { status: 400, .. }
+      expect reply(snapshot, scope, bytes) fails error.Error { status: 400, .. }
     }
   }
 }
@@ -55,12 +55,12 @@ test "the search stops as soon as its gaps or its requests don't fit" {
   }
 
   purchase = Purchase { author_id: 2, approver_id: 1, kind_id: 1, amount: 1 }
-  office = each(
-    Office { plans, members: [Member { id: 2, approver_id: 1 }], kind_ids: [1], open: [] },
-    Office { plans, members: [], kind_ids: [1], open: [OpenPurchase { id: 1, purchase }] },
+  snapshot = each(
+    Snapshot { plans, members: [Member { id: 2, approver_id: 1 }], kind_ids: [1], open: [] },
+    Snapshot { plans, members: [], kind_ids: [1], open: [OpenPurchase { id: 1, purchase }] },
   )
 
-  expect calendar_of(office, march(1), march(1), 1, edit budget) fails error.Error {
+  expect calendar_of(snapshot, march(1), march(1), 1, edit budget) fails error.Error {
     status: 400,
     ..,
   }

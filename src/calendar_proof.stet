@@ -7,59 +7,61 @@ spec fn reports_to(members: [Member], author_id: Int, approver_id: Int?) -> Bool
 }
 
 // Someone could make this purchase, and it would lack cover on that day.
-spec fn would_be_stuck(office: Office, most: Amount, day: Date, purchase: Purchase) -> Bool {
-  reports_to(office.members, purchase.author_id, purchase.approver_id)
-    and office.kind_ids.has(purchase.kind_id)
+spec fn would_be_stuck(snapshot: Snapshot, most: Amount, day: Date, purchase: Purchase) -> Bool {
+  reports_to(snapshot.members, purchase.author_id, purchase.approver_id)
+    and snapshot.kind_ids.has(purchase.kind_id)
     and purchase.amount <= most
-    and gaps.lacks_cover(office.plans, day, purchase)
+    and gaps.lacks_cover(snapshot.plans, day, purchase)
 }
 
-spec fn is_at_stake(office: Office, most: Amount, day: Date, open: OpenPurchase) -> Bool {
-  open.purchase.amount <= most and gaps.lacks_cover(office.plans, day, open.purchase)
+spec fn is_at_stake(snapshot: Snapshot, most: Amount, day: Date, open: OpenPurchase) -> Bool {
+  open.purchase.amount <= most and gaps.lacks_cover(snapshot.plans, day, open.purchase)
 }
 
-spec fn is_true_gap(office: Office, most: Amount, day: Date, gap: Gap) -> Bool {
-  gaps.is_real(office.plans, day, gap, most)
-    and every id in gap.author_ids { reports_to(office.members, id, gap.approver_id) }
+spec fn is_true_gap(snapshot: Snapshot, most: Amount, day: Date, gap: Gap) -> Bool {
+  gaps.is_real(snapshot.plans, day, gap, most)
+    and every id in gap.author_ids { reports_to(snapshot.members, id, gap.approver_id) }
 }
 
 // Each gap and each request that's shown does lack cover.
-spec fn is_true(office: Office, most: Amount, shown: BadDay) -> Bool {
-  (every gap in shown.gaps { is_true_gap(office, most, shown.day, gap) })
+spec fn is_true(snapshot: Snapshot, most: Amount, shown: BadDay) -> Bool {
+  (every gap in shown.gaps { is_true_gap(snapshot, most, shown.day, gap) })
     and every id in shown.request_ids {
-      any open in office.open { open.id == id and is_at_stake(office, most, shown.day, open) }
+      any open in snapshot.open {
+        open.id == id and is_at_stake(snapshot, most, shown.day, open)
+      }
     }
 }
 
 // Whatever lacks cover on that day is shown.
-spec fn is_whole(office: Office, most: Amount, shown: BadDay) -> Bool {
+spec fn is_whole(snapshot: Snapshot, most: Amount, shown: BadDay) -> Bool {
   (every purchase: Purchase {
-    if would_be_stuck(office, most, shown.day, purchase) {
+    if would_be_stuck(snapshot, most, shown.day, purchase) {
       any gap in shown.gaps { gaps.falls_into(purchase, gap) }
     }
   })
-    and every open in office.open {
-      if is_at_stake(office, most, shown.day, open) { shown.request_ids.has(open.id) }
+    and every open in snapshot.open {
+      if is_at_stake(snapshot, most, shown.day, open) { shown.request_ids.has(open.id) }
     }
 }
 
 // The day is shown with all of its trouble, unless it has none.
-spec fn is_reported(office: Office, most: Amount, bad_days: [BadDay], day: Date) -> Bool {
-  (any shown in bad_days { shown.day == day and is_whole(office, most, shown) })
-    or ((every purchase: Purchase { not would_be_stuck(office, most, day, purchase) })
-      and every open in office.open { not is_at_stake(office, most, day, open) })
+spec fn is_reported(snapshot: Snapshot, most: Amount, bad_days: [BadDay], day: Date) -> Bool {
+  (any shown in bad_days { shown.day == day and is_whole(snapshot, most, shown) })
+    or ((every purchase: Purchase { not would_be_stuck(snapshot, most, day, purchase) })
+      and every open in snapshot.open { not is_at_stake(snapshot, most, day, open) })
 }
 
 // A team has only its approver's people, and has each whose line can approve anything.
-spec fn are_teams(office: Office, members: [Member], teams: Map<Int, Team>) -> Bool {
+spec fn are_teams(snapshot: Snapshot, members: [Member], teams: Map<Int, Team>) -> Bool {
   (every approver_id, team in teams {
     team.approver_id == approver_id
-      and every id in team.author_ids { reports_to(office.members, id, approver_id) }
+      and every id in team.author_ids { reports_to(snapshot.members, id, approver_id) }
   })
     and every member in members {
       if member.approver_id is some(approver_id) and any id: Int {
-        lines.is_on_line(office.plans.escalations, member.id, approver_id, id)
-          and routing.has_authority(office.plans, 0.01, id)
+        lines.is_on_line(snapshot.plans.escalations, member.id, approver_id, id)
+          and routing.has_authority(snapshot.plans, 0.01, id)
       } {
         teams.get(approver_id) is some(team) and team.author_ids.has(member.id)
       }
@@ -68,42 +70,42 @@ spec fn are_teams(office: Office, members: [Member], teams: Map<Int, Team>) -> B
 
 // ## One person's part
 
-spec fn is_own_person(office: Office, own_id: Int, id: Int) -> Bool {
-  any member in office.members {
-    member.id == id and lines.is_on_line(office.plans.escalations, id, member.approver_id, own_id)
+spec fn is_own_person(snapshot: Snapshot, own_id: Int, id: Int) -> Bool {
+  any member in snapshot.members {
+    member.id == id and lines.is_on_line(snapshot.plans.escalations, id, member.approver_id, own_id)
   }
 }
 
-spec fn is_only_own(office: Office, own_id: Int, shown: BadDay) -> Bool {
+spec fn is_only_own(snapshot: Snapshot, own_id: Int, shown: BadDay) -> Bool {
   (every gap in shown.gaps {
-    every id in gap.author_ids { is_own_person(office, own_id, id) }
+    every id in gap.author_ids { is_own_person(snapshot, own_id, id) }
   })
     and every id in shown.request_ids {
-      any open in office.open {
-        open.id == id and routing.is_on_line(office.plans, open.purchase, own_id)
+      any open in snapshot.open {
+        open.id == id and routing.is_on_line(snapshot.plans, open.purchase, own_id)
       }
     }
 }
 
 // Whatever lacks cover on that day is shown, if this person is on its line.
 spec fn is_own_reported(
-  office: Office,
+  snapshot: Snapshot,
   own_id: Int,
   most: Amount,
   bad_days: [BadDay],
   day: Date,
 ) -> Bool {
   (every purchase: Purchase {
-    if would_be_stuck(office, most, day, purchase)
-        and routing.is_on_line(office.plans, purchase, own_id) {
+    if would_be_stuck(snapshot, most, day, purchase)
+        and routing.is_on_line(snapshot.plans, purchase, own_id) {
       any shown in bad_days {
         shown.day == day and any gap in shown.gaps { gaps.falls_into(purchase, gap) }
       }
     }
   })
-    and every open in office.open {
-      if is_at_stake(office, most, day, open)
-          and routing.is_on_line(office.plans, open.purchase, own_id) {
+    and every open in snapshot.open {
+      if is_at_stake(snapshot, most, day, open)
+          and routing.is_on_line(snapshot.plans, open.purchase, own_id) {
         any shown in bad_days { shown.day == day and shown.request_ids.has(open.id) }
       }
     }
@@ -112,21 +114,21 @@ spec fn is_own_reported(
 // ## Why cutting a calendar down gives that part
 
 // `nearby` has all of this person's people, and just the requests whose line they're on.
-spec fn is_around(office: Office, own_id: Int, nearby: Office, people: Set<Int>) -> Bool {
-  identical(nearby.plans, office.plans)
-    and nearby.kind_ids == office.kind_ids
-    and (every id in people { is_own_person(office, own_id, id) })
-    and (every member in nearby.members { office.members.has(member) })
-    and (every member in office.members {
-      if lines.is_on_line(office.plans.escalations, member.id, member.approver_id, own_id) {
+spec fn is_around(snapshot: Snapshot, own_id: Int, nearby: Snapshot, people: Set<Int>) -> Bool {
+  identical(nearby.plans, snapshot.plans)
+    and nearby.kind_ids == snapshot.kind_ids
+    and (every id in people { is_own_person(snapshot, own_id, id) })
+    and (every member in nearby.members { snapshot.members.has(member) })
+    and (every member in snapshot.members {
+      if lines.is_on_line(snapshot.plans.escalations, member.id, member.approver_id, own_id) {
         people.has(member.id) and nearby.members.has(member)
       }
     })
     and (every open in nearby.open {
-      office.open.has(open) and routing.is_on_line(office.plans, open.purchase, own_id)
+      snapshot.open.has(open) and routing.is_on_line(snapshot.plans, open.purchase, own_id)
     })
-    and every open in office.open {
-      if routing.is_on_line(office.plans, open.purchase, own_id) { nearby.open.has(open) }
+    and every open in snapshot.open {
+      if routing.is_on_line(snapshot.plans, open.purchase, own_id) { nearby.open.has(open) }
     }
 }
 
@@ -173,32 +175,32 @@ spec fn are_days_cut(whole: [BadDay], people: Set<Int>, own: [BadDay]) -> Bool {
 }
 
 proof fn nothing_else_is_shown(
-  office: Office,
+  snapshot: Snapshot,
   own_id: Int,
-  nearby: Office,
+  nearby: Snapshot,
   people: Set<Int>,
   most: Amount,
   whole: [BadDay],
   own: [BadDay],
 ) {
-  require is_around(office, own_id, nearby, people), are_days_cut(whole, people, own)
+  require is_around(snapshot, own_id, nearby, people), are_days_cut(whole, people, own)
   require every shown in whole { is_true(nearby, most, shown) }
   claim every cut in own {
-    is_true(office, most, cut) and is_only_own(office, own_id, cut)
+    is_true(snapshot, most, cut) and is_only_own(snapshot, own_id, cut)
   }
 }
 
 proof fn nothing_is_lost(
-  office: Office,
+  snapshot: Snapshot,
   own_id: Int,
-  nearby: Office,
+  nearby: Snapshot,
   people: Set<Int>,
   most: Amount,
   whole: [BadDay],
   own: [BadDay],
   day: Date,
 ) {
-  require is_around(office, own_id, nearby, people), are_days_cut(whole, people, own)
+  require is_around(snapshot, own_id, nearby, people), are_days_cut(whole, people, own)
   require is_reported(nearby, most, whole, day)
-  claim is_own_reported(office, own_id, most, own, day)
+  claim is_own_reported(snapshot, own_id, most, own, day)
 }
