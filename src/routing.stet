@@ -138,21 +138,45 @@ fn StandIn.applies(self, day: Date, kind_id: Int) -> Bool {
   (@kind_id is none or @kind_id == some(kind_id)) and @period.includes(day)
 }
 
-// One person's entries for just this kind, on that day. Gathering them for everyone whom a search
-// visits can double its time, so that waits until one of their every-kind entries would be used.
-type KindEntries { person: read Person, day: Date, kind_id: Int, stand_in_ids: Set<Int>? = none }
-  claim if @stand_in_ids is some(ids) {
+// Says which of one person's entries may be used, on one day and for one kind. Every search asks
+// this. `kind_stand_ins` has those whom they named for just this kind, once that's been needed.
+type Handover {
+  plans: read Plans,
+  person: read Person,
+  day: Date,
+  kind_id: Int,
+  kind_stand_ins: Set<Int>? = none,
+}
+  claim if @kind_stand_ins is some(ids) {
     every id: Int { ids.has(id) == has_kind_entry(@person, @day, @kind_id, id) }
   }
 
-// An entry for every kind doesn't count if one of these names the same stand-in.
-fn KindEntries.override(edit self, entry: StandIn) -> Bool {
+// Returns the most that this entry can carry, or none if it may not be used or can't carry
+// `amount`.
+fn Handover.usable_limit(edit self, entry: StandIn, amount: Limit = 0) -> Limit? {
+  claim result
+    == if counts(@person, entry, @day, @kind_id)
+        and @plans.people.get(entry.stand_in_id) is some(stand_in)
+        and amount <= min(entry.limit, stand_in.limit) {
+          some(min(entry.limit, stand_in.limit))
+        } else {
+          none
+        }
+
+  if not entry.applies(@day, @kind_id) { return none }
+  limit = min(entry.limit, (try @plans.people.get(entry.stand_in_id)).limit)
+  if limit < amount or @is_overridden(entry) { none } else { limit }
+}
+
+// An entry for every kind doesn't count if one for this kind names the same stand-in. Gathering
+// those for everyone whom a search visits can double its time, so ask this last.
+fn Handover.is_overridden(edit self, entry: StandIn) -> Bool {
   claim result
     == (entry.kind_id is none and has_kind_entry(@person, @day, @kind_id, entry.stand_in_id))
 
   if entry.kind_id is not none { return false }
-  if @stand_in_ids is none { @stand_in_ids = @person.named_for_kind(@day, @kind_id) }
-  @stand_in_ids is some(ids) and ids.has(entry.stand_in_id)
+  if @kind_stand_ins is none { @kind_stand_ins = @person.named_for_kind(@day, @kind_id) }
+  @kind_stand_ins is some(ids) and ids.has(entry.stand_in_id)
 }
 
 fn Person.named_for_kind(self, day: Date, kind_id: Int) -> Set<Int> {
@@ -225,7 +249,7 @@ fn shortest_chain(
       return Hold { holder_id: person_id, limit, chain: chain_to(visits, at) }
     }
 
-    var kind_entries = KindEntries { person, day, kind_id: purchase.kind_id }
+    var handover = Handover { plans, person, day, kind_id: purchase.kind_id }
     for tried, stand_in in person.stand_ins {
       invariant at < visits.size and is_tree(plans, day, purchase, visits)
       invariant visits[at].person_id == person_id and visits[at].limit == limit
@@ -247,12 +271,12 @@ fn shortest_chain(
         }
       }
 
-      // Most of a long list is for other kinds or days, which is quicker to see than who it names.
+      // This is only for speed. Most of a long list is for other kinds or days, which is quicker to
+      // see than who it names.
       if not stand_in.applies(day, purchase.kind_id) { continue }
       next_id = stand_in.stand_in_id
       if next_id == purchase.author_id or seen.has(next_id) { continue }
-      allowed = step_limit(plans, day, purchase.kind_id, stand_in) else continue
-      if allowed < purchase.amount or kind_entries.override(stand_in) { continue }
+      allowed = handover.usable_limit(stand_in, purchase.amount) else continue
 
       seen.add(next_id)
       visits.push(Visit { person_id: next_id, limit: min(limit, allowed), from: at })
@@ -272,14 +296,6 @@ fn shortest_chain(
   }
 
   none
-}
-
-// The most that a step to this stand-in can carry, or none if there's no such step that day. The
-// caller still has to ask whether it's overridden.
-fn step_limit(plans: Plans, day: Date, kind_id: Int, stand_in: StandIn) -> Limit? {
-  if not stand_in.applies(day, kind_id) { return none }
-  person = try plans.people.get(stand_in.stand_in_id)
-  min(stand_in.limit, person.limit)
 }
 
 fn chain_to(visits: [Visit], end: Size) -> List<Int> {
@@ -315,10 +331,11 @@ pub fn highest_limit(plans: Plans, day: Date, purchase: Purchase) -> Limit {
     person = plans.people.get(person_id) else panic("only current employees are reached")
     if not person.is_away(day) { return limit }
 
-    var kind_entries = KindEntries { person, day, kind_id: purchase.kind_id }
+    var handover = Handover { plans, person, day, kind_id: purchase.kind_id }
     for stand_in in person.stand_ins {
-      allowed = step_limit(plans, day, purchase.kind_id, stand_in) else continue
-      if seen.has(stand_in.stand_in_id) or kind_entries.override(stand_in) { continue }
+      // This line is only for speed.
+      if not stand_in.applies(day, purchase.kind_id) or seen.has(stand_in.stand_in_id) { continue }
+      allowed = handover.usable_limit(stand_in) else continue
       next = Reached { person_id: stand_in.stand_in_id, limit: min(limit, allowed) }
       reached.push(next, is_higher)
     }
@@ -380,10 +397,9 @@ type Choice = usable(Int) | only_author | too_low | nobody
 
 fn first_choice(plans: Plans, day: Date, purchase: Purchase, person: Person) -> Choice {
   var choice = Choice.nobody
-  var kind_entries = KindEntries { person, day, kind_id: purchase.kind_id }
+  var handover = Handover { plans, person, day, kind_id: purchase.kind_id }
   for stand_in in person.stand_ins {
-    allowed = step_limit(plans, day, purchase.kind_id, stand_in) else continue
-    if kind_entries.override(stand_in) { continue }
+    allowed = handover.usable_limit(stand_in) else continue
     if allowed < purchase.amount {
       if choice is :nobody { choice = :too_low }
     } else if stand_in.stand_in_id == purchase.author_id {
