@@ -350,6 +350,8 @@ fn is_higher(one: Reached, other: Reached) -> Bool { one.limit > other.limit }
 
 // ## Saying why there's nobody
 
+// Those lower on the line couldn't take the purchase whoever was away, so the cover that's missing
+// is that of the first person who has the limit.
 fn why_stuck(plans: Plans, day: Date, purchase: Purchase, line: [Int]) -> DeadEnd {
   proved require lines.begins_line(
     plans.escalations, purchase.author_id, purchase.approver_id, line,
@@ -357,24 +359,27 @@ fn why_stuck(plans: Plans, day: Date, purchase: Purchase, line: [Int]) -> DeadEn
   proved require every id: Int { line.has(id) == is_on_line(plans, purchase, id) }
   claim starts_right(plans, purchase, result)
 
-  at = first_with_authority(plans, line, purchase.amount) else return dead_end(plans, day, purchase)
-  end = dead_end(plans, day, Purchase { ..purchase, approver_id: line[at] })
-  DeadEnd { ..end, passed_over: line[..at] }
+  at = first_with_authority(plans, line, purchase.amount) else return out_of_reach(plans, purchase)
+  DeadEnd { ..dead_end(plans, day, purchase, line[at]), passed_over: line[..at] }
 }
 
-// When no chain works, this follows each person's first usable choice to show where that ends.
-fn dead_end(plans: Plans, day: Date, purchase: Purchase) -> DeadEnd {
-  claim result.passed_over.is_empty()
-  claim result.chain.first()
-    == if purchase.approver_id is some(id) and plans.people.has(id) { some(id) } else { none }
+// Nobody on the line could take the purchase even if they were present, so it stops at its
+// approver.
+fn out_of_reach(plans: Plans, purchase: Purchase) -> DeadEnd {
+  if purchase.approver_id is some(approver_id) and plans.people.has(approver_id) {
+    reason: Reason = if approver_id == purchase.author_id { :reaches_author } else { :over_limit }
+    return DeadEnd { reason, chain: [approver_id] }
+  }
 
-  approver_id = purchase.approver_id else return DeadEnd { reason: :no_approver, chain: [] }
-  approver = plans.people.get(approver_id) else return DeadEnd { reason: :no_approver, chain: [] }
-  var chain: List<Int> = [approver_id]
-  if approver_id == purchase.author_id { return DeadEnd { reason: :reaches_author, chain } }
-  if approver.limit < purchase.amount { return DeadEnd { reason: :over_limit, chain } }
+  DeadEnd { reason: :no_approver, chain: [] }
+}
 
-  var seen = Set.of([approver_id]), person_id = approver_id
+// `start_id` has the limit but is away, and no chain from them works. This follows each person's
+// first usable choice to show where that ends.
+fn dead_end(plans: Plans, day: Date, purchase: Purchase, start_id: Int) -> DeadEnd {
+  claim result.passed_over.is_empty() and result.chain.first() == some(start_id)
+
+  var chain: List<Int> = [start_id], seen = Set.of([start_id]), person_id = start_id
   loop {
     person = plans.people.get(person_id) else panic("only current employees are followed")
     match first_choice(plans, day, purchase, person) {
