@@ -12,6 +12,7 @@ import ./access { Viewer, Writer }
 import ./days
 import ./dispatch
 import ./employees
+import ./quotas
 
 pub fn add_routes(edit router: http.Router<access.Credential>) {
   router.query("GET /absences", list_absences)
@@ -20,11 +21,13 @@ pub fn add_routes(edit router: http.Router<access.Credential>) {
   router.change("DELETE /absences/:id", remove_absence)
 }
 
-// How many absences that aren't over one employee may have.
-const quota = 400
-
 data Absence is Json, Row { id: Int, employee_id: Int, first_day: Date, last_day: Date }
 data Filter is http.Query { employee_id: Int? = none }
+
+// Those that aren't over.
+fn current_absences(viewer: Viewer) -> sql.Rows<access.Absences> {
+  access.visible_absences(viewer).where("last_day >= {days.today()}")
+}
 
 fn list_absences(
   viewer: Viewer,
@@ -32,7 +35,7 @@ fn list_absences(
   filter: Filter,
   paging: owned.Wanted<500>,
 ) -> Page<Absence> {
-  var rows = access.visible_absences(viewer).where("last_day >= {days.today()}")
+  var rows = current_absences(viewer)
   if filter.employee_id is some(id) { rows = rows.where("employee_id = {id}") }
   tx.page<Absence>(rows, "first_day, id", paging.page())
 }
@@ -48,7 +51,7 @@ fn add_absence(writer: Writer, edit tx: Tx, new: NewAbsence) -> Created<Absence>
       insert into {access.editable_absences(writer)} (employee_id, first_day, last_day)
       values ({employee_id}, {new.first_day}, {new.last_day}) returning *
       """))
-    check_quota(edit same, writer, employee_id)
+    check_quota(edit same, writer, absence)
     Created(absence)
   })
 }
@@ -62,7 +65,7 @@ fn move_absence(writer: Writer, edit tx: Tx, id: Int, new: NewDays) -> Absence {
       update {access.editable_absences(writer)}
       set first_day = {new.first_day}, last_day = {new.last_day} where id = {id} returning *
       """))
-    check_quota(edit same, writer, absence.employee_id)
+    check_quota(edit same, writer, absence)
     absence
   })
 }
@@ -73,13 +76,10 @@ fn remove_absence(writer: Writer, edit tx: Tx, id: Int) {
   })
 }
 
-// This follows the write, which a failure rolls back.
-fn check_quota(edit tx: Tx, writer: Writer, employee_id: Int) {
-  count = row.required(tx.one<Int>("""
-    select count(*) from {access.visible_absences(writer.viewer)}
-    where employee_id = {employee_id} and last_day >= {days.today()}
-    """))
-  if count > quota {
-    fail error.conflict("That's too many absences.", code: "over_quota")
-  }
+// Moving an absence that's over makes it count again, and it's the write that finds whose it is. So
+// this follows the write, which a failure rolls back.
+fn check_quota(edit tx: Tx, writer: Writer, saved: Absence) {
+  others =
+    current_absences(writer.viewer).where("employee_id = {saved.employee_id} and id <> {saved.id}")
+  quotas.check_room(edit tx, :absences, others)
 }

@@ -15,6 +15,7 @@ import ./kinds
 import ./money { Amount }
 import ./places { Place, Status }
 import ./plans
+import ./quotas
 import ./routing { Purchase }
 import ./texts
 
@@ -25,9 +26,6 @@ pub fn add_routes(edit router: http.Router<access.Credential>) {
   router.query("GET /inbox", list_inbox)
   router.query("GET /exceptions", list_exceptions)
 }
-
-// How many open requests one employee may have.
-const quota = 1000
 
 type Description = Text where 1 <= it.char_count() <= 2000
 type Paging = owned.Wanted<100>
@@ -64,10 +62,7 @@ fn submit(writer: Writer, edit tx: Tx, new: NewRequest) -> Created<Request> {
   texts.check_not_blank("description", new.description)
   (author_id, own) = (writer.viewer.id, access.own_requests(writer))
   kinds.check_exists(edit tx, new.kind_id)
-  count = row.required(tx.one<Int>("select count(*) from {own} where {access.is_open}"))
-  if count >= quota {
-    fail error.conflict("That's too many open requests.", code: "over_quota")
-  }
+  quotas.check_room(edit tx, :open_requests, own.read_only().where("{access.is_open}"))
 
   Author { approver_id, .. } = row.required(tx.find<Author>(access.employees(), author_id))
   purchase = Purchase { author_id, approver_id, kind_id: new.kind_id, amount: new.amount }

@@ -14,15 +14,13 @@ import ./dispatch
 import ./employees
 import ./kinds
 import ./money { Amount }
+import ./quotas
 
 pub fn add_routes(edit router: http.Router<access.Credential>) {
   router.query("GET /stand-ins", list_stand_ins)
   router.change("POST /stand-ins", add_stand_in)
   router.change("DELETE /stand-ins/:id", remove_stand_in)
 }
-
-// How many entries that aren't over one employee may have.
-const quota = 400
 
 // `stand_in_id` covers for `employee_id`.
 data StandIn is Row {
@@ -39,13 +37,18 @@ StandIn is Json { writes_null = true }
 
 data Filter is http.Query { employee_id: Int? = none }
 
+// Those that aren't over.
+fn current_stand_ins(viewer: Viewer) -> sql.Rows<access.StandIns> {
+  access.visible_stand_ins(viewer).where("last_day >= {days.today()}")
+}
+
 fn list_stand_ins(
   viewer: Viewer,
   edit tx: Tx,
   filter: Filter,
   paging: owned.Wanted<500>,
 ) -> Page<StandIn> {
-  var rows = access.visible_stand_ins(viewer).where("last_day >= {days.today()}")
+  var rows = current_stand_ins(viewer)
   if filter.employee_id is some(id) { rows = rows.where("employee_id = {id}") }
   tx.page<StandIn>(rows, "first_day, id", paging.page())
 }
@@ -71,14 +74,8 @@ fn add_stand_in(writer: Writer, edit tx: Tx, new: NewStandIn) -> Created<StandIn
   )
   if new.kind_id is some(kind_id) { kinds.check_exists(edit tx, kind_id) }
   days.check_period(new.first_day, new.last_day)
-
-  count = row.required(tx.one<Int>("""
-    select count(*) from {access.visible_stand_ins(writer.viewer)}
-    where employee_id = {employee_id} and last_day >= {days.today()}
-    """))
-  if count >= quota {
-    fail error.conflict("That's too many stand-ins.", code: "over_quota")
-  }
+  others = current_stand_ins(writer.viewer).where("employee_id = {employee_id}")
+  quotas.check_room(edit tx, :stand_ins, others)
 
   dispatch.change_plans(edit tx, writer.turn, same => {
     Created(row.required(same.execute_one<StandIn>("""
