@@ -366,6 +366,10 @@ fn why_stuck(plans: Plans, day: Date, purchase: Purchase, line: [Int]) -> DeadEn
 // Nobody on the line could take the purchase even if they were present, so it stops at its
 // approver.
 fn out_of_reach(plans: Plans, purchase: Purchase) -> DeadEnd {
+  claim result.passed_over.is_empty()
+  claim result.chain.first()
+    == if purchase.approver_id is some(id) and plans.people.has(id) { some(id) } else { none }
+
   if purchase.approver_id is some(approver_id) and plans.people.has(approver_id) {
     reason: Reason = if approver_id == purchase.author_id { :reaches_author } else { :over_limit }
     return DeadEnd { reason, chain: [approver_id] }
