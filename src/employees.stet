@@ -12,7 +12,7 @@ import server/verbs { Verbs }
 import ./access { Admin, Employees, Manager, Role, Viewer }
 import ./dispatch
 import ./money { Limit }
-import ./texts
+import ./texts { Name }
 
 pub fn add_routes(edit router: http.Router<access.Credential>) {
   router.query("GET /me", show_caller)
@@ -23,8 +23,6 @@ pub fn add_routes(edit router: http.Router<access.Credential>) {
   // A token is never stored, so a retry can't be sent the same one. It gets a new one.
   router.change("POST /employees/:id/token", replace_token, key: :ignored)
 }
-
-type Name = Text where 1 <= it.char_count() <= 100
 
 data Employee is Row {
   id: Id<Employees>,
@@ -70,38 +68,49 @@ fn add_employee(manager: Manager, edit tx: Tx, new: Details) -> Created<Employee
     """)))
 }
 
-fn change_employee(
-  manager: Manager,
-  edit tx: Tx,
-  id: Int,
-  body: http.Later<json.Doc>,
-  patch: http.Patch<Details>,
-) -> Employee {
+fn change_employee(manager: Manager, edit tx: Tx, id: Int, patch: http.Patch<Details>) -> Employee {
   before = error.found(tx.find<Editable>(access.employees(), id))
-  details = patch.applied_to(before.details)
-
-  // A stored name may be blank, so it's only checked if the patch gives one.
-  if body.read().at("name").as_text() is some(name) { texts.check_not_blank("name", name) }
-  if id == access.admin_id and (details.role is not :manager or details.has_left) {
-    fail error.conflict("The admin is always a manager.", code: "admin_stays")
-  }
-
-  if details.approver_id != before.details.approver_id
-      and details.approver_id is some(approver_id) {
-    error.check(approver_id != id, "Nobody can be their own approver.", code: "own_approver")
-    check_current(edit tx, "approver_id", approver_id)
-  }
-
+  after = Editable { id, details: patch.applied_to(before.details) }
+  check_given_name(patch, before.details)
+  check_admin_stays(after)
+  check_new_approver(edit tx, before, after)
   dispatch.change_plans(edit tx, manager.writer.turn, same => {
-    rows = access.editable_employees(manager)
-    if details.has_left {
-      same.execute("update {rows} set token_hash = null where id = {id}")
-    }
-
-    same.save(rows, before, Editable { id, details })
+    save_employee(edit same, manager, before, after)
   })
 
   row.required(tx.find<Employee>(access.employees(), id))
+}
+
+// A stored name may be blank, so only one that the patch gives is checked. A patch doesn't say
+// which fields it has, but applied over a name that isn't blank, it can only leave a blank one by
+// giving it.
+fn check_given_name(patch: http.Patch<Details>, stored: Details) {
+  texts.check_not_blank("name", patch.applied_to(Details { ..stored, name: "not blank" }).name)
+}
+
+fn check_admin_stays(after: Editable) {
+  if after.id == access.admin_id
+      and (after.details.role is not :manager or after.details.has_left) {
+    fail error.conflict("The admin is always a manager.", code: "admin_stays")
+  }
+}
+
+// An approver who has since left may be kept, but not chosen.
+fn check_new_approver(edit tx: Tx, before: Editable, after: Editable) {
+  approver_id = after.details.approver_id else return
+  if before.details.approver_id == some(approver_id) { return }
+  error.check(approver_id != after.id, "Nobody can be their own approver.", code: "own_approver")
+  check_current(edit tx, "approver_id", approver_id)
+}
+
+// Leaving ends their token for good. That comes first, since the database keeps none for a leaver.
+fn save_employee(edit tx: Tx, manager: Manager, before: Editable, after: Editable) {
+  rows = access.editable_employees(manager)
+  if after.details.has_left {
+    tx.execute("update {rows} set token_hash = null where id = {after.id}")
+  }
+
+  tx.save(rows, before, after)
 }
 
 // The employee's last token stops working. Whoever gets the new one can approve in their name, so

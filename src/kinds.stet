@@ -9,14 +9,12 @@ import server/owned
 import server/row_ids { Id }
 import server/verbs { Verbs }
 import ./access { Kinds, Manager, Viewer }
-import ./texts
+import ./texts { Name }
 
 pub fn add_routes(edit router: http.Router<access.Credential>) {
   router.query("GET /kinds", list_kinds)
   router.change("POST /kinds", add_kind)
 }
-
-type Name = Text where 1 <= it.char_count() <= 100
 
 data Kind is Json, Row { id: Id<Kinds>, name: Text }
 data NewKind is Json { name: Name }

@@ -17,7 +17,7 @@ import ./places { Place, Status }
 import ./plans
 import ./quotas
 import ./routing { Purchase }
-import ./texts
+import ./texts { Description }
 
 pub fn add_routes(edit router: http.Router<access.Credential>) {
   router.change("POST /requests", submit)
@@ -27,7 +27,6 @@ pub fn add_routes(edit router: http.Router<access.Credential>) {
   router.query("GET /exceptions", list_exceptions)
 }
 
-type Description = Text where 1 <= it.char_count() <= 2000
 type Paging = owned.Wanted<100>
 
 pub data Request {
