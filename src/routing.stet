@@ -152,8 +152,8 @@ type Handover {
   }
 
 // Returns the most that this entry can carry, or none if it may not be used or can't carry
-// `amount`.
-fn Handover.usable_limit(edit self, entry: StandIn, amount: Limit = 0) -> Limit? {
+// `amount`. As a call, this slowed some searches by a tenth.
+inline fn Handover.usable_limit(edit self, entry: StandIn, amount: Limit = 0) -> Limit? {
   claim result
     == if counts(@person, entry, @day, @kind_id)
         and @plans.people.get(entry.stand_in_id) is some(stand_in)
