@@ -1,22 +1,26 @@
 # Out of Office Cover
 
-An HTTP service on Postgres that routes purchase requests past absent approvers. It follows stand-ins for absent stand-ins to someone present, carries the tightest spending limit along the way, and reroutes waiting requests when plans change. What an approver and their stand-ins can't take may climb to that approver's own. Office managers get an exception queue, and a calendar of the days when a chain loops or runs out. Approvers see their own part of that calendar. NOTES.md has the rules, and the choices made where SPEC.md is silent.
+Purchase requests stall when the approver is away and so is the person covering for them. This HTTP service keeps them moving. Employees enter their absences and name stand-ins, and the service sends each request to someone who is present and may approve that much. It moves waiting requests when plans change, and shows the days to come on which a request would have nowhere to go. It keeps its data in Postgres.
 
-## Running it
-`stet build` writes the server to tmp/main. It needs Postgres 14 or later, and creates its own tables. Several copies can share one database. Stop any copies of an older build before you start this one, since they can't keep the rules that it adds. They won't start again on the upgraded database.
+These words are used throughout:
+- A request's *author* is the employee who made it. Their *approver* is the person whom a manager has set to approve their requests.
+- A stand-in *entry* says who covers for someone who is away, on which days, for which kind of request and up to what amount.
+- A *chain* leads from an approver who is away to their stand-in, then to that person's stand-in if they're away too, and so on. An approver who is present is a chain of one.
+- The *holder* is the person at the end of the chain, who is present and decides the request.
+- An approver who *escalates* lets what they and their stand-ins can't take *climb* to their own approver. The approvers whom a request can climb through are its *line*.
+- An *exception* is a request that nobody can take. It waits in a queue for the managers.
+- A *gap* is a set of requests that would be exceptions on some day, because of who is away.
 
-| Setting | |
-|-|-|
-| `DATABASE_URL` | The database. To try it without one, run `kit/bin/with-database tmp/main` |
-| `ADMIN_TOKEN` | At least 16 bytes. It signs in employee 1, the first manager, and nothing else can hand out tokens |
-| `TZ` | The office's time zone, such as Europe/Berlin. Give every copy the same one |
-| `HOST`, `PORT`, `HOSTS` | Where it listens (127.0.0.1:8080), and the names that it answers to |
+## Trying it
+From the project's folder, this builds the server and starts it on a new, empty database. Postgres 14 or later has to be installed.
 
-Whoever has `ADMIN_TOKEN` can act in anyone's name, since they can make a token for anyone. It's a setting, so if you change it, don't go back to an old value, which would work again. Changing it ends no other token. So after a leak, replace every token too, including employee 1's.
+```sh
+stet build
+export ADMIN_TOKEN=a-token-just-for-trying-it
+DATA=$(mktemp -d) kit/bin/with-database tmp/main &
+```
 
-Older builds let managers make tokens, and let a token work again when its owner came back. A current employee keeps such a token through the upgrade, so replace any that may be in the wrong hands.
-
-With the server running on an empty database, this has Ann go away. Eve's small request reaches Bo, who stands in for her, and a larger one climbs to Dee:
+Once it prints `ready`, run the next lines in the same shell. They have Ann go away. Eve's small request reaches Bo, who stands in for Ann, and a larger one climbs to Dee.
 
 ```sh
 call() { curl -s "127.0.0.1:${PORT:-8080}$2" -H "Authorization: Bearer $1" ${3:+--json "$3"}; echo; }
@@ -43,14 +47,38 @@ call "$ADMIN_TOKEN" /calendar  # With Dee away too, Eve's requests of 500.01 or 
 call "$ANN" /me/calendar       # Ann sees that gap too, but not the one for her own requests.
 ```
 
+`kill $!` stops the server.
+
+## How a request is routed
+**Along a chain.** A stand-in acts only on days when the person who named them is away. A chain's limit is the smallest of its entries' limits and its people's own, so naming a stand-in never gives anyone more than a manager gave them. Someone whose own limit is 0 can't stand in. A chain never reaches the request's author, or passes through them.
+
+**A limit for one kind binds.** If Ann names Bo for travel up to 100 and for everything up to 1,000, she passes him no travel over 100 on the days of the travel entry, whichever she entered first. If she has several travel entries for him, any of them may carry a request. Her entries for other people still count, and so do theirs for Bo.
+
+**Up the line.** A request's line begins with its approver, and goes on to the approver of each person who escalates, even one who has left. It ends just before the request's author, or anyone who is already on it. The request goes to the first person on the line from whom a chain can carry it that day, so an approver's stand-ins come before the next person up. Only that chain's own limits count. Nobody escalates until a manager says so.
+
+**As things change.** Open requests are routed again at midnight, and whenever an absence, an entry or an employee changes. So a request follows its author to a new approver, comes back down as soon as someone lower can take it, and leaves the exception queue by itself.
+
+**If nobody can take it,** a manager may reject the exception, or assign it to another approver, from whom its line then starts. Nothing is approved straight from the queue. An exception's chain starts from the first person on the line who works here and whose own limit covers it. If there's no such person, it starts from the approver and passes nobody over.
+
+## The calendars
+The managers' calendar lists only days with trouble.
+- Each of a day's `gaps` says which authors and kinds would be stuck even after climbing, from what amount, and why. Its `approver_id` is the authors' own approver, who may be present. An amount that's over every own limit on its line is no gap, since it's stuck whoever is away.
+- A day's `request_ids` are the open requests that would be stuck for lack of cover, if they're still open then.
+- `without_approver` lists those whose requests are stuck on every day, because nobody on their line still works here with a limit above 0.
+
+Your own calendar is that one, cut down to your *people*. They're the current employees who would have you on the line of a new request, however far down they are.
+- `author_ids` and `without_approver` keep only your people, and a gap's other fields are as a manager sees them.
+- `request_ids` keeps the requests whose line you're on, and that you may see. So one from further down isn't listed until it has reached you, unless you're a manager.
+- Gaps and days with nothing left are left out, and the rest keep their order.
+
 ## Routes
-Each takes a bearer token. A `?` marks a field that may be left out.
+Each route takes a bearer token. A `?` marks a field that may be left out.
 
 | Route | Who | Body or query |
 |-|-|-|
 | `GET /me`, `GET /employees`, `GET /kinds` | Everyone | |
-| `POST /employees`, `PATCH /employees/:id` | Managers | `name`, `role` (employee or manager), `spending_limit`, `approver_id?`, `escalates?`, `has_left?`. A patch takes any of them. Leaving ends their token for good |
-| `POST /employees/:id/token` | `ADMIN_TOKEN` only | Returns a new token, and ends the last. It never ends `ADMIN_TOKEN`. For someone who has left, it's 409 `has_left` |
+| `POST /employees`, `PATCH /employees/:id` | Managers | `name`, `role` (employee or manager), `spending_limit`, `approver_id?`, `escalates?`, `has_left?`. A patch takes any of them |
+| `POST /employees/:id/token` | `ADMIN_TOKEN` only | |
 | `POST /kinds` | Managers | `name` |
 | `POST /absences` | Everyone | `first_day`, `last_day`. A manager may add `employee_id` |
 | `PUT /absences/:id` | Its employee, managers | `first_day`, `last_day` |
@@ -62,27 +90,77 @@ Each takes a bearer token. A `?` marks a field that may be left out.
 | `GET /inbox` | Everyone | The requests that are waiting with you |
 | `POST /requests/:id/decision` | Its holder, or its author to withdraw | `decision` (approve, reject or withdraw), `note?`. A manager may reject an exception |
 | `GET /exceptions` | Managers | The exception queue |
-| `POST /requests/:id/assign` | Managers | `approver_id`, for an exception. Its line then starts from them |
+| `POST /requests/:id/assign` | Managers | `approver_id`, for an exception |
 | `GET /calendar` | Managers | `from?` (today), `days?` (90, at most 366), `amount?` (ignores larger requests) |
 | `GET /me/calendar` | Everyone | The same. It shows your own part of that calendar |
 
+A request's `place` has its `status` (waiting, exception, approved, rejected or withdrawn), its `holder_id`, its `chain`, the `chain_limit`, and `passed_over`, the people on the line before the chain's first. An exception also has a `reason`, which is no_approver, no_stand_in, over_limit, reaches_author or loops.
+
 A `name` or a `description` that's all white space, as Unicode defines it, gets 400 naming that field. Any other text is kept exactly as given.
 
-Lists come as `items` and `next`, which you pass back as `after`. A write that's repeated with the same `idempotency-key` header is done once, except for a new token. `GET /healthz` needs no token.
+Lists come as `items` and `next`, which you pass back as `after`. A write that's repeated with the same `idempotency-key` header is done once, except for a new token. `GET /healthz` needs no token, and says that the server is up without asking the database.
 
-A stand-in's limit for one kind binds. If Ann names Bo for travel up to 100 and for everything up to 1,000, she passes him no travel over 100 on the days of the travel entry.
+## Running it for an office
+`stet build` writes the server to tmp/main. It creates its own tables, and several copies can share one database.
 
-A request's *line* begins with its approver, and goes on to the approver of each person who `escalates`, even one who has left. It ends just before the request's author, or anyone who is already on it. The request goes to the first person on the line from whom a chain can carry it that day, so an approver's stand-ins come before the next person up. Only that chain's own limits count. It moves up and back down as plans and days change.
+| Setting | What it is |
+|-|-|
+| `DATABASE_URL` | The database, on Postgres 14 or later |
+| `ADMIN_TOKEN` | A secret of at least 16 bytes, which signs in employee 1, the first manager |
+| `TZ` | The office's time zone, such as Europe/Berlin. Give every copy the same one, since nothing checks that |
+| `HOST`, `PORT`, `HOSTS` | Where it listens (127.0.0.1:8080), and the names that it answers to |
 
-A request's `place` has its `status` (waiting, exception, approved, rejected or withdrawn), its `holder_id`, the `chain` of people from someone on its line onward, the `chain_limit`, and `passed_over`, the people on the line before the chain's first. An exception has a `reason`: no_approver, no_stand_in, over_limit, reaches_author or loops. Its chain starts from the first person on the line who works here and whose own limit covers it, or else from the approver.
+### Tokens
+Only `ADMIN_TOKEN` itself can ask for a token. Anyone else gets 403, even with another token of employee 1. A new token ends that employee's last one, but never `ADMIN_TOKEN`.
 
-The calendar lists only days with trouble. Each of a day's `gaps` says which authors and kinds would be stuck even after climbing, from what amount, and why. Its `approver_id` is the authors' own approver, who may be present. `request_ids` are the open requests that would be stuck for lack of cover, if they're still open then. `without_approver` lists those whose requests are stuck on every day, because nobody on their line still works here with a limit above 0.
+Marking someone as having left ends their token for good, so they need a new one if they come back. Asking for one while they're gone gets 409 `has_left`. No other change to an employee ends a token.
 
-`GET /me/calendar` is that calendar, cut down to your *people*: the current employees who would have you on the line of a new request, however far down they are. `author_ids` and `without_approver` keep only them, and a gap's other fields are as a manager sees them. `request_ids` keeps the requests whose line you're on, which for an assigned one starts from its assigned approver. It leaves out any that you may not see, so one from further down isn't listed until it has reached you, unless you're a manager. Gaps and days with nothing left are left out, and the rest keep their order.
+Whoever has `ADMIN_TOKEN` can act in anyone's name, since they can make a token for anyone. Changing it ends no other token, so after a leak, replace every token too, including employee 1's. Don't go back to an old value, which would work again.
 
-Either calendar gets 400 `too_large` if its reply would be over **250 MB** (250,000,000 bytes). Ask for fewer days. A calendar is never cut short to fit.
+### Upgrading
+Stop any copies of an older build before you start this one, since they can't keep the rules that it adds, and nothing checks for them. They won't start again on the upgraded database.
+
+Older builds let managers make tokens, and let a token work again when its owner came back. Upgrading ends the tokens of those who have left, but a current employee keeps theirs, so replace any that may be in the wrong hands.
+
+## Limits
+| Limit | What happens past it |
+|-|-|
+| An employee may have 400 absences and 400 entries that aren't over, and 1,000 open requests | The call gets 409 `over_quota` |
+| A calendar's reply may be 250 MB (250,000,000 bytes) | It gets 400 `too_large`, and is never cut short to fit. Ask for fewer days, though a single day can be too large too |
+| A calendar may take 10 minutes, and any other call 30 s, which includes its wait behind other writes | A write gets 503, and a read gets 504. A server that's too busy also answers 503 |
+| A calendar may use 4 GiB of memory, and a write that routes requests 1 GiB | It gets 507 or 500. None of the offices below comes near that |
+
+**There's no rate limit.** Nothing limits an employee's rate of calls, even for their calendar, or their closed requests. Writes that are waiting their turn can take all of a copy's database connections, so that reads wait too.
+
+**Rerouting is slow in a very large office.** Each change of plans searches again for every open request, while other writes wait. One that passes 30 s gets 503 and changes nothing, even if it's a dismissal. To shut someone out when their dismissal gets 503, replace their token, which reroutes nothing.
+
+**Lists lag after midnight.** They show yesterday's holders until rerouting has finished. It begins within some ten seconds, after any other writes, and later writes wait for it. A decision always goes by today's holder.
+
+**Give a large office's server a few GB of memory.** A calendar takes about four times its reply's size while it's made, and several may be made at once.
+
+### How long calls take
+These offices have 2,000 people and 10,000 open requests, unless a row says otherwise. They go from the usual to the extreme.
+
+| Office | A change of plans | One that moves every request | The managers' calendar |
+|-|-|-|-|
+| Ordinary holidays | 50 ms | | 10 s for a year |
+| Every request climbs a line of 20 | 0.1 s | 6 s | 2 s for a year, and 0.1 s for each day with the top person away |
+| Every request climbs a line of 200 | 0.2 s | 6 s | 15 s for a year, and 0.4 s for each such day |
+| Every request climbs a line of 2,000 | 1.6 s | 18 to 28 s | 3 minutes for a year, and 11 s for each such day |
+| All are away, with three stand-ins each and high limits | 4 s | 9 s | 5 s a day |
+| All are away, with 400 entries each in force and 100 requests | 3 s | | 30 s a day |
+| 500 people are all away, with 100 entries each | 5 s, or 14 s if half of the entries override the other half | | |
+| All are away, on long loops for each of 20 kinds, with no requests | | | 5 s and 90 MB a day, so two days fit in a reply |
+| All are away, on one loop with 20,000 requests | 10 s | It gets 503 | |
+
+- Nothing limits a line's length. A line of 2,000 comes close to the 30 s that a change may take, and two months with its top person away would pass the calendar's 10 minutes.
+- With 400 entries each in force, a new request or a decision takes 2 s.
+- On the one loop, a return or a dismissal of anyone on it moves every request, and so gets 503. Midnight's rerouting takes about 4 minutes as the loop begins.
+- Your own calendar searches only the teams that have some of your people, so it costs about your share of the managers'.
 
 ## What's proved, and what isn't
+`stet prove --thorough` checks the proofs, and `stet test --thorough --scripts` runs the tests. The scripts need `psql`.
+
 ### Proved
 **Routing,** for any plans, day and request:
 - A request gets either one holder or the exception queue, and the queue only if no chain from anyone on its line could take it.
@@ -131,35 +209,5 @@ The database doesn't check that an exception has no chain, that a request climbe
 - **Upgrading:** open requests follow a limit for one kind as the server starts, closed ones stay as they are, and those who had left lose their tokens. Nobody escalates until a manager says so.
 - **Blank text.** Each of Unicode's white spaces is refused in each name and description, and blank ones that are already stored keep working.
 - **Races.** Approvals and new requests race changes of plans and limits in about 900 simulated runs. An approval up the line also races the changes that bring it back down. On two real copies, an approval races eleven kinds of change, in both orders and freely.
-- **Size.** test/everyone_away.py has 2,000 people go away with 10,000 requests open, and tries midnight, a restart, both calendars, a new request, each decision and changes of plans. test/many_limits.py times the calendar where 400 chains each have another limit, and where 200 entries override 200 others. test/long_lines.py has 10,000 requests climb a line of 20. test/long_loop.py has 20,000 requests on a loop of 2,000 people. test/shutdown.py asks for calendars of up to 90 MB, and one that's refused. test/year_of_holidays.py and test/crowded_day.py give 2,000 people 400 entries each. The scripts in slow/ go further, and try every route in such offices, but the gate doesn't run them. The scripts need `psql`.
-
-## Limits
-**A call that runs out of time is refused.** A calendar has 10 minutes, and any other call has 30 s, which includes its wait behind other writes or midnight's rerouting. A write then gets 503, and a read gets 504. A server that's too busy also answers 503.
-
-**Rerouting is slow in a very large office.** Each change of plans searches again for every open request, while other writes wait. One that passes 30 s gets 503 and changes nothing, even if it's a dismissal. To shut someone out when their dismissal gets 503, replace their token, which reroutes nothing. After midnight, lists show yesterday's holders for that long too, on top of some ten seconds before it begins.
-
-At 2,000 employees and 10,000 open requests, a change of plans took about 50 ms, and a year's calendar about 10 s. With everyone away and no limit low enough to cut a search short, a change of plans took up to 4 s, or 9 s if it moved every request, and other writes wait for it. The calendar took up to 5 s for each such day. That's with three stand-ins each. With 500 people all away, 100 entries each and 10,000 requests open, a change of plans took 5 s, or 14 s if half of the entries overrode the other half.
-
-**Long loops and full quotas are slow too.** These offices have 2,000 people, who are all away.
-
-| Office | Times |
-|-|-|
-| One loop through everyone, with 20,000 requests on it | A change of plans takes 10 s if it moves few requests. One that moves them all, such as a return or a dismissal of someone on the loop, gets 503. Midnight's rerouting takes about 4 minutes as the loop begins |
-| Long loops for each of 20 kinds | Each day of the calendar takes 5 s and 90 MB, so two days fit in a reply. With 500 people, 14 days take 5 s and 75 MB |
-| 400 entries each in force, and 100 requests | A new request or a decision takes 2 s, a change of plans 3 s, and that day's calendar 30 s |
-
-**Give a large office's server a few GB of memory.** A calendar takes about four times its reply's size while it's made, and several may be made at once. A call is stopped at 4 GiB for a calendar, or 1 GiB for a write that routes requests, and then gets 507 or 500. None of the offices here comes near that.
-
-**Long lines cost time in proportion to their length.** Each search walks the request's line, and each request stores everyone whom it passed over. The searches up one line share their work, so in that office with everyone away and escalating, four or five to a line, the times were at most a quarter longer. These are for 2,000 employees, 20 kinds and 10,000 open requests that all climb to the top of one line, from halfway up on average. `LINE=200 test/long_lines.py` gives a row.
-
-| People on the line | A change of plans | One that moves every request | A year's calendar | Each day with the top person away |
-|-|-|-|-|-|
-| 20 | 0.1 s | 6 s | 2 s | 0.1 s |
-| 200 | 0.2 s | 6 s | 15 s | 0.4 s |
-| 2,000 | 1.6 s | 18 to 28 s | 3 min | 11 s |
-
-The last row is close to the 30 s that a change may take, and two months of such days would pass the calendar's 10 minutes. Nothing limits a line's length.
-
-**Your own calendar costs about your share of the managers'.** It searches only the teams that have some of your people. At the bottom of a line of 200, 90 days took 0.04 s, and the managers' took 3.3 s. At the top, where the whole office is yours, it does the same search as the managers', and takes about as long. Checking which requests you may see then adds some 10 to 40 ms.
-
-**There's no rate limit.** Nothing limits an employee's rate of calls, even for their calendar, or their closed requests. Writes that are waiting their turn can take all of a copy's database connections, so that reads wait too.
+- **Quotas.** Each is tried at its edge, including with plans that are over and requests that are closed.
+- **Size.** The scripts in test/ run the built server in offices of up to 2,000 people, with everyone away, long lines, long loops, full quotas and calendars of up to 90 MB. The scripts in slow/ go further, and try every route in such offices, but have to be run by hand.
