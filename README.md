@@ -78,7 +78,7 @@ Each route takes a bearer token. A `?` marks a field that may be left out.
 |-|-|-|
 | `GET /me`, `GET /employees`, `GET /kinds` | Everyone | |
 | `POST /employees`, `PATCH /employees/:id` | Managers | `name`, `role` (employee or manager), `spending_limit`, `approver_id?`, `escalates?`, `has_left?`. A patch takes any of them |
-| `POST /employees/:id/token` | `ADMIN_TOKEN` only | |
+| `POST /employees/:id/token` | `ADMIN_TOKEN` only | It takes no body, and returns a new `token` |
 | `POST /kinds` | Managers | `name` |
 | `POST /absences` | Everyone | `first_day`, `last_day`. A manager may add `employee_id` |
 | `PUT /absences/:id` | Its employee, managers | `first_day`, `last_day` |
